@@ -1,0 +1,147 @@
+// Reads an artist's description of a cloud. README.md describes the language.
+import shading { Vec3, vec3 }
+
+// Within these limits, an F32 can still tell the sides of the smallest shape apart at the greatest
+// distance from the origin.
+const max_coordinate: F32 = 10_000
+const min_radius: F32 = 0.01
+
+pub data Ball { center: Vec3, radii: Vec3 }
+
+// A streak whose middle is pushed aside by `bend`.
+pub data Streak { from: Vec3, to: Vec3, bend: Vec3, radius: F32 }
+
+pub type Form = puff(Ball) | hollow(Ball) | wisp(Streak)
+
+pub data Shape { form: Form, density: F32, rough: F32, seed: u32 }
+
+// There's at least one puff or wisp among the shapes.
+pub data Description { shapes: List<Shape>, floor: F32? }
+
+pub type Mistake = on_line(Int, Text) | not_text | no_cloud
+
+Mistake is Shown {
+  fn text(self) -> Text {
+    match self {
+      :on_line(number, problem) => "line {number}: {problem}"
+      :not_text => "a description has to be UTF-8 text"
+      :no_cloud => "a cloud needs at least one puff or wisp"
+    }
+  }
+}
+
+type BadLine { problem: Text }
+
+pub fn parse(source: [u8]) -> Description fails Mistake {
+  text = source.utf8() else fail Mistake.not_text
+  var description = Description { shapes: [], floor: none }
+  for index, line in text.trim_prefix("\u{feff}").lines() {
+    description.add_line(line.cut('#').0) catch e { fail Mistake.on_line(index + 1, e.problem) }
+  }
+
+  if description.shapes.all(shape => shape.form is :hollow(_)) { fail Mistake.no_cloud }
+  description
+}
+
+fn Description.add_line(edit self, line: Str) {
+  var clauses = Clauses.of(line)
+  kind = clauses.kind else return
+  if kind == "floor" {
+    if @floor is not none { fail BadLine { problem: "there's already a floor" } }
+    @floor = clauses.number("at", -max_coordinate, max_coordinate) else fail missing("at")
+  } else {
+    @shapes.push(clauses.shape(kind))
+  }
+
+  if clauses.unread.keys().first() is some(word) {
+    fail BadLine { problem: "a {kind} has no `{word}`" }
+  }
+}
+
+// A line's first word, and the numbers after each of its other words.
+type Clauses { kind: Text?, unread: Map<Text, List<F64>> }
+
+fn Clauses.of(line: Str) -> Clauses {
+  words = line.words().list()
+  var unread = Map<Text, List<F64>>(), name: Str? = none
+  for word in words.last_items(max(words.size - 1, 0)) {
+    if word.to_float() is some(number) {
+      owner = name else fail BadLine { problem: "expected a word such as `at` before {word}" }
+      unread.get_or_insert(owner, []).push(number)
+    } else {
+      if unread.has(word) { fail BadLine { problem: "`{word}` is given twice" } }
+      unread[word] = []
+      name = word
+    }
+  }
+
+  Clauses { kind: words.first(), unread }
+}
+
+fn Clauses.shape(edit self, kind: Str) -> Shape {
+  form: Form = match kind {
+    "puff" => :puff(@ball())
+    "hollow" => :hollow(@ball())
+    "wisp" => :wisp(@streak())
+    else => fail BadLine { problem: "expected puff, hollow, wisp or floor, but found `{kind}`" }
+  }
+
+  Shape {
+    form,
+    density: @number("density", 0, 1) else 1,
+    rough: @number("rough", 0, 1) else 0.6,
+    seed: @seed(),
+  }
+}
+
+fn Clauses.ball(edit self) -> Ball {
+  center = @point("at") else fail missing("at")
+  radii = match @numbers("radius", min_radius, max_coordinate) else fail missing("radius") {
+    [r] => vec3(r, r, r)
+    [x, y, z] => vec3(x, y, z)
+    else => fail BadLine { problem: "`radius` takes one number or three" }
+  }
+
+  Ball { center, radii }
+}
+
+fn Clauses.streak(edit self) -> Streak {
+  from = @point("from") else fail missing("from")
+  to = @point("to") else fail missing("to")
+  if (to - from).length() < min_radius {
+    fail BadLine { problem: "a wisp's ends have to be apart" }
+  }
+
+  radius = @number("radius", min_radius, max_coordinate) else fail missing("radius")
+  Streak { from, to, bend: @point("bend") else Vec3.zero(), radius }
+}
+
+fn Clauses.seed(edit self) -> u32 {
+  seed = @number("seed", 0, 1_000_000) else return 0
+  if seed != seed.floor() { fail BadLine { problem: "`seed` takes a whole number" } }
+  u32(seed)
+}
+
+fn Clauses.point(edit self, name: Str) -> Vec3? {
+  numbers = try @numbers(name, -max_coordinate, max_coordinate)
+  [x, y, z] = numbers else fail BadLine { problem: "`{name}` takes three numbers" }
+  vec3(x, y, z)
+}
+
+fn Clauses.number(edit self, name: Str, low: F32, high: F32) -> F32? {
+  numbers = try @numbers(name, low, high)
+  [number] = numbers else fail BadLine { problem: "`{name}` takes one number" }
+  number
+}
+
+// Removes a clause and returns its numbers, or none if the line doesn't have it.
+fn Clauses.numbers(edit self, name: Str, low: F32, high: F32) -> List<F32>? {
+  numbers = (try @unread.swap_remove(name)).map(number => F32(number))
+  if not numbers.all(number => low <= number <= high) {
+    fail BadLine { problem: "`{name}` has to be from {low} to {high}" }
+  }
+
+  numbers
+}
+
+fn missing(name: Str) -> BadLine { BadLine { problem: "`{name}` is missing" } }

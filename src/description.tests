@@ -1,0 +1,61 @@
+fn mistake_in(source: [u8]) -> Text {
+  _ = parse(source) catch e { return "{e}" }
+  "none"
+}
+
+test "every kind of line is read, with its words in any order" {
+  source = """
+    # A comment, and then a blank line.
+
+    puff at 1 2 3 radius 0.5  # another comment
+    hollow radius 1 2 3 rough 0 at -1 0 0 density 0.25 seed 7
+    wisp from 0 0 0 to 4 0 0 bend 0 1 0 radius 0.25
+    floor at -0.5
+    """
+  puff = Ball { center: vec3(1, 2, 3), radii: vec3(0.5, 0.5, 0.5) }
+  hollow = Ball { center: vec3(-1, 0, 0), radii: vec3(1, 2, 3) }
+  wisp = Streak { from: vec3(0, 0, 0), to: vec3(4, 0, 0), bend: vec3(0, 1, 0), radius: 0.25 }
+  expect parse(source).floor == -0.5
+  expect parse(source).shapes == [
+    Shape { form: :puff(puff), density: 1, rough: 0.6, seed: 0 },
+    Shape { form: :hollow(hollow), density: 0.25, rough: 0, seed: 7 },
+    Shape { form: :wisp(wisp), density: 1, rough: 0.6, seed: 0 },
+  ]
+}
+
+test "a file from a Windows editor is read" {
+  expect mistake_in("\u{feff}puff at 0 0 0\tradius 1\r\nfloor at 0\r\n") == "none"
+}
+
+test "a mistake is reported with its line" {
+  (line, problem) = each(
+    ("blob at 0 0 0", "expected puff, hollow, wisp or floor, but found `blob`"),
+    ("puff 0 0 0", "expected a word such as `at` before 0"),
+    ("puff radius 1", "`at` is missing"),
+    ("puff at 0 0 radius 1", "`at` takes three numbers"),
+    ("puff at 0 0 nan radius 1", "`at` takes three numbers"),
+    ("puff at 0 0 1e99 radius 1", "`at` has to be from -10000 to 10000"),
+    ("puff at 0 0 0 radius 1 2", "`radius` takes one number or three"),
+    ("puff at 0 0 0 radius 0", "`radius` has to be from 0.01 to 10000"),
+    ("puff at 0 0 0 radius 1 at 1 1 1", "`at` is given twice"),
+    ("puff at 0 0 0 radius 1 bend 0 1 0", "a puff has no `bend`"),
+    ("puff at 0 0 0 radius 1 density 1.5", "`density` has to be from 0 to 1"),
+    ("puff at 0 0 0 radius 1 rough", "`rough` takes one number"),
+    ("puff at 0 0 0 radius 1 seed 0.5", "`seed` takes a whole number"),
+    ("wisp from 1 1 1 to 1 1 1 radius 1", "a wisp's ends have to be apart"),
+    ("floor at 1", "there's already a floor"),
+  )
+  expect mistake_in("floor at 0\n{line}") == "line 2: {problem}"
+}
+
+test "a description needs text, and something to see" {
+  expect parse([0xff]) fails :not_text
+  expect parse(each("", "# nothing", "hollow at 0 0 0 radius 1")) fails :no_cloud
+}
+
+test "a changed or cut description never causes a panic" (position: u16, new_byte: u8?) {
+  var source = copy "puff at 0 0 0 radius 1 seed 3\nwisp from 0 0 0 to 1e1 0 0 radius 1".bytes
+  at = Int(position) % source.size
+  if new_byte is some(byte) { source[at] = byte } else { source.truncate(at) }
+  _ = mistake_in(source)
+}

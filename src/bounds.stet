@@ -14,6 +14,12 @@ pub fn Bounds.union(self, other: Bounds) -> Bounds {
   Bounds { low: @low.min(other.low), high: @high.max(other.high) }
 }
 
+// Returns none if the two share no volume.
+pub fn Bounds.intersection(self, other: Bounds) -> Bounds? {
+  both = Bounds { low: @low.max(other.low), high: @high.min(other.high) }
+  if both.has_volume() { both } else { none }
+}
+
 pub fn Bounds.size(self) -> Vec3 { @high - @low }
 
 pub fn Bounds.center(self) -> Vec3 { @low + @size() / 2 }

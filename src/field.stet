@@ -1,0 +1,135 @@
+// The detailed density field that a description stands for, in world coordinates.
+import shading { Vec3, mix, smoothstep, vec3 }
+import ./bounds { Bounds }
+import ./description { Ball, Description, Shape, Streak }
+import ./noise
+
+// These are in radii. At full roughness, billows raise a ball's surface by up to `billow_rise`,
+// and the creases between them sink it by up to `crease_depth`.
+const billow_rise: F32 = 0.3
+const crease_depth: F32 = 0.6
+const edge_width: F32 = 0.1
+
+// A wisp is much thinner than a puff of the same `density`.
+const wisp_density: F32 = 0.3
+
+// A shape, with a box outside which it has no effect.
+type Part { shape: Shape, reach: Bounds, seed: u32 }
+
+pub type Field { parts: List<Part>, floor: F32?, pub readonly bounds: Bounds }
+
+pub type AllBelowFloor {}
+
+AllBelowFloor is Shown {
+  fn text(self) -> LogLine { "the whole cloud is below its floor" }
+}
+
+pub fn Field.of(description: Description) -> Field fails AllBelowFloor {
+  parts =
+    description.shapes.map(shape => Part { shape, reach: reach_of(shape), seed: seed_of(shape) })
+  boxes = boxes_above(description.floor, parts.filter(part => part.shape.form is not :hollow(_)))
+  var bounds = boxes.first() else fail AllBelowFloor {}
+  for box in boxes { bounds = bounds.union(box) }
+  Field { parts, floor: description.floor, bounds }
+}
+
+// Returns a box around each shape, which is where the detail is. There's at least one.
+pub fn Field.shape_boxes(self) -> List<Bounds> {
+  @parts.filter_map(part => part.reach.intersection(@bounds))
+}
+
+// Shapes are applied in order, so a hollow only carves what came before it.
+pub fn Field.density(self, point: Vec3) -> F32 {
+  var density = F32(0)
+  for part in @parts {
+    if not part.reach.has(point) { continue }
+    shape = part.shape
+    density = match shape.form {
+      :puff(ball) => blend(density, shape.density * ball_cover(ball, shape.rough, part.seed, point))
+      :hollow(ball) =>
+        density * (1 - shape.density * ball_cover(ball, shape.rough, part.seed, point))
+      :wisp(streak) => {
+        cover = streak_cover(streak, shape.rough, part.seed, point)
+        blend(density, wisp_density * shape.density * cover)
+      }
+    }
+  }
+
+  floor = @floor else return density
+  if density == 0 { return 0 }
+
+  // The base is nearly flat, with a slight ripple.
+  local = @bounds.to_local(point)
+  height = (point.y - floor) / @bounds.size().max_abs_component()
+  density * smoothstep(0, 0.02, height - 0.02 * noise.smooth(local * 14, 0))
+}
+
+// Overlapping shapes thicken each other, but never past 1.
+fn blend(a: F32, b: F32) -> F32 { 1 - (1 - a) * (1 - b) }
+
+// Returns how far inside a billowing ball the point is, from 0 outside to 1 under its skin.
+fn ball_cover(ball: Ball, rough: F32, seed: u32, point: Vec3) -> F32 {
+  offset = point - ball.center
+  depth = 1 + rough * billow_rise - (offset / ball.radii).length()
+  deepest_crease = rough * (billow_rise + crease_depth)
+  if depth <= 0 { return 0 }
+  if depth >= deepest_crease + edge_width { return 1 }
+
+  // Billows stay round on a stretched ball.
+  at = offset / ((ball.radii.x + ball.radii.y + ball.radii.z) / 3)
+  crease = 0.6 * noise.cells(at * 1.9, seed)
+    + 0.28 * noise.cells(at * 4.3, seed +% 1)
+    + 0.12 * noise.cells(at * 9.7, seed +% 2)
+  smoothstep(0, edge_width, depth - deepest_crease * crease)
+}
+
+// A wisp tapers to both ends, and is frayed into strands that run along it.
+fn streak_cover(streak: Streak, rough: F32, seed: u32, point: Vec3) -> F32 {
+  axis = streak.to - streak.from
+  along = (point - streak.from).dot(axis) / axis.length_squared()
+  if along <= 0 or along >= 1 { return 0 }
+  arch = 4 * along * (1 - along)
+  across = (point - streak.from - axis * along - streak.bend * arch) / streak.radius
+  depth = arch.sqrt() - across.length()
+  if depth <= 0 { return 0 }
+
+  at = across * 2.5 + axis * (along * 0.4 / streak.radius)
+  strands = 0.6 * noise.smooth(at, seed) + 0.4 * noise.smooth(at * 2.3, seed +% 1)
+  smoothstep(0, 0.8, depth) * mix(1, smoothstep(0.4, 0.7, strands), rough.sqrt())
+}
+
+fn reach_of(shape: Shape) -> Bounds {
+  match shape.form {
+    :puff(ball) | :hollow(ball) =>
+      Bounds.around(ball.center, ball.radii * (1 + shape.rough * billow_rise))
+    :wisp(streak) => {
+      // A parabola stays inside the trapezoid that its tangents make at its ends and its middle.
+      quarter = (streak.to - streak.from) / 4
+      radii = vec3(streak.radius, streak.radius, streak.radius)
+      Bounds.around(streak.from, radii)
+        .union(Bounds.around(streak.from + quarter + streak.bend, radii))
+        .union(Bounds.around(streak.to - quarter + streak.bend, radii))
+        .union(Bounds.around(streak.to, radii))
+    }
+  }
+}
+
+// A shape's detail depends only on its own line, so editing one leaves the others as they were.
+fn seed_of(shape: Shape) -> u32 {
+  anchor = match shape.form {
+    :puff(ball) | :hollow(ball) => ball.center
+    :wisp(streak) => streak.from
+  }
+
+  noise.hash(i32(anchor.x * 100), i32(anchor.y * 100), i32(anchor.z * 100), shape.seed)
+}
+
+fn boxes_above(floor: F32?, parts: [Part]) -> List<Bounds> {
+  endless = F32.infinity()
+  above = Bounds {
+    low: vec3(-endless, floor else -endless, -endless),
+    high: vec3(endless, endless, endless),
+  }
+
+  parts.filter_map(part => part.reach.intersection(above))
+}

@@ -1,0 +1,59 @@
+// The two kinds of noise that give a cloud its detail. Each has features about 1 apart, and works
+// on all of a point's neighboring cells at once, one in each vector lane.
+import shading { Vec3 }
+
+// The offsets, along one axis, of a cell and its 26 neighbors. The five spare lanes repeat cells.
+fn neighbor_offsets(stride: Int) -> [F32; 32] {
+  var offsets = [F32(0); 32]
+  for k in 0..32 { offsets[k] = F32(k / stride % 3 - 1) }
+  offsets
+}
+
+const neighbor_x = neighbor_offsets(1)
+const neighbor_y = neighbor_offsets(3)
+const neighbor_z = neighbor_offsets(9)
+
+// Scatters one dot in each cell, and returns the squared distance to the nearest, up to 1. Its
+// contours are round heads with sharp creases between them, like a cauliflower's.
+pub simd fn cells(point: Vec3, seed: u32) -> F32 {
+  cell = point.map(F32.floor)
+  inside = point - cell
+  (x, y, z) = (i32(cell.x), i32(cell.y), i32(cell.z))
+
+  // Floats that aren't negative are ordered as their bits are, and an integer minimum vectorizes.
+  var nearest = F32(1).bits()
+  for k in 0..32 {
+    dot = hash(x +% i32(neighbor_x[k]), y +% i32(neighbor_y[k]), z +% i32(neighbor_z[k]), seed)
+    dx = neighbor_x[k] + fraction(dot) - inside.x
+    dy = neighbor_y[k] + fraction(dot >> 10) - inside.y
+    dz = neighbor_z[k] + fraction(dot >> 20) - inside.z
+    nearest = min(nearest, (dx * dx + dy * dy + dz * dz).bits())
+  }
+
+  F32.from_bits(nearest)
+}
+
+// Blends random values at the corners of a cell. The result is from 0 to 1.
+pub simd fn smooth(point: Vec3, seed: u32) -> F32 {
+  cell = point.map(F32.floor)
+  ease = (point - cell).map(t => t * t * (3 - 2 * t))
+  (x, y, z) = (i32(cell.x), i32(cell.y), i32(cell.z))
+  var values = [F32(0); 8]
+  for k in 0..8 {
+    values[k] = fraction(hash(x +% i32(k & 1), y +% i32((k >> 1) & 1), z +% i32(k >> 2), seed))
+  }
+
+  for k in 0..4 { values[k] += (values[k + 4] - values[k]) * ease.z }
+  for k in 0..2 { values[k] += (values[k + 2] - values[k]) * ease.y }
+  values[0] + (values[1] - values[0]) * ease.x
+}
+
+pub inline fn hash(x: i32, y: i32, z: i32, seed: u32) -> u32 {
+  sum = u32.wrap(x) *% 0x8da6_b343 +% u32.wrap(y) *% 0xd816_3841 +% u32.wrap(z) *% 0xcb1a_b31f
+  first = (sum ^ (sum >> 16) ^ seed) *% 0x7feb_352d
+  second = (first ^ (first >> 15)) *% 0x846c_a68b
+  second ^ (second >> 16)
+}
+
+// Turns the low ten bits into a number from 0 up to 1.
+pub inline fn fraction(bits: u32) -> F32 { F32(i32(bits & 1023)) / 1024 }

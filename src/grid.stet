@@ -1,0 +1,100 @@
+// The multiresolution hash grids, which turn a point in the unit cube into features.
+//
+// Each level is a grid whose corners are hashed into that level's table. A point's features at a
+// level are those of its cell's eight corners, blended by how near it is to each.
+import shading { Vec3 }
+
+pub const level_count = 8
+pub const slots_per_level = 1 << 13
+pub const features_per_slot = 4
+pub const feature_count = level_count * features_per_slot
+
+// The tables lie end to end, coarsest first, and total 1 MiB.
+pub const table_size = slots_per_level * features_per_slot
+pub const tables_size = level_count * table_size
+
+// Cells along a side of the unit cube. No two levels have many cell walls in common.
+const resolutions: Row = [11, 17, 27, 41, 64, 97, 149, 229]
+
+// These are the factors of Müller and others' "Instant Neural Graphics Primitives". That of x is 1,
+// which keeps neighbors along x close together in a table.
+const y_factor: u32 = 2_654_435_761
+const z_factor: u32 = 805_459_861
+
+pub type Features = [F32; feature_count]
+
+const lanes = 8
+
+type Row = [F32; lanes]
+
+// The corners of eight cells, indexed by corner and then by cell. An offset says where in a table
+// the corner's features start.
+type Corners { offsets: [[u32; lanes]; 8], weights: [Row; 8] }
+
+// Finds the cells around eight positions, which are measured in cells.
+inline fn corners_around(x: Row, y: Row, z: Row) -> Corners {
+  (x_hashes, x_weights) = ends_around(x, 1)
+  (y_hashes, y_weights) = ends_around(y, y_factor)
+  (z_hashes, z_weights) = ends_around(z, z_factor)
+  var offsets = [[u32(0); lanes]; 8], weights = [[F32(0); lanes]; 8]
+  for corner in 0..8 {
+    (i, j, k) = (corner & 1, (corner >> 1) & 1, corner >> 2)
+    for lane in 0..lanes {
+      hash = x_hashes[i][lane] ^ y_hashes[j][lane] ^ z_hashes[k][lane]
+      offsets[corner][lane] = (hash % slots_per_level) * features_per_slot
+      weights[corner][lane] = x_weights[i][lane] * y_weights[j][lane] * z_weights[k][lane]
+    }
+  }
+
+  Corners { offsets, weights }
+}
+
+// Along one axis, returns the hashes and the weights of each cell's lower and upper ends.
+inline fn ends_around(positions: Row, factor: u32) -> ([[u32; lanes]; 2], [Row; 2]) {
+  var hashes = [[u32(0); lanes]; 2], weights = [[F32(0); lanes]; 2]
+  for lane in 0..lanes {
+    lower = positions[lane].floor()
+    hashes[0][lane] = u32.wrap(i32(lower)) *% factor
+    hashes[1][lane] = hashes[0][lane] +% factor
+    weights[1][lane] = positions[lane] - lower
+    weights[0][lane] = 1 - weights[1][lane]
+  }
+
+  (hashes, weights)
+}
+
+pub simd fn encode(tables: [F32], points: [Vec3]) -> List<Features> {
+  require tables.size == tables_size
+
+  var features = List<Features>()
+  features.reserve(points.size)
+  for point in points { features.push(encode_point(tables, point)) }
+  features
+}
+
+inline fn encode_point(tables: [F32], point: Vec3) -> Features {
+  require tables.size == tables_size
+
+  // Each level has a lane.
+  var x = resolutions, y = resolutions, z = resolutions
+  for level in 0..level_count {
+    x[level] *= point.x
+    y[level] *= point.y
+    z[level] *= point.z
+  }
+
+  corners = corners_around(x, y, z)
+  var features = [F32(0); feature_count]
+  for level in 0..level_count {
+    var blended = [F32(0); features_per_slot]
+    for corner in 0..8 {
+      at = level * table_size + Int(corners.offsets[corner][level])
+      weight = corners.weights[corner][level]
+      for k in 0..features_per_slot { blended[k] = tables[at + k].mul_add(weight, blended[k]) }
+    }
+
+    for k in 0..features_per_slot { features[level * features_per_slot + k] = blended[k] }
+  }
+
+  features
+}

@@ -1,0 +1,47 @@
+// A fitted cloud: its box, its hash tables and its network.
+import random
+import shading { Vec3 }
+import ./bounds { Bounds }
+import ./grid
+import ./network
+
+pub data Model { bounds: Bounds, tables: List<F32>, weights: List<F32> }
+  where tables.size == grid.tables_size and weights.size == network.weight_count
+
+// The tables start near zero, so that a slot that no sample reaches adds no noise.
+pub fn Model.untrained(bounds: Bounds, edit rng: random.Rng) -> Model {
+  tables = List.filled_by(grid.tables_size, _ => 1e-4 * F32(2 * rng.float() - 1))
+  weights = List.filled_by(network.weight_count, at => {
+    is_bias =
+      network.hidden_biases_at <= at < network.output_weights_at or at == network.output_bias_at
+    if is_bias { 0 } else { 0.3 * F32(2 * rng.float() - 1) }
+  })
+
+  Model { bounds, tables, weights }
+}
+
+// Returns the density at a point in world coordinates.
+pub fn Model.density(self, point: Vec3) -> F32 {
+  claim 0 <= result <= 1
+
+  if not @bounds.has(point) { return 0 }
+  to_density(@outputs([@bounds.to_local(point)])[0])
+}
+
+// Returns the densities at points of the box, in local coordinates.
+pub fn Model.local_densities(self, points: [Vec3]) -> List<F32> {
+  claim every density in result { 0 <= density <= 1 }
+
+  @outputs(points).map(to_density)
+}
+
+// One point's work is a long chain of dependent steps. Doing each stage for all the points lets
+// the processor overlap them.
+fn Model.outputs(self, points: [Vec3]) -> List<F32> {
+  network.outputs(@weights, grid.encode(@tables, points))
+}
+
+// Any output below 0 means clear air, so the sky can be exactly clear though the fit is inexact.
+fn to_density(output: F32) -> F32 {
+  if output >= 1 { 1 } else if output > 0 { output } else { 0 }
+}

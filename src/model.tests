@@ -1,0 +1,31 @@
+import shading { vec3 }
+import ./plain
+
+test "the tables total a megabyte" { expect grid.tables_size * 4 == 1 << 20 }
+
+test "densities match the plain version's" {
+  seed = each(1, 2, 3)
+  model = plain.random_model(seed)
+  slow = plain.of(model)
+  points = plain.random_points(seed, 300) + [vec3(0, 0, 0), vec3(1, 1, 1), vec3(0.5, 0.25, 1)]
+  densities = model.local_densities(points)
+  for at, point in points {
+    expect (densities[at] - slow.output(point).clamp(0, 1)).abs() < 1e-5
+  }
+
+  expect densities.has(0) and densities.has(1) and densities.count(d => 0 < d < 1) > 50
+}
+
+test "a point's density doesn't depend on the points that it's computed with" {
+  model = plain.random_model(1)
+  points = plain.random_points(1, 37)
+  expect model.local_densities(points) == points.map(point => model.local_densities([point])[0])
+}
+
+test "world coordinates are mapped into the box, and the air outside it is clear" {
+  model = plain.random_model(1)
+  expect model.density(vec3(0, 2, 0.5)) == model.local_densities([vec3(0.5, 0.25, 0.125)])[0]
+  for point in [vec3(2.1, 2, 0.5), vec3(0, 1e30, 0), vec3(F32.nan(), 2, 0.5)] {
+    expect model.density(point) == 0
+  }
+}

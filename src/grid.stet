@@ -21,6 +21,7 @@ const resolutions: Row = [11, 17, 27, 41, 64, 97, 149, 229]
 const y_factor: u32 = 2_654_435_761
 const z_factor: u32 = 805_459_861
 
+pub type Level = Int where 0 <= it < level_count
 pub type Features = [F32; feature_count]
 
 const lanes = 8
@@ -97,4 +98,36 @@ inline fn encode_point(tables: [F32], point: Vec3) -> Features {
   }
 
   features
+}
+
+// The reverse of `encode`, for one level. Shares out the derivative by each point's features among
+// its cell's corners, and adds it to `d_table`. Corners that collide simply add up.
+pub simd fn scatter(level: Level, points: [Vec3], d_features: [Features], edit d_table: [F32]) {
+  require d_features.size == points.size, d_table.size == table_size
+
+  // Each point has a lane.
+  for start in 0..points.size by lanes {
+    count = min(points.size - start, lanes)
+    var x = [F32(0); lanes], y = [F32(0); lanes], z = [F32(0); lanes]
+    for lane in 0..count {
+      position = points[start + lane] * resolutions[level]
+      (x[lane], y[lane], z[lane]) = (position.x, position.y, position.z)
+    }
+
+    corners = corners_around(x, y, z)
+    for lane in 0..count {
+      var d_blended = [F32(0); features_per_slot]
+      for k in 0..features_per_slot {
+        d_blended[k] = d_features[start + lane][level * features_per_slot + k]
+      }
+
+      for corner in 0..8 {
+        at = Int(corners.offsets[corner][lane])
+        weight = corners.weights[corner][lane]
+        var sums = [F32(0); features_per_slot]
+        for k in 0..features_per_slot { sums[k] = d_blended[k].mul_add(weight, d_table[at + k]) }
+        for k in 0..features_per_slot { d_table[at + k] = sums[k] }
+      }
+    }
+  }
 }

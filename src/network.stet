@@ -58,3 +58,102 @@ inline fn output(weights: [F32], hidden: Hidden) -> F32 {
   for k in 0..4 { sums[k] += sums[k + 4] }
   (sums[0] + sums[2]) + (sums[1] + sums[3]) + weights[output_bias_at]
 }
+
+// What a group of inputs says about how to lower their loss, which is the sum of `miss` squared.
+pub data Backward {
+  weights: List<F32>,        // the loss's derivative by each weight
+  missed: List<Size>,        // the positions of the inputs that have any loss
+  features: List<Features>,  // for each of those, the derivative by each of its features
+}
+
+// How far an output is from its target. Outputs are cut off at 0 and 1 when they become densities,
+// so one that goes past a clear or a full target is exactly right.
+fn miss(output: F32, target: F32) -> F32 {
+  is_past = (target <= 0 and output <= 0) or (target >= 1 and output >= 1)
+  if is_past { 0 } else { output - target }
+}
+
+// Backpropagation. With hidden = max(0, features · W + b) and output = hidden · v + c:
+//
+//   d output   = 2 miss            d c = d output       d v = d output * hidden
+//   d sum      = d output * v where hidden > 0, and otherwise 0
+//   d b        = d sum             d W = features ⊗ d sum
+//   d features = W · d sum
+pub simd fn backward(weights: [F32], inputs: [Features], targets: [F32]) -> Backward {
+  require weights.size == weight_count, targets.size == inputs.size
+
+  var d_weights = List.filled(weight_count, F32(0))
+  var missed = List<Size>(), d_sums = List<Hidden>()
+  for at, features in inputs {
+    hidden = hidden_layer(weights, features)
+    d_output = 2 * miss(output(weights, hidden), targets[at])
+    if d_output == 0 { continue }
+
+    var d_sum = [F32(0); hidden_count]
+    for unit in 0..hidden_count {
+      d_hidden = d_output * weights[output_weights_at + unit]
+      d_sum[unit] = if hidden[unit] > 0 { d_hidden } else { 0 }
+    }
+
+    for unit in 0..hidden_count { d_weights[hidden_biases_at + unit] += d_sum[unit] }
+    for unit in 0..hidden_count {
+      d_weights[output_weights_at + unit] += d_output * hidden[unit]
+    }
+
+    d_weights[output_bias_at] += d_output
+    missed.push(at)
+    d_sums.push(d_sum)
+  }
+
+  set_hidden_weight_derivatives(inputs, missed, d_sums, edit d_weights)
+  Backward { weights: d_weights, missed, features: feature_derivatives(weights, d_sums) }
+}
+
+// Sums two rows of the matrix at a time, which just fit in registers.
+simd fn set_hidden_weight_derivatives(
+  inputs: [Features],
+  missed: [Size],
+  d_sums: [Hidden],
+  edit d_weights: [F32],
+) {
+  require d_weights.size == weight_count, d_sums.size == missed.size
+
+  for pair in 0..feature_count / 2 {
+    var even = [F32(0); hidden_count], odd = [F32(0); hidden_count]
+    for k, at in missed {
+      (first, second) = (inputs[at][2 * pair], inputs[at][2 * pair + 1])
+      for unit in 0..hidden_count {
+        even[unit] = d_sums[k][unit].mul_add(first, even[unit])
+        odd[unit] = d_sums[k][unit].mul_add(second, odd[unit])
+      }
+    }
+
+    row = 2 * pair * hidden_count
+    for unit in 0..hidden_count { d_weights[row + unit] = even[unit] }
+    for unit in 0..hidden_count { d_weights[row + hidden_count + unit] = odd[unit] }
+  }
+}
+
+simd fn feature_derivatives(weights: [F32], d_sums: [Hidden]) -> List<Features> {
+  require weights.size == weight_count
+
+  var transposed = [[F32(0); feature_count]; hidden_count]
+  for at in 0..hidden_biases_at {
+    transposed[at % hidden_count][at / hidden_count] = weights[at]
+  }
+
+  var derivatives = List<Features>()
+  derivatives.reserve(d_sums.size)
+  for d_sum in d_sums {
+    var d_features = [F32(0); feature_count]
+    for unit in 0..hidden_count {
+      for i in 0..feature_count {
+        d_features[i] = transposed[unit][i].mul_add(d_sum[unit], d_features[i])
+      }
+    }
+
+    derivatives.push(d_features)
+  }
+
+  derivatives
+}

@@ -1,0 +1,112 @@
+import shading { vec3 }
+import ./plain { Plain }
+
+fn plain_loss(model: Plain, batch: [Sample]) -> F64 {
+  var loss = 0.0
+  for sample in batch {
+    var output = model.output(sample.point)
+    if sample.density == 0 { output = max(output, 0) }
+    if sample.density == 1 { output = min(output, 1) }
+    loss += (output - sample.density).powi(2)
+  }
+
+  loss
+}
+
+// A central difference. `nudge` adds an amount to one of the model's numbers.
+fn slope(edit model: Plain, batch: [Sample], nudge: fn(edit Plain, F64)) -> F64 {
+  step = 1e-6
+  nudge(edit model, step)
+  above = plain_loss(model, batch)
+  nudge(edit model, -2 * step)
+  below = plain_loss(model, batch)
+  nudge(edit model, step)
+  (above - below) / (2 * step)
+}
+
+fn agrees(derived: F32, measured: F64) -> Bool {
+  (F64(derived) - measured).abs() <= 2e-5 + 1e-4 * measured.abs()
+}
+
+// The targets are clear, full and in between.
+fn batch_at(points: [Vec3]) -> List<Sample> {
+  targets: [F32; 4] = [0, 1, 0.3, 0.8]
+  List.filled_by(points.size, at => Sample { point: points[at], density: targets[at % 4] })
+}
+
+fn gradient_of(model: Model, batch: [Sample]) -> Gradient {
+  var gradient = Gradient.zero()
+  gradient.measure(model, batch)
+  gradient
+}
+
+test "the derivative by every network weight agrees with finite differences" {
+  seed = each(1, 2)
+  model = plain.random_model(seed)
+  batch = batch_at(plain.random_points(seed, 11))
+  gradient = gradient_of(model, batch)
+  var slow = plain.of(model)
+  for at, derived in gradient.weights {
+    expect agrees(derived, slope(edit slow, batch, (edit it, by) => { it.weights[at] += by }))
+  }
+
+  expect gradient.weights.count(derived => derived.abs() > 0.01) > 900
+}
+
+test "the derivative by every table entry agrees with finite differences" {
+  seed = each(1, 2)
+  model = plain.random_model(seed)
+  batch = batch_at([vec3(0, 0, 0), vec3(1, 1, 1)] + plain.random_points(seed, 9))
+  gradient = gradient_of(model, batch)
+  var slow = plain.of(model)
+  reached = Set.of(batch.flat_map(sample => plain.corners(sample.point).map(corner => corner.1)))
+  for at, derived in gradient.tables {
+    if reached.has(at - at % 4) {
+      expect agrees(derived, slope(edit slow, batch, (edit it, by) => { it.tables[at] += by }))
+    } else {
+      expect derived == 0
+    }
+  }
+
+  expect gradient.tables.count(derived => derived.abs() > 0.01) > 500
+}
+
+test "where distant corners collide, the derivative has both of their shares" {
+  model = plain.random_model(3)
+  batch = plain.random_points(3, 40).map(point => Sample { point, density: 0.5 })
+  gradient = gradient_of(model, batch)
+  var slow = plain.of(model), visits = Map<Int, Int>()
+  for sample in batch {
+    for (level, start, _) in plain.corners(sample.point) {
+      if level >= 5 { visits.increment(start) }
+    }
+  }
+
+  collisions = visits.keys().filter(start => (visits.get(start) else 0) > 1)
+  expect collisions.size >= 5
+  for at in collisions {
+    measured = slope(edit slow, batch, (edit it, by) => { it.tables[at] += by })
+    expect agrees(gradient.tables[at], measured)
+  }
+}
+
+test "a batch of several groups agrees too, and nothing is left from the batch before" {
+  model = plain.random_model(4)
+  batch = batch_at(plain.random_points(4, 2 * group_size + 13))
+  var gradient = gradient_of(model, batch_at(plain.random_points(5, 100)))
+  gradient.measure(model, batch)
+  expect gradient == gradient_of(model, batch)
+
+  var slow = plain.of(model)
+  for at in [0, 517, 1023, 1024, 1060, 1088] {
+    measured = slope(edit slow, batch, (edit it, by) => { it.weights[at] += by })
+    expect agrees(gradient.weights[at], measured)
+  }
+
+  for sample in [batch[2], batch[group_size + 2], batch[batch.size - 2]] {
+    for (_, at, _) in plain.corners(sample.point).chunks(8).map(level => level[0]) {
+      measured = slope(edit slow, batch, (edit it, by) => { it.tables[at] += by })
+      expect agrees(gradient.tables[at], measured)
+    }
+  }
+}

@@ -1,0 +1,33 @@
+import shading { vec3 }
+import ./accuracy
+import ./description
+import ./field { Field }
+import ./sampling
+
+fn carved_puff() -> Field {
+  Field.of(description.parse("puff at 0 0 0 radius 1\nhollow at 0.7 0 0 radius 0.6"))
+}
+
+test "a fit predicts points that it never saw far better than a constant does" {
+  set_time_limit(120s)
+  field = carved_puff()
+  model = fit(field.bounds, sampling.draw(field, :training, 30_000, 0), 2, 0)
+  judged = accuracy.measure(model, sampling.draw(field, :judging_box, 3000, 0))
+  expect judged.rms < judged.baseline_rms / 3
+  expect model.density(vec3(-0.4, 0, 0)) > 0.9
+  expect model.density(vec3(0.7, 0, 0)) < 0.1
+  expect model.density(vec3(-1.1, 1.1, 1.1)) == 0
+}
+
+test "the seed decides the model, even from a single sample" {
+  field = carved_puff()
+  samples = [Sample { point: vec3(0.5, 0.5, 0.5), density: 0.5 }]
+  expect fit(field.bounds, samples, 2, 7) == fit(field.bounds, samples, 2, 7)
+  expect fit(field.bounds, samples, 2, 7) != fit(field.bounds, samples, 2, 8)
+}
+
+test "Adam's first step is the learning rate, downhill, and an idle value stays put" {
+  var values: List<F32> = [1, 1, 1], moments = Moments.zero(3)
+  descend(edit values, [50, -0.01, 0], edit moments, F32(0.125 * pace_at(0, 100)))
+  expect values[0].is_near(0.875, 1e-5) and values[1].is_near(1.125, 1e-5) and values[2] == 1
+}

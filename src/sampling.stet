@@ -52,11 +52,16 @@ pub fn draw(field: Field, purpose: Purpose, count: Size, seed: u32) -> List<Samp
   samples
 }
 
-// Training has the lattice's even planes, and judging has its odd ones.
+// Moves a point to a lattice point of the unit cube. Training has the lattice's even planes, and
+// judging has its odd ones.
 fn snap(point: Vec3, purpose: Purpose) -> LatticePoint {
   steps = point * F32(lattice_steps)
-  x = 2 * Int(i32(steps.x / 2)) + Int(purpose is not :training)
-  LatticePoint { x, y: i32(steps.y), z: i32(steps.z) }
+  pair = (steps.x / 2).to_int_clamped(0, lattice_steps / 2 - 1)
+  LatticePoint {
+    x: 2 * pair + Int(purpose is not :training),
+    y: steps.y.to_int_clamped(0, lattice_steps),
+    z: steps.z.to_int_clamped(0, lattice_steps),
+  }
 }
 
 // Whatever the random numbers are, a model is never judged at a lattice point that it trained on.

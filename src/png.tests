@@ -1,0 +1,16 @@
+import codec
+
+test "a small picture has the bytes that zlib would give it" {
+  expected = "89504e470d0a1a0a0000000d494844520000000100000002080200000016e3217000000001735247"
+    + "4200aece1ce900000013494441547801010800f7ff00ff000000010203070b010606ce2e32000000"
+    + "0049454e44ae426082"
+  expect codec.hex(encode(1, 2, [255, 0, 0, 1, 2, 3])) == expected
+}
+
+test "only the last block is marked as the last" {
+  expect zlib_stored(List.filled(65_535, u8(255)))[2..7] == [1, 255, 255, 0, 0]
+  stream = zlib_stored(List.filled(65_536, u8(255)))
+  expect stream[2..7] == [0, 255, 255, 0, 0]
+  expect stream[65_542..65_548] == [1, 1, 0, 254, 255, 255]
+  expect stream[65_548..] == u32(0x77970ef2).be_bytes()
+}

@@ -1,11 +1,6 @@
-import ./network
 import ./plain
 
 test "the errors of a model that always says 0.5, worked by hand" {
-  var weights = List.filled(network.weight_count, F32(0))
-  weights[network.output_bias_at] = 0.5
-  model = Model { ..plain.random_model(0), weights }
-
   // One sample in four is full, and the rest have 0.25. They fill more than one group.
   points = plain.random_points(0, 400)
   samples = List.filled_by(400, at => Sample {
@@ -13,7 +8,7 @@ test "the errors of a model that always says 0.5, worked by hand" {
     density: if at % 4 == 0 { 1 } else { 0.25 },
   })
 
-  accuracy = measure(model, samples)
+  accuracy = measure(plain.fog(0.5), samples)
   expect accuracy.worst == 0.5
   expect accuracy.rms.is_near(((0.25 + 3 * 0.0625) / 4).sqrt(), 1e-12)
   expect accuracy.baseline_rms.is_near(0.75 * (3.0 / 16).sqrt(), 1e-12)

@@ -39,3 +39,11 @@ pub fn Bounds.to_world(self, point: Vec3) -> Vec3 { @low + point * @size().max_a
 
 // The same box, in its own local coordinates.
 pub fn Bounds.local(self) -> Bounds { Bounds { low: Vec3.zero(), high: @to_local(@high) } }
+
+pub fn Bounds.corners(self) -> List<Vec3> {
+  List.filled_by(8, k => Vec3 {
+    x: if k & 1 == 0 { @low.x } else { @high.x },
+    y: if k & 2 == 0 { @low.y } else { @high.y },
+    z: if k & 4 == 0 { @low.z } else { @high.z },
+  })
+}

@@ -62,3 +62,10 @@ pub fn random_points(seed: Int, count: Size) -> List<Vec3> {
   var rng = random.new(seed)
   List.filled_by(count, _ => vec3(F32(rng.float()), F32(rng.float()), F32(rng.float())))
 }
+
+// A model that fills its box with one density.
+pub fn fog(density: F32) -> Model {
+  var weights = List.filled(1089, F32(0))
+  weights[1088] = density
+  Model { ..random_model(0), weights }
+}

@@ -1,0 +1,48 @@
+// Rays, and the axes of someone who looks along one. Y is up.
+import shading { Vec3, vec3 }
+import ./bounds { Bounds }
+
+// `direction` has length 1.
+pub data Ray { origin: Vec3, direction: Vec3 }
+
+pub fn Ray.at(self, distance: F32) -> Vec3 { @origin + @direction * distance }
+
+// Returns the distances at which the ray enters and leaves a box, or none if it misses.
+pub fn Ray.span_in(self, box: Bounds) -> (F32, F32)? {
+  var enter = F32(0), leave = F32.infinity()
+  for axis in 0..3 {
+    (start, speed) = (@origin.component(axis), @direction.component(axis))
+    (low, high) = (box.low.component(axis), box.high.component(axis))
+    if speed == 0 {
+      if start < low or start > high { return none }
+    } else {
+      (first, second) = ((low - start) / speed, (high - start) / speed)
+      enter = max(enter, min(first, second))
+      leave = min(leave, max(first, second))
+    }
+  }
+
+  if enter < leave { (enter, leave) } else { none }
+}
+
+// A direction, in degrees. An azimuth of 0 is along -z and one of 90 is along +x.
+pub data Bearing { azimuth: F32, elevation: F32 }
+
+pub data Axes { right: Vec3, up: Vec3, forward: Vec3 }
+
+pub fn Bearing.axes(self) -> Axes {
+  (turn, tilt) = (@azimuth.to_radians(), @elevation.to_radians())
+  right = vec3(turn.cos(), 0, turn.sin())
+  forward = vec3(turn.sin() * tilt.cos(), tilt.sin(), -turn.cos() * tilt.cos())
+  Axes { right, up: right.cross(forward), forward }
+}
+
+// Returns how far a vector goes to the right, up and forward.
+pub fn Axes.measure(self, vector: Vec3) -> Vec3 {
+  vec3(vector.dot(@right), vector.dot(@up), vector.dot(@forward))
+}
+
+// The reverse of `measure`.
+pub fn Axes.combine(self, amounts: Vec3) -> Vec3 {
+  @right * amounts.x + @up * amounts.y + @forward * amounts.z
+}

@@ -1,0 +1,27 @@
+import ./plain
+
+test "in even fog, the depth is the density times the distance to the edge" {
+  light = each(
+    Bearing { azimuth: 90, elevation: 0 },
+    Bearing { azimuth: -70, elevation: 5 },
+    Bearing { azimuth: 0, elevation: 90 },
+  )
+  model = plain.fog(0.5)
+  map = ShadowMap.cast(model, light, 40)
+  for random in plain.random_points(0, 50) {
+    point = vec3(0.1, 0.1, 0.1) + random * vec3(0.8, 0.3, 0.05)
+    ray = Ray { origin: point, direction: light.axes().forward }
+    (_, distance) = ray.span_in(model.bounds.local()) else panic("the point is in the box")
+    expect (map.depth(point) - 0.5 * distance).abs() < 0.5 / 40
+  }
+}
+
+test "every corner of the box can be looked up, whatever its shape and the light" (
+  azimuth: i16,
+  elevation: i8,
+) {
+  high = each(vec3(1, 1, 1), vec3(20_000, 0.02, 0.02), vec3(1e-30, 1e30, 1))
+  model = Model { ..plain.fog(1), bounds: Bounds { low: Vec3.zero(), high } }
+  map = ShadowMap.cast(model, Bearing { azimuth: F32(azimuth), elevation: F32(elevation) }, 4)
+  for corner in model.bounds.local().corners() { expect 0 <= map.depth(corner) < 2 }
+}

@@ -16,7 +16,7 @@ pub type Sky {
 }
 
 // How much of each color one thickness of the atmosphere takes out of sunlight.
-const air_extinction = rgb(0.03, 0.115, 0.24)
+const air_extinction = rgb(0.02, 0.15, 0.33)
 
 pub fn Sky.new(sun: Bearing) -> Sky {
   direction = sun.axes().forward

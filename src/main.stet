@@ -8,16 +8,23 @@ import ./description
 import ./field { Field }
 import ./model { Model }
 import ./model_file
+import ./png
+import ./ray { Bearing }
+import ./render
 import ./sampling
 import ./training
 
 // How many unseen points each line of the error report is measured on.
 const judging_count = 100_000
 
+// A ray's steps are a little shorter than the finest grid's cells.
+const render_steps = 256
+
 // Sculpts a cloud, fits it into small hash grids, and renders it at sunset.
 type Command =
   | fit(description: cli.File, Fit)  // fit a model to a description, and report its error
   // print the density at a point
+  | render(model: cli.File, Render)  // render a model to a PNG file
   | density(model: cli.File, x: Coordinate, y: Coordinate, z: Coordinate)
 
 data Fit {
@@ -27,12 +34,34 @@ data Fit {
   seed: u32 = 0,                     // chooses the points and the starting weights
 }
 
+data Render {
+  out: cli.File,             // where to save the picture
+  width: Pixels = 960,       // in pixels
+  height: Pixels = 540,      // in pixels
+  sun: Azimuth = 80,         // where the sun is: 0 is towards -z, and 90 towards +x
+  elevation: Elevation = 5,  // how high the sun is
+  view: Azimuth = 0,         // which way the camera faces, measured as for --sun
+  thickness: Factor = 120,   // how strongly the cloud blocks light
+  exposure: Factor = 1,      // multiplies the brightness
+}
+
 Command is cli.Cli
 Fit is cli.Cli { out as "-o --out MODEL" }
+
+Render is cli.Cli {
+  out as "-o --out PNG",
+  sun as "--sun DEGREES",
+  elevation as "--elevation DEGREES",
+  view as "--view DEGREES"
+}
 
 type Coordinate = F32 where it.is_finite(), "has to be a finite number"
 type SampleCount = Int where 1 <= it <= 100_000_000
 type Passes = Int where 1 <= it <= 1000
+type Pixels = Int where 1 <= it <= 16_384
+type Azimuth = F32 where -360 <= it <= 360, "has to be from -360 to 360"
+type Elevation = F32 where 0 <= it <= 90, "has to be from 0 to 90"
+type Factor = F32 where 0 < it <= 10_000, "has to be above 0, and at most 10000"
 
 // A mistake in a file's contents exits with 1, and trouble with the files themselves with 2.
 type Failure { exit_code: u8, message: Text }
@@ -59,6 +88,22 @@ fn fit(source: Path, out: Path, options: Fit) {
 fn error_text(error: Accuracy) -> Text {
   (rms, baseline) = (error.rms.to_fixed(4), error.baseline_rms.to_fixed(4))
   "rms {rms}  worst {error.worst.to_fixed(4)}  (a constant guess has rms {baseline})"
+}
+
+fn render_to_file(source: Path, out: Path, options: Render) {
+  refuse_to_overwrite(source, out)
+  settings = render.Settings {
+    width: options.width,
+    height: options.height,
+    view: options.view,
+    sun: Bearing { azimuth: options.sun, elevation: options.elevation },
+    thickness: options.thickness,
+    exposure: options.exposure,
+    steps: render_steps,
+  }
+
+  pixels = render.picture(read_model(source), settings)
+  io.save(out, png.encode(options.width, options.height, pixels))
 }
 
 fn read_field(path: Path) -> Field {
@@ -91,6 +136,7 @@ fn bad_file(path: Path, problem: Str) -> Failure {
 fn run(command: Command) {
   match command {
     :fit(source, options) => fit(source.path(), options.out.path(), options)
+    :render(file, options) => render_to_file(file.path(), options.out.path(), options)
     :density(file, x, y, z) => Console.print("{read_model(file.path()).density(vec3(x, y, z))}")
   }
 }

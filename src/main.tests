@@ -52,6 +52,9 @@ test "a damaged model is refused" with scenarios {
     write_file("huge", concat([file, file, file]))
     expect run_command("density m 0 0 0")
       == refusal(1, "m: the model is damaged: its checksum doesn't match")
+    expect run_command("render m -o p")
+      == refusal(1, "m: the model is damaged: its checksum doesn't match")
+    expect read_file("p") is none
     expect run_command("density huge 0 0 0")
       == refusal(1, "huge: it's too large to be a cloud model")
     expect run_command("density puff.cloud 0 0 0")
@@ -79,8 +82,49 @@ test "a number that's out of range is refused" with scenarios {
       "fit puff.cloud -o m --samples 0",
       "fit puff.cloud -o m --passes 0",
       "density puff.cloud 0 0 nan",
+      "render puff.cloud -o p --width 0",
+      "render puff.cloud -o p --elevation -1",
+      "render puff.cloud -o p --thickness 0",
     ] {
       expect run_command(command).exit_code == 2
     }
+  })
+}
+
+// A thin box keeps the shadow maps small, and so these tests quick.
+fn thin_model() -> Model {
+  var model = plain.random_model(1)
+  model.bounds.high = model.bounds.low + vec3(1, 0.02, 0.02)
+  model
+}
+
+test "render passes on each option, and saves the picture" with scenarios {
+  settings = render.Settings {
+    width: 5,
+    height: 3,
+    view: 20,
+    sun: Bearing { azimuth: -40, elevation: 9 },
+    thickness: 30,
+    exposure: 2,
+    steps: 256,
+  }
+
+  with_tool(() => {
+    write_file("m", model_file.encode(thin_model()))
+    options = "--width 5 --height 3 --view 20 --sun -40 --elevation 9 --thickness 30 --exposure 2"
+    expect run_command("render m -o p {options}") == CommandResult {}
+    expect read_file_bytes("p") == png.encode(5, 3, render.picture(thin_model(), settings))
+    expect run_command("render m -o m")
+      == refusal(2, "--out is the input file, which would be lost")
+  })
+}
+
+test "whatever fails, the old picture or the new one is there" with scenarios {
+  set_time_limit(120s)
+  file = model_file.encode(thin_model())
+  with_tool(() => {
+    write_file("m", file)
+    write_file("p", "the old picture")
+    check_all_or_nothing("render m -o p --width 2 --height 2")
   })
 }

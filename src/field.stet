@@ -11,7 +11,7 @@ const crease_depth: F32 = 0.6
 const edge_width: F32 = 0.1
 
 // A wisp is much thinner than a puff of the same `density`.
-const wisp_density: F32 = 0.3
+const wisp_density: F32 = 0.25
 
 // A shape, with a box outside which it has no effect.
 type Part { shape: Shape, reach: Bounds, seed: u32 }
@@ -93,9 +93,9 @@ fn streak_cover(streak: Streak, rough: F32, seed: u32, point: Vec3) -> F32 {
   depth = arch.sqrt() - across.length()
   if depth <= 0 { return 0 }
 
-  at = across * 2.5 + axis * (along * 0.4 / streak.radius)
-  strands = 0.6 * noise.smooth(at, seed) + 0.4 * noise.smooth(at * 2.3, seed +% 1)
-  smoothstep(0, 0.8, depth) * mix(1, smoothstep(0.4, 0.7, strands), rough.sqrt())
+  at = across * 3.2 + axis * (along * 0.3 / streak.radius)
+  strands = 0.75 * noise.smooth(at, seed) + 0.25 * noise.smooth(at * 2.3, seed +% 1)
+  smoothstep(0, 0.7, depth) * mix(1, smoothstep(0.5, 0.8, strands), min(2 * rough, 1))
 }
 
 fn reach_of(shape: Shape) -> Bounds {

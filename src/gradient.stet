@@ -5,7 +5,7 @@
 import parallel
 import shading { Vec3 }
 import ./grid { Features }
-import ./model { Model }
+import ./model { Model, target_for }
 import ./network
 
 const group_size = 256
@@ -45,7 +45,7 @@ pub fn Gradient.measure(edit self, model: Model, batch: [Sample]) {
 fn share_of(model: Model, group: [Sample]) -> Share {
   inputs = grid.encode(model.tables, group.map(sample => sample.point))
   network.Backward { weights, missed, features } =
-    network.backward(model.weights, inputs, group.map(sample => sample.density))
+    network.backward(model.weights, inputs, group.map(sample => target_for(sample.density)))
   Share { weights, points: missed.map(at => group[at].point), features }
 }
 

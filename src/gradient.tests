@@ -5,9 +5,9 @@ fn plain_loss(model: Plain, batch: [Sample]) -> F64 {
   var loss = 0.0
   for sample in batch {
     var output = model.output(sample.point)
-    if sample.density == 0 { output = max(output, 0) }
+    if sample.density == 0 { output = max(output + 0.1, 0) }
     if sample.density == 1 { output = min(output, 1) }
-    loss += (output - sample.density).powi(2)
+    loss += (output - F64(sample.density).sqrt()).powi(2)
   }
 
   loss

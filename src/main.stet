@@ -38,8 +38,8 @@ data Render {
   out: cli.File,             // where to save the picture
   width: Pixels = 960,       // in pixels
   height: Pixels = 540,      // in pixels
-  sun: Azimuth = 80,         // where the sun is: 0 is towards -z, and 90 towards +x
-  elevation: Elevation = 5,  // how high the sun is
+  sun: Azimuth = 100,        // where the sun is: 0 is towards -z, and 90 towards +x
+  elevation: Elevation = 4,  // how high the sun is
   view: Azimuth = 0,         // which way the camera faces, measured as for --sun
   thickness: Factor = 120,   // how strongly the cloud blocks light
   exposure: Factor = 1,      // multiplies the brightness

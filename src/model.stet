@@ -5,6 +5,10 @@ import ./bounds { Bounds }
 import ./grid
 import ./network
 
+// Clear air is trained to an output this far below 0, so that the noise from colliding corners
+// doesn't leave specks in the sky.
+const clear_margin: F32 = 0.1
+
 pub data Model { bounds: Bounds, tables: List<F32>, weights: List<F32> }
   where tables.size == grid.tables_size and weights.size == network.weight_count
 
@@ -41,7 +45,13 @@ fn Model.outputs(self, points: [Vec3]) -> List<F32> {
   network.outputs(@weights, grid.encode(@tables, points))
 }
 
-// Any output below 0 means clear air, so the sky can be exactly clear though the fit is inexact.
+// The network's output is the square root of the density. That spends its precision on thin cloud,
+// where the eye notices errors, and makes a small error in clear air all but invisible.
 fn to_density(output: F32) -> F32 {
-  if output >= 1 { 1 } else if output > 0 { output } else { 0 }
+  if output >= 1 { 1 } else if output > 0 { output * output } else { 0 }
+}
+
+// Returns the output that the network is trained to give for a density.
+pub fn target_for(density: F32) -> F32 {
+  if density == 0 { -clear_margin } else { density.sqrt() }
 }

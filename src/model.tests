@@ -10,7 +10,7 @@ test "densities match the plain version's" {
   points = plain.random_points(seed, 300) + [vec3(0, 0, 0), vec3(1, 1, 1), vec3(0.5, 0.25, 1)]
   densities = model.local_densities(points)
   for at, point in points {
-    expect (densities[at] - slow.output(point).clamp(0, 1)).abs() < 1e-5
+    expect (densities[at] - slow.output(point).clamp(0, 1).powi(2)).abs() < 1e-5
   }
 
   expect densities.has(0) and densities.has(1) and densities.count(d => 0 < d < 1) > 50
@@ -28,4 +28,9 @@ test "world coordinates are mapped into the box, and the air outside it is clear
   for point in [vec3(2.1, 2, 0.5), vec3(0, 1e30, 0), vec3(F32.nan(), 2, 0.5)] {
     expect model.density(point) == 0
   }
+}
+
+test "hitting the target gives the density" (level: u8) {
+  density = F32(level) / 255
+  expect to_density(target_for(density)).is_near(density, 1e-6)
 }

@@ -69,7 +69,7 @@ pub data Backward {
 // How far an output is from its target. Outputs are cut off at 0 and 1 when they become densities,
 // so one that goes past a clear or a full target is exactly right.
 fn miss(output: F32, target: F32) -> F32 {
-  is_past = (target <= 0 and output <= 0) or (target >= 1 and output >= 1)
+  is_past = (target <= 0 and output <= target) or (target >= 1 and output >= target)
   if is_past { 0 } else { output - target }
 }
 

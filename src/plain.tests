@@ -66,6 +66,6 @@ pub fn random_points(seed: Int, count: Size) -> List<Vec3> {
 // A model that fills its box with one density.
 pub fn fog(density: F32) -> Model {
   var weights = List.filled(1089, F32(0))
-  weights[1088] = density
+  weights[1088] = density.sqrt()
   Model { ..random_model(0), weights }
 }

@@ -134,6 +134,10 @@ fn bad_file(path: Path, problem: Str) -> Failure {
 }
 
 fn run(command: Command) {
+  // Files only change by a save that's all or nothing, once it's known not to replace the input.
+  claim never uses files except [files.read, io.save]
+  claim before io.save(saved, _) { io.is_same_file(_, saved) returned false }
+
   match command {
     :fit(source, options) => fit(source.path(), options.out.path(), options)
     :render(file, options) => render_to_file(file.path(), options.out.path(), options)

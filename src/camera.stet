@@ -17,7 +17,9 @@ pub type Camera { origin: Vec3, axes: Axes, width: F32, height: F32 }
 pub fn Camera.framing(box: Bounds, azimuth: F32, width: Size, height: Size) -> Camera {
   axes = Bearing { azimuth, elevation: tilt_degrees }.axes()
   half_width = half_height * F32(width) / F32(height)
-  var distance = F32(1)
+
+  // The camera stays outside the box, and below it so that the cloud is clear of the horizon.
+  var distance = max(1, 0.55 * box.size().y / axes.forward.y)
   for corner in box.corners() {
     offset = axes.measure(corner - box.center())
     needed = max(offset.x.abs() / half_width, offset.y.abs() / half_height) / overscan

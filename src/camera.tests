@@ -15,3 +15,8 @@ test "the first pixel is at the top left" {
 test "a narrow picture is taken from further away" {
   expect Camera.framing(box, 0, 100, 400).origin.z > 2 * Camera.framing(box, 0, 400, 100).origin.z
 }
+
+test "even a tall cloud is wholly above the horizon" {
+  tall = Bounds { ..box, high: vec3(0.2, 1, 0.2) }
+  expect Camera.framing(tall, 0, 400, 100).origin.y < tall.low.y
+}

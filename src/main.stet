@@ -23,8 +23,8 @@ const render_steps = 256
 // Sculpts a cloud, fits it into small hash grids, and renders it at sunset.
 type Command =
   | fit(description: cli.File, Fit)  // fit a model to a description, and report its error
-  // print the density at a point
   | render(model: cli.File, Render)  // render a model to a PNG file
+  // print the density at a point
   | density(model: cli.File, x: Coordinate, y: Coordinate, z: Coordinate)
 
 data Fit {

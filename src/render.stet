@@ -1,7 +1,6 @@
 // Renders a model by ray marching.
 //
 // Each pixel depends only on the scene and its own position, so threads can't affect the picture.
-import arrays
 import shading { Rgb, Vec3, black, fract }
 import ./bounds { Bounds }
 import ./camera { Camera }
@@ -132,6 +131,8 @@ fn grain_at(column: Int, row: Int) -> F32 {
 
 // Rolls the highlights off as film does, and dithers the result to bytes.
 fn develop(light: Rgb, grain: F32) -> [u8; 3] {
-  color = light.map(level => 1 - (-1.3 * level).exp()).to_srgb()
-  arrays.map([color.r, color.g, color.b], level => u8((level * 255 + grain).to_int_clamped(0, 255)))
+  levels = light.map(level => 1 - (-1.3 * level).exp()).to_srgb().map(level => level * 255 + grain)
+  [to_byte(levels.r), to_byte(levels.g), to_byte(levels.b)]
 }
+
+fn to_byte(level: F32) -> u8 { u8(level.to_int_clamped(0, 255)) }

@@ -11,3 +11,16 @@
 4. A model renders the same picture on any number of threads.
 5. The error that `fit` reports is measured on points that it never trained on.
 6. A failed or interrupted command never costs me my description, or the model or picture that I had.
+
+## Other rules
+- The exit code is 1 for a mistake in a description or a damaged model, and 2 for a wrong option or a file that can't be read or written.
+- An existing output file is replaced without asking, unless it's the command's own input.
+- Coordinates are from -10,000 to 10,000, radii from 0.01 to 10,000, and a shape's seed from 0 to 1,000,000, so that 32-bit floats can hold them. A wisp's ends are at least 0.01 apart.
+- A description needs a puff or a wisp that reaches above its floor, and has at most one floor, which applies wherever it's written.
+- A shape's details depend on its own line alone, so moving it changes them, and editing another line doesn't.
+- Overlapping shapes thicken each other, up to a density of 1. A wisp has a quarter of a puff's density.
+- The same description, options and `--seed` give the same model.
+- The density outside a model's box is 0.
+- Details smaller than about 1/200 of the cloud's longest side are lost, so small shapes that are far apart fit poorly.
+- The sun stays where it is when `--view` turns the camera. Above a few degrees of elevation, the sunset fades into daylight.
+- Pictures are uncompressed PNG files, of three bytes a pixel.

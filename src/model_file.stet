@@ -44,7 +44,7 @@ pub fn encode(model: Model) -> List<u8> {
 
 pub fn decode(file: [u8]) -> Model fails Refusal {
   claim never panics
-  claim if succeeds { is_intact(file) and holds(file, result) }
+  claim if succeeds { is_intact(file) and holds(file, result) and is_sound(result) }
 
   floats = unpack(file)
   bounds = Bounds {
@@ -75,6 +75,8 @@ fn pack(floats: [F32]) -> List<u8> {
   var file = copy signature.bytes
   for done, float in floats {
     invariant file.size == 8 + 4 * done and file.starts_with(signature)
+
+    // Appending a float leaves the earlier ones readable.
     invariant every at in 0..done { identical(float_in(file, at), floats[at]) }
 
     file.put_le32(float.bits())
@@ -107,6 +109,12 @@ spec fn is_intact(file: [u8]) -> Bool {
     and file.load_le32(file.size - 4) == crc.crc32_of(0, file[..file.size - 4])
 }
 
+spec fn is_sound(model: Model) -> Bool {
+  model.bounds.has_volume()
+    and every entry in model.tables { entry.is_finite() }
+    and every weight in model.weights { weight.is_finite() }
+}
+
 spec fn float_in(file: [u8], at: Int) -> F32 { F32.from_bits(file.le32(8 + 4 * at) else 0) }
 
 spec fn holds(file: [u8], model: Model) -> Bool {
@@ -122,7 +130,7 @@ fn reloaded(file: [u8]) -> Model? {
 
 // A model comes back bit for bit, if its numbers are finite and its box has some volume.
 pub proof fn a_saved_model_reloads(model: Model) {
-  require is_possible(model)
+  require is_sound(model)
 
   claim reloaded(encode(model)) is some(back) and identical(back, model)
 }

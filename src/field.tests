@@ -26,6 +26,12 @@ test "a wisp follows its bend" {
   expect field.density(vec3(0, 1, 0)).is_near(wisp_density, 1e-6)
 }
 
+test "a sloping wisp follows its bend" {
+  field = field_of("wisp from 0 0 0 to 4 3 0 bend 0 1 0 radius 0.3 rough 0")
+  expect field.density(each(vec3(1, 1.5, 0), vec3(2, 2.5, 0), vec3(3, 3, 0))).is_near(0.25, 1e-6)
+  expect field.density(each(vec3(2, 1.5, 0), vec3(2, 3.2, 0))) == 0
+}
+
 test "nothing is left below the floor" {
   field = field_of("puff at 0 0 0 radius 2\nfloor at -0.5")
   expect field.density(origin) == 1 and field.density(vec3(0, -0.5, 0)) == 0

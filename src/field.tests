@@ -32,6 +32,119 @@ test "a sloping wisp follows its bend" {
   expect field.density(each(vec3(2, 1.5, 0), vec3(2, 3.2, 0))) == 0
 }
 
+// A wisp as the artist means it. Its bend is `push` times its length, plus `aside` at right angles.
+type Wisp { from: Vec3, axis: Vec3, push: F32, aside: Vec3, radius: F32, rough: F32 }
+
+// Any slope, and any direction of bend, often purely along the wisp or exactly at the limit.
+fn random_wisp(edit rng: random.Rng) -> Wisp {
+  axis = random_direction(edit rng) * F32(1 + 4 * rng.float())
+  Wisp {
+    from: random_direction(edit rng) * 3,
+    axis,
+    push: F32(rng.between(-5, 5)) / 20,
+    aside: axis.cross(random_direction(edit rng)) * F32(rng.below(5)).powi(2) / 10,
+    radius: F32(0.1 + 0.4 * rng.float()),
+    rough: F32(rng.below(3)) / 2,
+  }
+}
+
+fn random_direction(edit rng: random.Rng) -> Vec3 {
+  origin.map(_ => F32(rng.normal())).normalize_or_zero()
+}
+
+fn Wisp.bend(self) -> Vec3 { @axis * @push + @aside }
+
+fn Wisp.unbent(self) -> Wisp { Wisp { ..self, push: 0, aside: origin } }
+
+// The parabola through both ends and the bent middle, as `t` goes from 0 to 1.
+fn Wisp.core(self, t: F32) -> Vec3 { @from + @axis * t + @bend() * (1 - (2 * t - 1).powi(2)) }
+
+fn Wisp.field(self) -> Field {
+  ends = "from {words_of(@from)} to {words_of(@from + @axis)}"
+  field_of("wisp {ends} bend {words_of(@bend())} radius {@radius} rough {@rough}")
+}
+
+fn words_of(v: Vec3) -> Text { "{v.x} {v.y} {v.z}" }
+
+test "all along its core, a wisp is as dense and as frayed as an unbent one" (seed: u32) {
+  var rng = random.new(seed)
+  for _ in 0..20 {
+    wisp = random_wisp(edit rng)
+    (bent, unbent) = (wisp.field(), wisp.unbent().field())
+    for step in 1..40 {
+      t = F32(step) / 40
+      expect bent.density(wisp.core(t)).is_near(unbent.density(wisp.unbent().core(t)), 0.001)
+    }
+
+    if wisp.rough == 0 { expect bent.density(wisp.core(0.5)).is_near(0.25, 1e-6) }
+  }
+}
+
+test "a wisp is refused just when its core would pass one of its ends" (seed: u32) {
+  var rng = random.new(seed)
+  for _ in 0..20 {
+    wisp = Wisp { ..random_wisp(edit rng), push: F32(rng.between(-60, 60)) / 100 }
+    progress = List.filled_by(99, step => {
+      (wisp.core(F32(step + 1) / 100) - wisp.from).dot(wisp.axis) / wisp.axis.length_squared()
+    })
+
+    if progress.all(share => 0 <= share <= 1) {
+      expect wisp.field() succeeds
+    } else {
+      expect wisp.field() fails description.Mistake.on_line(1, _)
+    }
+  }
+}
+
+// A core with nothing around it would be lost in the fit.
+test "a wisp is at least half as thick as one that's bent as far at right angles" (seed: u32) {
+  var rng = random.new(seed)
+  for _ in 0..20 {
+    wisp = Wisp { ..random_wisp(edit rng), radius: 0.01, rough: 0 }
+    field = wisp.field()
+
+    // A bend at right angles shears a wisp, which thins its steepest parts by this much.
+    thinning = wisp.axis.length() / wisp.axis.length().hypot(4 * wisp.bend().length())
+    for step in 1..20 {
+      t = F32(step) / 20
+      heading = wisp.core(t + 0.01) - wisp.core(t - 0.01)
+      sideways = heading.cross(random_direction(edit rng)).normalize_or_zero()
+      thickness = wisp.radius * (4 * t * (1 - t)).sqrt() * thinning
+      expect field.density(wisp.core(t) + sideways * thickness / 2) > 0
+    }
+  }
+}
+
+test "a wisp stays within its radius of its core, and the box cuts none of it off" (seed: u32) {
+  var rng = random.new(seed)
+  for _ in 0..10 {
+    wisp = Wisp { ..random_wisp(edit rng), rough: 0 }
+    field = wisp.field()
+    :wisp(streak) = field.parts[0].shape.form else panic("it's a wisp")
+    core = List.filled_by(201, step => wisp.core(F32(step) / 200))
+    for center in core {
+      point = center + random_direction(edit rng) * wisp.radius * F32(2 * rng.float())
+      if streak_cover(streak, 0, 0, point) == 0 { continue }
+      expect field.bounds.has(point) and field.parts[0].reach.has(point)
+      expect core.any(near => (point - near).length() <= 1.05 * wisp.radius)
+    }
+  }
+}
+
+test "a bend at right angles slides each slice of a wisp aside, unchanged" (seed: u32) {
+  var rng = random.new(seed)
+  for _ in 0..20 {
+    wisp = Wisp { ..random_wisp(edit rng), push: 0 }
+    (bent, unbent) = (wisp.field(), wisp.unbent().field())
+    for step in 1..20 {
+      t = F32(step) / 20
+      offset = wisp.axis.normalize_or_zero().cross(random_direction(edit rng)) * wisp.radius
+      expected = unbent.density(wisp.unbent().core(t) + offset)
+      expect bent.density(wisp.core(t) + offset).is_near(expected, 0.001)
+    }
+  }
+}
+
 test "nothing is left below the floor" {
   field = field_of("puff at 0 0 0 radius 2\nfloor at -0.5")
   expect field.density(origin) == 1 and field.density(vec3(0, -0.5, 0)) == 0

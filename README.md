@@ -38,6 +38,8 @@ From the default view, x is to the right, y is up and z is towards you. The unit
 
 Any shape may also have a `density` from 0 to 1 (1 by default; for a hollow, how much it removes), a `rough` from 0 to 1 (0.6), and a whole-number `seed` that gives it other details.
 
+A wisp's core arches from one end to the other, through the ends' midpoint plus the bend. A bend may point in any direction, but its part along the line between the ends can be at most a quarter of that line's length. More would carry the wisp back past one of its ends, so `fit` refuses the line. For example, a wisp `from 0 0 0 to 4 0 0` takes `bend 1 3 0`, but not `bend 1.1 0 0`.
+
 ## How it works
 
 Eight grids, from 11 to 229 cells along the cloud's longest side, each hash their corners into a table of 8,192 slots of four features. The 32 interpolated features feed a network with 32 hidden units. Adam trains both, from hand-derived gradients. The renderer marches the model itself, and takes its shadows from a grid that it casts once for each light. The model's file format is at the top of src/model_file.stet.

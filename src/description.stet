@@ -10,6 +10,13 @@ pub data Ball { center: Vec3, radii: Vec3 }
 
 // A streak whose middle is pushed aside by `bend`.
 pub data Streak { from: Vec3, to: Vec3, bend: Vec3, radius: F32 }
+  where not passes_an_end(to - from, bend)
+
+// Whether a bend would carry a streak's core back past one of its ends, which it does if it pushes
+// the middle along the axis by over a quarter of the length. The extra 0.1% allows for rounding.
+fn passes_an_end(axis: Vec3, bend: Vec3) -> Bool {
+  4 * bend.dot(axis).abs() > 1.001 * axis.length_squared()
+}
 
 pub type Form = puff(Ball) | hollow(Ball) | wisp(Streak)
 
@@ -113,7 +120,12 @@ fn Clauses.streak(edit self) -> Streak {
   }
 
   radius = @number("radius", min_radius, max_coordinate) else fail missing("radius")
-  Streak { from, to, bend: @point("bend") else Vec3.zero(), radius }
+  bend = @point("bend") else Vec3.zero()
+  if passes_an_end(to - from, bend) {
+    fail BadLine { problem: "`bend` can push a wisp along its length by at most a quarter of it" }
+  }
+
+  Streak { from, to, bend, radius }
 }
 
 fn Clauses.seed(edit self) -> u32 {

@@ -48,6 +48,25 @@ test "a mistake is reported with its line" {
   expect mistake_in("floor at 0\n{line}") == "line 2: {problem}"
 }
 
+test "a bend may push a wisp along by a quarter of its length, and no further" {
+  at_limit = each(
+    "from 0 0 0 to 4 0 0 bend 1 9 0",
+    "from 0 0 0 to 4 3 0 bend -1 -0.75 0",
+    "from 100.3 0 0 to 100.7 0 0 bend 0.1 0 0",
+    "from 0.3 0 0 to 0.7 0 0 bend 0.1 0 0",
+  )
+  expect mistake_in("wisp {at_limit} radius 1") == "none"
+
+  too_far = each(
+    "from 0 0 0 to 4 0 0 bend 1.01 0 0",
+    "from 0 0 0 to 4 3 0 bend 0 -2.1 0",
+    "from 0 0 0 to 2 1 0 bend 3 1 1",
+    "from 0 0 0 to 0.01 0 0 bend 10000 0 0",
+  )
+  expect mistake_in("# A comment.\nwisp {too_far} radius 1")
+    == "line 2: `bend` can push a wisp along its length by at most a quarter of it"
+}
+
 test "a description needs text, and something to see" {
   expect parse([0xff]) fails :not_text
   expect parse(each("", "# nothing", "hollow at 0 0 0 radius 1")) fails :no_cloud

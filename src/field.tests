@@ -163,7 +163,7 @@ test "a shape's detail changes with its seed, and not with other lines" {
 // If a box were too small, the shape would be sliced off flat there.
 test "no shape reaches outside its box" (seed: u32) {
   field =
-    field_of("puff at 0 0 0 radius 1 2 1 rough 1\nwisp from 0 0 0 to 2 1 0 bend 3 1 1 radius 0.5")
+    field_of("puff at 0 0 0 radius 1 2 1 rough 1\nwisp from 0 0 0 to 2 1 0 bend -1 3 1 radius 0.5")
   var rng = random.new(seed)
   for part in field.parts {
     for _ in 0..200 {
@@ -185,7 +185,7 @@ test "densities are from 0 to 1, even for the most extreme shapes" (seed: u32) {
       "puff at 10000 10000 10000 radius 0.01 rough 1",
       "puff at 0 0 0 radius 10000 0.01 0.01",
       "wisp from -10000 0 0 to 10000 0 0 radius 0.01",
-      "wisp from 0 0 0 to 0.01 0 0 bend 10000 0 0 radius 10000",
+      "wisp from 0 0 0 to 0.01 0 0 bend 0.0025 10000 0 radius 10000",
     )
   )
   var rng = random.new(seed)

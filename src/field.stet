@@ -86,8 +86,7 @@ fn ball_cover(ball: Ball, rough: F32, seed: u32, point: Vec3) -> F32 {
 // A wisp tapers to both ends, and is frayed into strands that run along it.
 fn streak_cover(streak: Streak, rough: F32, seed: u32, point: Vec3) -> F32 {
   axis = streak.to - streak.from
-  along = (point - streak.from).dot(axis) / axis.length_squared()
-  if along <= 0 or along >= 1 { return 0 }
+  along = slice_through(axis, streak.bend, point - streak.from) else return 0
   arch = 4 * along * (1 - along)
   across = (point - streak.from - axis * along - streak.bend * arch) / streak.radius
   depth = arch.sqrt() - across.length()
@@ -96,6 +95,35 @@ fn streak_cover(streak: Streak, rough: F32, seed: u32, point: Vec3) -> F32 {
   at = across * 3.2 + axis * (along * 0.3 / streak.radius)
   strands = 0.75 * noise.smooth(at, seed) + 0.25 * noise.smooth(at * 2.3, seed +% 1)
   smoothstep(0, 0.7, depth) * mix(1, smoothstep(0.5, 0.8, strands), min(2 * rough, 1))
+}
+
+// A wisp is a stack of parallel slices, each centered on its core, which is at
+// `axis * t + bend * 4 * t * (1 - t)` as t goes from 0 to 1. Returns the t of the slice that holds
+// the point at `offset` from the wisp's start, or none if that's beyond an end.
+fn slice_through(axis: Vec3, bend: Vec3, offset: Vec3) -> F32? {
+  // With no bend, or one at right angles, the slices face along the axis and are evenly spaced.
+  if axis.dot(bend) == 0 {
+    return between_ends(offset.dot(axis) / axis.length_squared())
+  }
+
+  // The core sets out along axis + turn, and arrives along axis - turn. The slices face between the
+  // two, since the wisp would be paper thin wherever its core met them edge on.
+  turn = bend * 4
+  facing = axis - turn * (axis.dot(turn) / (axis.length_squared() + turn.length_squared()))
+
+  // In that direction, the core has covered t + lead * t * (1 - t) of the span between its ends.
+  // Streak's limit on the bend keeps that rising, so only one slice holds the point.
+  span = axis.dot(facing)
+  lead = turn.dot(facing) / span
+  covered = try between_ends(offset.dot(facing) / span)
+
+  // This form of the quadratic's root stays accurate as lead nears 0.
+  between_ends(2 * covered / (1 + lead + ((1 + lead) * (1 + lead) - 4 * lead * covered).sqrt()))
+}
+
+// This also rules out the NaN or infinity that rounding can give at a wisp's very tip.
+fn between_ends(share: F32) -> F32? {
+  if 0 < share < 1 { share } else { none }
 }
 
 fn reach_of(shape: Shape) -> Bounds {

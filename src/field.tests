@@ -96,6 +96,15 @@ test "a wisp is refused just when its core would pass one of its ends" (seed: u3
   }
 }
 
+test "rounding spoils no density at the tips of a wisp that's bent to the limit" {
+  field = field_of("wisp from 0 0 0 to 4 0 0 bend {each(-1.0009, -1, 1, 1.0009)} 0 0 radius 1")
+  for power in 10..80 {
+    gap = F32(0.5).powi(power)
+    expect 0 <= field.density(vec3(gap, 0, 0)) < 0.1
+    expect 0 <= field.density(vec3(4 - gap, 0, 0)) < 0.1
+  }
+}
+
 // A core with nothing around it would be lost in the fit.
 test "a wisp is at least half as thick as one that's bent as far at right angles" (seed: u32) {
   var rng = random.new(seed)
@@ -186,6 +195,7 @@ test "densities are from 0 to 1, even for the most extreme shapes" (seed: u32) {
       "puff at 0 0 0 radius 10000 0.01 0.01",
       "wisp from -10000 0 0 to 10000 0 0 radius 0.01",
       "wisp from 0 0 0 to 0.01 0 0 bend 0.0025 10000 0 radius 10000",
+      "wisp from 0 0 0 to 0.01 0.01 0 bend -10000 10000 10000 radius 10000",
     )
   )
   var rng = random.new(seed)

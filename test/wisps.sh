@@ -4,7 +4,7 @@ set -eu
 
 fit() {
   echo "$1" > wisp.cloud
-  "$PROGRAM" fit wisp.cloud -o wisp.model > report
+  "$PROGRAM" fit wisp.cloud -o wisp.model --samples 1000000 > report
   grep -q 'never trained on' report
 }
 
@@ -26,3 +26,9 @@ expect_density 0 2 3.2 0
 fit 'wisp from 0 0 0 to 4 0 0 bend 0.5 0.5 0 radius 0.3 rough 0'
 expect_density 0.25 2.5 0.5 0
 expect_density 0 2.5 -0.1 0
+
+# At the limit, the core arrives at right angles to the line between the ends. Its tip still shows.
+fit 'wisp from 0 0 0 to 4 0 0 bend 1 3 0 radius 0.3 rough 0'
+expect_density 0.25 3 3 0
+expect_density 0.25 3.75 2.25 0
+expect_density 0.155 3.99 0.57 0

@@ -3,6 +3,7 @@
 ## Open questions
 - The spec doesn't say how good a fit has to be. `fit` reports its error and always saves the model, however poor.
 - "Damaged" is taken to mean damaged by accident. Someone who edits a model and its checksum to match gets a different cloud.
+- Rule 7 is taken to be about the field. The fit can still lose a wisp that's thinner than its finest detail, with no warning. A bend that's many times a wisp's length makes its two legs that thin, which was left because wisps bent at right angles have to keep their shapes.
 
 ## Rules that must always hold
 1. The hand-derived gradients agree with finite differences, even where corners collide in a table.
@@ -11,6 +12,8 @@
 4. A model renders the same picture on any number of threads.
 5. The error that `fit` reports is measured on points that it never trained on.
 6. A failed or interrupted command never costs me my description, or the model or picture that I had.
+7. Every wisp that's accepted runs unbroken between its ends, through its bent middle, unless its own roughness, a hollow or the floor removes part of it.
+8. No part of a bent wisp is cut off by the model's box.
 
 ## Other rules
 - The exit code is 1 for a mistake in a description or a damaged model, and 2 for a wrong option or a file that can't be read or written.
@@ -19,6 +22,8 @@
 - A description needs a puff or a wisp that reaches above its floor, and has at most one floor, which applies wherever it's written.
 - A shape's details depend on its own line alone, so moving it changes them, and editing another line doesn't.
 - Overlapping shapes thicken each other, up to a density of 1. A wisp has a quarter of a puff's density.
+- A wisp's core is a parabola, so at a quarter and at three quarters of the way it's pushed by three quarters of the bend. Along its core, a bent wisp is as dense, tapered and frayed as an unbent one.
+- The limit on a bend has 0.1% of slack, so that rounding doesn't refuse one that's exactly at it.
 - The same description, options and `--seed` give the same model.
 - The density outside a model's box is 0.
 - Details smaller than about 1/200 of the cloud's longest side are lost, so small shapes that are far apart fit poorly.

@@ -12,8 +12,8 @@ Describe a cloud as puffs, hollows and wisps, fit it once into a 1 MiB model, an
 
     Fitted 4,000,000 samples in 4 passes.
     Error in density (0 to 1) on 100,000 points each, never trained on:
-      whole box    rms 0.0185  worst 0.6098  (a constant guess has rms 0.3515)
-      near shapes  rms 0.0299  worst 0.6505  (a constant guess has rms 0.4825)
+      whole box    rms 0.0186  worst 0.7020  (a constant guess has rms 0.3515)
+      near shapes  rms 0.0299  worst 0.6856  (a constant guess has rms 0.4825)
 
 More `--samples` give smoother wisps and fewer stray specks. `render` also takes `--width`, `--height`, `--view`, `--thickness` and `--exposure`, and each command has `--help`. Every core is used, unless `STET_CORES` gives a number of threads.
 
@@ -57,6 +57,7 @@ Eight grids, from 11 to 229 cells along the cloud's longest side, each hash thei
 - The gradients agree with finite differences of a separate F64 model, for every weight and every table entry that a batch reaches, including colliding ones.
 - Models, reports and pictures are the same, byte for byte, on 1, 2, 3 and 7 threads.
 - A kill, a power cut or a failing disk during `render` leaves the old picture or the new one.
-- The description language, the field, the quality of the fit, the lighting and the PNG files.
+- A bent wisp has an unbent one's density all along its core, and its box holds all of it. This is tried on random slopes and bends, up to the limit.
+- The description language, the rest of the field, the quality of the fit, the lighting and the PNG files.
 
 Indexes and conversions that aren't proved safe are checked at run time.

@@ -3,6 +3,7 @@
 // Each level is a grid whose corners are hashed into that level's table. A point's features at a
 // level are those of its cell's eight corners, blended by how near it is to each.
 import shading { Vec3 }
+import ./bundle { Bundle }
 
 pub const level_count = 8
 pub const slots_per_level = 1 << 13
@@ -129,5 +130,86 @@ pub simd fn scatter(level: Level, points: [Vec3], d_features: [Features], edit d
         for k in 0..features_per_slot { d_table[at + k] = sums[k] }
       }
     }
+  }
+}
+
+// One level's features for a bundle, point by point.
+pub type LevelFeatures = [F32; bundle.lanes * features_per_slot]
+
+// Where in a table a slot's features start.
+type Offset = u32 where it <= table_size - features_per_slot
+
+// The corners of a bundle's cells, indexed by corner and then by point.
+type Cells { offsets: [[Offset; 16]; 8], weights: [bundle.Row; 8] }
+
+inline fn cells_around(points: Bundle, resolution: F32) -> Cells {
+  (x_hashes, x_weights) = walls_around(points.x, resolution, 1)
+  (y_hashes, y_weights) = walls_around(points.y, resolution, y_factor)
+  (z_hashes, z_weights) = walls_around(points.z, resolution, z_factor)
+  var offsets: [[Offset; 16]; 8] = [[0; 16]; 8], weights = [[F32(0); 16]; 8]
+  for corner in 0..8 {
+    (i, j, k) = (corner & 1, (corner >> 1) & 1, corner >> 2)
+    for lane in 0..16 {
+      hash = x_hashes[i][lane] ^ y_hashes[j][lane] ^ z_hashes[k][lane]
+      offsets[corner][lane] = hash & (table_size - features_per_slot)
+      weights[corner][lane] = x_weights[i][lane] * y_weights[j][lane] * z_weights[k][lane]
+    }
+  }
+
+  Cells { offsets, weights }
+}
+
+// Along one axis, returns the hashes and the weights of each cell's lower and upper walls. The
+// hashes come multiplied by the size of a slot.
+inline fn walls_around(
+  coordinates: bundle.Row,
+  resolution: F32,
+  factor: u32,
+) -> ([[u32; 16]; 2], [bundle.Row; 2]) {
+  var hashes = [[u32(0); 16]; 2], weights = [[F32(0); 16]; 2]
+  for lane in 0..16 {
+    position = coordinates[lane] * resolution
+    lower = position.floor()
+    hashes[0][lane] = u32.wrap(i32(lower)) *% (factor *% features_per_slot)
+    hashes[1][lane] = hashes[0][lane] +% (factor *% features_per_slot)
+    weights[1][lane] = position - lower
+    weights[0][lane] = 1 - weights[1][lane]
+  }
+
+  (hashes, weights)
+}
+
+pub inline fn encode_bundle(tables: [F32], points: Bundle, edit levels: [LevelFeatures]) {
+  require tables.size == tables_size, levels.size == level_count
+
+  // A `for` would be unrolled, into more code than the processor keeps decoded.
+  var level = 0
+  while level < level_count {
+    encode_level(level, tables.chunk(level, table_size), points, edit levels[level])
+    level += 1
+  }
+}
+
+pub inline fn encode_level(level: Level, table: [F32], points: Bundle, edit out: LevelFeatures) {
+  require table.size == table_size
+
+  cells = cells_around(points, resolutions[level])
+
+  // A vector holds the features of four points.
+  for quarter in 0..4 {
+    var blended = [F32(0); 16]
+    for corner in 0..8 {
+      var slots = [F32(0); 16]
+      for point in 0..4 {
+        at = Int(cells.offsets[corner][4 * quarter + point])
+        for k in 0..4 { slots[4 * point + k] = table[at + k] }
+      }
+
+      for k in 0..16 {
+        blended[k] = slots[k].mul_add(cells.weights[corner][4 * quarter + k / 4], blended[k])
+      }
+    }
+
+    for k in 0..16 { out[16 * quarter + k] = blended[k] }
   }
 }

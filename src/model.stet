@@ -1,7 +1,9 @@
 // A fitted cloud: its box, its hash tables and its network.
 import random
 import shading { Vec3 }
+import cpu/simd512
 import ./bounds { Bounds }
+import ./bundle { Bundle, Row, lanes }
 import ./grid
 import ./network
 
@@ -26,23 +28,41 @@ pub fn Model.untrained(bounds: Bounds, edit rng: random.Rng) -> Model {
 
 // Returns the density at a point in world coordinates.
 pub fn Model.density(self, point: Vec3) -> F32 {
-  claim 0 <= result <= 1
+  tested claim 0 <= result <= 1
 
   if not @bounds.has(point) { return 0 }
-  to_density(@outputs([@bounds.to_local(point)])[0])
+  @local_densities([@bounds.to_local(point)])[0]
 }
 
 // Returns the densities at points of the box, in local coordinates.
 pub fn Model.local_densities(self, points: [Vec3]) -> List<F32> {
-  claim every density in result { 0 <= density <= 1 }
+  tested claim every density in result { 0 <= density <= 1 }
 
-  @outputs(points).map(to_density)
+  var densities = List<F32>(), scratch = Scratch {}
+  for group in points.chunks(lanes) {
+    densities.extend(@densities(Bundle.of(group), edit scratch)[..group.size])
+  }
+
+  densities
 }
 
-// One point's work is a long chain of dependent steps. Doing each stage for all the points lets
-// the processor overlap them.
-fn Model.outputs(self, points: [Vec3]) -> List<F32> {
-  network.outputs(@weights, grid.encode(@tables, points))
+// Room for a bundle's way through a model.
+pub type Scratch {
+  inputs: network.Inputs = [[0; 4 * lanes]; grid.level_count],
+  hidden: [network.Hidden; lanes] = [[0; network.hidden_count]; lanes],
+}
+
+pub fn Scratch.new() -> Scratch { Scratch {} }
+
+// Returns the densities at a bundle of points of the box, in local coordinates.
+pub simd fn Model.densities(self, points: Bundle, edit scratch: Scratch) -> Row {
+  tested claim every density in result { 0 <= density <= 1 }
+
+  simd512.enable()
+  grid.encode_bundle(@tables, points, edit scratch.inputs)
+
+  outputs = network.forward(@weights, scratch.inputs, edit scratch.hidden)
+  bundle.row(lane => to_density(outputs[lane]))
 }
 
 // The network's output is the square root of the density. That spends its precision on thin cloud,

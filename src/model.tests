@@ -1,5 +1,6 @@
 import shading { vec3 }
 import ./plain
+import ./untuned
 
 test "the tables total a megabyte" { expect grid.tables_size * 4 == 1 << 20 }
 
@@ -33,4 +34,13 @@ test "world coordinates are mapped into the box, and the air outside it is clear
 test "hitting the target gives the density" (level: u8) {
   density = F32(level) / 255
   expect to_density(target_for(density)).is_near(density, 1e-6)
+}
+
+test "densities are exactly the untuned version's" (seed: u8, count: u8) {
+  model = plain.random_model(seed)
+
+  // Rounding can leave a shadow's point just outside the box.
+  points =
+    plain.random_points(seed, count) + [vec3(0, 0, 0), vec3(1, 1, 1), vec3(-1e-7, 0.5, 1.001)]
+  expect model.local_densities(points) == points.map(point => untuned.density(model, point))
 }

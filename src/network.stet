@@ -1,6 +1,8 @@
 // The tiny neural network that turns a point's features into a density. It has one hidden layer of
 // rectified linear units, and one linear output.
-import ./grid { Features, feature_count }
+import cpu/simd512
+import ./bundle { Row, lanes }
+import ./grid { Features, LevelFeatures, feature_count }
 
 pub const hidden_count = 32
 
@@ -10,17 +12,77 @@ pub const output_weights_at = hidden_biases_at + hidden_count
 pub const output_bias_at = output_weights_at + hidden_count
 pub const weight_count = output_bias_at + 1
 
-type Hidden = [F32; hidden_count]
+pub type Hidden = [F32; hidden_count]
 
-pub simd fn outputs(weights: [F32], inputs: [Features]) -> List<F32> {
+// A bundle's features, level by level.
+pub type Inputs = [LevelFeatures; grid.level_count]
+
+// Returns a bundle's outputs, and sets each point's hidden units.
+pub simd fn forward(weights: [F32], inputs: Inputs, edit hidden: [Hidden; lanes]) -> Row {
   require weights.size == weight_count
 
-  var outputs = List.filled(inputs.size, F32(0))
-  for at, features in inputs {
-    outputs[at] = output(weights, hidden_layer(weights, features))
+  simd512.enable()
+
+  // Each unit sums its even features and its odd ones apart.
+  var start = [[F32(0); hidden_count]; 2]
+  for unit in 0..hidden_count { start[0][unit] = weights[hidden_biases_at + unit] }
+  for first in 0..lanes by 4 {
+    var sums = [start; 4]
+    for level in 0..grid.level_count {
+      for k in 0..4 {
+        row = (4 * level + k) * hidden_count
+        for point in 0..4 {
+          feature = inputs[level][4 * (first + point) + k]
+          for unit in 0..hidden_count {
+            sums[point][k % 2][unit] =
+              weights[row + unit].mul_add(feature, sums[point][k % 2][unit])
+          }
+        }
+      }
+    }
+
+    for point in 0..4 {
+      for unit in 0..hidden_count {
+        sum = sums[point][0][unit] + sums[point][1][unit]
+        hidden[first + point][unit] = if sum > 0 { sum } else { 0 }
+      }
+    }
   }
 
-  outputs
+  outputs_of(weights, hidden)
+}
+
+// Each point has eight partial sums, which are then added in pairs.
+inline fn outputs_of(weights: [F32], hidden: [Hidden; lanes]) -> Row {
+  require weights.size == weight_count
+
+  var eights = [[F32(0); lanes]; 8]
+  for group in 0..hidden_count / 8 {
+    factors = bundle.row(k => weights[output_weights_at + 8 * group + k % 8])
+    for pair in 0..8 {
+      var units = [F32(0); lanes]
+      for k in 0..8 { units[k] = hidden[2 * pair][8 * group + k] }
+      for k in 0..8 { units[8 + k] = hidden[2 * pair + 1][8 * group + k] }
+      for k in 0..lanes {
+        eights[pair][k] = factors[k].mul_add(units[k], eights[pair][k])
+      }
+    }
+  }
+
+  var fours = [[F32(0); lanes]; 4]
+  for k in 0..4 { fours[k] = fold(eights[2 * k], eights[2 * k + 1], 4) }
+  totals = fold(fold(fours[0], fours[1], 2), fold(fours[2], fours[3], 2), 1)
+  bundle.row(lane => totals[lane] + weights[output_bias_at])
+}
+
+// Halves two rows of runs, by adding the second `half` of each run to its first.
+inline fn fold(first: Row, second: Row, half: Int) -> Row {
+  var both = [F32(0); 2 * lanes]
+  for k in 0..lanes { both[k] = first[k] }
+  for k in 0..lanes { both[lanes + k] = second[k] }
+  lower = bundle.row(k => both[k / half * half + k])
+  upper = bundle.row(k => both[k / half * half + k + half])
+  bundle.row(k => lower[k] + upper[k])
 }
 
 inline fn hidden_layer(weights: [F32], features: Features) -> Hidden {

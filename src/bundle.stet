@@ -1,5 +1,7 @@
 // Sixteen points that are worked on side by side, one in each lane of a vector.
+import masks
 import shading { Vec3, vec3 }
+import cpu/filters
 
 pub const lanes = 16
 
@@ -14,12 +16,33 @@ pub inline fn row(at_lane: fn(Lane) -> F32) -> Row {
   values
 }
 
-pub inline fn load(values: [F32], at: Size) -> Row {
-  part = values[at..at + lanes]
-  row(lane => part[lane])
+pub inline fn counting_from(first: u32) -> [u32; lanes] {
+  var numbers = [first; lanes]
+  for lane in 0..lanes { numbers[lane] += u32(lane) }
+  numbers
 }
 
-pub inline fn store(edit values: [F32], at: Size, from: Row) {
+// Unlike `max` and `min`, these are one instruction. They turn a NaN into the limit.
+pub inline fn at_least(value: F32, limit: F32) -> F32 {
+  if value > limit { value } else { limit }
+}
+
+pub inline fn at_most(value: F32, limit: F32) -> F32 {
+  if value < limit { value } else { limit }
+}
+
+pub inline fn load<T: Plain>(values: [T], at: Size) -> [T; lanes] {
+  part = values[at..at + lanes]
+  var loaded = [part[0]; lanes]
+  for lane in 0..lanes { loaded[lane] = part[lane] }
+  loaded
+}
+
+pub inline fn gather(values: [F32], places: [u32; lanes]) -> Row {
+  row(lane => values[Int(places[lane])])
+}
+
+pub inline fn store<T: Plain>(edit values: [T], at: Size, from: [T; lanes]) {
   edit part = values[at..at + lanes]
   for lane in 0..lanes { part[lane] = from[lane] }
 }
@@ -37,4 +60,35 @@ pub inline fn Bundle.point(self, lane: Int) -> Vec3 { vec3(@x[lane], @y[lane], @
 
 pub inline fn Bundle.set(edit self, lane: Int, point: Vec3) {
   (@x[lane], @y[lane], @z[lane]) = (point.x, point.y, point.z)
+}
+
+// Any number of points, an axis at a time.
+pub data Points { x: [F32], y: [F32], z: [F32] } where y.size == x.size and z.size == x.size
+
+pub inline fn Points.size(self) -> Size { @x.size }
+
+pub inline fn Points.point(self, at: Int) -> Vec3 { vec3(@x[at], @y[at], @z[at]) }
+
+pub inline fn Points.bundle(self, at: Size) -> Bundle {
+  Bundle { x: load(@x, at), y: load(@y, at), z: load(@z, at) }
+}
+
+// A bit for each lane.
+pub type Mask = u16
+
+pub inline fn mask(is_set: fn(Lane) -> Bool) -> Mask { masks.bitmask_x16(lane => is_set(lane)) }
+
+pub inline fn choose(chosen: Mask, if_set: Row, otherwise: Row) -> Row {
+  row(lane => if (chosen >> lane) & 1 != 0 { if_set[lane] } else { otherwise[lane] })
+}
+
+// The first `count` lanes, or all of them if there are fewer.
+pub inline fn first_lanes(count: Size) -> Mask { u16((1 << min(count, lanes)) - 1) }
+
+// Moves the chosen lanes to the front, in order.
+pub inline fn pack<T: Plain>(values: [T; lanes], chosen: Mask) -> [T; lanes] {
+  sources = filters.compress_indexes<lanes>(chosen)
+  var packed = values
+  for lane in 0..lanes { packed[lane] = values[Int(sources[lane] % lanes)] }
+  packed
 }

@@ -1,6 +1,12 @@
 // The detailed density field that a description stands for, in world coordinates.
+part sweep
+
+import hint
 import shading { Vec3, mix, smoothstep, vec3 }
+import cpu/simd
+import cpu/simd512
 import ./bounds { Bounds }
+import ./bundle { Bundle, Points, lanes }
 import ./description { Ball, Description, Shape, Streak }
 import ./noise
 
@@ -38,7 +44,8 @@ pub fn Field.shape_boxes(self) -> List<Bounds> {
   @parts.filter_map(part => part.reach.intersection(@bounds))
 }
 
-// Shapes are applied in order, so a hollow only carves what came before it.
+// Shapes are applied in order, so a hollow only carves what came before it. This is the field's
+// definition, and `local_densities` is the fast way to get the same numbers.
 pub fn Field.density(self, point: Vec3) -> F32 {
   var density = F32(0)
   for part in @parts {
@@ -57,15 +64,18 @@ pub fn Field.density(self, point: Vec3) -> F32 {
 
   floor = @floor else return density
   if density == 0 { return 0 }
+  density * @above_floor(floor, point)
+}
 
-  // The base is nearly flat, with a slight ripple.
+// Returns how much of a density the floor leaves. The base is nearly flat, with a slight ripple.
+inline fn Field.above_floor(self, floor: F32, point: Vec3) -> F32 {
   local = @bounds.to_local(point)
   height = (point.y - floor) / @bounds.size().max_abs_component()
-  density * smoothstep(0, 0.02, height - 0.02 * noise.smooth(local * 14, 0))
+  smoothstep(0, 0.02, height - 0.02 * noise.smooth(local * 14, 0))
 }
 
 // Overlapping shapes thicken each other, but never past 1.
-fn blend(a: F32, b: F32) -> F32 { 1 - (1 - a) * (1 - b) }
+inline fn blend(a: F32, b: F32) -> F32 { 1 - (1 - a) * (1 - b) }
 
 // Returns how far inside a billowing ball the point is, from 0 outside to 1 under its skin.
 fn ball_cover(ball: Ball, rough: F32, seed: u32, point: Vec3) -> F32 {

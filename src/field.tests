@@ -204,3 +204,37 @@ test "densities are from 0 to 1, even for the most extreme shapes" (seed: u32) {
     expect 0 <= field.density(point) <= 1
   }
 }
+
+// Overlapping shapes of every kind, at any scale and distance, with hollows anywhere among them.
+fn random_description(edit rng: random.Rng) -> Text {
+  size = F32(rng.choice([0.04, 1, 1, 500]) else 1)
+  center = random_direction(edit rng) * F32(rng.choice([0, 7000]) else 0)
+  var text = "puff at {words_of(center)} radius {size}\n"
+  if rng.chance(0.5) { text.add("floor at {center.y - size * F32(rng.float())}\n") }
+  for _ in 0..rng.below(25) {
+    at = center + random_direction(edit rng) * size * F32(1.5 * rng.float())
+    radii = origin.map(_ => size * F32(0.25 + rng.float()))
+    text.add(match rng.below(5) {
+      0 => "hollow at {words_of(at)} radius {words_of(radii)}"
+      1 => "wisp from {words_of(at)} to {words_of(at + radii * 2)} radius {radii.x}"
+      else => "puff at {words_of(at)} radius {words_of(radii)}"
+    })
+
+    density = rng.choice([1, 1, 1, 0, 0.01, 0.7]) else 1
+    text.add(" density {density} rough {rng.choice([0, 0.05, 0.6, 1]) else 0}\n")
+  }
+
+  text
+}
+
+test "a sweep gives exactly the density of each point alone" (seed: u32, count: u8) {
+  var rng = random.new(seed)
+  source = random_description(edit rng)
+  field = field_of(source)
+  box = field.bounds.local()
+  points = box.corners()
+    + List.filled_by(4 * Int(count), _ => box.high.map(side => side * F32(rng.float())))
+  (x, y, z) = (points.map(it => it.x), points.map(it => it.y), points.map(it => it.z))
+  expect field.local_densities(Points { x, y, z })
+    == points.map(point => field.density(field.bounds.to_world(point)))
+}

@@ -1,6 +1,8 @@
 // The two kinds of noise that give a cloud its detail. Each has features about 1 apart, and works
 // on all of a point's neighboring cells at once, one in each vector lane.
 import shading { Vec3 }
+import cpu/simd512
+import ./bundle { Bundle, Row, lanes }
 
 // The offsets, along one axis, of a cell and its 26 neighbors. The five spare lanes repeat cells.
 fn neighbor_offsets(stride: Int) -> [F32; 32] {
@@ -12,6 +14,9 @@ fn neighbor_offsets(stride: Int) -> [F32; 32] {
 const neighbor_x = neighbor_offsets(1)
 const neighbor_y = neighbor_offsets(3)
 const neighbor_z = neighbor_offsets(9)
+
+const neighbor_sums: List<u32> =
+  List.filled_by(27, k => weighted_sum(i32(neighbor_x[k]), i32(neighbor_y[k]), i32(neighbor_z[k])))
 
 // Scatters one dot in each cell, and returns the squared distance to the nearest, up to 1. Its
 // contours are round heads with sharp creases between them, like a cauliflower's.
@@ -33,6 +38,37 @@ pub simd fn cells(point: Vec3, seed: u32) -> F32 {
   F32.from_bits(nearest)
 }
 
+// Gives what `cells` does for each of a bundle's points.
+pub simd fn bundle_cells(points: Bundle, seed: u32) -> Row {
+  simd512.enable()
+  inside_x = bundle.row(lane => points.x[lane] - points.x[lane].floor())
+  inside_y = bundle.row(lane => points.y[lane] - points.y[lane].floor())
+  inside_z = bundle.row(lane => points.z[lane] - points.z[lane].floor())
+  var sums = [u32(0); lanes], nearest = [F32(1); lanes]
+  for lane in 0..lanes {
+    cell = points.point(lane).map(F32.floor)
+    sums[lane] = weighted_sum(i32(cell.x), i32(cell.y), i32(cell.z))
+  }
+
+  for k in 0..27 {
+    for lane in 0..lanes {
+      dot = scramble(sums[lane] +% neighbor_sums[k], seed)
+      dx = plus_fraction(neighbor_x[k], dot, 0) - inside_x[lane]
+      dy = plus_fraction(neighbor_y[k], dot, 10) - inside_y[lane]
+      dz = plus_fraction(neighbor_z[k], dot, 20) - inside_z[lane]
+      distance = dx * dx + dy * dy + dz * dz
+      nearest[lane] = if distance < nearest[lane] { distance } else { nearest[lane] }
+    }
+  }
+
+  nearest
+}
+
+// This is `whole + fraction(bits >> shift)`, in which nothing is rounded.
+inline fn plus_fraction(whole: F32, bits: u32, shift: Int) -> F32 {
+  F32(i32(bits & (1023 << shift))).mul_add(1 / F32(1024 << shift), whole)
+}
+
 // Blends random values at the corners of a cell. The result is from 0 to 1.
 pub simd fn smooth(point: Vec3, seed: u32) -> F32 {
   cell = point.map(F32.floor)
@@ -49,7 +85,14 @@ pub simd fn smooth(point: Vec3, seed: u32) -> F32 {
 }
 
 pub inline fn hash(x: i32, y: i32, z: i32, seed: u32) -> u32 {
-  sum = u32.wrap(x) *% 0x8da6_b343 +% u32.wrap(y) *% 0xd816_3841 +% u32.wrap(z) *% 0xcb1a_b31f
+  scramble(weighted_sum(x, y, z), seed)
+}
+
+inline fn weighted_sum(x: i32, y: i32, z: i32) -> u32 {
+  u32.wrap(x) *% 0x8da6_b343 +% u32.wrap(y) *% 0xd816_3841 +% u32.wrap(z) *% 0xcb1a_b31f
+}
+
+inline fn scramble(sum: u32, seed: u32) -> u32 {
   first = (sum ^ (sum >> 16) ^ seed) *% 0x7feb_352d
   second = (first ^ (first >> 15)) *% 0x846c_a68b
   second ^ (second >> 16)

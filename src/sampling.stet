@@ -2,6 +2,7 @@
 import random
 import shading { Vec3, vec3 }
 import ./bounds { Bounds }
+import ./bundle { Points }
 import ./field { Field }
 import ./gradient { Sample }
 
@@ -35,18 +36,23 @@ pub fn draw(field: Field, purpose: Purpose, count: Size, seed: u32) -> List<Samp
   }
 
   var samples = List.filled(count, Sample { point: Vec3.zero(), density: 0 })
-  samples.parallel_chunks(block_size, (start, edit block) => {
-    var rng = random.stream(seed, start + Int(purpose))
-    for edit sample in block {
+  samples.parallel_chunks(8 * block_size, (start, edit part) => {
+    var rng = random.new(seed), x = List<F32>(), y = List<F32>(), z = List<F32>()
+    for at, edit sample in part {
+      if at % block_size == 0 { rng = random.stream(seed, start + at + Int(purpose)) }
       box = if rng.chance(share_near_shapes) {
         boxes[rng.weighted(areas) else panic("a field has a shape with some area")]
       } else {
         whole
       }
 
-      point = snap(point_in(box, edit rng), purpose).position()
-      sample = Sample { point, density: field.density(field.bounds.to_world(point)) }
+      sample.point = snap(point_in(box, edit rng), purpose).position()
+      x.push(sample.point.x)
+      y.push(sample.point.y)
+      z.push(sample.point.z)
     }
+
+    for at, density in field.local_densities(Points { x, y, z }) { part[at].density = density }
   })
 
   samples

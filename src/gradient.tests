@@ -1,5 +1,7 @@
 import shading { vec3 }
+import ./model { Model }
 import ./plain { Plain }
+import ./untuned
 
 fn plain_loss(model: Plain, batch: [Sample]) -> F64 {
   var loss = 0.0
@@ -34,10 +36,31 @@ fn batch_at(points: [Vec3]) -> List<Sample> {
   List.filled_by(points.size, at => Sample { point: points[at], density: targets[at % 4] })
 }
 
+data Gradient { tables: List<F32>, weights: List<F32> }
+
+// Goes through the stages as training does.
+fn gradient_by(edit shares: Shares, model: Model, samples: [Sample]) -> Gradient {
+  columns = Columns.of(samples)
+  batch = columns.batch(0, samples.size)
+  var features = List.filled(grid.level_count, room_for_features(batch.size))
+  for level, edit found in features {
+    encode(level, model.tables.chunk(level, grid.table_size), batch, edit found)
+  }
+
+  shares.measure(model.weights, List.filled_by(features.size, level => features[level][..]), batch)
+  var tables = List.filled(grid.tables_size, F32(0))
+  for level in 0..grid.level_count {
+    shares.add_to_table(level, edit tables.chunk(level, grid.table_size))
+  }
+
+  var weights = List.filled(network.weight_count, F32(0))
+  shares.add_to_weights(0, edit weights)
+  Gradient { tables, weights }
+}
+
 fn gradient_of(model: Model, batch: [Sample]) -> Gradient {
-  var gradient = Gradient.zero()
-  gradient.measure(model, batch)
-  gradient
+  var shares = Shares.new(batch.size)
+  gradient_by(edit shares, model, batch)
 }
 
 test "the derivative by every network weight agrees with finite differences" {
@@ -93,8 +116,9 @@ test "where distant corners collide, the derivative has both of their shares" {
 test "a batch of several groups agrees too, and nothing is left from the batch before" {
   model = plain.random_model(4)
   batch = batch_at(plain.random_points(4, 2 * group_size + 13))
-  var gradient = gradient_of(model, batch_at(plain.random_points(5, 100)))
-  gradient.measure(model, batch)
+  var shares = Shares.new(4 * group_size)
+  _ = gradient_by(edit shares, model, batch_at(plain.random_points(5, 4 * group_size)))
+  gradient = gradient_by(edit shares, model, batch)
   expect gradient == gradient_of(model, batch)
 
   var slow = plain.of(model)
@@ -109,4 +133,11 @@ test "a batch of several groups agrees too, and nothing is left from the batch b
       expect agrees(gradient.tables[at], measured)
     }
   }
+}
+
+test "the gradient is exactly the untuned version's" (seed: u8, count: u16) {
+  model = plain.random_model(seed)
+  batch = batch_at(plain.random_points(seed, 1 + count % 700))
+  (tables, weights) = untuned.gradient(model, batch)
+  expect gradient_of(model, batch) == Gradient { tables, weights }
 }

@@ -2,8 +2,7 @@
 //
 // Each level is a grid whose corners are hashed into that level's table. A point's features at a
 // level are those of its cell's eight corners, blended by how near it is to each.
-import shading { Vec3 }
-import ./bundle { Bundle }
+import ./bundle { Bundle, Row, lanes }
 
 pub const level_count = 8
 pub const slots_per_level = 1 << 13
@@ -15,7 +14,7 @@ pub const table_size = slots_per_level * features_per_slot
 pub const tables_size = level_count * table_size
 
 // Cells along a side of the unit cube. No two levels have many cell walls in common.
-const resolutions: Row = [11, 17, 27, 41, 64, 97, 149, 229]
+pub const resolutions: [F32; level_count] = [11, 17, 27, 41, 64, 97, 149, 229]
 
 // These are the factors of Müller and others' "Instant Neural Graphics Primitives". That of x is 1,
 // which keeps neighbors along x close together in a table.
@@ -24,132 +23,25 @@ const z_factor: u32 = 805_459_861
 
 pub type Level = Int where 0 <= it < level_count
 pub type Features = [F32; feature_count]
-
-const lanes = 8
-
-type Row = [F32; lanes]
-
-// The corners of eight cells, indexed by corner and then by cell. An offset says where in a table
-// the corner's features start.
-type Corners { offsets: [[u32; lanes]; 8], weights: [Row; 8] }
-
-// Finds the cells around eight positions, which are measured in cells.
-inline fn corners_around(x: Row, y: Row, z: Row) -> Corners {
-  (x_hashes, x_weights) = ends_around(x, 1)
-  (y_hashes, y_weights) = ends_around(y, y_factor)
-  (z_hashes, z_weights) = ends_around(z, z_factor)
-  var offsets = [[u32(0); lanes]; 8], weights = [[F32(0); lanes]; 8]
-  for corner in 0..8 {
-    (i, j, k) = (corner & 1, (corner >> 1) & 1, corner >> 2)
-    for lane in 0..lanes {
-      hash = x_hashes[i][lane] ^ y_hashes[j][lane] ^ z_hashes[k][lane]
-      offsets[corner][lane] = (hash % slots_per_level) * features_per_slot
-      weights[corner][lane] = x_weights[i][lane] * y_weights[j][lane] * z_weights[k][lane]
-    }
-  }
-
-  Corners { offsets, weights }
-}
-
-// Along one axis, returns the hashes and the weights of each cell's lower and upper ends.
-inline fn ends_around(positions: Row, factor: u32) -> ([[u32; lanes]; 2], [Row; 2]) {
-  var hashes = [[u32(0); lanes]; 2], weights = [[F32(0); lanes]; 2]
-  for lane in 0..lanes {
-    lower = positions[lane].floor()
-    hashes[0][lane] = u32.wrap(i32(lower)) *% factor
-    hashes[1][lane] = hashes[0][lane] +% factor
-    weights[1][lane] = positions[lane] - lower
-    weights[0][lane] = 1 - weights[1][lane]
-  }
-
-  (hashes, weights)
-}
-
-pub simd fn encode(tables: [F32], points: [Vec3]) -> List<Features> {
-  require tables.size == tables_size
-
-  var features = List<Features>()
-  features.reserve(points.size)
-  for point in points { features.push(encode_point(tables, point)) }
-  features
-}
-
-inline fn encode_point(tables: [F32], point: Vec3) -> Features {
-  require tables.size == tables_size
-
-  // Each level has a lane.
-  var x = resolutions, y = resolutions, z = resolutions
-  for level in 0..level_count {
-    x[level] *= point.x
-    y[level] *= point.y
-    z[level] *= point.z
-  }
-
-  corners = corners_around(x, y, z)
-  var features = [F32(0); feature_count]
-  for level in 0..level_count {
-    var blended = [F32(0); features_per_slot]
-    for corner in 0..8 {
-      at = level * table_size + Int(corners.offsets[corner][level])
-      weight = corners.weights[corner][level]
-      for k in 0..features_per_slot { blended[k] = tables[at + k].mul_add(weight, blended[k]) }
-    }
-
-    for k in 0..features_per_slot { features[level * features_per_slot + k] = blended[k] }
-  }
-
-  features
-}
-
-// The reverse of `encode`, for one level. Shares out the derivative by each point's features among
-// its cell's corners, and adds it to `d_table`. Corners that collide simply add up.
-pub simd fn scatter(level: Level, points: [Vec3], d_features: [Features], edit d_table: [F32]) {
-  require d_features.size == points.size, d_table.size == table_size
-
-  // Each point has a lane.
-  for start in 0..points.size by lanes {
-    count = min(points.size - start, lanes)
-    var x = [F32(0); lanes], y = [F32(0); lanes], z = [F32(0); lanes]
-    for lane in 0..count {
-      position = points[start + lane] * resolutions[level]
-      (x[lane], y[lane], z[lane]) = (position.x, position.y, position.z)
-    }
-
-    corners = corners_around(x, y, z)
-    for lane in 0..count {
-      var d_blended = [F32(0); features_per_slot]
-      for k in 0..features_per_slot {
-        d_blended[k] = d_features[start + lane][level * features_per_slot + k]
-      }
-
-      for corner in 0..8 {
-        at = Int(corners.offsets[corner][lane])
-        weight = corners.weights[corner][lane]
-        var sums = [F32(0); features_per_slot]
-        for k in 0..features_per_slot { sums[k] = d_blended[k].mul_add(weight, d_table[at + k]) }
-        for k in 0..features_per_slot { d_table[at + k] = sums[k] }
-      }
-    }
-  }
-}
+pub type Slot = [F32; features_per_slot]
 
 // One level's features for a bundle, point by point.
-pub type LevelFeatures = [F32; bundle.lanes * features_per_slot]
+pub type LevelFeatures = [F32; lanes * features_per_slot]
 
 // Where in a table a slot's features start.
 type Offset = u32 where it <= table_size - features_per_slot
 
 // The corners of a bundle's cells, indexed by corner and then by point.
-type Cells { offsets: [[Offset; 16]; 8], weights: [bundle.Row; 8] }
+type Cells { offsets: [[Offset; lanes]; 8], weights: [Row; 8] }
 
 inline fn cells_around(points: Bundle, resolution: F32) -> Cells {
   (x_hashes, x_weights) = walls_around(points.x, resolution, 1)
   (y_hashes, y_weights) = walls_around(points.y, resolution, y_factor)
   (z_hashes, z_weights) = walls_around(points.z, resolution, z_factor)
-  var offsets: [[Offset; 16]; 8] = [[0; 16]; 8], weights = [[F32(0); 16]; 8]
+  var offsets: [[Offset; lanes]; 8] = [[0; lanes]; 8], weights = [[F32(0); lanes]; 8]
   for corner in 0..8 {
     (i, j, k) = (corner & 1, (corner >> 1) & 1, corner >> 2)
-    for lane in 0..16 {
+    for lane in 0..lanes {
       hash = x_hashes[i][lane] ^ y_hashes[j][lane] ^ z_hashes[k][lane]
       offsets[corner][lane] = hash & (table_size - features_per_slot)
       weights[corner][lane] = x_weights[i][lane] * y_weights[j][lane] * z_weights[k][lane]
@@ -162,12 +54,12 @@ inline fn cells_around(points: Bundle, resolution: F32) -> Cells {
 // Along one axis, returns the hashes and the weights of each cell's lower and upper walls. The
 // hashes come multiplied by the size of a slot.
 inline fn walls_around(
-  coordinates: bundle.Row,
+  coordinates: Row,
   resolution: F32,
   factor: u32,
-) -> ([[u32; 16]; 2], [bundle.Row; 2]) {
-  var hashes = [[u32(0); 16]; 2], weights = [[F32(0); 16]; 2]
-  for lane in 0..16 {
+) -> ([[u32; lanes]; 2], [Row; 2]) {
+  var hashes = [[u32(0); lanes]; 2], weights = [[F32(0); lanes]; 2]
+  for lane in 0..lanes {
     position = coordinates[lane] * resolution
     lower = position.floor()
     hashes[0][lane] = u32.wrap(i32(lower)) *% (factor *% features_per_slot)
@@ -179,7 +71,7 @@ inline fn walls_around(
   (hashes, weights)
 }
 
-pub inline fn encode_bundle(tables: [F32], points: Bundle, edit levels: [LevelFeatures]) {
+pub inline fn encode(tables: [F32], points: Bundle, edit levels: [LevelFeatures]) {
   require tables.size == tables_size, levels.size == level_count
 
   // A `for` would be unrolled, into more code than the processor keeps decoded.
@@ -211,5 +103,23 @@ pub inline fn encode_level(level: Level, table: [F32], points: Bundle, edit out:
     }
 
     for k in 0..16 { out[16 * quarter + k] = blended[k] }
+  }
+}
+
+// The reverse of `encode_level`. Shares out the derivative by each point's features among its
+// cell's corners, and adds it to `d_table`. Corners that collide simply add up.
+pub inline fn scatter(level: Level, points: Bundle, d_features: [Slot], edit d_table: [F32]) {
+  require d_features.size <= lanes, d_table.size == table_size
+
+  cells = cells_around(points, resolutions[level])
+  for lane, d_slot in d_features {
+    d_blended = copy d_slot
+    for corner in 0..8 {
+      at = Int(cells.offsets[corner][lane])
+      weight = cells.weights[corner][lane]
+      var sums = [F32(0); features_per_slot]
+      for k in 0..features_per_slot { sums[k] = d_blended[k].mul_add(weight, d_table[at + k]) }
+      for k in 0..features_per_slot { d_table[at + k] = sums[k] }
+    }
   }
 }

@@ -59,7 +59,7 @@ pub simd fn Model.densities(self, points: Bundle, edit scratch: Scratch) -> Row 
   tested claim every density in result { 0 <= density <= 1 }
 
   simd512.enable()
-  grid.encode_bundle(@tables, points, edit scratch.inputs)
+  grid.encode(@tables, points, edit scratch.inputs)
 
   outputs = network.forward(@weights, scratch.inputs, edit scratch.hidden)
   bundle.row(lane => to_density(outputs[lane]))
@@ -72,6 +72,6 @@ fn to_density(output: F32) -> F32 {
 }
 
 // Returns the output that the network is trained to give for a density.
-pub fn target_for(density: F32) -> F32 {
+pub inline fn target_for(density: F32) -> F32 {
   if density == 0 { -clear_margin } else { density.sqrt() }
 }

@@ -1,8 +1,10 @@
 // The tiny neural network that turns a point's features into a density. It has one hidden layer of
 // rectified linear units, and one linear output.
+import hint
+import masks
 import cpu/simd512
 import ./bundle { Row, lanes }
-import ./grid { Features, LevelFeatures, feature_count }
+import ./grid { Features, LevelFeatures, Slot, feature_count }
 
 pub const hidden_count = 32
 
@@ -21,6 +23,7 @@ pub type Inputs = [LevelFeatures; grid.level_count]
 pub simd fn forward(weights: [F32], inputs: Inputs, edit hidden: [Hidden; lanes]) -> Row {
   require weights.size == weight_count
 
+  hint.no_inline()
   simd512.enable()
 
   // Each unit sums its even features and its odd ones apart.
@@ -85,54 +88,23 @@ inline fn fold(first: Row, second: Row, half: Int) -> Row {
   bundle.row(k => lower[k] + upper[k])
 }
 
-inline fn hidden_layer(weights: [F32], features: Features) -> Hidden {
-  require weights.size == weight_count
-
-  // With two sums, a multiply-add doesn't have to wait for the one before it.
-  var even = [F32(0); hidden_count], odd = [F32(0); hidden_count]
-  for unit in 0..hidden_count { even[unit] = weights[hidden_biases_at + unit] }
-  for pair in 0..feature_count / 2 {
-    (first, second, row) = (features[2 * pair], features[2 * pair + 1], 2 * pair * hidden_count)
-    for unit in 0..hidden_count {
-      even[unit] = weights[row + unit].mul_add(first, even[unit])
-      odd[unit] = weights[row + hidden_count + unit].mul_add(second, odd[unit])
-    }
-  }
-
-  for unit in 0..hidden_count {
-    sum = even[unit] + odd[unit]
-    even[unit] = if sum > 0 { sum } else { 0 }
-  }
-
-  even
-}
-
-inline fn output(weights: [F32], hidden: Hidden) -> F32 {
-  require weights.size == weight_count
-
-  var sums = [F32(0); 8]
-  for group in 0..hidden_count / 8 {
-    for k in 0..8 {
-      sums[k] = weights[output_weights_at + group * 8 + k].mul_add(hidden[group * 8 + k], sums[k])
-    }
-  }
-
-  for k in 0..4 { sums[k] += sums[k + 4] }
-  (sums[0] + sums[2]) + (sums[1] + sums[3]) + weights[output_bias_at]
-}
-
-// What a group of inputs says about how to lower their loss, which is the sum of `miss` squared.
-pub data Backward {
-  weights: List<F32>,        // the loss's derivative by each weight
-  missed: List<Size>,        // the positions of the inputs that have any loss
-  features: List<Features>,  // for each of those, the derivative by each of its features
-}
-
 // How far an output is from its target. Outputs are cut off at 0 and 1 when they become densities,
-// so one that goes past a clear or a full target is exactly right.
-fn miss(output: F32, target: F32) -> F32 {
-  is_past = (target <= 0 and output <= target) or (target >= 1 and output >= target)
+// so one that goes past a clear or a full target is exactly right. The loss is the sum of its
+// squares.
+pub inline fn miss(output: F32, target: F32) -> F32 {
+  is_past = ((target <= 0) & (output <= target)) | ((target >= 1) & (output >= target))
   if is_past { 0 } else { output - target }
+}
+
+// The hidden weights, with a row for each unit.
+pub type Transposed = [Features; hidden_count]
+
+pub fn transpose(weights: [F32], edit rows: Transposed) {
+  require weights.size == weight_count
+
+  for unit, edit row in rows {
+    for i in 0..feature_count { row[i] = weights[i * hidden_count + unit] }
+  }
 }
 
 // Backpropagation. With hidden = max(0, features · W + b) and output = hidden · v + c:
@@ -141,81 +113,122 @@ fn miss(output: F32, target: F32) -> F32 {
 //   d sum      = d output * v where hidden > 0, and otherwise 0
 //   d b        = d sum             d W = features ⊗ d sum
 //   d features = W · d sum
-pub simd fn backward(weights: [F32], inputs: [Features], targets: [F32]) -> Backward {
-  require weights.size == weight_count, targets.size == inputs.size
-
-  var d_weights = List.filled(weight_count, F32(0))
-  var missed = List<Size>(), d_sums = List<Hidden>()
-  for at, features in inputs {
-    hidden = hidden_layer(weights, features)
-    d_output = 2 * miss(output(weights, hidden), targets[at])
-    if d_output == 0 { continue }
-
-    var d_sum = [F32(0); hidden_count]
-    for unit in 0..hidden_count {
-      d_hidden = d_output * weights[output_weights_at + unit]
-      d_sum[unit] = if hidden[unit] > 0 { d_hidden } else { 0 }
-    }
-
-    for unit in 0..hidden_count { d_weights[hidden_biases_at + unit] += d_sum[unit] }
-    for unit in 0..hidden_count {
-      d_weights[output_weights_at + unit] += d_output * hidden[unit]
-    }
-
-    d_weights[output_bias_at] += d_output
-    missed.push(at)
-    d_sums.push(d_sum)
-  }
-
-  set_hidden_weight_derivatives(inputs, missed, d_sums, edit d_weights)
-  Backward { weights: d_weights, missed, features: feature_derivatives(weights, d_sums) }
+//
+// The last two are fastest for many points together, so points wait for them in a Backlog.
+pub type Backlog {
+  pub readonly size: Size = 0,
+  features: [Features; backlog_room] = [[0; feature_count]; backlog_room],
+  d_sums: [Hidden; backlog_room] = [[0; hidden_count]; backlog_room],
 }
 
-// Sums two rows of the matrix at a time, which just fit in registers.
-simd fn set_hidden_weight_derivatives(
-  inputs: [Features],
-  missed: [Size],
-  d_sums: [Hidden],
+const backlog_room = 3 * lanes
+
+pub inline fn Backlog.new() -> Backlog { Backlog {} }
+
+pub inline fn Backlog.has_room_for_bundle(self) -> Bool { @size <= backlog_room - lanes }
+
+// Takes in the lanes of a bundle that have any loss, and adds their d b, d v and d c.
+pub inline fn Backlog.add(
+  edit self,
+  weights: [F32],
+  inputs: Inputs,
+  hidden: [Hidden; lanes],
+  d_outputs: Row,
+  missed: bundle.Mask,
   edit d_weights: [F32],
 ) {
-  require d_weights.size == weight_count, d_sums.size == missed.size
+  require weights.size == weight_count, d_weights.size == weight_count
 
-  for pair in 0..feature_count / 2 {
-    var even = [F32(0); hidden_count], odd = [F32(0); hidden_count]
-    for k, at in missed {
-      (first, second) = (inputs[at][2 * pair], inputs[at][2 * pair + 1])
-      for unit in 0..hidden_count {
-        even[unit] = d_sums[k][unit].mul_add(first, even[unit])
-        odd[unit] = d_sums[k][unit].mul_add(second, odd[unit])
-      }
+  output_weights = hidden_row(weights, output_weights_at)
+  var d_biases = hidden_row(d_weights, hidden_biases_at)
+  var d_output_weights = hidden_row(d_weights, output_weights_at)
+  var d_output_bias = d_weights[output_bias_at], left = u64(missed), size = @size
+  while left != 0 {
+    lane = masks.first_set_bit(left)
+    left = masks.clear_first_set_bit(left)
+    (d_output, units) = (d_outputs[lane], copy hidden[lane])
+    var d_sum = [F32(0); hidden_count]
+    for unit in 0..hidden_count {
+      d_hidden = d_output * output_weights[unit]
+      d_sum[unit] = if units[unit] > 0 { d_hidden } else { 0 }
+      d_biases[unit] += d_sum[unit]
+      d_output_weights[unit] += d_output * units[unit]
     }
 
-    row = 2 * pair * hidden_count
-    for unit in 0..hidden_count { d_weights[row + unit] = even[unit] }
-    for unit in 0..hidden_count { d_weights[row + hidden_count + unit] = odd[unit] }
+    d_output_bias += d_output
+    var features = [F32(0); feature_count]
+    for level in 0..grid.level_count {
+      for k in 0..4 { features[4 * level + k] = inputs[level][4 * lane + k] }
+    }
+
+    (@features[size], @d_sums[size]) = (features, d_sum)
+    size += 1
   }
+
+  @size = size
+  for unit in 0..hidden_count { d_weights[hidden_biases_at + unit] = d_biases[unit] }
+  for unit in 0..hidden_count { d_weights[output_weights_at + unit] = d_output_weights[unit] }
+  d_weights[output_bias_at] = d_output_bias
 }
 
-simd fn feature_derivatives(weights: [F32], d_sums: [Hidden]) -> List<Features> {
-  require weights.size == weight_count
+inline fn hidden_row(weights: [F32], at: Size) -> Hidden {
+  part = weights[at..at + hidden_count]
+  var row = [F32(0); hidden_count]
+  for unit in 0..hidden_count { row[unit] = part[unit] }
+  row
+}
 
-  var transposed = [[F32(0); feature_count]; hidden_count]
-  for at in 0..hidden_biases_at {
-    transposed[at % hidden_count][at / hidden_count] = weights[at]
-  }
+// Adds the waiting points' d W, and lets them go. Their d features go in each level's list from
+// `start` on, and up to three more items there are overwritten.
+pub simd fn Backlog.settle<n>(
+  edit self,
+  transposed: Transposed,
+  edit d_weights: [F32],
+  edit d_features: [[Slot; n]; grid.level_count],
+  start: Size,
+) {
+  require d_weights.size == weight_count
 
-  var derivatives = List<Features>()
-  derivatives.reserve(d_sums.size)
-  for d_sum in d_sums {
-    var d_features = [F32(0); feature_count]
-    for unit in 0..hidden_count {
-      for i in 0..feature_count {
-        d_features[i] = transposed[unit][i].mul_add(d_sum[unit], d_features[i])
+  hint.no_inline()
+  simd512.enable()
+
+  // Each of these loops keeps as many sums as there are registers for.
+  for first in 0..feature_count by 8 {
+    var sums = [[F32(0); hidden_count]; 8]
+    for i in 0..8 { sums[i] = hidden_row(d_weights, (first + i) * hidden_count) }
+    for point in 0..@size {
+      for i in 0..8 {
+        feature = @features[point][first + i]
+        for unit in 0..hidden_count {
+          sums[i][unit] = @d_sums[point][unit].mul_add(feature, sums[i][unit])
+        }
       }
     }
 
-    derivatives.push(d_features)
+    for i in 0..8 {
+      for unit in 0..hidden_count { d_weights[(first + i) * hidden_count + unit] = sums[i][unit] }
+    }
   }
 
-  derivatives
+  for first in 0..@size by 4 {
+    d_sums = @d_sums[first..first + 4]
+    var sums = [[F32(0); feature_count]; 4]
+    for unit in 0..hidden_count {
+      for point in 0..4 {
+        d_sum = d_sums[point][unit]
+        for i in 0..feature_count {
+          sums[point][i] = transposed[unit][i].mul_add(d_sum, sums[point][i])
+        }
+      }
+    }
+
+    for level in 0..grid.level_count {
+      edit slots = d_features[level][start + first..start + first + 4]
+      for point in 0..4 {
+        for k in 0..4 { slots[point][k] = sums[point][4 * level + k] }
+      }
+    }
+  }
+
+  @size = 0
 }

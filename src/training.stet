@@ -2,9 +2,10 @@
 import math { pi }
 import parallel
 import random
+import cpu/simd512
 import ./bounds { Bounds }
-import ./gradient { Gradient, Sample }
-import ./grid
+import ./gradient { Batch, Columns, Sample, Shares }
+import ./grid { Level, LevelFeatures }
 import ./model { Model }
 import ./network
 
@@ -27,36 +28,90 @@ fn Moments.zero(size: Size) -> Moments {
   Moments { means: List.filled(size, F32(0)), squares: List.filled(size, F32(0)) }
 }
 
+// Some of a model's numbers, and what Adam knows of them.
+type Learned { values: List<F32>, derivatives: List<F32>, moments: Moments }
+
+fn Learned.of(values: [F32]) -> Learned {
+  Learned {
+    values,
+    derivatives: List.filled(values.size, F32(0)),
+    moments: Moments.zero(values.size),
+  }
+}
+
+fn Learned.descend(edit self, rate: F64) {
+  descend(edit @values, edit @derivatives, edit @moments, F32(rate))
+}
+
+// One core's job: a level's table, its features for the batch, and a run of the network's weights.
+type Learner { level: Level, table: Learned, features: List<LevelFeatures>, weights: Learned }
+
+const weights_per_level = network.weight_count.ceil_div(grid.level_count)
+
+// A parallel loop only gives each core the same items every time if it has many of them. So the
+// learners sit this far apart in a longer list, which keeps each table in one core's cache.
+const seats_per_level = 8
+
 // Goes through the samples `passes` times. They're already in a random order.
 pub fn fit(bounds: Bounds, samples: [Sample], passes: Size, seed: u32) -> Model {
   require samples.size > 0
 
-  var rng = random.new(seed)
-  var model = Model.untrained(bounds, edit rng)
-  var gradient = Gradient.zero()
-  var table_moments = List.filled(grid.level_count, Moments.zero(grid.table_size))
-  var network_moments = Moments.zero(network.weight_count)
-
-  batches = samples.chunks(min(samples.size.ceil_div(min_batch_count), max_batch_size)).list()
-  step_count = passes * batches.size
+  batch_size = min(samples.size.ceil_div(min_batch_count), max_batch_size)
+  batch_count = samples.size.ceil_div(batch_size)
+  step_count = passes * batch_count
+  columns = Columns.of(samples)
+  var seats = seat_learners(bounds, seed, columns.batch(0, batch_size))
+  var shares = Shares.new(batch_size)
   for step in 0..step_count {
-    gradient.measure(model, batches[step % batches.size])
-    pace = pace_at(step, step_count)
-    edit tables = model.tables[..]
-    parallel.each_index(grid.level_count, level => {
-      derivatives = gradient.tables.chunk(level, grid.table_size)
-      descend(
-        edit tables.chunk(level, grid.table_size),
-        derivatives,
-        edit table_moments[level],
-        F32(table_rate * pace),
-      )
-    })
+    features = List.filled_by(grid.level_count, level => learner_at(seats, level).features[..])
+    weights = joined(seats, learner => learner.weights.values[..])
+    shares.measure(weights, features, columns.batch(step % batch_count, batch_size))
 
-    descend(edit model.weights, gradient.weights, edit network_moments, F32(network_rate * pace))
+    next = columns.batch((step + 1) % batch_count, batch_size)
+    pace = pace_at(step, step_count)
+    seats.parallel_each((_, edit seat) => {
+      if edit seat is some(learner) { learner.learn(shares, pace, next) }
+    })
   }
 
-  model
+  Model {
+    bounds,
+    tables: joined(seats, learner => learner.table.values[..]),
+    weights: joined(seats, learner => learner.weights.values[..]),
+  }
+}
+
+fn seat_learners(bounds: Bounds, seed: u32, first: Batch) -> List<Learner?> {
+  var rng = random.new(seed)
+  model = Model.untrained(bounds, edit rng)
+  parallel.filled_by(grid.level_count * seats_per_level, seat => {
+    if seat % seats_per_level != 0 { return none }
+    level = seat / seats_per_level
+    table = Learned.of(model.tables.chunk(level, grid.table_size))
+    var features = gradient.room_for_features(first.size)
+    gradient.encode(level, table.values, first, edit features)
+    weights = Learned.of(model.weights.chunk_up_to(level, weights_per_level))
+    some(Learner { level, table, features, weights })
+  })
+}
+
+fn learner_at(seats: [Learner?], level: Int) -> read Learner {
+  seats[level * seats_per_level] else panic("each level has a learner")
+}
+
+fn joined(seats: [Learner?], part: fn(Learner) -> [F32]) -> List<F32> {
+  var whole = List<F32>()
+  for level in 0..grid.level_count { whole.extend(part(learner_at(seats, level))) }
+  whole
+}
+
+// Takes a step down a batch's gradient, and then encodes the next batch.
+fn Learner.learn(edit self, shares: Shares, pace: F64, next: Batch) {
+  shares.add_to_weights(@level * weights_per_level, edit @weights.derivatives)
+  @weights.descend(network_rate * pace)
+  shares.add_to_table(@level, edit @table.derivatives)
+  @table.descend(table_rate * pace)
+  gradient.encode(@level, @table.values, next, edit @features)
 }
 
 // The share of the full learning rate for a step. It eases off towards the end, which lets
@@ -66,13 +121,14 @@ fn pace_at(step: Int, step_count: Int) -> F64 {
   easing * (1 - square_decay.powi(step + 1)).sqrt() / (1 - mean_decay.powi(step + 1))
 }
 
-// One step of Adam.
-simd fn descend(edit values: [F32], derivatives: [F32], edit moments: Moments, rate: F32) {
+// One step of Adam. It leaves the derivatives at 0, ready for the next batch.
+simd fn descend(edit values: [F32], edit derivatives: [F32], edit moments: Moments, rate: F32) {
   require derivatives.size == values.size
   require moments.means.size == values.size, moments.squares.size == values.size
 
+  simd512.enable()
   for at in 0..values.size {
-    derivative = derivatives[at]
+    derivative = replace(edit derivatives[at], 0)
 
     // The tiny terms keep the means of an idle slot from becoming subnormal, which is very slow.
     mean = F32(mean_decay) * moments.means[at] + F32(1 - mean_decay) * derivative + 1e-25

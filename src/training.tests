@@ -3,6 +3,7 @@ import ./accuracy
 import ./description
 import ./field { Field }
 import ./sampling
+import ./untuned
 
 fn carved_puff() -> Field {
   Field.of(description.parse("puff at 0 0 0 radius 1\nhollow at 0.7 0 0 radius 0.6"))
@@ -28,6 +29,30 @@ test "the seed decides the model, even from a single sample" {
 
 test "Adam's first step is the learning rate, downhill, and an idle value stays put" {
   var values: List<F32> = [1, 1, 1], moments = Moments.zero(3)
-  descend(edit values, [50, -0.01, 0], edit moments, F32(0.125 * pace_at(0, 100)))
+  var derivatives: List<F32> = [50, -0.01, 0]
+  descend(edit values, edit derivatives, edit moments, F32(0.125 * pace_at(0, 100)))
   expect values[0].is_near(0.875, 1e-5) and values[1].is_near(1.125, 1e-5) and values[2] == 1
+}
+
+fn untuned_fit(bounds: Bounds, samples: [Sample], passes: Size, seed: u32) -> Model {
+  var rng = random.new(seed)
+  var model = Model.untrained(bounds, edit rng)
+  var table_moments = Moments.zero(model.tables.size), weight_moments = Moments.zero(1089)
+  batches = samples.chunks(min(samples.size.ceil_div(32), 8192)).list()
+  for step in 0..passes * batches.size {
+    var derivatives = untuned.gradient(model, batches[step % batches.size])
+    pace = pace_at(step, passes * batches.size)
+    descend(edit model.tables, edit derivatives.0, edit table_moments, F32(0.02 * pace))
+    descend(edit model.weights, edit derivatives.1, edit weight_moments, F32(0.01 * pace))
+  }
+
+  model
+}
+
+test "the model is exactly the untuned version's" {
+  set_time_limit(120s)
+  (count, passes) = each((3, 2), (611, 2))
+  field = carved_puff()
+  samples = sampling.draw(field, :training, count, 4)
+  expect fit(field.bounds, samples, passes, 4) == untuned_fit(field.bounds, samples, passes, 4)
 }

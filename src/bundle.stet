@@ -16,6 +16,14 @@ pub inline fn row(at_lane: fn(Lane) -> F32) -> Row {
   values
 }
 
+// Picking from the result by constant indexes is one instruction.
+pub inline fn join(first: Row, second: Row) -> [F32; 2 * lanes] {
+  var both = [F32(0); 2 * lanes]
+  for k in 0..lanes { both[k] = first[k] }
+  for k in 0..lanes { both[lanes + k] = second[k] }
+  both
+}
+
 pub inline fn counting_from(first: u32) -> [u32; lanes] {
   var numbers = [first; lanes]
   for lane in 0..lanes { numbers[lane] += u32(lane) }

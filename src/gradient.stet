@@ -5,7 +5,7 @@
 //
 // The work is divided in the same way on any number of threads, and sums are taken in a fixed
 // order, so the result doesn't depend on the threads.
-import shading { Vec3 }
+import shading { Vec3, vec3 }
 import cpu/simd512
 import ./bundle { Points, lanes }
 import ./grid { Level, LevelFeatures, Slot }
@@ -39,6 +39,22 @@ fn column(samples: [Sample], number: fn(Sample) -> F32) -> List<F32> {
     number(samples[at])
   } else {
     0
+  })
+}
+
+// Makes room for some samples to be written.
+pub fn Columns.resize(edit self, size: Size, room: Size) {
+  @size = size
+  @x.grow_to(room + lanes, 0)
+  @y.grow_to(room + lanes, 0)
+  @z.grow_to(room + lanes, 0)
+  @densities.grow_to(room + lanes, 0)
+}
+
+pub fn Columns.samples(self) -> List<Sample> {
+  List.filled_by(@size, at => Sample {
+    point: vec3(@x[at], @y[at], @z[at]),
+    density: @densities[at],
   })
 }
 
@@ -119,6 +135,7 @@ simd fn Share.measure(
       features[level].prefetch(at / lanes + 1)
     }
 
+    batch.densities.prefetch(at + 2 * lanes)
     outputs = network.forward(weights, inputs, edit hidden)
     densities = bundle.load(batch.densities, at)
     d_outputs = bundle.row(k => 2 * network.miss(outputs[k], target_for(densities[k])))

@@ -28,8 +28,9 @@ pub type Slot = [F32; features_per_slot]
 // One level's features for a bundle, point by point.
 pub type LevelFeatures = [F32; lanes * features_per_slot]
 
-// Where in a table a slot's features start.
-type Offset = u32 where it <= table_size - features_per_slot
+// Where in a table a slot's features start. Sixteen of these are half a vector, and Intel's chips
+// stall on reading a single number back from the other half.
+type Offset = u16 where it <= table_size - features_per_slot
 
 // The corners of a bundle's cells, indexed by corner and then by point.
 type Cells { offsets: [[Offset; lanes]; 8], weights: [Row; 8] }
@@ -44,6 +45,9 @@ inline fn cells_around(points: Bundle, resolution: F32) -> Cells {
     for lane in 0..lanes {
       hash = x_hashes[i][lane] ^ y_hashes[j][lane] ^ z_hashes[k][lane]
       offsets[corner][lane] = hash & (table_size - features_per_slot)
+    }
+
+    for lane in 0..lanes {
       weights[corner][lane] = x_weights[i][lane] * y_weights[j][lane] * z_weights[k][lane]
     }
   }
@@ -57,13 +61,14 @@ inline fn walls_around(
   coordinates: Row,
   resolution: F32,
   factor: u32,
-) -> ([[u32; lanes]; 2], [Row; 2]) {
-  var hashes = [[u32(0); lanes]; 2], weights = [[F32(0); lanes]; 2]
+) -> ([[u16; lanes]; 2], [Row; 2]) {
+  stride = u16.wrap(factor *% features_per_slot)
+  var hashes = [[u16(0); lanes]; 2], weights = [[F32(0); lanes]; 2]
   for lane in 0..lanes {
     position = coordinates[lane] * resolution
     lower = position.floor()
-    hashes[0][lane] = u32.wrap(i32(lower)) *% (factor *% features_per_slot)
-    hashes[1][lane] = hashes[0][lane] +% (factor *% features_per_slot)
+    hashes[0][lane] = u16.wrap(i32(lower)) *% stride
+    hashes[1][lane] = hashes[0][lane] +% stride
     weights[1][lane] = position - lower
     weights[0][lane] = 1 - weights[1][lane]
   }

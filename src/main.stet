@@ -69,8 +69,7 @@ type Failure { exit_code: u8, message: Text }
 fn fit(source: Path, out: Path, options: Fit) {
   refuse_to_overwrite(source, out)
   field = read_field(source)
-  samples = sampling.draw(field, :training, options.samples, options.seed)
-  model = training.fit(field.bounds, samples, options.passes, options.seed)
+  model = train(field, options)
   io.save(out, model_file.encode(model))
 
   in_box = sampling.draw(field, :judging_box, judging_count, options.seed)
@@ -83,6 +82,17 @@ fn fit(source: Path, out: Path, options: Fit) {
   )
   Console.print("  whole box    {error_text(accuracy.measure(model, in_box))}")
   Console.print("  near shapes  {error_text(accuracy.measure(model, near_shapes))}")
+}
+
+fn train(field: Field, options: Fit) -> Model {
+  var source = sampling.Source.new(field, :training, options.samples, options.seed)
+  training.fit(
+    field.bounds,
+    options.samples,
+    options.passes,
+    options.seed,
+    (start, size, edit window) => { source.load(start, size, edit window) },
+  )
 }
 
 fn error_text(error: Accuracy) -> Text {

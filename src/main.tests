@@ -2,6 +2,7 @@
 import server/scenarios {
   CommandResult, check_all_or_nothing, read_file, read_file_bytes, run_command, write_file,
 }
+import ./gradient
 import ./plain
 
 const puff = "puff at 0 0 0 radius 1\n"
@@ -17,7 +18,11 @@ fn refusal(exit_code: u8, message: Str) -> CommandResult {
 test "fit saves the trained model, and reports its error on other points" with scenarios {
   set_time_limit(120s)
   field = Field.of(description.parse(puff))
-  model = training.fit(field.bounds, sampling.draw(field, :training, 3000, 5), 1, 5)
+  samples = sampling.draw(field, :training, 3000, 5)
+  model = training.fit(field.bounds, 3000, 1, 5, (_, _, edit window) => {
+    window = gradient.Columns.of(samples)
+  })
+
   in_box = accuracy.measure(model, sampling.draw(field, :judging_box, 100_000, 5))
   near_shapes = accuracy.measure(model, sampling.draw(field, :judging_shapes, 100_000, 5))
   report = """

@@ -80,9 +80,7 @@ inline fn outputs_of(weights: [F32], hidden: [Hidden; lanes]) -> Row {
 
 // Halves two rows of runs, by adding the second `half` of each run to its first.
 inline fn fold(first: Row, second: Row, half: Int) -> Row {
-  var both = [F32(0); 2 * lanes]
-  for k in 0..lanes { both[k] = first[k] }
-  for k in 0..lanes { both[lanes + k] = second[k] }
+  both = bundle.join(first, second)
   lower = bundle.row(k => both[k / half * half + k])
   upper = bundle.row(k => both[k / half * half + k + half])
   bundle.row(k => lower[k] + upper[k])

@@ -1,10 +1,15 @@
 // Draws random samples of a field, to train a model on or to judge it by.
-import random
+import hint
+import parallel
 import shading { Vec3, vec3 }
+import cpu/filters
+import cpu/simd
+import cpu/simd512
 import ./bounds { Bounds }
-import ./bundle { Points }
+import ./bundle { Bundle, Mask, Points, Row, lanes }
 import ./field { Field }
-import ./gradient { Sample }
+import ./gradient { Columns, Sample }
+import ./random_lanes { Lottery, Streams, Ticket }
 
 // Samples lie on a lattice with this many steps along a side of the unit cube. That's far finer
 // than any grid, and an F32 holds each of its positions exactly.
@@ -13,6 +18,10 @@ const lattice_steps = 1 << 22
 // Each block of samples has a random stream of its own, so that threads can't affect them.
 const block_size = 4096
 
+// A run of blocks is drawn side by side, by one thread.
+const streams_per_run = random_lanes.lanes
+const run_size = streams_per_run * block_size
+
 // Most training samples go where the detail is, and the rest keep the open air clear.
 const training_share_near_shapes = 0.8
 
@@ -20,47 +29,228 @@ pub type Purpose = training | judging_box | judging_shapes
 
 data LatticePoint { x: Int, y: Int, z: Int }
 
-pub fn draw(field: Field, purpose: Purpose, count: Size, seed: u32) -> List<Sample> {
-  whole = field.bounds.local()
-  boxes = field.shape_boxes().map(box => Bounds {
+// Draws the same points whenever it's asked for them.
+type Sampler {
+  purpose: Purpose,
+  seed: u32,
+  draws_near_shapes: u64,  // how many of the 2^53 draws choose a shape's box
+  lottery: Lottery,
+
+  // Each shape's box, and last the whole one, an axis at a time.
+  lows: List<List<F32>>,
+  sizes: List<List<F32>>,
+}
+
+fn Sampler.new(field: Field, purpose: Purpose, seed: u32) -> Sampler {
+  shape_boxes = field.shape_boxes()
+  var boxes = shape_boxes.map(box => Bounds {
     low: field.bounds.to_local(box.low),
     high: field.bounds.to_local(box.high),
   })
 
-  // Detail is on a shape's surface, so shapes are chosen by their area.
-  areas = field.shape_boxes().map(half_area)
+  boxes.push(field.bounds.local())
+
   share_near_shapes = match purpose {
     :training => training_share_near_shapes
     :judging_box => 0.0
     :judging_shapes => 1.0
   }
 
-  var samples = List.filled(count, Sample { point: Vec3.zero(), density: 0 })
-  samples.parallel_chunks(8 * block_size, (start, edit part) => {
-    var rng = random.new(seed), x = List<F32>(), y = List<F32>(), z = List<F32>()
-    for at, edit sample in part {
-      if at % block_size == 0 { rng = random.stream(seed, start + at + Int(purpose)) }
-      box = if rng.chance(share_near_shapes) {
-        boxes[rng.weighted(areas) else panic("a field has a shape with some area")]
-      } else {
-        whole
+  Sampler {
+    purpose,
+    seed,
+    draws_near_shapes: u64((share_near_shapes * F64(1 << 53)).ceil()),
+
+    // Detail is on a shape's surface, so shapes are chosen by their area.
+    lottery: Lottery.new(shape_boxes.map(half_area)),
+    lows: List.filled_by(3, axis => boxes.map(box => box.low.component(axis))),
+    sizes: List.filled_by(3, axis => boxes.map(box => box.size().component(axis))),
+  }
+}
+
+// Draws at least the first `count` points of a run, with a block in each lane.
+simd fn Sampler.draw_run(
+  self,
+  run: Size,
+  count: Size,
+  edit x: [F32],
+  edit y: [F32],
+  edit z: [F32],
+) {
+  simd512.enable()
+  simd.enable_gathers()
+  var streams = Streams.new(@seed, run * run_size + Int(@purpose), block_size)
+  var turns = Turns {}, drawn = [[F32(0); turn_count]; 3]
+  whole = u32(@lows[0].size - 1)
+  for at in 0..min(count, block_size) by lanes {
+    turns.draw(edit streams, @draws_near_shapes)
+    for first in 0..turn_count by lanes {
+      winners = @lottery.winners(bundle.load(turns.tickets, first))
+      is_near = bundle.load(turns.is_near, first)
+      var boxes = [whole; lanes]
+      for k in 0..lanes {
+        boxes[k] = if is_near[k] != 0 { winners[k] } else { whole }
       }
 
-      sample.point = snap(point_in(box, edit rng), purpose).position()
-      x.push(sample.point.x)
-      y.push(sample.point.y)
-      z.push(sample.point.z)
+      var places = [[F32(0); lanes]; 3]
+      for axis in 0..3 {
+        (low, size) = (bundle.gather(@lows[axis], boxes), bundle.gather(@sizes[axis], boxes))
+        shares = bundle.load(turns.shares[axis], first)
+        places[axis] = bundle.row(k => low[k] + size[k] * shares[k])
+      }
+
+      var points = Bundle { x: places[0], y: places[1], z: places[2] }
+      for k in 0..lanes { points.set(k, snap(points.point(k), @purpose).position()) }
+      bundle.store(edit drawn[0], first, points.x)
+      bundle.store(edit drawn[1], first, points.y)
+      bundle.store(edit drawn[2], first, points.z)
     }
 
-    for at, density in field.local_densities(Points { x, y, z }) { part[at].density = density }
-  })
+    deal(drawn[0], at, edit x)
+    deal(drawn[1], at, edit y)
+    deal(drawn[2], at, edit z)
+  }
+}
 
-  samples
+// The random numbers for a bundle of each block's points. The blocks take turns.
+type Turns {
+  is_near: [u32; turn_count] = [0; turn_count],           // 1 for a point in a shape's box
+  tickets: [Ticket; turn_count] = [0; turn_count],        // these choose the shape
+  shares: [[F32; turn_count]; 3] = [[0; turn_count]; 3],  // how far along each of the box's sides
+}
+
+const turn_count = streams_per_run * lanes
+
+simd fn Turns.draw(edit self, edit kept: Streams, draws_near_shapes: u64) {
+  hint.no_inline()
+  simd512.enable()
+  var streams = kept
+  for first in 0..turn_count by streams_per_run {
+    chances = streams.tickets()
+    streams.advance(_ => true)
+    tickets = streams.tickets()
+    var is_near = [u64(0); streams_per_run]
+    for k in 0..streams_per_run {
+      is_near[k] = if random_lanes.draw_for(chances[k]) < draws_near_shapes { 1 } else { 0 }
+    }
+
+    streams.advance(k => is_near[k] != 0)
+    for k in 0..streams_per_run { @is_near[first + k] = u32(is_near[k]) }
+    for k in 0..streams_per_run { @tickets[first + k] = tickets[k] }
+    for axis in 0..3 {
+      shares = streams.floats()
+      for k in 0..streams_per_run { @shares[axis][first + k] = shares[k] }
+    }
+  }
+
+  kept = streams
+}
+
+// Deals a bundle to each block, at `at`, from numbers that the blocks drew in turn.
+inline fn deal(drawn: [F32; turn_count], at: Size, edit run: [F32]) {
+  var rows = [[F32(0); lanes]; streams_per_run]
+  for k in 0..streams_per_run { rows[k] = bundle.load(drawn, k * lanes) }
+  rows = unzip(unzip(unzip(rows)))
+  for k in 0..streams_per_run { bundle.store(edit run, k * block_size + at, rows[k]) }
+}
+
+// Moves the numbers at even places to the first four rows, and the rest to the last four.
+inline fn unzip(rows: [Row; 8]) -> [Row; 8] {
+  var parted = [[F32(0); lanes]; 8]
+  for pair in 0..4 {
+    both = bundle.join(rows[2 * pair], rows[2 * pair + 1])
+    parted[pair] = bundle.row(k => both[2 * k])
+    parted[4 + pair] = bundle.row(k => both[2 * k + 1])
+  }
+
+  parted
+}
+
+// Samples that are loaded a window at a time, as often as they're needed. Points are quick to draw
+// again, so only the densities are kept.
+pub type Source { field: read Field, sampler: Sampler, count: Size, runs: List<PackedDensities?> }
+
+pub fn Source.new(field: Field, purpose: Purpose, count: Size, seed: u32) -> Source {
+  runs = List<PackedDensities?>.filled(count.ceil_div(run_size), none)
+  Source { field, sampler: Sampler.new(field, purpose, seed), count, runs }
+}
+
+// Replaces a window's samples with up to `size` of them, from `start` on.
+pub fn Source.load(edit self, start: Size, size: Size, edit window: Columns) {
+  require start % run_size == 0, size % run_size == 0
+
+  count = min(@count - start, size)
+  window.resize(count, room: count.round_up(run_size))
+  first = start / run_size
+  (field, sampler) = (@field, @sampler)
+  edit runs = @runs[first..]
+  edit x = window.x[..]
+  edit y = window.y[..]
+  edit z = window.z[..]
+  edit densities = window.densities[..]
+  parallel.each_index(count.ceil_div(run_size), k => {
+    used = min(count - k * run_size, run_size)
+    edit xs = x.chunk(k, run_size)
+    edit ys = y.chunk(k, run_size)
+    edit zs = z.chunk(k, run_size)
+    edit found = densities.chunk(k, run_size)
+    edit kept = runs[k]
+    sampler.draw_run(first + k, used, edit xs, edit ys, edit zs)
+    if kept is some(packed) {
+      packed.unpack(edit found)
+    } else {
+      found[..used].copy_from(field.local_densities(Points {
+        x: xs[..used],
+        y: ys[..used],
+        z: zs[..used],
+      }))
+
+      kept = PackedDensities.of(found[..used.round_up(lanes)])
+    }
+  })
+}
+
+pub fn draw(field: Field, purpose: Purpose, count: Size, seed: u32) -> List<Sample> {
+  var source = Source.new(field, purpose, count, seed), all = Columns.of([])
+  source.load(0, count.round_up(run_size), edit all)
+  all.samples()
+}
+
+// Most samples are clear or full, and those take two bits each.
+type PackedDensities { bundles: List<(Mask, Mask)>, others: List<u32> }
+
+simd fn PackedDensities.of(densities: [F32]) -> PackedDensities {
+  simd512.enable()
+  other_count = densities.count(density => (density != 0) & (density != 1))
+  var others = List.filled(other_count + lanes, u32(0)), end: Size = 0
+  var bundles = List.filled(densities.size / lanes, (Mask(0), Mask(0)))
+  for at in 0..bundles.size {
+    row = bundle.load(densities, at * lanes)
+    is_other = bundle.mask(k => (row[k] != 0) & (row[k] != 1))
+    bundles[at] = (bundle.mask(k => row[k] == 1), is_other)
+    var bits = [u32(0); lanes]
+    for k in 0..lanes { bits[k] = row[k].bits() }
+    bundle.store(edit others, end, bundle.pack(bits, is_other))
+    end += is_other.count_ones()
+  }
+
+  PackedDensities { bundles, others }
+}
+
+simd fn PackedDensities.unpack(self, edit densities: [F32]) {
+  simd512.enable()
+  var end: Size = 0
+  for at, (is_full, is_other) in @bundles {
+    bits = filters.expand_u32(bundle.load(@others, end), is_other, [0; lanes])
+    others = bundle.row(k => F32.from_bits(bits[k]))
+    bundle.store(edit densities, at * lanes, bundle.choose(is_full, [1; lanes], others))
+    end += is_other.count_ones()
+  }
 }
 
 // Moves a point to a lattice point of the unit cube. Training has the lattice's even planes, and
 // judging has its odd ones.
-fn snap(point: Vec3, purpose: Purpose) -> LatticePoint {
+inline fn snap(point: Vec3, purpose: Purpose) -> LatticePoint {
   steps = point * F32(lattice_steps)
   pair = (steps.x / 2).to_int_clamped(0, lattice_steps / 2 - 1)
   LatticePoint {
@@ -77,10 +267,8 @@ pub proof fn judged_points_are_unseen(trained: Vec3, judged: Vec3, purpose: Purp
   claim snap(trained, :training) != snap(judged, purpose)
 }
 
-fn LatticePoint.position(self) -> Vec3 { vec3(F32(@x), F32(@y), F32(@z)) / F32(lattice_steps) }
-
-fn point_in(box: Bounds, edit rng: random.Rng) -> Vec3 {
-  box.low + box.size() * vec3(F32(rng.float()), F32(rng.float()), F32(rng.float()))
+inline fn LatticePoint.position(self) -> Vec3 {
+  vec3(F32(@x), F32(@y), F32(@z)) / F32(lattice_steps)
 }
 
 fn half_area(box: Bounds) -> F64 {

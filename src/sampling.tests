@@ -1,3 +1,4 @@
+import random
 import ./description
 
 fn two_puffs() -> Field {
@@ -32,4 +33,52 @@ test "each purpose has its share of the open air" {
   )
   samples = draw(two_puffs(), purpose, 1000, 0)
   expect least <= samples.count(sample => 0.106 < sample.point.x < 0.894) <= most
+}
+
+fn untuned_draw(field: Field, purpose: Purpose, count: Size, seed: u32) -> List<Sample> {
+  areas = field.shape_boxes().map(half_area)
+  shares = [0.8, 0.0, 1.0]
+  var rng = random.new(seed), samples = List<Sample>()
+  for at in 0..count {
+    if at % 4096 == 0 { rng = random.stream(seed, at + Int(purpose)) }
+    var box = field.bounds.local()
+    if rng.chance(shares[Int(purpose)]) {
+      world = field.shape_boxes()[rng.weighted(areas) else panic("a shape has some area")]
+      box = Bounds {
+        low: field.bounds.to_local(world.low),
+        high: field.bounds.to_local(world.high),
+      }
+    }
+
+    inside = box.low + box.size() * vec3(F32(rng.float()), F32(rng.float()), F32(rng.float()))
+    point = snap(inside, purpose).position()
+    samples.push(Sample { point, density: field.density(field.bounds.to_world(point)) })
+  }
+
+  samples
+}
+
+fn mixed_shapes() -> Field {
+  Field.of(description.parse("""
+    floor at -0.4
+    puff at 0 0 0 radius 1
+    hollow at 1 0 0 radius 0.3
+    wisp from 0 1 0 to 3 1.5 0 radius 0.3
+    puff at -1 0 1 radius 0.02
+    """))
+}
+
+test "samples are exactly the untuned version's" {
+  (field, purpose, count) = (mixed_shapes(), each(Purpose.all), each(1, 17, run_size + 4100))
+  expect draw(field, purpose, count, 3) == untuned_draw(field, purpose, count, 3)
+}
+
+test "a window has the same samples whenever it's loaded" {
+  field = mixed_shapes()
+  all = draw(field, :training, 2 * run_size + 21, 0)
+  var source = Source.new(field, :training, all.size, 0), window = Columns.of([])
+  for start in [0, 2 * run_size, 0, 2 * run_size] {
+    source.load(start, 2 * run_size, edit window)
+    expect window.samples() == all[start..].first_items(2 * run_size)
+  }
 }

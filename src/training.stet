@@ -4,7 +4,7 @@ import parallel
 import random
 import cpu/simd512
 import ./bounds { Bounds }
-import ./gradient { Batch, Columns, Sample, Shares }
+import ./gradient { Batch, Columns, Shares }
 import ./grid { Level, LevelFeatures }
 import ./model { Model }
 import ./network
@@ -52,22 +52,43 @@ const weights_per_level = network.weight_count.ceil_div(grid.level_count)
 // learners sit this far apart in a longer list, which keeps each table in one core's cache.
 const seats_per_level = 8
 
-// Goes through the samples `passes` times. They're already in a random order.
-pub fn fit(bounds: Bounds, samples: [Sample], passes: Size, seed: u32) -> Model {
-  require samples.size > 0
+// Samples are loaded this many batches at a time.
+const batches_per_window = min_batch_count
+const window_size = batches_per_window * max_batch_size
 
-  batch_size = min(samples.size.ceil_div(min_batch_count), max_batch_size)
-  batch_count = samples.size.ceil_div(batch_size)
+// Goes through `count` samples `passes` times. They're already in a random order. `load` has to
+// replace a window's samples with up to a number of them, from a position on.
+pub fn fit(
+  bounds: Bounds,
+  count: Size,
+  passes: Size,
+  seed: u32,
+  load: fn(Size, Size, edit Columns),
+) -> Model {
+  require count > 0
+
+  batch_size = min(count.ceil_div(min_batch_count), max_batch_size)
+  batch_count = count.ceil_div(batch_size)
   step_count = passes * batch_count
-  columns = Columns.of(samples)
-  var seats = seat_learners(bounds, seed, columns.batch(0, batch_size))
+  var window = Columns.of([])
+  load(0, window_size, edit window)
+  var seats = seat_learners(bounds, seed, window.batch(0, batch_size))
   var shares = Shares.new(batch_size)
   for step in 0..step_count {
     features = List.filled_by(grid.level_count, level => learner_at(seats, level).features[..])
     weights = joined(seats, learner => learner.weights.values[..])
-    shares.measure(weights, features, columns.batch(step % batch_count, batch_size))
+    shares.measure(
+      weights,
+      features,
+      window.batch(step % batch_count % batches_per_window, batch_size),
+    )
 
-    next = columns.batch((step + 1) % batch_count, batch_size)
+    upcoming = (step + 1) % batch_count
+    if upcoming % batches_per_window == 0 and count > window_size and step + 1 < step_count {
+      load(upcoming * batch_size, window_size, edit window)
+    }
+
+    next = window.batch(upcoming % batches_per_window, batch_size)
     pace = pace_at(step, step_count)
     seats.parallel_each((_, edit seat) => {
       if edit seat is some(learner) { learner.learn(shares, pace, next) }

@@ -2,6 +2,7 @@ import shading { vec3 }
 import ./accuracy
 import ./description
 import ./field { Field }
+import ./gradient { Sample }
 import ./sampling
 import ./untuned
 
@@ -9,10 +10,16 @@ fn carved_puff() -> Field {
   Field.of(description.parse("puff at 0 0 0 radius 1\nhollow at 0.7 0 0 radius 0.6"))
 }
 
+fn fit_list(bounds: Bounds, samples: [Sample], passes: Size, seed: u32) -> Model {
+  fit(bounds, samples.size, passes, seed, (start, size, edit window) => {
+    window = Columns.of(samples[start..].first_items(size))
+  })
+}
+
 test "a fit predicts points that it never saw far better than a constant does" {
   set_time_limit(120s)
   field = carved_puff()
-  model = fit(field.bounds, sampling.draw(field, :training, 30_000, 0), 2, 0)
+  model = fit_list(field.bounds, sampling.draw(field, :training, 30_000, 0), 2, 0)
   judged = accuracy.measure(model, sampling.draw(field, :judging_box, 3000, 0))
   expect judged.rms < judged.baseline_rms / 3
   expect model.density(vec3(-0.4, 0, 0)) > 0.9
@@ -23,8 +30,8 @@ test "a fit predicts points that it never saw far better than a constant does" {
 test "the seed decides the model, even from a single sample" {
   field = carved_puff()
   samples = [Sample { point: vec3(0.5, 0.5, 0.5), density: 0.5 }]
-  expect fit(field.bounds, samples, 2, 7) == fit(field.bounds, samples, 2, 7)
-  expect fit(field.bounds, samples, 2, 7) != fit(field.bounds, samples, 2, 8)
+  expect fit_list(field.bounds, samples, 2, 7) == fit_list(field.bounds, samples, 2, 7)
+  expect fit_list(field.bounds, samples, 2, 7) != fit_list(field.bounds, samples, 2, 8)
 }
 
 test "Adam's first step is the learning rate, downhill, and an idle value stays put" {
@@ -54,5 +61,5 @@ test "the model is exactly the untuned version's" {
   (count, passes) = each((3, 2), (611, 2))
   field = carved_puff()
   samples = sampling.draw(field, :training, count, 4)
-  expect fit(field.bounds, samples, passes, 4) == untuned_fit(field.bounds, samples, passes, 4)
+  expect fit_list(field.bounds, samples, passes, 4) == untuned_fit(field.bounds, samples, passes, 4)
 }

@@ -84,6 +84,8 @@ pub inline fn Points.bundle(self, at: Size) -> Bundle {
 // A bit for each lane.
 pub type Mask = u16
 
+pub const all_lanes: Mask = 0xffff
+
 pub inline fn mask(is_set: fn(Lane) -> Bool) -> Mask { masks.bitmask_x16(lane => is_set(lane)) }
 
 pub inline fn choose(chosen: Mask, if_set: Row, otherwise: Row) -> Row {
@@ -93,10 +95,41 @@ pub inline fn choose(chosen: Mask, if_set: Row, otherwise: Row) -> Row {
 // The first `count` lanes, or all of them if there are fewer.
 pub inline fn first_lanes(count: Size) -> Mask { u16((1 << min(count, lanes)) - 1) }
 
+// Gives each lane the value of the lane that it names.
+pub inline fn shuffle<T: Plain>(values: [T; lanes], sources: [u32; lanes]) -> [T; lanes] {
+  var shuffled = values
+  for lane in 0..lanes { shuffled[lane] = values[Int(sources[lane] % lanes)] }
+  shuffled
+}
+
 // Moves the chosen lanes to the front, in order.
 pub inline fn pack<T: Plain>(values: [T; lanes], chosen: Mask) -> [T; lanes] {
-  sources = filters.compress_indexes<lanes>(chosen)
-  var packed = values
-  for lane in 0..lanes { packed[lane] = values[Int(sources[lane] % lanes)] }
-  packed
+  shuffle(values, filters.compress_indexes<lanes>(chosen))
+}
+
+// Moves the numbers at even places to the first half of the rows, and the rest to the second.
+pub inline fn unzip<n>(rows: [Row; n]) -> [Row; n] {
+  var parted = rows
+  for pair in 0..n / 2 {
+    both = join(rows[2 * pair], rows[2 * pair + 1])
+    parted[pair] = row(k => both[2 * k])
+    parted[n / 2 + pair] = row(k => both[2 * k + 1])
+  }
+
+  parted
+}
+
+// Moves each point to the nearest one in the box from the origin to `high`.
+pub inline fn Bundle.clamp(self, high: Vec3) -> Bundle {
+  Bundle {
+    x: row(k => at_most(at_least(@x[k], 0), high.x)),
+    y: row(k => at_most(at_least(@y[k], 0), high.y)),
+    z: row(k => at_most(at_least(@z[k], 0), high.z)),
+  }
+}
+
+pub inline fn Bundle.by(at_lane: fn(Lane) -> Vec3) -> Bundle {
+  var bundle = Bundle { x: [0; lanes], y: [0; lanes], z: [0; lanes] }
+  for lane in 0..lanes { bundle.set(lane, at_lane(lane)) }
+  bundle
 }

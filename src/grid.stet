@@ -128,3 +128,19 @@ pub inline fn scatter(level: Level, points: Bundle, d_features: [Slot], edit d_t
     }
   }
 }
+
+// Returns each feature of sixteen corners in a line along x.
+pub inline fn features_along_x(table: [F32], x: Int, y: Int, z: Int) -> [Row; features_per_slot] {
+  require table.size == table_size
+
+  line = (u32.wrap(y) *% y_factor) ^ (u32.wrap(z) *% z_factor)
+  var slots = [[F32(0); lanes]; 4]
+  for quarter in 0..4 {
+    for corner in 0..4 {
+      at = Int((u32.wrap(x + 4 * quarter + corner) ^ line) % slots_per_level) * features_per_slot
+      for k in 0..4 { slots[quarter][4 * corner + k] = table[at + k] }
+    }
+  }
+
+  bundle.unzip(bundle.unzip(slots))
+}

@@ -49,7 +49,7 @@ pub fn Model.local_densities(self, points: [Vec3]) -> List<F32> {
 // Room for a bundle's way through a model.
 pub type Scratch {
   inputs: network.Inputs = [[0; 4 * lanes]; grid.level_count],
-  hidden: [network.Hidden; lanes] = [[0; network.hidden_count]; lanes],
+  pub readonly hidden: [network.Hidden; lanes] = [[0; network.hidden_count]; lanes],
 }
 
 pub fn Scratch.new() -> Scratch { Scratch {} }

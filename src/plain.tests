@@ -58,6 +58,16 @@ pub fn random_model(seed: Int) -> Model {
   Model { bounds: Bounds { low: vec3(-2, 1, 0), high: vec3(2, 3, 1) }, tables, weights }
 }
 
+// A model with stretches of clear air between its clouds, as a fitted one has.
+pub fn patchy_model(seed: Int) -> Model {
+  model = random_model(seed)
+  tables =
+    List.filled_by(model.tables.size, at => model.tables[at] / F32(1 + at / (8192 * 4)).powi(2))
+  var weights = model.weights
+  weights[1088] = 0
+  Model { ..model, tables, weights }
+}
+
 pub fn random_points(seed: Int, count: Size) -> List<Vec3> {
   var rng = random.new(seed)
   List.filled_by(count, _ => vec3(F32(rng.float()), F32(rng.float()), F32(rng.float())))

@@ -5,7 +5,7 @@ import ./bounds { Bounds }
 // `direction` has length 1.
 pub data Ray { origin: Vec3, direction: Vec3 }
 
-pub fn Ray.at(self, distance: F32) -> Vec3 { @origin + @direction * distance }
+pub inline fn Ray.at(self, distance: F32) -> Vec3 { @origin + @direction * distance }
 
 // Returns the distances at which the ray enters and leaves a box, or none if it misses.
 pub fn Ray.span_in(self, box: Bounds) -> (F32, F32)? {
@@ -38,11 +38,11 @@ pub fn Bearing.axes(self) -> Axes {
 }
 
 // Returns how far a vector goes to the right, up and forward.
-pub fn Axes.measure(self, vector: Vec3) -> Vec3 {
+pub inline fn Axes.measure(self, vector: Vec3) -> Vec3 {
   vec3(vector.dot(@right), vector.dot(@up), vector.dot(@forward))
 }
 
 // The reverse of `measure`.
-pub fn Axes.combine(self, amounts: Vec3) -> Vec3 {
+pub inline fn Axes.combine(self, amounts: Vec3) -> Vec3 {
   @right * amounts.x + @up * amounts.y + @forward * amounts.z
 }

@@ -3,8 +3,10 @@
 // Each pixel depends only on the scene and its own position, so threads can't affect the picture.
 import shading { Rgb, Vec3, black, fract }
 import ./bounds { Bounds }
+import ./bundle { Bundle }
 import ./camera { Camera }
 import ./model { Model }
+import ./occupancy { Occupancy }
 import ./ray { Bearing, Ray }
 import ./shadow { ShadowMap }
 import ./sky { Sky }
@@ -15,6 +17,8 @@ const steps_per_group = 16
 // A ray stops once this little of what's behind would show.
 const opaque_transmittance: F32 = 0.004
 
+pub type Steps = Int where 1 <= it <= 256
+
 pub data Settings {
   width: Size,
   height: Size,
@@ -22,7 +26,7 @@ pub data Settings {
   sun: Bearing,
   thickness: F32,  // the optical depth of a full density along the box's longest side
   exposure: F32,
-  steps: Size,  // along the box's longest side
+  steps: Steps,  // along the box's longest side
 }
 
 type Scene {
@@ -37,7 +41,7 @@ type Scene {
 
 // Returns three sRGB bytes for each pixel, row by row from the top.
 pub fn picture(model: Model, settings: Settings) -> List<u8> {
-  require settings.width > 0, settings.height > 0, settings.steps > 0
+  require settings.width > 0, settings.height > 0
 
   scene = Scene.new(model, settings)
   camera = Camera.framing(scene.box, settings.view, settings.width, settings.height)
@@ -57,15 +61,25 @@ pub fn picture(model: Model, settings: Settings) -> List<u8> {
 fn Scene.new(model: Model, settings: Settings) -> Scene {
   // The sky's light is soft, so its shadows can be coarser.
   (fine, coarse) = ((3 * settings.steps).ceil_div(4), settings.steps.ceil_div(3))
+
+  // For a small picture, finding the clear air takes longer than marching through it.
+  is_large = settings.width * settings.height * settings.steps > 3 * occupancy.cost(model)
+  clear_air = if is_large { Occupancy.of(model) } else { Occupancy.unknown() }
   Scene {
     model,
     box: model.bounds.local(),
     settings,
     sky: Sky.new(settings.sun),
-    towards_sun: ShadowMap.cast(model, settings.sun, fine),
-    upwards: ShadowMap.cast(model, Bearing { azimuth: settings.view + 180, elevation: 60 }, coarse),
+    towards_sun: ShadowMap.cast(model, clear_air, settings.sun, fine),
+    upwards: ShadowMap.cast(
+      model,
+      clear_air,
+      Bearing { azimuth: settings.view + 180, elevation: 60 },
+      coarse,
+    ),
     downwards: ShadowMap.cast(
       model,
+      clear_air,
       Bearing { azimuth: settings.view + 180, elevation: -40 },
       coarse,
     ),
@@ -109,12 +123,12 @@ fn phases_at(cosine: F32) -> [F32; 3] {
 
 // Returns the light that a point of the cloud scatters towards the camera.
 fn Scene.light_at(self, point: Vec3, phases: [F32; 3]) -> Rgb {
-  depth = @towards_sun.depth(point) * @settings.thickness
+  depth = @towards_sun.depths_at(Bundle.of([point]))[0] * @settings.thickness
   sun = phases[0] * (-depth).exp()
     + phases[1] * (-depth / 4).exp()
     + phases[2] / (1 + depth * depth / 100)
-  above = 1 / (1 + 0.3 * @upwards.depth(point) * @settings.thickness)
-  below = 1 / (1 + 0.3 * @downwards.depth(point) * @settings.thickness)
+  above = 1 / (1 + 0.3 * @upwards.depths_at(Bundle.of([point]))[0] * @settings.thickness)
+  below = 1 / (1 + 0.3 * @downwards.depths_at(Bundle.of([point]))[0] * @settings.thickness)
   @sky.sunlight * (2 * sun) + @sky.light_from_above * above + @sky.light_from_below * below
 }
 

@@ -6,7 +6,7 @@ import cpu/filters
 import cpu/simd
 import cpu/simd512
 import ./bounds { Bounds }
-import ./bundle { Bundle, Mask, Points, Row, lanes }
+import ./bundle { Bundle, Mask, Points, lanes }
 import ./field { Field }
 import ./gradient { Columns, Sample }
 import ./random_lanes { Lottery, Streams, Ticket }
@@ -150,20 +150,8 @@ simd fn Turns.draw(edit self, edit kept: Streams, draws_near_shapes: u64) {
 inline fn deal(drawn: [F32; turn_count], at: Size, edit run: [F32]) {
   var rows = [[F32(0); lanes]; streams_per_run]
   for k in 0..streams_per_run { rows[k] = bundle.load(drawn, k * lanes) }
-  rows = unzip(unzip(unzip(rows)))
+  rows = bundle.unzip(bundle.unzip(bundle.unzip(rows)))
   for k in 0..streams_per_run { bundle.store(edit run, k * block_size + at, rows[k]) }
-}
-
-// Moves the numbers at even places to the first four rows, and the rest to the last four.
-inline fn unzip(rows: [Row; 8]) -> [Row; 8] {
-  var parted = [[F32(0); lanes]; 8]
-  for pair in 0..4 {
-    both = bundle.join(rows[2 * pair], rows[2 * pair + 1])
-    parted[pair] = bundle.row(k => both[2 * k])
-    parted[4 + pair] = bundle.row(k => both[2 * k + 1])
-  }
-
-  parted
 }
 
 // Samples that are loaded a window at a time, as often as they're needed. Points are quick to draw

@@ -2,25 +2,70 @@
 //
 // Marching towards the light from every step of every pixel would be slow. Instead the light's own
 // rays are marched once, side by side, and what they've passed through is kept in a grid.
+import hint
+import parallel
 import shading { Vec3, mix, vec3 }
+import cpu/simd
+import cpu/simd512
 import ./bounds { Bounds }
+import ./bundle { Bundle, Mask, Row, lanes }
 import ./model { Model }
+import ./occupancy { Occupancy }
+import ./queue { Queue }
 import ./ray { Axes, Bearing, Ray }
 
-pub type ShadowMap {
+// The nodes are in lines that lead towards the light.
+type Lattice {
   axes: Axes,  // forward is towards the light
   low: Vec3,   // the first node, measured along the axes
   spacing: F32,
   columns: Size,
   rows: Size,
   layers: Size,
-  depths: List<F32>,  // by row, then column, then layer
 }
 
+// A line's depth only changes inside the cloud, so just the bundles of nodes there are kept. From
+// its top, a Line says where those are among the map's bundles, which of the line's is the first,
+// and how many more there are.
+type Line = u32
+
+const field_bits = 6
+
+// This keeps each part of a Line within its bits, for a box of any shape.
+pub type Resolution = Int where 1 <= it <= 200
+
+pub type ShadowMap {
+  lattice: Lattice,
+  lines: List<Line>,  // by row, and then column
+  depths: List<F32>,
+}
+
+// One row of lines. Its first bundle is all zeros, for those that meet no cloud.
+type Sheet { lines: List<Line>, depths: List<F32> }
+
 // `resolution` is the number of nodes along a length of 1, in local coordinates.
-pub fn ShadowMap.cast(model: Model, light: Bearing, resolution: Size) -> ShadowMap {
-  axes = light.axes()
-  box = model.bounds.local()
+pub fn ShadowMap.cast(
+  model: Model,
+  occupancy: Occupancy,
+  light: Bearing,
+  resolution: Resolution,
+) -> ShadowMap {
+  lattice = Lattice.around(model.bounds.local(), light.axes(), resolution)
+  sheets = parallel.filled_by(lattice.rows, row => lattice.cast_row(model, occupancy, row))
+
+  var starts: List<Int> = [0], lines = List<Line>()
+  for row, sheet in sheets {
+    shift = u32(starts[row] / lanes) << (2 * field_bits)
+    for line in sheet.lines { lines.push(line + shift) }
+    starts.push(starts[row] + sheet.depths.size)
+  }
+
+  var depths = List.filled(starts[lattice.rows], F32(0))
+  parallel.parts(edit depths, starts, (row, edit part) => part.copy_from(sheets[row].depths))
+  ShadowMap { lattice, lines, depths }
+}
+
+fn Lattice.around(box: Bounds, axes: Axes, resolution: Resolution) -> Lattice {
   var extent = Bounds.around(axes.measure(box.center()), Vec3.zero())
   for corner in box.corners() {
     extent = extent.union(Bounds.around(axes.measure(corner), Vec3.zero()))
@@ -30,46 +75,127 @@ pub fn ShadowMap.cast(model: Model, light: Bearing, resolution: Size) -> ShadowM
   spacing = 1 / F32(resolution)
   low = extent.low - vec3(spacing, spacing, spacing)
   nodes = extent.size() / spacing + 4
-  (columns, rows, layers) = (Size(nodes.x), Size(nodes.y), Size(nodes.z))
-
-  var depths = List.filled(rows * columns * layers, F32(0))
-  depths.parallel_chunks(layers, (start, edit line) => {
-    (row, column) = (start / layers / columns, start / layers % columns)
-    origin = axes.combine(low + vec3(F32(column), F32(row), 0) * spacing)
-    accumulate(model, box, Ray { origin, direction: axes.forward }, spacing, edit line)
-  })
-
-  ShadowMap { axes, low, spacing, columns, rows, layers, depths }
+  Lattice { axes, low, spacing, columns: Size(nodes.x), rows: Size(nodes.y), layers: Size(nodes.z) }
 }
 
-// Sets each node of a line that leads towards the light to the depth of the cloud beyond it.
-fn accumulate(model: Model, box: Bounds, ray: Ray, spacing: F32, edit line: [F32]) {
-  (enter, leave) = ray.span_in(box) else return
+// Sets each node to the depth of the cloud beyond it.
+simd fn Lattice.cast_row(self, model: Model, occupancy: Occupancy, row: Size) -> Sheet {
+  simd512.enable()
+  simd.enable_gathers()
+  box = model.bounds.local()
 
-  // The density between one node and the next is taken at their midpoint.
-  (first, end) = (Int((enter / spacing).round()), Int((leave / spacing).round()))
-  densities = model.local_densities(
-    List.filled_by(end - first, k => ray.at((F32(first + k) + 0.5) * spacing))
-  )
-  var depth = F32(0)
-  for node in reverse 0..end {
-    if node >= first { depth += densities[node - first] * spacing }
-    line[node] = depth
+  // The last node is beyond the box.
+  bundle_count = @layers / lanes + 1
+  var sheet = Sheet { lines: [], depths: List.filled(lanes, F32(0)) }
+  var queue = Queue.new(bundle_count), chosen = List.filled(bundle_count, Mask(0))
+  var densities = List.filled(bundle_count * lanes, F32(0))
+  for column in 0..@columns {
+    origin = @axes.combine(@low + vec3(F32(column), F32(row), 0) * @spacing)
+    ray = Ray { origin, direction: @axes.forward }
+    (enter, leave) = ray.span_in(box) else {
+      sheet.lines.push(0)
+      continue
+    }
+
+    // The density between one node and the next is taken at their midpoint.
+    (first, end) = ((enter / @spacing).round(), (leave / @spacing).round())
+    (first_bundle, end_bundle) = (Int(first) / lanes, Int(end).ceil_div(lanes))
+    for at in first_bundle..end_bundle {
+      nodes = bundle.row(k => F32(at * lanes) + F32(k))
+      points = Bundle.by(k => ray.at((nodes[k] + 0.5) * @spacing))
+      wanted = bundle.mask(k => (first <= nodes[k]) & (nodes[k] < end))
+      chosen[at] = wanted & maybe_cloudy(occupancy, box, points)
+      queue.push(points, chosen[at])
+    }
+
+    queue.evaluate(model)
+    var nearest = densities.size, furthest = -1
+    densities.fill(0)
+    for at in first_bundle..end_bundle {
+      found = queue.pop(chosen[at])
+      bundle.store(edit densities, at * lanes, found)
+      cloudy = bundle.mask(k => found[k] > 0)
+      if cloudy == 0 { continue }
+      nearest = min(nearest, at * lanes)
+      furthest = at * lanes + cloudy.bit_width()
+    }
+
+    if furthest < 0 {
+      sheet.lines.push(0)
+    } else {
+      sheet.add_line(nearest, densities[nearest..(furthest + 1).round_up(lanes)], @spacing)
+    }
+  }
+
+  sheet
+}
+
+// Rounding can leave a point just outside the box, where the occupancy says nothing.
+inline fn maybe_cloudy(occupancy: Occupancy, box: Bounds, points: Bundle) -> Mask {
+  inside = points.clamp(box.high)
+  moved = bundle.mask(k => {
+    (inside.x[k] != points.x[k]) | (inside.y[k] != points.y[k]) | (inside.z[k] != points.z[k])
+  })
+
+  if occupancy.flagged(inside) & ~moved == 0 {
+    moved
+  } else {
+    moved | occupancy.maybe_cloudy(inside)
   }
 }
 
-// Returns the integral of the density from a point of the box towards the light.
-pub fn ShadowMap.depth(self, point: Vec3) -> F32 {
-  position = (@axes.measure(point) - @low) / @spacing
-  (column, row, layer) = (Int(position.x), Int(position.y), Int(position.z))
-  inside = position - vec3(F32(column), F32(row), F32(layer))
-  at = (row * @columns + column) * @layers + layer
-  above = at + @columns * @layers
-  mix(@blend_in_row(at, inside), @blend_in_row(above, inside), inside.y)
+// Takes whole bundles of densities, from node `first` to one that's beyond all the line's cloud.
+inline fn Sheet.add_line(edit self, first: Size, densities: [F32], spacing: F32) {
+  start = @depths.size
+  parts = (((start / lanes) << field_bits) + first / lanes) << field_bits
+  @lines.push(u32(parts + densities.size / lanes - 1))
+  @depths.extend(densities)
+  var depth = F32(0)
+  edit nodes = @depths[start..]
+  for node in reverse 0..nodes.size {
+    depth += nodes[node] * spacing
+    nodes[node] = depth
+  }
 }
 
-inline fn ShadowMap.blend_in_row(self, at: Int, inside: Vec3) -> F32 {
-  left = mix(@depths[at], @depths[at + 1], inside.z)
-  right = mix(@depths[at + @layers], @depths[at + @layers + 1], inside.z)
-  mix(left, right, inside.x)
+// Returns the integral of the density from each of some points of the box towards the light.
+pub simd fn ShadowMap.depths_at(self, points: Bundle) -> Row {
+  hint.no_inline()
+  simd512.enable()
+  simd.enable_gathers()
+  lattice = @lattice
+  position = Bundle.by(k => (lattice.axes.measure(points.point(k)) - lattice.low) / lattice.spacing)
+  node = Bundle.by(k => position.point(k).map(F32.trunc))
+  var places = [u32(0); lanes]
+  for k in 0..lanes {
+    places[k] = u32(i32(node.y[k] * F32(lattice.columns) + node.x[k]))
+  }
+
+  var blends = [[F32(0); lanes]; 4]
+  for corner in 0..4 {
+    lines = @lines[corner / 2 * lattice.columns + corner % 2..]
+    var found = [Line(0); lanes], near = [u32(0); lanes], far = [u32(0); lanes]
+    for k in 0..lanes { found[k] = lines[Int(places[k])] }
+    for k in 0..lanes {
+      near[k] = place_of(found[k], i32(node.z[k]))
+      far[k] = place_of(found[k], i32(node.z[k]) + 1)
+    }
+
+    (from, to) = (bundle.gather(@depths, near), bundle.gather(@depths, far))
+    blends[corner] = bundle.row(k => mix(from[k], to[k], position.z[k] - node.z[k]))
+  }
+
+  bundle.row(k => {
+    across = position.x[k] - node.x[k]
+    (below, above) =
+      (mix(blends[0][k], blends[1][k], across), mix(blends[2][k], blends[3][k], across))
+    mix(below, above, position.y[k] - node.y[k])
+  })
+}
+
+// A node that isn't kept has the depth of the nearest that is.
+inline fn place_of(line: Line, layer: i32) -> u32 {
+  first = i32((line >> field_bits) % (1 << field_bits)) * lanes
+  last = i32(line % (1 << field_bits)) * lanes + (lanes - 1)
+  (line >> (2 * field_bits)) * lanes + u32(min(max(layer - first, 0), last))
 }

@@ -1,4 +1,7 @@
 import ./plain
+import ./untuned
+
+fn depth(map: ShadowMap, point: Vec3) -> F32 { map.depths_at(Bundle.of([point]))[0] }
 
 test "in even fog, the depth is the density times the distance to the edge" {
   light = each(
@@ -7,12 +10,12 @@ test "in even fog, the depth is the density times the distance to the edge" {
     Bearing { azimuth: 0, elevation: 90 },
   )
   model = plain.fog(0.5)
-  map = ShadowMap.cast(model, light, 40)
+  map = ShadowMap.cast(model, Occupancy.unknown(), light, 40)
   for random in plain.random_points(0, 50) {
     point = vec3(0.1, 0.1, 0.1) + random * vec3(0.8, 0.3, 0.05)
     ray = Ray { origin: point, direction: light.axes().forward }
     (_, distance) = ray.span_in(model.bounds.local()) else panic("the point is in the box")
-    expect (map.depth(point) - 0.5 * distance).abs() < 0.5 / 40
+    expect (depth(map, point) - 0.5 * distance).abs() < 0.5 / 40
   }
 }
 
@@ -22,6 +25,30 @@ test "every corner of the box can be looked up, whatever its shape and the light
 ) {
   high = each(vec3(1, 1, 1), vec3(20_000, 0.02, 0.02), vec3(1e-30, 1e30, 1))
   model = Model { ..plain.fog(1), bounds: Bounds { low: Vec3.zero(), high } }
-  map = ShadowMap.cast(model, Bearing { azimuth: F32(azimuth), elevation: F32(elevation) }, 4)
-  for corner in model.bounds.local().corners() { expect 0 <= map.depth(corner) < 2 }
+  map = ShadowMap.cast(
+    model,
+    Occupancy.unknown(),
+    Bearing { azimuth: F32(azimuth), elevation: F32(elevation) },
+    4,
+  )
+  for corner in model.bounds.local().corners() { expect 0 <= depth(map, corner) < 2 }
+}
+
+test "the depths are exactly the untuned map's, with or without skipping clear air" (
+  azimuth: i16,
+  elevation: i8,
+) {
+  model = Model {
+    ..plain.patchy_model(1),
+    bounds: Bounds { low: Vec3.zero(), high: vec3(1, 0.1, 0.05) },
+  }
+
+  light = Bearing { azimuth: F32(azimuth), elevation: F32(elevation) }
+  slow = untuned.Shadows.cast(model, light, 37)
+  points = plain.random_points(azimuth, 100).map(point => point * model.bounds.high)
+  expected = points.map(point => slow.depth(point))
+  for occupancy in [Occupancy.unknown(), Occupancy.of(model)] {
+    map = ShadowMap.cast(model, occupancy, light, 37)
+    expect points.map(point => depth(map, point)) == expected
+  }
 }

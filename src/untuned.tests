@@ -1,8 +1,10 @@
-// The model as it was before it was tuned, a point at a time. Unlike plain.tests, this rounds
+// The program as it was before it was tuned, a point at a time. Unlike plain.tests, this rounds
 // exactly as the real one has to, so tests compare the two bit for bit.
-import shading { Vec3 }
+import shading { Vec3, mix, vec3 }
+import ./bounds { Bounds }
 import ./gradient { Sample }
 import ./model { Model }
+import ./ray { Axes, Bearing, Ray }
 
 // A cell's corners, as where their features start and their shares of the blend.
 pub fn corners(level: Int, point: Vec3) -> List<(Int, F32)> {
@@ -104,4 +106,56 @@ fn add_sample(model: Model, sample: Sample, edit d_tables: [F32], edit d_weights
       }
     }
   }
+}
+
+// A shadow map that keeps every node, by row, then column, then layer.
+pub type Shadows {
+  axes: Axes,
+  low: Vec3,
+  spacing: F32,
+  columns: Size,
+  layers: Size,
+  depths: List<F32>,
+}
+
+pub fn Shadows.cast(model: Model, light: Bearing, resolution: Size) -> Shadows {
+  (axes, box) = (light.axes(), model.bounds.local())
+  var extent = Bounds.around(axes.measure(box.center()), Vec3.zero())
+  for corner in box.corners() {
+    extent = extent.union(Bounds.around(axes.measure(corner), Vec3.zero()))
+  }
+
+  spacing = 1 / F32(resolution)
+  low = extent.low - vec3(spacing, spacing, spacing)
+  nodes = extent.size() / spacing + 4
+  (columns, rows, layers) = (Size(nodes.x), Size(nodes.y), Size(nodes.z))
+  var depths = List.filled(rows * columns * layers, F32(0))
+  for line in 0..rows * columns {
+    origin = axes.combine(low + vec3(F32(line % columns), F32(line / columns), 0) * spacing)
+    ray = Ray { origin, direction: axes.forward }
+    (enter, leave) = ray.span_in(box) else continue
+    (first, end) = (Int((enter / spacing).round()), Int((leave / spacing).round()))
+    var total = F32(0)
+    for node in reverse 0..end {
+      if node >= first {
+        total += density(model, ray.at((F32(node) + 0.5) * spacing)) * spacing
+      }
+
+      depths[line * layers + node] = total
+    }
+  }
+
+  Shadows { axes, low, spacing, columns, layers, depths }
+}
+
+pub fn Shadows.depth(self, point: Vec3) -> F32 {
+  position = (@axes.measure(point) - @low) / @spacing
+  (column, row, layer) = (Int(position.x), Int(position.y), Int(position.z))
+  inside = position - vec3(F32(column), F32(row), F32(layer))
+  lines = List.filled_by(4, k => {
+    at = ((row + k / 2) * @columns + column + k % 2) * @layers + layer
+    mix(@depths[at], @depths[at + 1], inside.z)
+  })
+
+  mix(mix(lines[0], lines[1], inside.x), mix(lines[2], lines[3], inside.x), inside.y)
 }

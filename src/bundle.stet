@@ -1,6 +1,6 @@
 // Sixteen points that are worked on side by side, one in each lane of a vector.
 import masks
-import shading { Vec3, vec3 }
+import shading { Rgb, Vec3, rgb, vec3 }
 import cpu/filters
 
 pub const lanes = 16
@@ -132,4 +132,27 @@ pub inline fn Bundle.by(at_lane: fn(Lane) -> Vec3) -> Bundle {
   var bundle = Bundle { x: [0; lanes], y: [0; lanes], z: [0; lanes] }
   for lane in 0..lanes { bundle.set(lane, at_lane(lane)) }
   bundle
+}
+
+// A color for each lane.
+pub data Colors { r: Row, g: Row, b: Row }
+
+pub inline fn Colors.by(at_lane: fn(Lane) -> Rgb) -> Colors {
+  var colors = Colors { r: [0; lanes], g: [0; lanes], b: [0; lanes] }
+  for lane in 0..lanes {
+    color = at_lane(lane)
+    (colors.r[lane], colors.g[lane], colors.b[lane]) = (color.r, color.g, color.b)
+  }
+
+  colors
+}
+
+pub inline fn Colors.color(self, lane: Int) -> Rgb { rgb(@r[lane], @g[lane], @b[lane]) }
+
+pub inline fn Colors.choose(chosen: Mask, if_set: Colors, otherwise: Colors) -> Colors {
+  Colors {
+    r: choose(chosen, if_set.r, otherwise.r),
+    g: choose(chosen, if_set.g, otherwise.g),
+    b: choose(chosen, if_set.b, otherwise.b),
+  }
 }

@@ -35,10 +35,10 @@ pub fn Camera.framing(box: Bounds, azimuth: F32, width: Size, height: Size) -> C
 }
 
 // Returns the ray through a pixel's center. Rows are counted from the top.
-pub fn Camera.ray(self, column: Int, row: Int) -> Ray {
+pub inline fn Camera.ray(self, column: F32, row: F32) -> Ray {
   pixel_size = 2 * half_height / @height
-  right = (F32(column) + 0.5 - @width / 2) * pixel_size
-  up = (@height / 2 - F32(row) - 0.5) * pixel_size
+  right = (column + 0.5 - @width / 2) * pixel_size
+  up = (@height / 2 - row - 0.5) * pixel_size
   through = @axes.combine(vec3(right, up, 1))
   Ray { origin: @origin, direction: through / through.length() }
 }

@@ -84,6 +84,28 @@ pub simd fn smooth(point: Vec3, seed: u32) -> F32 {
   values[0] + (values[1] - values[0]) * ease.x
 }
 
+// Gives what `smooth` does for each of a bundle's points.
+pub inline fn bundle_smooth(points: Bundle, seed: u32) -> Row {
+  cell = Bundle.by(lane => points.point(lane).map(F32.floor))
+  ease = Bundle.by(lane => (points.point(lane) - cell.point(lane)).map(t => t * t * (3 - 2 * t)))
+  var values = [[F32(0); lanes]; 8]
+  for k in 0..8 {
+    for lane in 0..lanes {
+      (x, y, z) = (i32(cell.x[lane]), i32(cell.y[lane]), i32(cell.z[lane]))
+      values[k][lane] =
+        fraction(hash(x +% i32(k & 1), y +% i32((k >> 1) & 1), z +% i32(k >> 2), seed))
+    }
+  }
+
+  for k in 0..4 { values[k] = blend(values[k], values[k + 4], ease.z) }
+  for k in 0..2 { values[k] = blend(values[k], values[k + 2], ease.y) }
+  blend(values[0], values[1], ease.x)
+}
+
+inline fn blend(from: Row, to: Row, shares: Row) -> Row {
+  bundle.row(lane => from[lane] + (to[lane] - from[lane]) * shares[lane])
+}
+
 pub inline fn hash(x: i32, y: i32, z: i32, seed: u32) -> u32 {
   scramble(weighted_sum(x, y, z), seed)
 }

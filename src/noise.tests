@@ -28,7 +28,8 @@ test "smooth noise has no seam between cells" (x: i8, y: i8, z: i8, seed: u32) {
   }
 }
 
-test "a bundle's cells are exactly its points'" (x: i16, y: i8, z: i8, seed: u32) {
+test "a bundle's noise is exactly its points'" (x: i16, y: i8, z: i8, seed: u32) {
   points = List.filled_by(16, k => vec3(F32(x) - F32(k), F32(y) * F32(k), F32(z)) / 13)
   expect bundle_cells(Bundle.of(points), seed) == points.map(point => cells(point, seed))
+  expect bundle_smooth(Bundle.of(points), seed) == points.map(point => smooth(point, seed))
 }

@@ -1,10 +1,11 @@
 // Renders a model by ray marching.
 //
 // Each pixel depends only on the scene and its own position, so threads can't affect the picture.
-import shading { Rgb, Vec3, black, fract }
+import shading { Rgb, Vec3, black }
 import ./bounds { Bounds }
-import ./bundle { Bundle }
+import ./bundle { Bundle, Colors }
 import ./camera { Camera }
+import ./film { Patch, patch_side }
 import ./model { Model }
 import ./occupancy { Occupancy }
 import ./ray { Bearing, Ray }
@@ -46,12 +47,19 @@ pub fn picture(model: Model, settings: Settings) -> List<u8> {
   scene = Scene.new(model, settings)
   camera = Camera.framing(scene.box, settings.view, settings.width, settings.height)
   var bytes = List.filled(3 * settings.width * settings.height, u8(0))
-  bytes.parallel_chunks(3 * settings.width, (start, edit line) => {
-    row = start / line.size
-    for column in 0..settings.width {
-      grain = grain_at(column, row)
-      color = scene.trace(camera.ray(column, row), grain)
-      line[3 * column..3 * column + 3].copy_from(develop(color * settings.exposure, grain))
+  line_size = 3 * settings.width
+  bytes.parallel_chunks(patch_side * line_size, (start, edit band) => {
+    for column in 0..settings.width by patch_side {
+      patch = Patch { column, row: start / line_size }
+      (columns, rows, grain) = (patch.columns(), patch.rows(), patch.grain())
+      backgrounds = scene.sky.colors(Bundle.by(k => camera.ray(columns[k], rows[k]).direction))
+      light =
+        Colors.by(k => scene.trace(camera.ray(columns[k], rows[k]), grain[k], backgrounds.color(k)))
+      pixels = film.develop(light, settings.exposure, grain)
+      size = 3 * min(patch_side, settings.width - column)
+      for y in 0..band.size / line_size {
+        band[y * line_size + 3 * column..][..size].copy_from(pixels[3 * patch_side * y..][..size])
+      }
     }
   })
 
@@ -87,8 +95,7 @@ fn Scene.new(model: Model, settings: Settings) -> Scene {
 }
 
 // Returns the light that arrives along a ray. Its steps start `offset` of a step into the box.
-fn Scene.trace(self, ray: Ray, offset: F32) -> Rgb {
-  background = @sky.color(ray.direction)
+fn Scene.trace(self, ray: Ray, offset: F32, background: Rgb) -> Rgb {
   (enter, leave) = ray.span_in(@box) else return background
   step = 1 / F32(@settings.steps)
   step_count = Int(((leave - enter) / step - offset).ceil())
@@ -137,16 +144,3 @@ fn henyey_greenstein(cosine: F32, forwardness: F32) -> F32 {
   spread = 1 + forwardness * forwardness - 2 * forwardness * cosine
   (1 - forwardness * forwardness) / (spread * spread.sqrt())
 }
-
-// An even, fine pattern from 0 to 1 (interleaved gradient noise), which hides bands.
-fn grain_at(column: Int, row: Int) -> F32 {
-  fract(52.982_918 * fract(0.067_110_56 * F32(column) + 0.005_837_15 * F32(row)))
-}
-
-// Rolls the highlights off as film does, and dithers the result to bytes.
-fn develop(light: Rgb, grain: F32) -> [u8; 3] {
-  levels = light.map(level => 1 - (-1.3 * level).exp()).to_srgb().map(level => level * 255 + grain)
-  [to_byte(levels.r), to_byte(levels.g), to_byte(levels.b)]
-}
-
-fn to_byte(level: F32) -> u8 { u8(level.to_int_clamped(0, 255)) }

@@ -1,5 +1,6 @@
-import shading { gray, vec3 }
+import shading { vec3 }
 import ./plain
+import ./untuned
 
 const small = Settings {
   width: 9,
@@ -14,21 +15,25 @@ const small = Settings {
 // A ray from the front, through the 0.25 of the test models' depth.
 fn ray_at(x: F32) -> Ray { Ray { origin: vec3(x, 0.25, 2), direction: vec3(0, 0, -1) } }
 
+fn trace(scene: Scene, ray: Ray, offset: F32) -> Rgb {
+  scene.trace(ray, offset, untuned.sky_color(scene.sky, ray.direction))
+}
+
 test "an empty model shows just the sky" {
   model = plain.fog(0)
   scene = Scene.new(model, small)
-  expect scene.trace(ray_at(0.5), 0.5) == scene.sky.color(vec3(0, 0, -1))
+  expect trace(scene, ray_at(0.5), 0.5) == untuned.sky_color(scene.sky, vec3(0, 0, -1))
 }
 
 test "fog dims the sun behind it by Beer's law" {
   model = plain.fog(0.25)
   scene = Scene.new(model, Settings { ..small, sun: Bearing { azimuth: 0, elevation: 0 } })
-  open_sun = scene.sky.color(scene.sky.sun).r
+  open_sun = untuned.sky_color(scene.sky, scene.sky.sun).r
 
   // The disc is small, so a ray just beside it has nearly the same light from the fog.
   beside = Ray { ..ray_at(0.5), direction: Bearing { azimuth: 0, elevation: 1.1 }.axes().forward }
-  open_beside = scene.sky.color(beside.direction).r
-  contrast = scene.trace(ray_at(0.5), 0.5).r - scene.trace(beside, 0.5).r
+  open_beside = untuned.sky_color(scene.sky, beside.direction).r
+  contrast = trace(scene, ray_at(0.5), 0.5).r - trace(scene, beside, 0.5).r
   expect (contrast / (open_sun - open_beside)).is_near(F32(-0.25 * 40 * 0.25).exp(), 0.005)
 }
 
@@ -36,7 +41,7 @@ test "a cloud shadows its own far side, whichever side the sun is on" {
   (azimuth, near, far) = each((F32(90), F32(0.97), F32(0.03)), (F32(-90), F32(0.03), F32(0.97)))
   model = plain.fog(1)
   scene = Scene.new(model, Settings { ..small, sun: Bearing { azimuth, elevation: 5 } })
-  expect scene.trace(ray_at(near), 0.5).r > 3 * scene.trace(ray_at(far), 0.5).r
+  expect trace(scene, ray_at(near), 0.5).r > 3 * trace(scene, ray_at(far), 0.5).r
 }
 
 test "the picture is its pixels, each traced alone" {
@@ -47,8 +52,9 @@ test "the picture is its pixels, each traced alone" {
   expect bytes.size == 3 * 9 * 7
   for pixel in reverse 0..9 * 7 {
     (column, row) = (pixel % 9, pixel / 9)
-    grain = grain_at(column, row)
-    expect bytes.chunk(pixel, 3) == develop(scene.trace(camera.ray(column, row), grain), grain)
+    grain = untuned.grain_at(column, row)
+    expect bytes.chunk(pixel, 3)
+      == untuned.develop(trace(scene, camera.ray(F32(column), F32(row)), grain), grain)
   }
 }
 
@@ -57,9 +63,4 @@ test "any view of any box can be rendered" (view: i16, azimuth: i16, elevation: 
   model = Model { ..plain.fog(0.1), bounds: Bounds { low: vec3(0, 0, 0), high } }
   sun = Bearing { azimuth: F32(azimuth), elevation: F32(elevation % 91) }
   expect picture(model, Settings { ..small, view: F32(view), sun, steps: 6 }).size == 3 * 9 * 7
-}
-
-test "no light is black, and too much is white" {
-  expect develop(black, 0.99) == [0, 0, 0]
-  expect develop(gray(1000), 0.5) == [255, 255, 255]
 }

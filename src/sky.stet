@@ -1,6 +1,9 @@
 // The sky, the sea below it, and the light that they and the sun cast. Colors are linear, and are
 // chosen by eye. The sunset fades into an afternoon as the sun rises.
+import hint
 import shading { Rgb, Vec3, rgb, smoothstep, vec3 }
+import cpu/simd512
+import ./bundle { Bundle, Colors, at_least }
 import ./noise
 import ./ray { Bearing }
 
@@ -9,10 +12,10 @@ pub type Sky {
   pub readonly sunlight: Rgb,
   pub readonly light_from_above: Rgb,
   pub readonly light_from_below: Rgb,
-  zenith: Rgb,
-  middle: Rgb,
-  horizon_near_sun: Rgb,
-  horizon_opposite: Rgb,
+  pub readonly zenith: Rgb,
+  pub readonly middle: Rgb,
+  pub readonly horizon_near_sun: Rgb,
+  pub readonly horizon_opposite: Rgb,
 }
 
 // How much of each color one thickness of the atmosphere takes out of sunlight.
@@ -34,26 +37,48 @@ pub fn Sky.new(sun: Bearing) -> Sky {
   }
 }
 
-pub fn Sky.color(self, direction: Vec3) -> Rgb {
-  if direction.y < 0 { return @sea(direction) }
-  disc = smoothstep(0.018, 0.015, (direction - @sun).length())
-  @air(direction) + @sunlight * (30 * disc)
+pub simd fn Sky.colors(self, directions: Bundle) -> Colors {
+  hint.no_inline()
+  simd512.enable()
+  below = bundle.mask(k => directions.y[k] < 0)
+  if below == bundle.all_lanes { return @sea(directions) }
+
+  air = @air(directions)
+  discs = bundle.row(k => smoothstep(0.018, 0.015, (directions.point(k) - @sun).length()))
+  above = Colors.by(k => air.color(k) + @sunlight * (30 * discs[k]))
+  if below == 0 { above } else { Colors.choose(below, @sea(directions), above) }
 }
 
-fn Sky.air(self, direction: Vec3) -> Rgb {
-  angle = (direction - @sun).length()
-  horizon = @horizon_opposite.mix(@horizon_near_sun, (-0.7 * angle * angle).exp())
-  upper = @zenith.mix(@middle, (-4 * direction.y * direction.y - 2 * direction.y).exp())
-  glow = 0.5 * (-7 * angle).exp() + 2 * (-35 * angle).exp()
-  upper.mix(horizon, (-9 * direction.y).exp()) + @sunlight * glow
+simd fn Sky.air(self, directions: Bundle) -> Colors {
+  hint.no_inline()
+  simd512.enable()
+  Colors.by(k => {
+    (angle, y) = ((directions.point(k) - @sun).length(), directions.y[k])
+    horizon = @horizon_opposite.mix(@horizon_near_sun, (-0.7 * angle * angle).exp())
+    upper = @zenith.mix(@middle, (-4 * y * y - 2 * y).exp())
+    glow = 0.5 * (-7 * angle).exp() + 2 * (-35 * angle).exp()
+    upper.mix(horizon, (-9 * y).exp()) + @sunlight * glow
+  })
 }
 
-// The sea mirrors the air, tilted by its waves, and fades into haze at the horizon.
-fn Sky.sea(self, direction: Vec3) -> Rgb {
-  dip = -direction.y
-  surface = vec3(direction.x, 0, direction.z) / (dip + 0.02)
-  wave = 0.6 * noise.smooth(surface * 3, 0) + 0.4 * noise.smooth(surface * 8, 1)
-  mirrored = vec3(direction.x, dip + 0.05 + 0.2 * wave, direction.z).normalize_or_zero()
-  water = @air(mirrored) * 0.45 + @zenith * 0.15
-  water.mix(@air(vec3(direction.x, 0, direction.z)), 0.7 * (-250 * dip).exp())
+// The sea mirrors the air, tilted by its waves, and fades into haze at the horizon. That's also
+// what it shows for a lane that looks up.
+simd fn Sky.sea(self, directions: Bundle) -> Colors {
+  hint.no_inline()
+  simd512.enable()
+  dips = bundle.row(k => at_least(-directions.y[k], 0))
+  level = Bundle { ..directions, y: [0; bundle.lanes] }
+  surface = Bundle.by(k => level.point(k) / (dips[k] + 0.02))
+  swell = noise.bundle_smooth(Bundle.by(k => surface.point(k) * 3), 0)
+  ripple = noise.bundle_smooth(Bundle.by(k => surface.point(k) * 8), 1)
+  mirrored = @air(Bundle.by(k => {
+    wave = 0.6 * swell[k] + 0.4 * ripple[k]
+    vec3(level.x[k], dips[k] + 0.05 + 0.2 * wave, level.z[k]).normalize_or_zero()
+  }))
+
+  haze = @air(level)
+  Colors.by(k => {
+    water = mirrored.color(k) * 0.45 + @zenith * 0.15
+    water.mix(haze.color(k), 0.7 * (-250 * dips[k]).exp())
+  })
 }

@@ -1,10 +1,12 @@
 // The program as it was before it was tuned, a point at a time. Unlike plain.tests, this rounds
 // exactly as the real one has to, so tests compare the two bit for bit.
-import shading { Vec3, mix, vec3 }
+import shading { Rgb, Vec3, fract, mix, smoothstep, vec3 }
 import ./bounds { Bounds }
 import ./gradient { Sample }
 import ./model { Model }
+import ./noise
 import ./ray { Axes, Bearing, Ray }
+import ./sky { Sky }
 
 // A cell's corners, as where their features start and their shares of the blend.
 pub fn corners(level: Int, point: Vec3) -> List<(Int, F32)> {
@@ -158,4 +160,38 @@ pub fn Shadows.depth(self, point: Vec3) -> F32 {
   })
 
   mix(mix(lines[0], lines[1], inside.x), mix(lines[2], lines[3], inside.x), inside.y)
+}
+
+pub fn sky_color(sky: Sky, direction: Vec3) -> Rgb {
+  if direction.y < 0 { return sea(sky, direction) }
+  disc = smoothstep(0.018, 0.015, (direction - sky.sun).length())
+  air(sky, direction) + sky.sunlight * (30 * disc)
+}
+
+fn air(sky: Sky, direction: Vec3) -> Rgb {
+  angle = (direction - sky.sun).length()
+  horizon = sky.horizon_opposite.mix(sky.horizon_near_sun, (-0.7 * angle * angle).exp())
+  upper = sky.zenith.mix(sky.middle, (-4 * direction.y * direction.y - 2 * direction.y).exp())
+  glow = 0.5 * (-7 * angle).exp() + 2 * (-35 * angle).exp()
+  upper.mix(horizon, (-9 * direction.y).exp()) + sky.sunlight * glow
+}
+
+fn sea(sky: Sky, direction: Vec3) -> Rgb {
+  dip = -direction.y
+  surface = vec3(direction.x, 0, direction.z) / (dip + 0.02)
+  wave = 0.6 * noise.smooth(surface * 3, 0) + 0.4 * noise.smooth(surface * 8, 1)
+  mirrored = vec3(direction.x, dip + 0.05 + 0.2 * wave, direction.z).normalize_or_zero()
+  water = air(sky, mirrored) * 0.45 + sky.zenith * 0.15
+  water.mix(air(sky, vec3(direction.x, 0, direction.z)), 0.7 * (-250 * dip).exp())
+}
+
+pub fn develop(light: Rgb, grain: F32) -> [u8; 3] {
+  levels = light.map(level => 1 - (-1.3 * level).exp()).to_srgb().map(level => level * 255 + grain)
+  [to_byte(levels.r), to_byte(levels.g), to_byte(levels.b)]
+}
+
+fn to_byte(level: F32) -> u8 { u8(level.to_int_clamped(0, 255)) }
+
+pub fn grain_at(column: Int, row: Int) -> F32 {
+  fract(52.982_918 * fract(0.067_110_56 * F32(column) + 0.005_837_15 * F32(row)))
 }

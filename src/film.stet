@@ -1,0 +1,48 @@
+// Turns light into a picture's bytes, a patch of four pixels by four at a time.
+import hint
+import shading { fract }
+import cpu/simd512
+import ./bundle { Colors, Row, at_least, at_most, lanes }
+
+pub const patch_side = 4
+
+// The top left pixel of a patch. Its lanes are in reading order.
+pub data Patch { column: Size, row: Size }
+
+pub inline fn Patch.columns(self) -> Row { bundle.row(k => F32(@column) + F32(k % patch_side)) }
+
+pub inline fn Patch.rows(self) -> Row { bundle.row(k => F32(@row) + F32(k / patch_side)) }
+
+// An even, fine pattern from 0 to 1 (interleaved gradient noise), which hides bands.
+pub inline fn Patch.grain(self) -> Row {
+  (columns, rows) = (@columns(), @rows())
+  bundle.row(k => fract(52.982_918 * fract(0.067_110_56 * columns[k] + 0.005_837_15 * rows[k])))
+}
+
+// Returns three sRGB bytes for each lane.
+pub simd fn develop(light: Colors, exposure: F32, grain: Row) -> [u8; 3 * lanes] {
+  hint.no_inline()
+  simd512.enable()
+  red = develop_channel(light.r, exposure, grain)
+  green = develop_channel(light.g, exposure, grain)
+  blue = develop_channel(light.b, exposure, grain)
+  var bytes = [u8(0); 3 * lanes]
+  for k in 0..lanes {
+    (bytes[3 * k], bytes[3 * k + 1], bytes[3 * k + 2]) = (red[k], green[k], blue[k])
+  }
+
+  bytes
+}
+
+// Rolls the highlights off as film does, and dithers the result to bytes.
+inline fn develop_channel(light: Row, exposure: F32, grain: Row) -> [u8; lanes] {
+  linear = bundle.row(k => 1 - (-1.3 * (light[k] * exposure)).exp())
+  curved = bundle.row(k => 1.055 * linear[k].pow(1 / 2.4) - 0.055)
+  var bytes = [u8(0); lanes]
+  for k in 0..lanes {
+    level = if linear[k] <= 0.003_130_8 { 12.92 * linear[k] } else { curved[k] }
+    bytes[k] = u8(i32(at_most(at_least(level * 255 + grain[k], 0), 255)))
+  }
+
+  bytes
+}

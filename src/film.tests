@@ -1,0 +1,18 @@
+import shading { black, gray, rgb }
+import ./untuned
+
+test "no light is black, and too much is white" {
+  expect develop(Colors.by(_ => black), 1, [0.99; lanes]) == [0; 3 * lanes]
+  expect develop(Colors.by(_ => gray(1000)), 1, [0.5; lanes]) == [255; 3 * lanes]
+}
+
+test "the bytes are exactly the untuned film's" (brightness: u16, column: u8, row: u8) {
+  exposure = each(F32(1e-30), F32(0.01), F32(1), F32(10_000))
+  light = Colors.by(k => rgb(1e-6, 1e-5, 1e-4) * F32(brightness * k))
+  grain = Patch { column, row }.grain()
+  bytes = develop(light, exposure, grain)
+  for k in 0..lanes {
+    expect grain[k] == untuned.grain_at(column + k % 4, row + k / 4)
+    expect bytes.chunk(k, 3) == untuned.develop(light.color(k) * exposure, grain[k])
+  }
+}

@@ -39,6 +39,14 @@ pub inline fn at_most(value: F32, limit: F32) -> F32 {
   if value < limit { value } else { limit }
 }
 
+pub inline fn lowest(values: Row) -> F32 {
+  var least = values
+  for half in [8, 4, 2, 1] { least = row(k => at_most(least[k], least[k ^ half])) }
+  least[0]
+}
+
+pub inline fn highest(values: Row) -> F32 { -lowest(row(k => -values[k])) }
+
 pub inline fn load<T: Plain>(values: [T], at: Size) -> [T; lanes] {
   part = values[at..at + lanes]
   var loaded = [part[0]; lanes]

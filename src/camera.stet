@@ -12,7 +12,7 @@ const tilt_degrees: F32 = 16
 // A cloud doesn't fill its box's corners, so they may fall this far outside the picture.
 const overscan: F32 = 1.1
 
-pub type Camera { origin: Vec3, axes: Axes, width: F32, height: F32 }
+pub type Camera { pub readonly origin: Vec3, axes: Axes, width: F32, height: F32 }
 
 pub fn Camera.framing(box: Bounds, azimuth: F32, width: Size, height: Size) -> Camera {
   axes = Bearing { azimuth, elevation: tilt_degrees }.axes()

@@ -2,7 +2,7 @@
 import hint
 import shading { fract }
 import cpu/simd512
-import ./bundle { Colors, Row, at_least, at_most, lanes }
+import ./bundle { Colors, Mask, Row, at_least, at_most, lanes }
 
 pub const patch_side = 4
 
@@ -12,6 +12,12 @@ pub data Patch { column: Size, row: Size }
 pub inline fn Patch.columns(self) -> Row { bundle.row(k => F32(@column) + F32(k % patch_side)) }
 
 pub inline fn Patch.rows(self) -> Row { bundle.row(k => F32(@row) + F32(k / patch_side)) }
+
+// The lanes that are left of a column and above a row.
+pub inline fn Patch.lanes_within(self, right: Size, bottom: Size) -> Mask {
+  (columns, rows) = (@columns(), @rows())
+  bundle.mask(k => (columns[k] < F32(right)) & (rows[k] < F32(bottom)))
+}
 
 // An even, fine pattern from 0 to 1 (interleaved gradient noise), which hides bands.
 pub inline fn Patch.grain(self) -> Row {

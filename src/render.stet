@@ -1,24 +1,28 @@
 // Renders a model by ray marching.
 //
 // Each pixel depends only on the scene and its own position, so threads can't affect the picture.
-import shading { Rgb, Vec3, black }
-import ./bounds { Bounds }
-import ./bundle { Bundle, Colors }
+import hint
+import shading { Vec3, black }
+import cpu/simd512
+import ./bundle { Bundle, Colors, Mask, Row, lanes }
 import ./camera { Camera }
 import ./film { Patch, patch_side }
-import ./model { Model }
+import ./lighting { Phases, Shadows, Steps }
+import ./model { Model, Scratch }
 import ./occupancy { Occupancy }
-import ./ray { Bearing, Ray }
-import ./shadow { ShadowMap }
+import ./packet { Packet }
+import ./queue { Queue }
+import ./ray { Bearing }
 import ./sky { Sky }
-
-// A ray takes its steps in groups, since the model is fastest on many points at once.
-const steps_per_group = 16
 
 // A ray stops once this little of what's behind would show.
 const opaque_transmittance: F32 = 0.004
 
-pub type Steps = Int where 1 <= it <= 256
+// A thread renders this many rows of pixels at a time.
+const band_height = 2 * patch_side
+
+// This many patches are marched together, so that the model and the shadows get full bundles.
+const crowd_size = 32
 
 pub data Settings {
   width: Size,
@@ -27,120 +31,179 @@ pub data Settings {
   sun: Bearing,
   thickness: F32,  // the optical depth of a full density along the box's longest side
   exposure: F32,
-  steps: Steps,  // along the box's longest side
+  steps: Steps,
 }
 
 type Scene {
   model: read Model,
-  box: Bounds,
+  high: Vec3,  // the box's corner, across from the origin
   settings: Settings,
+  camera: Camera,
   sky: Sky,
-  towards_sun: ShadowMap,
-  upwards: ShadowMap,
-  downwards: ShadowMap,
+  occupancy: Occupancy,
+  shadows: Shadows,
 }
 
 // Returns three sRGB bytes for each pixel, row by row from the top.
 pub fn picture(model: Model, settings: Settings) -> List<u8> {
   require settings.width > 0, settings.height > 0
 
-  scene = Scene.new(model, settings)
-  camera = Camera.framing(scene.box, settings.view, settings.width, settings.height)
-  var bytes = List.filled(3 * settings.width * settings.height, u8(0))
-  line_size = 3 * settings.width
-  bytes.parallel_chunks(patch_side * line_size, (start, edit band) => {
-    for column in 0..settings.width by patch_side {
-      patch = Patch { column, row: start / line_size }
-      (columns, rows, grain) = (patch.columns(), patch.rows(), patch.grain())
-      backgrounds = scene.sky.colors(Bundle.by(k => camera.ray(columns[k], rows[k]).direction))
-      light =
-        Colors.by(k => scene.trace(camera.ray(columns[k], rows[k]), grain[k], backgrounds.color(k)))
-      pixels = film.develop(light, settings.exposure, grain)
-      size = 3 * min(patch_side, settings.width - column)
-      for y in 0..band.size / line_size {
-        band[y * line_size + 3 * column..][..size].copy_from(pixels[3 * patch_side * y..][..size])
-      }
-    }
+  // For a small picture, finding the clear air takes longer than marching through it.
+  is_large = settings.width * settings.height * settings.steps > 3 * occupancy.cost(model)
+  Scene.new(model, if is_large { Occupancy.of(model) } else { Occupancy.unknown() }, settings)
+    .draw()
+}
+
+fn Scene.new(model: Model, take occupancy: Occupancy, settings: Settings) -> Scene {
+  box = model.bounds.local()
+  shadows =
+    Shadows.cast(model, occupancy, settings.sun, settings.view, settings.thickness, settings.steps)
+  camera = Camera.framing(box, settings.view, settings.width, settings.height)
+  Scene { model, high: box.high, settings, camera, sky: Sky.new(settings.sun), occupancy, shadows }
+}
+
+fn Scene.draw(self) -> List<u8> {
+  line_size = 3 * @settings.width
+  var bytes = List.filled(line_size * @settings.height, u8(0))
+  bytes.parallel_chunks(band_height * line_size, (start, edit band) => {
+    @draw_band(start / line_size, edit band)
   })
 
   bytes
 }
 
-fn Scene.new(model: Model, settings: Settings) -> Scene {
-  // The sky's light is soft, so its shadows can be coarser.
-  (fine, coarse) = ((3 * settings.steps).ceil_div(4), settings.steps.ceil_div(3))
+simd fn Scene.draw_band(self, top: Size, edit band: [u8]) {
+  simd512.enable()
+  bottom = min(top + band_height, @settings.height)
+  var crowd = Crowd.new()
+  for column in 0..@settings.width by patch_side {
+    for row in top..bottom by patch_side {
+      patch = Patch { column, row }
+      directions = @directions_of(patch)
+      wanted = patch.lanes_within(@settings.width, bottom)
+      if @start(patch, @camera.origin, directions, patch.grain(), wanted) is some(trace) {
+        crowd.traces.push(trace)
+      } else {
+        @develop(patch, @sky.colors(directions), top, edit band)
+      }
 
-  // For a small picture, finding the clear air takes longer than marching through it.
-  is_large = settings.width * settings.height * settings.steps > 3 * occupancy.cost(model)
-  clear_air = if is_large { Occupancy.of(model) } else { Occupancy.unknown() }
-  Scene {
-    model,
-    box: model.bounds.local(),
-    settings,
-    sky: Sky.new(settings.sun),
-    towards_sun: ShadowMap.cast(model, clear_air, settings.sun, fine),
-    upwards: ShadowMap.cast(
-      model,
-      clear_air,
-      Bearing { azimuth: settings.view + 180, elevation: 60 },
-      coarse,
-    ),
-    downwards: ShadowMap.cast(
-      model,
-      clear_air,
-      Bearing { azimuth: settings.view + 180, elevation: -40 },
-      coarse,
-    ),
+      while crowd.traces.size == crowd_size { @march(edit crowd, top, edit band) }
+    }
+  }
+
+  while crowd.traces.size > 0 { @march(edit crowd, top, edit band) }
+}
+
+inline fn Scene.directions_of(self, patch: Patch) -> Bundle {
+  (columns, rows) = (patch.columns(), patch.rows())
+  Bundle.by(k => @camera.ray(columns[k], rows[k]).direction)
+}
+
+// A patch's rays on their way through the cloud.
+type Trace {
+  patch: Patch,
+  packet: Packet,
+  phases: Phases,
+  light: Colors = Colors.by(_ => black),
+  transmittances: Row = [1; lanes],
+  densities: Row = [0; lanes],  // at the packet's points
+}
+
+// Returns none if the rays are sure to meet no cloud.
+inline fn Scene.start(
+  self,
+  patch: Patch,
+  origin: Vec3,
+  directions: Bundle,
+  offsets: Row,
+  wanted: Mask,
+) -> Trace? {
+  var packet = Packet.new(origin, directions, offsets, wanted, @high, 1 / F32(@settings.steps))
+    else return none
+  if not packet.advance(@occupancy) { return none }
+  Trace { patch, packet, phases: lighting.phases_along(directions, @sky) }
+}
+
+type Crowd { traces: List<Trace>, densities: Queue<1>, shares: Queue<5>, scratch: Scratch }
+
+fn Crowd.new() -> Crowd {
+  Crowd {
+    traces: [],
+    densities: Queue.new<1>(crowd_size),
+    shares: Queue.new<5>(crowd_size),
+    scratch: Scratch.new(),
   }
 }
 
-// Returns the light that arrives along a ray. Its steps start `offset` of a step into the box.
-fn Scene.trace(self, ray: Ray, offset: F32, background: Rgb) -> Rgb {
-  (enter, leave) = ray.span_in(@box) else return background
+// Takes each trace a turn further, and develops those that end.
+simd fn Scene.march(self, edit crowd: Crowd, top: Size, edit band: [u8]) {
+  hint.no_inline()
+  simd512.enable()
+  @gather_light(edit crowd)
+  for at in reverse 0..crowd.traces.size {
+    if crowd.traces[at].packet.advance(@occupancy) { continue }
+    trace = crowd.traces.swap_remove(at)
+    @develop(trace.patch, @finish(trace, @directions_of(trace.patch)), top, edit band)
+  }
+}
+
+// Adds the light from each packet's points, and stops the rays that have become opaque.
+simd fn Scene.gather_light(self, edit crowd: Crowd) {
+  hint.no_inline()
+  simd512.enable()
+  for trace in crowd.traces {
+    crowd.densities.push(trace.packet.points, trace.packet.chosen)
+  }
+
+  crowd.densities.work(points => [@model.densities(points, edit crowd.scratch)])
+
+  for edit trace in crowd.traces {
+    trace.densities = crowd.densities.pop(trace.packet.chosen)[0]
+    crowd.shares.push(trace.packet.points, trace.cloudy())
+  }
+
+  crowd.shares.work(points => @shadows.shares_at(points))
+
   step = 1 / F32(@settings.steps)
-  step_count = Int(((leave - enter) / step - offset).ceil())
+  for edit trace in crowd.traces {
+    cloudy = trace.cloudy()
+    if cloudy == 0 { continue }
 
-  // Starting from the box keeps the steps precise when the camera is far away.
-  inside = Ray { ..ray, origin: ray.at(enter) }
-  phases = phases_at(ray.direction.dot(@sky.sun))
-  var color = black, transmittance = F32(1), points = List<Vec3>()
-  for first in 0..step_count by steps_per_group {
-    points.clear()
-    for k in first..min(first + steps_per_group, step_count) {
-      points.push(inside.at((F32(k) + offset) * step).max(@box.low).min(@box.high))
-    }
-
-    for k, density in @model.local_densities(points) {
-      if density == 0 { continue }
-      passed = (-density * @settings.thickness * step).exp()
-      color += @light_at(points[k], phases) * (transmittance * (1 - passed))
-      transmittance *= passed
-      if transmittance < opaque_transmittance { return color / (1 - transmittance) }
-    }
+    // A clear lane lets everything pass, and adds nothing.
+    light = lighting.scattered(crowd.shares.pop(cloudy), trace.phases, @sky)
+    passed = bundle.row(k => (-trace.densities[k] * @settings.thickness * step).exp())
+    shown = bundle.row(k => trace.transmittances[k] * (1 - passed[k]))
+    trace.light = Colors.by(k => trace.light.color(k) + light.color(k) * shown[k])
+    trace.transmittances = bundle.row(k => trace.transmittances[k] * passed[k])
+    trace.packet.marching &= ~trace.opaque()
   }
-
-  color + background * transmittance
 }
 
-// Light that has scattered many times goes deeper, and in all directions. It's imitated by adding
-// up three kinds of sunlight, each absorbed less and spread more evenly than the one before.
-fn phases_at(cosine: F32) -> [F32; 3] {
-  [0.75 + 0.3 * henyey_greenstein(cosine, 0.7), 0.45 * henyey_greenstein(cosine, 0.2), 0.16]
+inline fn Trace.cloudy(self) -> Mask { bundle.mask(k => @densities[k] > 0) }
+
+inline fn Trace.opaque(self) -> Mask { bundle.mask(k => @transmittances[k] < opaque_transmittance) }
+
+// Returns the light that arrives along each ray.
+inline fn Scene.finish(self, trace: Trace, directions: Bundle) -> Colors {
+  opaque = trace.opaque()
+  solid = Colors.by(k => trace.light.color(k) / (1 - trace.transmittances[k]))
+  if opaque == bundle.all_lanes { return solid }
+
+  background = @sky.colors(directions)
+  sheer = Colors.by(k => trace.light.color(k) + background.color(k) * trace.transmittances[k])
+  Colors.choose(opaque, solid, sheer)
 }
 
-// Returns the light that a point of the cloud scatters towards the camera.
-fn Scene.light_at(self, point: Vec3, phases: [F32; 3]) -> Rgb {
-  depth = @towards_sun.depths_at(Bundle.of([point]))[0] * @settings.thickness
-  sun = phases[0] * (-depth).exp()
-    + phases[1] * (-depth / 4).exp()
-    + phases[2] / (1 + depth * depth / 100)
-  above = 1 / (1 + 0.3 * @upwards.depths_at(Bundle.of([point]))[0] * @settings.thickness)
-  below = 1 / (1 + 0.3 * @downwards.depths_at(Bundle.of([point]))[0] * @settings.thickness)
-  @sky.sunlight * (2 * sun) + @sky.light_from_above * above + @sky.light_from_below * below
-}
-
-// How strongly droplets scatter light through an angle, where 1 is the average over all angles.
-fn henyey_greenstein(cosine: F32, forwardness: F32) -> F32 {
-  spread = 1 + forwardness * forwardness - 2 * forwardness * cosine
-  (1 - forwardness * forwardness) / (spread * spread.sqrt())
+// Writes those of a patch's pixels that are in a band, whose first row is `top`.
+simd fn Scene.develop(self, patch: Patch, light: Colors, top: Size, edit band: [u8]) {
+  hint.no_inline()
+  simd512.enable()
+  pixels = film.develop(light, @settings.exposure, patch.grain())
+  line_size = 3 * @settings.width
+  size = 3 * min(patch_side, @settings.width - patch.column)
+  for y in 0..patch_side {
+    start = (patch.row - top + y) * line_size + 3 * patch.column
+    if start >= band.size { break }
+    band[start..start + size].copy_from(pixels[3 * patch_side * y..][..size])
+  }
 }

@@ -1,5 +1,7 @@
-import shading { vec3 }
+import shading { Rgb, vec3 }
+import ./bounds { Bounds }
 import ./plain
+import ./ray { Ray }
 import ./untuned
 
 const small = Settings {
@@ -16,18 +18,28 @@ const small = Settings {
 fn ray_at(x: F32) -> Ray { Ray { origin: vec3(x, 0.25, 2), direction: vec3(0, 0, -1) } }
 
 fn trace(scene: Scene, ray: Ray, offset: F32) -> Rgb {
-  scene.trace(ray, offset, untuned.sky_color(scene.sky, ray.direction))
+  directions = Bundle.by(_ => ray.direction)
+  var crowd = Crowd.new()
+  started = scene.start(Patch { column: 0, row: 0 }, ray.origin, directions, [offset; lanes], 1)
+  crowd.traces.push(started else panic("the ray meets the box"))
+  scene.gather_light(edit crowd)
+  while crowd.traces[0].packet.advance(scene.occupancy) { scene.gather_light(edit crowd) }
+  scene.finish(crowd.traces[0], directions).color(0)
 }
 
 test "an empty model shows just the sky" {
   model = plain.fog(0)
-  scene = Scene.new(model, small)
+  scene = Scene.new(model, Occupancy.unknown(), small)
   expect trace(scene, ray_at(0.5), 0.5) == untuned.sky_color(scene.sky, vec3(0, 0, -1))
 }
 
 test "fog dims the sun behind it by Beer's law" {
   model = plain.fog(0.25)
-  scene = Scene.new(model, Settings { ..small, sun: Bearing { azimuth: 0, elevation: 0 } })
+  scene = Scene.new(model, Occupancy.unknown(), Settings {
+    ..small,
+    sun: Bearing { azimuth: 0, elevation: 0 },
+  })
+
   open_sun = untuned.sky_color(scene.sky, scene.sky.sun).r
 
   // The disc is small, so a ray just beside it has nearly the same light from the fog.
@@ -40,22 +52,32 @@ test "fog dims the sun behind it by Beer's law" {
 test "a cloud shadows its own far side, whichever side the sun is on" {
   (azimuth, near, far) = each((F32(90), F32(0.97), F32(0.03)), (F32(-90), F32(0.03), F32(0.97)))
   model = plain.fog(1)
-  scene = Scene.new(model, Settings { ..small, sun: Bearing { azimuth, elevation: 5 } })
+  scene = Scene.new(model, Occupancy.unknown(), Settings {
+    ..small,
+    sun: Bearing { azimuth, elevation: 5 },
+  })
+
   expect trace(scene, ray_at(near), 0.5).r > 3 * trace(scene, ray_at(far), 0.5).r
 }
 
 test "the picture is its pixels, each traced alone" {
   model = plain.random_model(1)
-  scene = Scene.new(model, small)
-  camera = Camera.framing(scene.box, 0, 9, 7)
-  bytes = picture(model, small)
-  expect bytes.size == 3 * 9 * 7
-  for pixel in reverse 0..9 * 7 {
-    (column, row) = (pixel % 9, pixel / 9)
-    grain = untuned.grain_at(column, row)
-    expect bytes.chunk(pixel, 3)
-      == untuned.develop(trace(scene, camera.ray(F32(column), F32(row)), grain), grain)
-  }
+  expect picture(model, small) == untuned.picture(model, small)
+}
+
+test "the picture is exactly the untuned one when clear air is skipped" {
+  (width, height, view, thickness) =
+    each((150, 10, F32(0), F32(120)), (37, 21, F32(80), F32(3)), (3, 90, F32(-135), F32(10_000)))
+  bounds = Bounds { low: Vec3.zero(), high: vec3(1, 0.1, 0.1) }
+  model = Model { ..plain.patchy_model(2), bounds }
+  settings = Settings { ..small, width, height, view, thickness, steps: 64 }
+  expect Scene.new(model, Occupancy.of(model), settings).draw() == untuned.picture(model, settings)
+}
+
+test "a crowd that's full takes in more patches as others end" {
+  model = plain.random_model(3)
+  settings = Settings { ..small, width: 100, height: 60, steps: 8 }
+  expect picture(model, settings) == untuned.picture(model, settings)
 }
 
 test "any view of any box can be rendered" (view: i16, azimuth: i16, elevation: u8) {

@@ -1,11 +1,13 @@
 // The program as it was before it was tuned, a point at a time. Unlike plain.tests, this rounds
 // exactly as the real one has to, so tests compare the two bit for bit.
-import shading { Rgb, Vec3, fract, mix, smoothstep, vec3 }
+import shading { Rgb, Vec3, black, fract, mix, smoothstep, vec3 }
 import ./bounds { Bounds }
+import ./camera { Camera }
 import ./gradient { Sample }
 import ./model { Model }
 import ./noise
 import ./ray { Axes, Bearing, Ray }
+import ./render { Settings }
 import ./sky { Sky }
 
 // A cell's corners, as where their features start and their shares of the blend.
@@ -194,4 +196,61 @@ fn to_byte(level: F32) -> u8 { u8(level.to_int_clamped(0, 255)) }
 
 pub fn grain_at(column: Int, row: Int) -> F32 {
   fract(52.982_918 * fract(0.067_110_56 * F32(column) + 0.005_837_15 * F32(row)))
+}
+
+// The points at which a ray takes its steps through a box.
+pub fn steps_along(ray: Ray, offset: F32, box: Bounds, step: F32) -> List<Vec3> {
+  (enter, leave) = ray.span_in(box) else return []
+  inside = Ray { ..ray, origin: ray.at(enter) }
+  count = Int(((leave - enter) / step - offset).ceil())
+  List.filled_by(count, k => inside.at((F32(k) + offset) * step).max(box.low).min(box.high))
+}
+
+pub fn picture(model: Model, settings: Settings) -> List<u8> {
+  (fine, coarse) = ((3 * settings.steps).ceil_div(4), settings.steps.ceil_div(3))
+  maps = [
+    Shadows.cast(model, settings.sun, fine),
+    Shadows.cast(model, Bearing { azimuth: settings.view + 180, elevation: 60 }, coarse),
+    Shadows.cast(model, Bearing { azimuth: settings.view + 180, elevation: -40 }, coarse),
+  ]
+
+  camera = Camera.framing(model.bounds.local(), settings.view, settings.width, settings.height)
+  var bytes = List<u8>()
+  for row in 0..settings.height {
+    for column in 0..settings.width {
+      grain = grain_at(column, row)
+      light = trace(model, settings, maps, camera.ray(F32(column), F32(row)), grain)
+      bytes.extend(develop(light * settings.exposure, grain))
+    }
+  }
+
+  bytes
+}
+
+fn trace(model: Model, settings: Settings, maps: [Shadows], ray: Ray, offset: F32) -> Rgb {
+  (sky, step) = (Sky.new(settings.sun), 1 / F32(settings.steps))
+  cosine = ray.direction.dot(sky.sun)
+  var color = black, transmittance = F32(1)
+  for point in steps_along(ray, offset, model.bounds.local(), step) {
+    found = density(model, point)
+    if found == 0 { continue }
+    depth = maps[0].depth(point) * settings.thickness
+    sun = (0.75 + 0.3 * henyey_greenstein(cosine, 0.7)) * (-depth).exp()
+      + 0.45 * henyey_greenstein(cosine, 0.2) * (-depth / 4).exp()
+      + 0.16 / (1 + depth * depth / 100)
+    above = 1 / (1 + 0.3 * maps[1].depth(point) * settings.thickness)
+    below = 1 / (1 + 0.3 * maps[2].depth(point) * settings.thickness)
+    light = sky.sunlight * (2 * sun) + sky.light_from_above * above + sky.light_from_below * below
+    passed = (-found * settings.thickness * step).exp()
+    color += light * (transmittance * (1 - passed))
+    transmittance *= passed
+    if transmittance < 0.004 { return color / (1 - transmittance) }
+  }
+
+  color + sky_color(sky, ray.direction) * transmittance
+}
+
+fn henyey_greenstein(cosine: F32, forwardness: F32) -> F32 {
+  spread = 1 + forwardness * forwardness - 2 * forwardness * cosine
+  (1 - forwardness * forwardness) / (spread * spread.sqrt())
 }

@@ -1,0 +1,163 @@
+// Sixteen rays that are close together, and step through the box side by side.
+//
+// A ray takes its own steps from where it enters the box. Those that enter later wait some of the
+// packet's turns, which keeps the rays' points together, so that they can skip clear air as one.
+import hint
+import shading { Vec3, vec3 }
+import cpu/simd
+import cpu/simd512
+import ./bundle { Bundle, Mask, Row, at_least, at_most, lanes }
+import ./occupancy { Occupancy, flag_reach }
+
+// This is far more than rounding can move a point that's in or near the box.
+const slack: F32 = 1e-5
+
+pub type Packet {
+  high: Vec3,  // the box's corner, across from the origin
+  step: F32,
+  entries: Bundle,  // starting from the box keeps the steps precise when the camera is far away
+  directions: Bundle,
+  offsets: Row,
+  first_turns: Row,
+  step_counts: Row,
+  turn_count: Int,
+  trail: Trail? = none,
+  turn: Int = -lanes,             // the first of those that are flagged
+  flagged: Mask = 0,              // which of the sixteen turns from there are still to be tried
+  pub marching: Mask,             // the rays that haven't been stopped
+  pub readonly points: Bundle,    // the latest turn's
+  pub readonly chosen: Mask = 0,  // those of them that may be cloudy
+}
+
+// A line such that each turn's points are in the cube of `flag_reach` from the line's own.
+data Trail { start: Vec3, stride: Vec3 }
+
+// Each ray's steps start its offset of a step into the box from the origin to `high`.
+pub inline fn Packet.new(
+  origin: Vec3,
+  directions: Bundle,
+  offsets: Row,
+  wanted: Mask,
+  high: Vec3,
+  step: F32,
+) -> Packet? {
+  (enter, leave) = spans(origin, directions, high)
+  marching = wanted & bundle.mask(k => enter[k] < leave[k])
+  if marching == 0 { return none }
+
+  along = Bundle {
+    x: pad(directions.x, marching),
+    y: pad(directions.y, marching),
+    z: pad(directions.z, marching),
+  }
+
+  (near, far, starts) = (pad(enter, marching), pad(leave, marching), pad(offsets, marching))
+  entries = Bundle.by(k => origin + along.point(k) * near[k])
+  step_counts = bundle.row(k => ((far[k] - near[k]) / step - starts[k]).ceil())
+
+  nearest = bundle.lowest(near)
+  first_turns = bundle.row(k => ((near[k] - nearest) / step + starts[k]).floor())
+  turn_count = Int(bundle.highest(bundle.row(k => first_turns[k] + step_counts[k])))
+  var packet = Packet {
+    high,
+    step,
+    entries,
+    directions: along,
+    offsets: starts,
+    first_turns,
+    step_counts,
+    turn_count,
+    marching,
+    points: entries,
+  }
+
+  packet.trail = packet.find_trail()
+  packet
+}
+
+// Fills the other lanes with one of the chosen ones.
+inline fn pad(values: Row, chosen: Mask) -> Row {
+  bundle.choose(chosen, values, [values[chosen.trailing_zeros()]; lanes])
+}
+
+// Gives what `Ray.span_in` does for each lane. A ray that misses enters no sooner than it leaves.
+inline fn spans(origin: Vec3, directions: Bundle, high: Vec3) -> (Row, Row) {
+  var enter = [F32(0); lanes], leave = [F32.infinity(); lanes]
+  speeds = [directions.x, directions.y, directions.z]
+  for axis in 0..3 {
+    (start, side) = (origin.component(axis), high.component(axis))
+    end_if_still = if 0 <= start <= side { F32.infinity() } else { 0 }
+    for k in 0..lanes {
+      speed = speeds[axis][k]
+      (first, second) = ((0 - start) / speed, (side - start) / speed)
+      enter[k] = at_least(if speed == 0 { 0 } else { at_most(first, second) }, enter[k])
+      leave[k] = at_most(if speed == 0 { end_if_still } else { at_least(first, second) }, leave[k])
+    }
+  }
+
+  (enter, leave)
+}
+
+// These may be outside the box.
+inline fn Packet.points_at(self, turn: Int) -> Bundle {
+  Bundle.by(k => {
+    distance = (F32(turn) - @first_turns[k] + @offsets[k]) * @step
+    @entries.point(k) + @directions.point(k) * distance
+  })
+}
+
+// Each ray is straight, so what holds of the first turn and the last holds of those between.
+inline fn Packet.find_trail(self) -> Trail? {
+  (start, start_size) = extent(@points_at(0))
+  (end, end_size) = extent(@points_at(@turn_count + 1))
+  if max(start_size, end_size) + 2 * slack > flag_reach { return none }
+  Trail { start: start - vec3(slack, slack, slack), stride: (end - start) / F32(@turn_count + 1) }
+}
+
+// Returns the lowest corner of some points' box, and its longest side.
+inline fn extent(points: Bundle) -> (Vec3, F32) {
+  low = vec3(bundle.lowest(points.x), bundle.lowest(points.y), bundle.lowest(points.z))
+  sides = bundle.row(k => {
+    offset = points.point(k) - low
+    at_least(at_least(offset.x, offset.y), offset.z)
+  })
+
+  (low, bundle.highest(sides))
+}
+
+// Goes on to the next turn in which a marching ray may be in the cloud, and says if there was one.
+pub simd fn Packet.advance(edit self, occupancy: Occupancy) -> Bool {
+  hint.no_inline()
+  simd512.enable()
+  simd.enable_gathers()
+  while @marching != 0 {
+    if @flagged == 0 {
+      @turn += lanes
+      if @turn >= @turn_count { break }
+      @flagged = @flagged_turns(occupancy)
+      continue
+    }
+
+    turn = @turn + @flagged.trailing_zeros()
+    @flagged &= @flagged - 1
+    steps = bundle.row(k => F32(turn) - @first_turns[k])
+    inside = @marching & bundle.mask(k => (0 <= steps[k]) & (steps[k] < @step_counts[k]))
+    points = @points_at(turn).clamp(@high)
+    if @trail is none and inside & occupancy.flagged(points) == 0 { continue }
+
+    chosen = inside & occupancy.maybe_cloudy(points)
+    if chosen != 0 {
+      (@points, @chosen) = (points, chosen)
+      return true
+    }
+  }
+
+  false
+}
+
+inline fn Packet.flagged_turns(self, occupancy: Occupancy) -> Mask {
+  turns = bundle.first_lanes(@turn_count - @turn)
+  trail = @trail else return turns
+  corners = Bundle.by(k => trail.start + trail.stride * (F32(@turn) + F32(k)))
+  turns & occupancy.flagged(corners.clamp(@high))
+}

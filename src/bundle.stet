@@ -54,6 +54,10 @@ pub inline fn load<T: Plain>(values: [T], at: Size) -> [T; lanes] {
   loaded
 }
 
+// Takes a whole number from 0 up to 2^23. Adding 2^23 leaves it in a float's low bits, from which
+// a vector can take it faster than by converting.
+pub inline fn whole(number: F32) -> u32 { (number + F32(1 << 23)).bits() % (1 << 23) }
+
 pub inline fn gather(values: [F32], places: [u32; lanes]) -> Row {
   row(lane => values[Int(places[lane])])
 }

@@ -1,8 +1,8 @@
 // Where a model may have any cloud. Wherever this says that the air is clear, the model's density
 // is exactly 0, so a renderer that skips those points draws the same picture.
-import shading { Vec3 }
+import parallel
 import cpu/simd512
-import ./bundle { Bundle, Mask, at_least, at_most, lanes }
+import ./bundle { Bundle, Mask, Row, at_least, at_most, lanes, whole }
 import ./envelope { Band, Envelope, block_depth, block_height, resolution }
 import ./model { Model }
 
@@ -20,15 +20,15 @@ pub const flag_reach = F32(flag_cells - 1) / F32(resolution)
 const words_per_line = 8
 
 pub type Occupancy {
-  width: Size,  // in corners, rounded up to whole blocks
-  height: Size,
-  levels: List<u8>,  // the envelope at each corner, by band and then by z, y and x
-  // by z, y and x, a bit for whether any of the cells from there on may be cloudy
-  flags: List<u32>,
+  width: Size = 0,  // in corners, rounded up to whole blocks
+  height: Size = 0,
+  depth: Size = 0,
+  levels: List<u8> = [],  // the envelope at each corner, by layer of blocks and then by z, y and x
+  flags: List<u32> = [],  // by z, y and x, a bit for whether the cells from there on may be cloudy
 }
 
 // Says that any point may be cloudy.
-pub fn Occupancy.unknown() -> Occupancy { Occupancy { width: 0, height: 0, levels: [], flags: [] } }
+pub fn Occupancy.unknown() -> Occupancy { Occupancy {} }
 
 // Finding a model's occupancy takes about as long as finding this many of its densities.
 pub fn cost(model: Model) -> Int {
@@ -43,14 +43,15 @@ pub fn Occupancy.of(model: Model) -> Occupancy {
   depth = Int(cells.z) + 2
   shape = Envelope.of(model)
 
-  // Levels are read four bytes at a time, so there are some to spare.
-  band_size = width * block_height * block_depth
-  bands_up = height / block_height
-  size = band_size * bands_up * depth.ceil_div(block_depth)
-  var levels = List.filled(size + 4, u8(0))
-  levels[..size].parallel_chunks(band_size, (start, edit part) => {
-    (y, z) =
-      (start / band_size % bands_up * block_height, start / band_size / bands_up * block_depth)
+  // Each band is a job. Levels are read four bytes at a time, so there are some to spare.
+  bands_deep = depth.ceil_div(block_depth)
+  starts = List.filled_by(height / block_height * bands_deep + 1, k => {
+    (k / bands_deep * depth + k % bands_deep * block_depth) * block_height * width
+  })
+
+  var levels = List.filled(width * height * depth + 4, u8(0))
+  parallel.parts(edit levels, starts, (k, edit part) => {
+    (y, z) = (k / bands_deep * block_height, k % bands_deep * block_depth)
     var band = Band.new(y, z, min(depth - z, block_depth))
     for x in 0..width by lanes {
       band.measure(shape, x)
@@ -58,8 +59,8 @@ pub fn Occupancy.of(model: Model) -> Occupancy {
     }
   })
 
-  var occupancy = Occupancy { width, height, levels, flags: [] }
-  occupancy.flags = occupancy.find_flags(depth)
+  var occupancy = Occupancy { width, height, depth, levels }
+  occupancy.flags = occupancy.find_flags()
   occupancy
 }
 
@@ -79,20 +80,18 @@ simd fn round_up(totals: [envelope.Sheet], x: Size, width: Size, edit band: [u8]
   }
 }
 
-// A line of levels starts at the sum of these two.
-inline fn Occupancy.y_offset(self, y: u32) -> u32 {
-  (y / block_height * (block_height * block_depth) + y % block_height) * u32(@width)
+// Where a line of corners starts among the levels.
+inline fn Occupancy.line_at(self, y: F32, z: F32) -> u32 {
+  layer = (y / block_height).floor()
+  line = layer.mul_add(F32((@depth - 1) * block_height), z.mul_add(block_height, y))
+  whole(line * F32(@width / lanes)) * lanes
 }
 
-inline fn Occupancy.z_offset(self, z: u32) -> u32 {
-  (z / block_depth * u32(@height * block_depth) + z % block_depth * block_height) * u32(@width)
-}
-
-fn Occupancy.find_flags(self, depth: Size) -> List<u32> {
+fn Occupancy.find_flags(self) -> List<u32> {
   plane_size = @height * words_per_line
-  var flags = List.filled(plane_size * depth, u32(0))
+  var flags = List.filled(plane_size * @depth, u32(0))
   flags.parallel_chunks(plane_size, (start, edit plane) => {
-    @flag_plane(u32(start / plane_size), edit plane)
+    @flag_plane(start / plane_size, edit plane)
     for step in [1, 2] { spread(edit plane, step * words_per_line) }
   })
 
@@ -101,10 +100,10 @@ fn Occupancy.find_flags(self, depth: Size) -> List<u32> {
 }
 
 // Flags each corner that's above 0, and the three before it along x.
-simd fn Occupancy.flag_plane(self, z: u32, edit plane: [u32]) {
+simd fn Occupancy.flag_plane(self, z: Size, edit plane: [u32]) {
   simd512.enable()
   for y in 0..@height {
-    line = Int(@y_offset(u32(y)) + @z_offset(z))
+    line = Int(@line_at(F32(y), F32(z)))
     var ahead: u64 = 0
     for x in reverse 0..@width / lanes {
       levels = bundle.load(@levels, line + x * lanes)
@@ -124,50 +123,52 @@ simd fn spread(edit flags: [u32], step: Size) {
 // has its point as the lowest corner, and sides of `flag_reach`.
 pub inline fn Occupancy.flagged(self, points: Bundle) -> Mask {
   if @width == 0 { return bundle.all_lanes }
+  cells = Bundle.by(k => (points.point(k) * F32(resolution)).map(F32.floor))
   var places = [u32(0); lanes], xs = [u32(0); lanes], words = [u32(0); lanes]
   for k in 0..lanes {
-    (x, y, z) = cell_of(points.point(k) * F32(resolution))
-    places[k] = (z * u32(@height) + y) * words_per_line + x / 32
-    xs[k] = x
+    xs[k] = whole(cells.x[k])
+    places[k] = whole(cells.z[k].mul_add(F32(@height), cells.y[k])) * words_per_line + xs[k] / 32
   }
 
   for k in 0..lanes { words[k] = @flags[Int(places[k])] }
-  bundle.mask(k => (words[k] >> Int(xs[k] % 32)) & 1 != 0)
-}
-
-inline fn cell_of(position: Vec3) -> (u32, u32, u32) {
-  (u32(i32(position.x)), u32(i32(position.y)), u32(i32(position.z)))
+  for k in 0..lanes { words[k] = (words[k] >> Int(xs[k] % 32)) & 1 }
+  bundle.mask(k => words[k] != 0)
 }
 
 // Takes points of the box. A lane is left out only if its density is 0.
 pub inline fn Occupancy.maybe_cloudy(self, points: Bundle) -> Mask {
   if @width == 0 { return bundle.all_lanes }
-  var places = [[u32(0); lanes]; 4], inside = copy points
-  for k in 0..lanes {
-    position = points.point(k) * F32(resolution)
-    (x, y, z) = cell_of(position)
-    inside.set(k, position - position.map(F32.floor))
-    for line in 0..4 {
-      places[line][k] = x + @y_offset(y + u32(line % 2)) + @z_offset(z + u32(line / 2))
-    }
-  }
-
-  var blends = [[F32(0); lanes]; 4], highest = [F32(0); lanes]
-  for line in 0..4 {
-    var words = [u32(0); lanes]
-    for k in 0..lanes { words[k] = @levels.load_le32(Int(places[line][k])) }
+  positions = Bundle.by(k => points.point(k) * F32(resolution))
+  cells = Bundle.by(k => positions.point(k).map(F32.floor))
+  inside = Bundle.by(k => positions.point(k) - cells.point(k))
+  var blends = [[[F32(0); lanes]; 2]; 2], highest = [F32(0); lanes]
+  for up in 0..2 {
+    var places = [u32(0); lanes]
     for k in 0..lanes {
-      (left, right) = (F32(i32(words[k] & 255)), F32(i32((words[k] >> 8) & 255)))
-      blends[line][k] = blend(left, right, inside.x[k])
-      highest[k] = at_least(at_least(left, right), highest[k])
+      places[k] = @line_at(cells.y[k] + F32(up), cells.z[k]) + whole(cells.x[k])
+    }
+
+    for deep in 0..2 {
+      (left, right) = pairs_at(@levels[deep * block_height * @width..], places)
+      blends[deep][up] = bundle.row(k => blend(left[k], right[k], inside.x[k]))
+      highest = bundle.row(k => at_least(at_least(left[k], right[k]), highest[k]))
     }
   }
 
-  bundle.mask(k => {
-    front = blend(blends[0][k], blends[1][k], inside.y[k])
-    back = blend(blends[2][k], blends[3][k], inside.y[k])
-    (blend(front, back, inside.z[k]) > zero_level) | (highest[k] == F32(top_level))
+  levels = bundle.row(k => {
+    front = blend(blends[0][0][k], blends[0][1][k], inside.y[k])
+    back = blend(blends[1][0][k], blends[1][1][k], inside.y[k])
+    blend(front, back, inside.z[k])
   })
+
+  bundle.mask(k => levels[k] > zero_level) | bundle.mask(k => highest[k] == F32(top_level))
+}
+
+// Returns the levels at some places, and those that follow them.
+inline fn pairs_at(levels: [u8], places: [u32; lanes]) -> (Row, Row) {
+  var words = [u32(0); lanes]
+  for k in 0..lanes { words[k] = levels.load_le32(Int(places[k])) }
+  (bundle.row(k => F32(i32(words[k] & 255))), bundle.row(k => F32(i32((words[k] >> 8) & 255))))
 }
 
 inline fn blend(from: F32, to: F32, share: F32) -> F32 { (to - from).mul_add(share, from) }

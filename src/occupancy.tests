@@ -1,4 +1,4 @@
-import shading { vec3 }
+import shading { Vec3, vec3 }
 import ./bounds { Bounds }
 import ./model { Scratch }
 import ./plain

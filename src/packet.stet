@@ -22,11 +22,12 @@ pub type Packet {
   step_counts: Row,
   turn_count: Int,
   trail: Trail? = none,
-  turn: Int = -lanes,             // the first of those that are flagged
-  flagged: Mask = 0,              // which of the sixteen turns from there are still to be tried
-  pub marching: Mask,             // the rays that haven't been stopped
-  pub readonly points: Bundle,    // the latest turn's
-  pub readonly chosen: Mask = 0,  // those of them that may be cloudy
+  turn: Int = -lanes,                        // the first of the sixteen that were last surveyed
+  pending: Mask = 0,                         // which of those are still to be taken
+  maybe_cloudy: [Mask; lanes] = [0; lanes],  // the rays, for each of those
+  pub marching: Mask,                        // the rays that haven't been stopped
+  pub readonly points: Bundle,               // the latest turn's
+  pub readonly chosen: Mask = 0,             // those of them that may be cloudy
 }
 
 // A line such that each turn's points are in the cube of `flag_reach` from the line's own.
@@ -126,28 +127,14 @@ inline fn extent(points: Bundle) -> (Vec3, F32) {
 }
 
 // Goes on to the next turn in which a marching ray may be in the cloud, and says if there was one.
-pub simd fn Packet.advance(edit self, occupancy: Occupancy) -> Bool {
-  hint.no_inline()
-  simd512.enable()
-  simd.enable_gathers()
+pub inline fn Packet.advance(edit self, occupancy: Occupancy) -> Bool {
   while @marching != 0 {
-    if @flagged == 0 {
-      @turn += lanes
-      if @turn >= @turn_count { break }
-      @flagged = @flagged_turns(occupancy)
-      continue
-    }
-
-    turn = @turn + @flagged.trailing_zeros()
-    @flagged &= @flagged - 1
-    steps = bundle.row(k => F32(turn) - @first_turns[k])
-    inside = @marching & bundle.mask(k => (0 <= steps[k]) & (steps[k] < @step_counts[k]))
-    points = @points_at(turn).clamp(@high)
-    if @trail is none and inside & occupancy.flagged(points) == 0 { continue }
-
-    chosen = inside & occupancy.maybe_cloudy(points)
-    if chosen != 0 {
-      (@points, @chosen) = (points, chosen)
+    if @pending == 0 and not @survey(occupancy) { break }
+    next = @pending.trailing_zeros()
+    @pending &= @pending - 1
+    @chosen = @marching & @maybe_cloudy[next]
+    if @chosen != 0 {
+      @points = @points_at(@turn + next).clamp(@high)
       return true
     }
   }
@@ -155,9 +142,48 @@ pub simd fn Packet.advance(edit self, occupancy: Occupancy) -> Bool {
   false
 }
 
+// Looks ahead, sixteen turns at a time, until some are pending, and says if any are. No branch
+// waits for a turn's answer, so the processor works on several at once.
+simd fn Packet.survey(edit self, occupancy: Occupancy) -> Bool {
+  hint.no_inline()
+  simd512.enable()
+  simd.enable_gathers()
+  var pending: Mask = 0
+  while pending == 0 and @turn + lanes < @turn_count {
+    @turn += lanes
+    var left = @flagged_turns(occupancy)
+    while left != 0 {
+      next = left.trailing_zeros()
+      left &= left - 1
+      rays =
+        @inside_at(@turn + next) & occupancy.maybe_cloudy(@points_at(@turn + next).clamp(@high))
+      @maybe_cloudy[next] = rays
+      pending |= u16(rays != 0) << next
+    }
+  }
+
+  @pending = pending
+  pending != 0
+}
+
+// The marching rays that take a step in a turn.
+inline fn Packet.inside_at(self, turn: Int) -> Mask {
+  steps = bundle.row(k => F32(turn) - @first_turns[k])
+  @marching & bundle.mask(k => steps[k] >= 0) & bundle.mask(k => steps[k] < @step_counts[k])
+}
+
 inline fn Packet.flagged_turns(self, occupancy: Occupancy) -> Mask {
-  turns = bundle.first_lanes(@turn_count - @turn)
-  trail = @trail else return turns
-  corners = Bundle.by(k => trail.start + trail.stride * (F32(@turn) + F32(k)))
-  turns & occupancy.flagged(corners.clamp(@high))
+  count = min(@turn_count - @turn, lanes)
+  if @trail is some(trail) {
+    corners = Bundle.by(k => trail.start + trail.stride * (F32(@turn) + F32(k)))
+    return bundle.first_lanes(count) & occupancy.flagged(corners.clamp(@high))
+  }
+
+  var turns: Mask = 0
+  for next in 0..count {
+    rays = @inside_at(@turn + next) & occupancy.flagged(@points_at(@turn + next).clamp(@high))
+    turns |= u16(rays != 0) << next
+  }
+
+  turns
 }

@@ -106,7 +106,6 @@ type Trace {
   phases: Phases,
   light: Colors = Colors.by(_ => black),
   transmittances: Row = [1; lanes],
-  densities: Row = [0; lanes],  // at the packet's points
 }
 
 // Returns none if the rays are sure to meet no cloud.
@@ -124,15 +123,10 @@ inline fn Scene.start(
   Trace { patch, packet, phases: lighting.phases_along(directions, @sky) }
 }
 
-type Crowd { traces: List<Trace>, densities: Queue<1>, shares: Queue<5>, scratch: Scratch }
+type Crowd { traces: List<Trace>, densities: Queue<1>, scratch: Scratch }
 
 fn Crowd.new() -> Crowd {
-  Crowd {
-    traces: [],
-    densities: Queue.new<1>(crowd_size),
-    shares: Queue.new<5>(crowd_size),
-    scratch: Scratch.new(),
-  }
+  Crowd { traces: [], densities: Queue.new<1>(crowd_size), scratch: Scratch.new() }
 }
 
 // Takes each trace a turn further, and develops those that end.
@@ -157,29 +151,20 @@ simd fn Scene.gather_light(self, edit crowd: Crowd) {
 
   crowd.densities.work(points => [@model.densities(points, edit crowd.scratch)])
 
-  for edit trace in crowd.traces {
-    trace.densities = crowd.densities.pop(trace.packet.chosen)[0]
-    crowd.shares.push(trace.packet.points, trace.cloudy())
-  }
-
-  crowd.shares.work(points => @shadows.shares_at(points))
-
   step = 1 / F32(@settings.steps)
   for edit trace in crowd.traces {
-    cloudy = trace.cloudy()
-    if cloudy == 0 { continue }
+    densities = crowd.densities.pop(trace.packet.chosen)[0]
+    if bundle.mask(k => densities[k] > 0) == 0 { continue }
 
     // A clear lane lets everything pass, and adds nothing.
-    light = lighting.scattered(crowd.shares.pop(cloudy), trace.phases, @sky)
-    passed = bundle.row(k => (-trace.densities[k] * @settings.thickness * step).exp())
+    light = lighting.scattered(@shadows.shares_at(trace.packet.points), trace.phases, @sky)
+    passed = bundle.row(k => (-densities[k] * @settings.thickness * step).exp())
     shown = bundle.row(k => trace.transmittances[k] * (1 - passed[k]))
     trace.light = Colors.by(k => trace.light.color(k) + light.color(k) * shown[k])
     trace.transmittances = bundle.row(k => trace.transmittances[k] * passed[k])
     trace.packet.marching &= ~trace.opaque()
   }
 }
-
-inline fn Trace.cloudy(self) -> Mask { bundle.mask(k => @densities[k] > 0) }
 
 inline fn Trace.opaque(self) -> Mask { bundle.mask(k => @transmittances[k] < opaque_transmittance) }
 

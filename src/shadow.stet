@@ -8,7 +8,7 @@ import shading { Vec3, mix, vec3 }
 import cpu/simd
 import cpu/simd512
 import ./bounds { Bounds }
-import ./bundle { Bundle, Mask, Row, lanes }
+import ./bundle { Bundle, Mask, Row, lanes, whole }
 import ./model { Model, Scratch }
 import ./occupancy { Occupancy }
 import ./queue { Queue }
@@ -168,9 +168,10 @@ pub simd fn ShadowMap.depths_at(self, points: Bundle) -> Row {
   lattice = @lattice
   position = Bundle.by(k => (lattice.axes.measure(points.point(k)) - lattice.low) / lattice.spacing)
   node = Bundle.by(k => position.point(k).map(F32.trunc))
-  var places = [u32(0); lanes]
+  var places = [u32(0); lanes], layers = [u32(0); lanes]
   for k in 0..lanes {
-    places[k] = u32(i32(node.y[k] * F32(lattice.columns) + node.x[k]))
+    places[k] = whole(node.y[k].mul_add(F32(lattice.columns), node.x[k]))
+    layers[k] = whole(node.z[k])
   }
 
   var blends = [[F32(0); lanes]; 4]
@@ -179,8 +180,8 @@ pub simd fn ShadowMap.depths_at(self, points: Bundle) -> Row {
     var found = [Line(0); lanes], near = [u32(0); lanes], far = [u32(0); lanes]
     for k in 0..lanes { found[k] = lines[Int(places[k])] }
     for k in 0..lanes {
-      near[k] = place_of(found[k], i32(node.z[k]))
-      far[k] = place_of(found[k], i32(node.z[k]) + 1)
+      near[k] = place_of(found[k], layers[k])
+      far[k] = place_of(found[k], layers[k] + 1)
     }
 
     (from, to) = (bundle.gather(@depths, near), bundle.gather(@depths, far))
@@ -196,8 +197,8 @@ pub simd fn ShadowMap.depths_at(self, points: Bundle) -> Row {
 }
 
 // A node that isn't kept has the depth of the nearest that is.
-inline fn place_of(line: Line, layer: i32) -> u32 {
-  first = i32((line >> field_bits) % (1 << field_bits)) * lanes
-  last = i32(line % (1 << field_bits)) * lanes + (lanes - 1)
-  (line >> (2 * field_bits)) * lanes + u32(min(max(layer - first, 0), last))
+inline fn place_of(line: Line, layer: u32) -> u32 {
+  first = (line >> field_bits) % (1 << field_bits) * lanes
+  last = line % (1 << field_bits) * lanes + (lanes - 1)
+  (line >> (2 * field_bits)) * lanes + min(max(layer, first) - first, last)
 }

@@ -52,3 +52,13 @@ inline fn develop_channel(light: Row, exposure: F32, grain: Row) -> [u8; lanes] 
 
   bytes
 }
+
+// Writes those of a patch's pixels that are in a band of the picture, whose first row is `top`.
+pub inline fn Patch.write(self, pixels: [u8; 3 * lanes], width: Size, top: Size, edit band: [u8]) {
+  size = 3 * min(patch_side, width - @column)
+  for y in 0..patch_side {
+    start = 3 * ((@row - top + y) * width + @column)
+    if start >= band.size { break }
+    band[start..start + size].copy_from(pixels[3 * patch_side * y..][..size])
+  }
+}

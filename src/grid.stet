@@ -2,7 +2,7 @@
 //
 // Each level is a grid whose corners are hashed into that level's table. A point's features at a
 // level are those of its cell's eight corners, blended by how near it is to each.
-import ./bundle { Bundle, Row, lanes }
+import ./bundle { Bundle, Mask, Row, lanes }
 
 pub const level_count = 8
 pub const slots_per_level = 1 << 13
@@ -27,6 +27,9 @@ pub type Slot = [F32; features_per_slot]
 
 // One level's features for a bundle, point by point.
 pub type LevelFeatures = [F32; lanes * features_per_slot]
+
+// All of a bundle's features, with a row for each.
+pub type FeatureRows = [Row; feature_count]
 
 // Where in a table a slot's features start. Sixteen of these are half a vector, and Intel's chips
 // stall on reading a single number back from the other half.
@@ -109,6 +112,70 @@ pub inline fn encode_level(level: Level, table: [F32], points: Bundle, edit out:
 
     for k in 0..16 { out[16 * quarter + k] = blended[k] }
   }
+}
+
+// Gives the chosen lanes the features that `encode` does. `spread` is about how far apart the
+// points are along an axis, and only affects the speed.
+pub inline fn encode_rows(
+  tables: [F32],
+  points: Bundle,
+  chosen: Mask,
+  spread: F32,
+  edit rows: FeatureRows,
+) {
+  require tables.size == tables_size
+
+  var level = 0
+  while level < level_count and spread * resolutions[level] < most_shared_spread {
+    found = encode_by_cell(level, tables.chunk(level, table_size), points, chosen)
+    for i in 0..features_per_slot { rows[features_per_slot * level + i] = found[i] }
+    level += 1
+  }
+
+  while level < level_count {
+    var features = [F32(0); lanes * features_per_slot], quarters = [[F32(0); lanes]; 4]
+    encode_level(level, tables.chunk(level, table_size), points, edit features)
+    for quarter in 0..4 { quarters[quarter] = bundle.load(features, quarter * lanes) }
+    found = bundle.unzip(bundle.unzip(quarters))
+    for i in 0..features_per_slot { rows[features_per_slot * level + i] = found[i] }
+    level += 1
+  }
+}
+
+// Points that are spread over less of a cell than this share enough cells to go a cell at a time.
+const most_shared_spread: F32 = 1.5
+
+inline fn encode_by_cell(level: Level, table: [F32], points: Bundle, chosen: Mask) -> [Row; 4] {
+  require table.size == table_size
+
+  cells = cells_around(points, resolutions[level])
+  keys = bundle.row(k => {
+    cell = (points.point(k) * resolutions[level]).map(F32.floor)
+    cell.z.mul_add(256, cell.y).mul_add(256, cell.x)
+  })
+
+  var features = [[F32(0); lanes]; features_per_slot], left = chosen
+  while left != 0 {
+    first = left.trailing_zeros()
+    var blended = [[F32(0); lanes]; features_per_slot]
+    for corner in 0..8 {
+      at = Int(cells.offsets[corner][first])
+      for i in 0..features_per_slot {
+        for k in 0..lanes {
+          blended[i][k] = table[at + i].mul_add(cells.weights[corner][k], blended[i][k])
+        }
+      }
+    }
+
+    key = bundle.shuffle(keys, [u32(first); lanes])
+    for i in 0..features_per_slot {
+      features[i] = bundle.row(k => if keys[k] == key[k] { blended[i][k] } else { features[i][k] })
+    }
+
+    left &= ~bundle.mask(k => keys[k] == key[k])
+  }
+
+  features
 }
 
 // The reverse of `encode_level`. Shares out the derivative by each point's features among its

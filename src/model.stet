@@ -1,9 +1,10 @@
 // A fitted cloud: its box, its hash tables and its network.
+import hint
 import random
 import shading { Vec3 }
 import cpu/simd512
 import ./bounds { Bounds }
-import ./bundle { Bundle, Row, lanes }
+import ./bundle { Bundle, Mask, Row, lanes }
 import ./grid
 import ./network
 
@@ -49,6 +50,7 @@ pub fn Model.local_densities(self, points: [Vec3]) -> List<F32> {
 // Room for a bundle's way through a model.
 pub type Scratch {
   inputs: network.Inputs = [[0; 4 * lanes]; grid.level_count],
+  rows: grid.FeatureRows = [[0; lanes]; grid.feature_count],
   pub readonly hidden: [network.Hidden; lanes] = [[0; network.hidden_count]; lanes],
 }
 
@@ -63,6 +65,22 @@ pub simd fn Model.densities(self, points: Bundle, edit scratch: Scratch) -> Row 
 
   outputs = network.forward(@weights, scratch.inputs, edit scratch.hidden)
   bundle.row(lane => to_density(outputs[lane]))
+}
+
+// Does the same for the chosen lanes, and gives the others 0. It's faster if the points are close
+// together, and `spread` is about how far apart they are along an axis.
+pub simd fn Model.close_densities(
+  self,
+  points: Bundle,
+  chosen: Mask,
+  spread: F32,
+  edit scratch: Scratch,
+) -> Row {
+  hint.no_inline()
+  simd512.enable()
+  grid.encode_rows(@tables, points, chosen, spread, edit scratch.rows)
+  outputs = network.forward_rows(@weights, scratch.rows, chosen, edit scratch.hidden)
+  bundle.choose(chosen, bundle.row(lane => to_density(outputs[lane])), [0; lanes])
 }
 
 // The network's output is the square root of the density. That spends its precision on thin cloud,

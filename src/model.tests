@@ -44,3 +44,17 @@ test "densities are exactly the untuned version's" (seed: u8, count: u8) {
     plain.random_points(seed, count) + [vec3(0, 0, 0), vec3(1, 1, 1), vec3(-1e-7, 0.5, 1.001)]
   expect model.local_densities(points) == points.map(point => untuned.density(model, point))
 }
+
+test "close points have exactly the untuned densities, whatever their spread is said to be" (
+  chosen: u16,
+  seed: u8,
+) {
+  (size, spread) = (each(F32(0), F32(0.005), F32(0.5)), each(F32(0), F32(0.03), F32(1)))
+  model = plain.random_model(1)
+  corner = plain.random_points(seed + 1, 1)[0] / 2
+  points = plain.random_points(seed, lanes).map(point => corner + point * size)
+  var scratch = Scratch.new()
+  for k, density in model.close_densities(Bundle.of(points), chosen, spread, edit scratch) {
+    expect density == if (chosen >> k) & 1 != 0 { untuned.density(model, points[k]) } else { 0 }
+  }
+}

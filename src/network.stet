@@ -3,8 +3,8 @@
 import hint
 import masks
 import cpu/simd512
-import ./bundle { Row, lanes }
-import ./grid { Features, LevelFeatures, Slot, feature_count }
+import ./bundle { Lane, Mask, Row, at_least, lanes }
+import ./grid { FeatureRows, Features, LevelFeatures, Slot, feature_count }
 
 pub const hidden_count = 32
 
@@ -25,34 +25,81 @@ pub simd fn forward(weights: [F32], inputs: Inputs, edit hidden: [Hidden; lanes]
 
   hint.no_inline()
   simd512.enable()
-
-  // Each unit sums its even features and its odd ones apart.
-  var start = [[F32(0); hidden_count]; 2]
-  for unit in 0..hidden_count { start[0][unit] = weights[hidden_biases_at + unit] }
   for first in 0..lanes by 4 {
-    var sums = [start; 4]
-    for level in 0..grid.level_count {
-      for k in 0..4 {
-        row = (4 * level + k) * hidden_count
-        for point in 0..4 {
-          feature = inputs[level][4 * (first + point) + k]
-          for unit in 0..hidden_count {
-            sums[point][k % 2][unit] =
-              weights[row + unit].mul_add(feature, sums[point][k % 2][unit])
-          }
-        }
-      }
-    }
-
-    for point in 0..4 {
-      for unit in 0..hidden_count {
-        sum = sums[point][0][unit] + sums[point][1][unit]
-        hidden[first + point][unit] = if sum > 0 { sum } else { 0 }
-      }
-    }
+    four: [Lane; 4] = [first, first + 1, first + 2, first + 3]
+    set_hidden(weights, four, (lane, i) => inputs[i / 4][4 * lane + i % 4], edit hidden)
   }
 
   outputs_of(weights, hidden)
+}
+
+// Does the same from a row for each feature, but only for the chosen lanes.
+pub inline fn forward_rows(
+  weights: [F32],
+  rows: FeatureRows,
+  chosen: Mask,
+  edit hidden: [Hidden; lanes],
+) -> Row {
+  require weights.size == weight_count
+
+  var left = chosen
+  while left != 0 { left = forward_four(weights, rows, left, edit hidden) }
+  outputs_of(weights, hidden)
+}
+
+// Sets the hidden units of up to four of the chosen lanes, and returns the rest.
+simd fn forward_four(
+  weights: [F32],
+  rows: FeatureRows,
+  chosen: Mask,
+  edit hidden: [Hidden; lanes],
+) -> Mask {
+  require weights.size == weight_count
+
+  hint.no_inline()
+  simd512.enable()
+  var four: [Lane; 4] = [0; 4], left = u64(chosen)
+  for point in 0..4 {
+    four[point] = masks.first_set_bit(left | (1 << (lanes - 1)))
+    left = masks.clear_first_set_bit(left)
+  }
+
+  set_hidden(weights, four, (lane, i) => rows[i][lane], edit hidden)
+  u16(left)
+}
+
+// Sets four lanes' hidden units. `feature` takes a lane and the number of a feature.
+inline fn set_hidden(
+  weights: [F32],
+  four: [Lane; 4],
+  feature: fn(Lane, Int) -> F32,
+  edit hidden: [Hidden; lanes],
+) {
+  require weights.size == weight_count
+
+  // Each unit sums its even features and its odd ones apart. A point's units are two rows.
+  var evens = [[F32(0); lanes]; 8], odds = [[F32(0); lanes]; 8]
+  for row in 0..8 {
+    evens[row] = bundle.load(weights, hidden_biases_at + row % 2 * lanes)
+  }
+
+  for pair in 0..feature_count / 2 {
+    add_feature(weights, 2 * pair, point => feature(four[point], 2 * pair), edit evens)
+    add_feature(weights, 2 * pair + 1, point => feature(four[point], 2 * pair + 1), edit odds)
+  }
+
+  for row in 0..8 {
+    units = bundle.row(k => at_least(evens[row][k] + odds[row][k], 0))
+    bundle.store(edit hidden[four[row / 2]], row % 2 * lanes, units)
+  }
+}
+
+inline fn add_feature(weights: [F32], i: Int, amount_of: fn(Int) -> F32, edit sums: [Row; 8]) {
+  for row in 0..8 {
+    (factors, amount) =
+      (bundle.load(weights, i * hidden_count + row % 2 * lanes), amount_of(row / 2))
+    for k in 0..lanes { sums[row][k] = factors[k].mul_add(amount, sums[row][k]) }
+  }
 }
 
 // Each point has eight partial sums, which are then added in pairs.
@@ -132,7 +179,7 @@ pub inline fn Backlog.add(
   inputs: Inputs,
   hidden: [Hidden; lanes],
   d_outputs: Row,
-  missed: bundle.Mask,
+  missed: Mask,
   edit d_weights: [F32],
 ) {
   require weights.size == weight_count, d_weights.size == weight_count

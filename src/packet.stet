@@ -21,6 +21,7 @@ pub type Packet {
   first_turns: Row,
   step_counts: Row,
   turn_count: Int,
+  pub readonly spread: F32 = 0,  // about how far apart a turn's points are along an axis
   trail: Trail? = none,
   turn: Int = -lanes,                        // the first of the sixteen that were last surveyed
   pending: Mask = 0,                         // which of those are still to be taken
@@ -72,7 +73,7 @@ pub inline fn Packet.new(
     points: entries,
   }
 
-  packet.trail = packet.find_trail()
+  packet.find_trail()
   packet
 }
 
@@ -108,11 +109,13 @@ inline fn Packet.points_at(self, turn: Int) -> Bundle {
 }
 
 // Each ray is straight, so what holds of the first turn and the last holds of those between.
-inline fn Packet.find_trail(self) -> Trail? {
+inline fn Packet.find_trail(edit self) {
   (start, start_size) = extent(@points_at(0))
   (end, end_size) = extent(@points_at(@turn_count + 1))
-  if max(start_size, end_size) + 2 * slack > flag_reach { return none }
-  Trail { start: start - vec3(slack, slack, slack), stride: (end - start) / F32(@turn_count + 1) }
+  @spread = max(start_size, end_size)
+  if @spread + 2 * slack > flag_reach { return }
+  stride = (end - start) / F32(@turn_count + 1)
+  @trail = Trail { start: start - vec3(slack, slack, slack), stride }
 }
 
 // Returns the lowest corner of some points' box, and its longest side.

@@ -1,50 +1,45 @@
-// Gathers the chosen lanes of many bundles, so that costly work is done on full ones.
+// Gathers the points that need a model's density, so that it works on full bundles.
 import cpu/filters
 import ./bundle { Bundle, Mask, Points, Row, lanes }
+import ./model { Model, Scratch }
 
-// Bundles are pushed, then worked on together, and then popped in the same order. Each point has
-// `n` results.
-pub type Queue<n> {
+// Bundles are pushed, then evaluated together, and then popped in the same order.
+pub type Queue {
   x: List<F32>,
   y: List<F32>,
   z: List<F32>,
-  results: List<F32>,  // a run as long as `x` for each of the n
+  densities: List<F32>,
   pushed: Size = 0,
   popped: Size = 0,
 }
 
 // It has room for this many bundles at a time.
-pub fn Queue.new<n>(room: Size) -> Queue<n> {
+pub fn Queue.new(room: Size) -> Queue {
   zeros = List.filled((room + 1) * lanes, F32(0))
-  Queue { x: zeros, y: zeros, z: zeros, results: List.filled(n * zeros.size, F32(0)) }
+  Queue { x: zeros, y: zeros, z: zeros, densities: zeros }
 }
 
-// The work may also be done on lanes that weren't chosen, and on the origin.
-pub inline fn Queue.push<n>(edit self, points: Bundle, chosen: Mask) {
+// Every lane has to be in the box, or just outside it.
+pub inline fn Queue.push(edit self, points: Bundle, chosen: Mask) {
   bundle.store(edit @x, @pushed, bundle.pack(points.x, chosen))
   bundle.store(edit @y, @pushed, bundle.pack(points.y, chosen))
   bundle.store(edit @z, @pushed, bundle.pack(points.z, chosen))
   @pushed += chosen.count_ones()
 }
 
-pub inline fn Queue.work<n>(edit self, results_at: fn(Bundle) -> [Row; n]) {
+pub inline fn Queue.evaluate(edit self, model: Model, edit scratch: Scratch) {
+  points = Points { x: @x, y: @y, z: @z }
   for at in 0..@pushed by lanes {
-    results = results_at(Points { x: @x, y: @y, z: @z }.bundle(at))
-    for k in 0..n { bundle.store(edit @results, k * @x.size + at, results[k]) }
+    bundle.store(edit @densities, at, model.densities(points.bundle(at), edit scratch))
   }
 
   (@pushed, @popped) = (0, 0)
 }
 
-// Returns the results of the lanes that were chosen, and 0 for the others.
-pub inline fn Queue.pop<n>(edit self, chosen: Mask) -> [Row; n] {
+// Returns the densities of the lanes that were chosen, and 0 for the others.
+pub inline fn Queue.pop(edit self, chosen: Mask) -> Row {
   sources = filters.expand_u32(bundle.counting_from(0), chosen, [0; lanes])
-  var results = [[F32(0); lanes]; n]
-  for k in 0..n {
-    packed = bundle.load(@results, k * @x.size + @popped)
-    results[k] = bundle.choose(chosen, bundle.shuffle(packed, sources), [0; lanes])
-  }
-
+  densities = bundle.shuffle(bundle.load(@densities, @popped), sources)
   @popped += chosen.count_ones()
-  results
+  bundle.choose(chosen, densities, [0; lanes])
 }

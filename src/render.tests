@@ -18,13 +18,9 @@ const small = Settings {
 fn ray_at(x: F32) -> Ray { Ray { origin: vec3(x, 0.25, 2), direction: vec3(0, 0, -1) } }
 
 fn trace(scene: Scene, ray: Ray, offset: F32) -> Rgb {
+  var scratch = Scratch.new()
   directions = Bundle.by(_ => ray.direction)
-  var crowd = Crowd.new()
-  started = scene.start(Patch { column: 0, row: 0 }, ray.origin, directions, [offset; lanes], 1)
-  crowd.traces.push(started else panic("the ray meets the box"))
-  scene.gather_light(edit crowd)
-  while crowd.traces[0].packet.advance(scene.occupancy) { scene.gather_light(edit crowd) }
-  scene.finish(crowd.traces[0], directions).color(0)
+  scene.trace(ray.origin, directions, [offset; lanes], 1, edit scratch).color(0)
 }
 
 test "an empty model shows just the sky" {
@@ -62,7 +58,8 @@ test "a cloud shadows its own far side, whichever side the sun is on" {
 
 test "the picture is its pixels, each traced alone" {
   model = plain.random_model(1)
-  expect picture(model, small) == untuned.picture(model, small)
+  settings = each(small, Settings { ..small, width: 100, height: 60, steps: 8 })
+  expect picture(model, settings) == untuned.picture(model, settings)
 }
 
 test "the picture is exactly the untuned one when clear air is skipped" {
@@ -72,12 +69,6 @@ test "the picture is exactly the untuned one when clear air is skipped" {
   model = Model { ..plain.patchy_model(2), bounds }
   settings = Settings { ..small, width, height, view, thickness, steps: 64 }
   expect Scene.new(model, Occupancy.of(model), settings).draw() == untuned.picture(model, settings)
-}
-
-test "a crowd that's full takes in more patches as others end" {
-  model = plain.random_model(3)
-  settings = Settings { ..small, width: 100, height: 60, steps: 8 }
-  expect picture(model, settings) == untuned.picture(model, settings)
 }
 
 test "any view of any box can be rendered" (view: i16, azimuth: i16, elevation: u8) {

@@ -87,7 +87,7 @@ simd fn Lattice.cast_row(self, model: Model, occupancy: Occupancy, row: Size) ->
   // The last node is beyond the box.
   bundle_count = @layers / lanes + 1
   var sheet = Sheet { lines: [], depths: List.filled(lanes, F32(0)) }
-  var queue = Queue.new<1>(bundle_count)
+  var queue = Queue.new(bundle_count)
   var scratch = Scratch.new()
   var chosen = List.filled(bundle_count, Mask(0))
   var densities = List.filled(bundle_count * lanes, F32(0))
@@ -110,11 +110,11 @@ simd fn Lattice.cast_row(self, model: Model, occupancy: Occupancy, row: Size) ->
       queue.push(points, chosen[at])
     }
 
-    queue.work(points => [model.densities(points, edit scratch)])
+    queue.evaluate(model, edit scratch)
     var nearest = densities.size, furthest = -1
     densities.fill(0)
     for at in first_bundle..end_bundle {
-      found = queue.pop(chosen[at])[0]
+      found = queue.pop(chosen[at])
       bundle.store(edit densities, at * lanes, found)
       cloudy = bundle.mask(k => found[k] > 0)
       if cloudy == 0 { continue }

@@ -1,8 +1,9 @@
 // Where a model may have any cloud. Wherever this says that the air is clear, the model's density
 // is exactly 0, so a renderer that skips those points draws the same picture.
 import parallel
+import shading { Vec3 }
 import cpu/simd512
-import ./bundle { Bundle, Mask, Row, at_least, at_most, lanes, whole }
+import ./bundle { Bundle, Mask, at_least, at_most, lanes, whole }
 import ./envelope { Band, Envelope, block_depth, block_height, resolution }
 import ./model { Model }
 
@@ -123,7 +124,7 @@ simd fn spread(edit flags: [u32], step: Size) {
 // has its point as the lowest corner, and sides of `flag_reach`.
 pub inline fn Occupancy.flagged(self, points: Bundle) -> Mask {
   if @width == 0 { return bundle.all_lanes }
-  cells = Bundle.by(k => (points.point(k) * F32(resolution)).map(F32.floor))
+  cells = cells_of(points)
   var places = [u32(0); lanes], xs = [u32(0); lanes], words = [u32(0); lanes]
   for k in 0..lanes {
     xs[k] = whole(cells.x[k])
@@ -138,37 +139,87 @@ pub inline fn Occupancy.flagged(self, points: Bundle) -> Mask {
 // Takes points of the box. A lane is left out only if its density is 0.
 pub inline fn Occupancy.maybe_cloudy(self, points: Bundle) -> Mask {
   if @width == 0 { return bundle.all_lanes }
-  positions = Bundle.by(k => points.point(k) * F32(resolution))
-  cells = Bundle.by(k => positions.point(k).map(F32.floor))
-  inside = Bundle.by(k => positions.point(k) - cells.point(k))
-  var blends = [[[F32(0); lanes]; 2]; 2], highest = [F32(0); lanes]
+  cells = cells_of(points)
+  var lines = [[u32(0); lanes]; 4]
   for up in 0..2 {
-    var places = [u32(0); lanes]
-    for k in 0..lanes {
-      places[k] = @line_at(cells.y[k] + F32(up), cells.z[k]) + whole(cells.x[k])
-    }
-
+    places = @places_of(Bundle { ..cells, y: bundle.row(k => cells.y[k] + F32(up)) })
     for deep in 0..2 {
-      (left, right) = pairs_at(@levels[deep * block_height * @width..], places)
-      blends[deep][up] = bundle.row(k => blend(left[k], right[k], inside.x[k]))
-      highest = bundle.row(k => at_least(at_least(left[k], right[k]), highest[k]))
+      lines[2 * deep + up] = fours_at(@levels[deep * block_height * @width..], places)
+    }
+  }
+
+  above_zero(points, lines)
+}
+
+// Gives the same answer for points in the cube of `flag_reach` from `corner`, with fewer loads.
+pub inline fn Occupancy.maybe_cloudy_near(self, corner: Vec3, points: Bundle) -> Mask {
+  if @width == 0 { return bundle.all_lanes }
+
+  // The cube is among four corners along each axis. A lane loads a line of those, if it's there.
+  first = cells_of(Bundle.by(_ => corner))
+  cube = fours_at(@levels, @places_of(Bundle {
+    x: first.x,
+    y: bundle.row(k => at_most(first.y[k] + F32(k % 4), F32(@height - 1))),
+    z: bundle.row(k => at_most(first.z[k] + F32(k / 4), F32(@depth - 1))),
+  }))
+
+  cells = cells_of(points)
+  var lines = [[u32(0); lanes]; 4], nearest = [u32(0); lanes], shifts = [u32(0); lanes]
+  for k in 0..lanes {
+    offset = cells.point(k) - first.point(k)
+    (nearest[k], shifts[k]) = (whole(offset.z.mul_add(4, offset.y)), whole(offset.x) % 4 * 8)
+  }
+
+  for line in 0..4 {
+    var sources = copy nearest
+    for k in 0..lanes { sources[k] += u32(line / 2 * 4 + line % 2) }
+    lines[line] = bundle.shuffle(cube, sources)
+    for k in 0..lanes { lines[line][k] >>= Int(shifts[k]) }
+  }
+
+  above_zero(points, lines)
+}
+
+inline fn cells_of(points: Bundle) -> Bundle {
+  Bundle.by(k => (points.point(k) * F32(resolution)).map(F32.floor))
+}
+
+inline fn Occupancy.places_of(self, corners: Bundle) -> [u32; lanes] {
+  var places = [u32(0); lanes]
+  for k in 0..lanes {
+    places[k] = @line_at(corners.y[k], corners.z[k]) + whole(corners.x[k])
+  }
+
+  places
+}
+
+// Returns the four levels from each place on.
+inline fn fours_at(levels: [u8], places: [u32; lanes]) -> [u32; lanes] {
+  var words = [u32(0); lanes]
+  for k in 0..lanes { words[k] = levels.load_le32(Int(places[k])) }
+  words
+}
+
+// Blends the levels around each point. They're the low two bytes of four lines, by z and then y.
+inline fn above_zero(points: Bundle, lines: [[u32; lanes]; 4]) -> Mask {
+  cells = cells_of(points)
+  inside = Bundle.by(k => points.point(k) * F32(resolution) - cells.point(k))
+  var blends = [[F32(0); lanes]; 4], highest = [F32(0); lanes]
+  for line in 0..4 {
+    for k in 0..lanes {
+      (left, right) = (F32(i32(lines[line][k] & 255)), F32(i32((lines[line][k] >> 8) & 255)))
+      blends[line][k] = blend(left, right, inside.x[k])
+      highest[k] = at_least(at_least(left, right), highest[k])
     }
   }
 
   levels = bundle.row(k => {
-    front = blend(blends[0][0][k], blends[0][1][k], inside.y[k])
-    back = blend(blends[1][0][k], blends[1][1][k], inside.y[k])
+    front = blend(blends[0][k], blends[1][k], inside.y[k])
+    back = blend(blends[2][k], blends[3][k], inside.y[k])
     blend(front, back, inside.z[k])
   })
 
   bundle.mask(k => levels[k] > zero_level) | bundle.mask(k => highest[k] == F32(top_level))
-}
-
-// Returns the levels at some places, and those that follow them.
-inline fn pairs_at(levels: [u8], places: [u32; lanes]) -> (Row, Row) {
-  var words = [u32(0); lanes]
-  for k in 0..lanes { words[k] = levels.load_le32(Int(places[k])) }
-  (bundle.row(k => F32(i32(words[k] & 255))), bundle.row(k => F32(i32((words[k] >> 8) & 255))))
 }
 
 inline fn blend(from: F32, to: F32, share: F32) -> F32 { (to - from).mul_add(share, from) }

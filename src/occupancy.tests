@@ -26,6 +26,10 @@ fn survey(model: Model, seed: Int) -> (F32, F32) {
 
     below = Bundle.by(k => group.point(k) - shifts[start + k] * flag_reach).clamp(high)
     expect found & ~occupancy.flagged(below) == 0
+
+    corner = group.point(0)
+    close = Bundle.by(k => corner + shifts[start + k] * (0.99 * flag_reach)).clamp(high)
+    expect occupancy.maybe_cloudy_near(corner, close) == occupancy.maybe_cloudy(close)
     cloudy += found.count_ones()
     kept += occupancy.maybe_cloudy(group).count_ones()
   }

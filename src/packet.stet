@@ -151,42 +151,42 @@ simd fn Packet.survey(edit self, occupancy: Occupancy) -> Bool {
   hint.no_inline()
   simd512.enable()
   simd.enable_gathers()
-  var pending: Mask = 0
-  while pending == 0 and @turn + lanes < @turn_count {
+  @pending = 0
+  while @pending == 0 and @turn + lanes < @turn_count {
     @turn += lanes
-    var left = @flagged_turns(occupancy)
-    while left != 0 {
-      next = left.trailing_zeros()
-      left &= left - 1
-      rays =
-        @inside_at(@turn + next) & occupancy.maybe_cloudy(@points_at(@turn + next).clamp(@high))
-      @maybe_cloudy[next] = rays
-      pending |= u16(rays != 0) << next
+    turns = bundle.first_lanes(@turn_count - @turn)
+    if @trail is some(trail) {
+      corners = Bundle.by(k => trail.start + trail.stride * (F32(@turn) + F32(k))).clamp(@high)
+      flagged = turns & occupancy.flagged(corners)
+      @pending = @try_each(
+        flagged,
+        (next, points) => occupancy.maybe_cloudy_near(corners.point(next), points),
+      )
+    } else {
+      flagged = @try_each(turns, (_, points) => occupancy.flagged(points))
+      @pending = @try_each(flagged, (_, points) => occupancy.maybe_cloudy(points))
     }
   }
 
-  @pending = pending
-  pending != 0
+  @pending != 0
+}
+
+// Notes the rays that pass a test in each of some turns, and returns the turns in which any do.
+inline fn Packet.try_each(edit self, turns: Mask, passing: fn(Int, Bundle) -> Mask) -> Mask {
+  var left = turns, kept: Mask = 0
+  while left != 0 {
+    next = left.trailing_zeros()
+    left &= left - 1
+    rays = @inside_at(@turn + next) & passing(next, @points_at(@turn + next).clamp(@high))
+    @maybe_cloudy[next] = rays
+    kept |= u16(rays != 0) << next
+  }
+
+  kept
 }
 
 // The marching rays that take a step in a turn.
 inline fn Packet.inside_at(self, turn: Int) -> Mask {
   steps = bundle.row(k => F32(turn) - @first_turns[k])
   @marching & bundle.mask(k => steps[k] >= 0) & bundle.mask(k => steps[k] < @step_counts[k])
-}
-
-inline fn Packet.flagged_turns(self, occupancy: Occupancy) -> Mask {
-  count = min(@turn_count - @turn, lanes)
-  if @trail is some(trail) {
-    corners = Bundle.by(k => trail.start + trail.stride * (F32(@turn) + F32(k)))
-    return bundle.first_lanes(count) & occupancy.flagged(corners.clamp(@high))
-  }
-
-  var turns: Mask = 0
-  for next in 0..count {
-    rays = @inside_at(@turn + next) & occupancy.flagged(@points_at(@turn + next).clamp(@high))
-    turns |= u16(rays != 0) << next
-  }
-
-  turns
 }

@@ -8,7 +8,7 @@ import shading { Vec3, mix, vec3 }
 import cpu/simd
 import cpu/simd512
 import ./bounds { Bounds }
-import ./bundle { Bundle, Mask, Row, lanes, whole }
+import ./bundle { Bundle, Mask, Row, at_least, lanes, whole }
 import ./model { Model, Scratch }
 import ./occupancy { Occupancy }
 import ./queue { Queue }
@@ -59,6 +59,9 @@ pub fn ShadowMap.cast(
     for line in sheet.lines { lines.push(line + shift) }
     starts.push(starts[row] + sheet.depths.size)
   }
+
+  // A lookup may reach past the last row, though it makes no use of what it finds.
+  lines.grow_to(lines.size + lattice.columns + 1, 0)
 
   var depths = List.filled(starts[lattice.rows], F32(0))
   parallel.parts(edit depths, starts, (row, edit part) => part.copy_from(sheets[row].depths))
@@ -168,32 +171,71 @@ pub simd fn ShadowMap.depths_at(self, points: Bundle) -> Row {
   lattice = @lattice
   position = Bundle.by(k => (lattice.axes.measure(points.point(k)) - lattice.low) / lattice.spacing)
   node = Bundle.by(k => position.point(k).map(F32.trunc))
-  var places = [u32(0); lanes], layers = [u32(0); lanes]
-  for k in 0..lanes {
-    places[k] = whole(node.y[k].mul_add(F32(lattice.columns), node.x[k]))
-    layers[k] = whole(node.z[k])
+  inside = Bundle.by(k => position.point(k) - node.point(k))
+  first = vec3(bundle.lowest(node.x), bundle.lowest(node.y), bundle.lowest(node.z))
+  offset = Bundle.by(k => node.point(k) - first)
+  is_close = bundle.mask(k => at_least(at_least(offset.x[k], offset.y[k]), offset.z[k]) > 1) == 0
+  if not is_close {
+    return blend(inside, (right, up) => {
+      lines =
+        @lines_at(bundle.row(k => node.x[k] + F32(right)), bundle.row(k => node.y[k] + F32(up)))
+      (@depths_in(lines, node.z), @depths_in(lines, bundle.row(k => node.z[k] + 1)))
+    })
   }
 
-  var blends = [[F32(0); lanes]; 4]
-  for corner in 0..4 {
-    lines = @lines[corner / 2 * lattice.columns + corner % 2..]
-    var found = [Line(0); lanes], near = [u32(0); lanes], far = [u32(0); lanes]
-    for k in 0..lanes { found[k] = lines[Int(places[k])] }
-    for k in 0..lanes {
-      near[k] = place_of(found[k], layers[k])
-      far[k] = place_of(found[k], layers[k] + 1)
-    }
+  // The points are among three nodes along each axis, so those 27 are looked up just once.
+  lines =
+    @lines_at(bundle.row(k => first.x + F32(k % 3)), bundle.row(k => first.y + F32(k % 9 / 3)))
+  var later_lines = copy lines
+  for k in 0..lanes { later_lines[k] = lines[(lanes + k) % 9] }
+  cube = bundle.join(
+    @depths_in(lines, bundle.row(k => first.z + F32(k / 9))),
+    @depths_in(later_lines, bundle.row(k => first.z + F32((lanes + k) / 9))),
+  )
 
-    (from, to) = (bundle.gather(@depths, near), bundle.gather(@depths, far))
-    blends[corner] = bundle.row(k => mix(from[k], to[k], position.z[k] - node.z[k]))
+  var places = [u32(0); lanes]
+  for k in 0..lanes {
+    places[k] = whole(offset.z[k].mul_add(3, offset.y[k]).mul_add(3, offset.x[k]))
+  }
+
+  blend(inside, (right, up) => {
+    corner = u32(3 * up + right)
+    (
+      bundle.row(k => cube[Int((places[k] + corner) % 32)]),
+      bundle.row(k => cube[Int((places[k] + corner + 9) % 32)]),
+    )
+  })
+}
+
+// `pair_at` gives the nearer and further nodes of a cell's line, by how far right and up that is.
+inline fn blend(inside: Bundle, pair_at: fn(Int, Int) -> (Row, Row)) -> Row {
+  var lines = [[F32(0); lanes]; 4]
+  for line in 0..4 {
+    (from, to) = pair_at(line % 2, line / 2)
+    lines[line] = bundle.row(k => mix(from[k], to[k], inside.z[k]))
   }
 
   bundle.row(k => {
-    across = position.x[k] - node.x[k]
-    (below, above) =
-      (mix(blends[0][k], blends[1][k], across), mix(blends[2][k], blends[3][k], across))
-    mix(below, above, position.y[k] - node.y[k])
+    below = mix(lines[0][k], lines[1][k], inside.x[k])
+    mix(below, mix(lines[2][k], lines[3][k], inside.x[k]), inside.y[k])
   })
+}
+
+inline fn ShadowMap.lines_at(self, columns: Row, rows: Row) -> [Line; lanes] {
+  var places = [u32(0); lanes], found = [Line(0); lanes]
+  for k in 0..lanes {
+    places[k] = whole(rows[k].mul_add(F32(@lattice.columns), columns[k]))
+  }
+
+  lines = @lines[..]
+  for k in 0..lanes { found[k] = lines[Int(places[k])] }
+  found
+}
+
+inline fn ShadowMap.depths_in(self, lines: [Line; lanes], layers: Row) -> Row {
+  var places = [u32(0); lanes]
+  for k in 0..lanes { places[k] = place_of(lines[k], whole(layers[k])) }
+  bundle.gather(@depths, places)
 }
 
 // A node that isn't kept has the depth of the nearest that is.

@@ -31,7 +31,10 @@ test "every corner of the box can be looked up, whatever its shape and the light
     Bearing { azimuth: F32(azimuth), elevation: F32(elevation) },
     4,
   )
-  for corner in model.bounds.local().corners() { expect 0 <= depth(map, corner) < 2 }
+  for corner in model.bounds.local().corners() {
+    expect 0 <= depth(map, corner) < 2
+    expect map.depths_at(Bundle.by(_ => corner))[0] == depth(map, corner)
+  }
 }
 
 test "the depths are exactly the untuned map's, with or without skipping clear air" (
@@ -47,8 +50,10 @@ test "the depths are exactly the untuned map's, with or without skipping clear a
   slow = untuned.Shadows.cast(model, light, 37)
   points = plain.random_points(azimuth, 100).map(point => point * model.bounds.high)
   expected = points.map(point => slow.depth(point))
+  close = Bundle.by(k => points[0] + points[k] / 40).clamp(model.bounds.high)
   for occupancy in [Occupancy.unknown(), Occupancy.of(model)] {
     map = ShadowMap.cast(model, occupancy, light, 37)
     expect points.map(point => depth(map, point)) == expected
+    expect map.depths_at(close) == bundle.row(k => slow.depth(close.point(k)))
   }
 }

@@ -14,13 +14,21 @@ pub fn encode(width: Size, height: Size, rgb: [u8]) -> List<u8> {
   add_chunk(edit file, "IHDR", concat([u32(width).be_bytes(), u32(height).be_bytes(), layout]))
   add_chunk(edit file, "sRGB", [0])
 
-  var rows = List<u8>()
+  // The pixels are copied just once, straight to their places in the file.
+  rows_size = rgb.size + height
+  stream_size = 2 + 5 * rows_size.ceil_div(max_block_size) + rows_size + 4
+  file.reserve(stream_size + 24)
+  file.put_be32(u32(stream_size))
+  start = file.size
+  file.extend("IDAT")
+  var stream = Stream.begin(rows_size, edit file)
   for row in rgb.chunks(3 * width) {
-    rows.push(0)  // The row isn't filtered.
-    rows.extend(row)
+    stream.add([0], edit file)  // The row isn't filtered.
+    stream.add(row, edit file)
   }
 
-  add_chunk(edit file, "IDAT", zlib_stored(rows))
+  stream.end(edit file)
+  file.put_be32(crc.crc32(0, file[start..]))
   add_chunk(edit file, "IEND", [])
   file
 }
@@ -32,30 +40,51 @@ fn add_chunk(edit file: List<u8>, kind: [u8], contents: [u8]) {
   file.put_be32(crc.crc32(crc.crc32(0, kind), contents))
 }
 
-fn zlib_stored(bytes: [u8]) -> List<u8> {
-  var stream: List<u8> = [0x78, 0x01]
-  for start in 0..bytes.size by max_block_size {
-    end = min(start + max_block_size, bytes.size)
-    stream.push(if end == bytes.size { 1 } else { 0 })
-    stream.put_le16(u16(end - start))
-    stream.put_le16(~u16(end - start))
-    stream.extend(bytes[start..end])
-  }
+// A zlib stream of `size` bytes, part way through being written. `low` and `high` are its Adler-32.
+type Stream { size: Size, written: Size = 0, low: Int = 1, high: Int = 0 }
 
-  stream.put_be32(adler32(bytes))
-  stream
+fn Stream.begin(size: Size, edit file: List<u8>) -> Stream {
+  file.extend([0x78, 0x01])
+  Stream { size }
 }
 
-fn adler32(bytes: [u8]) -> u32 {
-  var low = 1, high = 0
-  for block in bytes.chunks(max_block_size) {
-    for byte in block {
-      low += byte
-      high += low
+fn Stream.add(edit self, bytes: [u8], edit file: List<u8>) {
+  var rest = bytes
+  while rest.size > 0 {
+    if @written % max_block_size == 0 {
+      block_size = min(@size - @written, max_block_size)
+      file.push(if @written + block_size == @size { 1 } else { 0 })
+      file.put_le16(u16(block_size))
+      file.put_le16(~u16(block_size))
     }
 
-    (low, high) = (low % 65_521, high % 65_521)
+    part = rest[..min(rest.size, max_block_size - @written % max_block_size)]
+    file.extend(part)
+    for run in part.chunks(run_size) {
+      (sum, weighted) = sums_of(run)
+      @high = (@high + @low * run.size + weighted) % 65_521
+      @low = (@low + sum) % 65_521
+    }
+
+    @written += part.size
+    rest = rest[part.size..]
+  }
+}
+
+fn Stream.end(self, edit file: List<u8>) { file.put_be32(u32(@high * 65_536 + @low)) }
+
+// The sums of this many bytes fit in 32 bits.
+const run_size = 4096
+
+// Returns the bytes' sum, and their sum with each one counted once for every byte from it on.
+simd fn sums_of(bytes: [u8]) -> (Int, Int) {
+  require bytes.size <= run_size
+
+  var sum: u32 = 0, weighted: u32 = 0
+  for at, byte in bytes {
+    sum += u32(byte)
+    weighted += u32(bytes.size - at) * u32(byte)
   }
 
-  u32(high * 65_536 + low)
+  (Int(sum), Int(weighted))
 }

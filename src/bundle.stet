@@ -45,7 +45,11 @@ pub inline fn lowest(values: Row) -> F32 {
   least[0]
 }
 
-pub inline fn highest(values: Row) -> F32 { -lowest(row(k => -values[k])) }
+pub inline fn highest(values: Row) -> F32 {
+  var most = values
+  for half in [8, 4, 2, 1] { most = row(k => at_least(most[k], most[k ^ half])) }
+  most[0]
+}
 
 pub inline fn load<T: Plain>(values: [T], at: Size) -> [T; lanes] {
   part = values[at..at + lanes]
@@ -144,6 +148,20 @@ pub inline fn Bundle.by(at_lane: fn(Lane) -> Vec3) -> Bundle {
   var bundle = Bundle { x: [0; lanes], y: [0; lanes], z: [0; lanes] }
   for lane in 0..lanes { bundle.set(lane, at_lane(lane)) }
   bundle
+}
+
+// The corners of the points' box.
+pub inline fn Bundle.lowest(self) -> Vec3 { vec3(lowest(@x), lowest(@y), lowest(@z)) }
+
+pub inline fn Bundle.highest(self) -> Vec3 { vec3(highest(@x), highest(@y), highest(@z)) }
+
+// Fills the other lanes with one of the chosen ones.
+pub inline fn pad(values: Row, chosen: Mask) -> Row {
+  choose(chosen, values, shuffle(values, [u32(chosen.trailing_zeros()); lanes]))
+}
+
+pub inline fn Bundle.pad(self, chosen: Mask) -> Bundle {
+  Bundle { x: pad(@x, chosen), y: pad(@y, chosen), z: pad(@z, chosen) }
 }
 
 // A color for each lane.

@@ -2,7 +2,9 @@
 //
 // Each level is a grid whose corners are hashed into that level's table. A point's features at a
 // level are those of its cell's eight corners, blended by how near it is to each.
-import ./bundle { Bundle, Mask, Row, lanes }
+import masks
+import shading { Vec3 }
+import ./bundle { Bundle, Mask, Row, at_least, lanes }
 
 pub const level_count = 8
 pub const slots_per_level = 1 << 13
@@ -114,68 +116,149 @@ pub inline fn encode_level(level: Level, table: [F32], points: Bundle, edit out:
   }
 }
 
-// Gives the chosen lanes the features that `encode` does. `spread` is about how far apart the
-// points are along an axis, and only affects the speed.
-pub inline fn encode_rows(
-  tables: [F32],
-  points: Bundle,
-  chosen: Mask,
-  spread: F32,
-  edit rows: FeatureRows,
-) {
+// Gives the features that `encode` does, with a row for each. It's faster if the points are close
+// together, since at most levels they're then in one cell, or in a block of eight.
+pub inline fn encode_rows(tables: [F32], points: Bundle, edit rows: FeatureRows) {
   require tables.size == tables_size
 
-  var level = 0
-  while level < level_count and spread * resolutions[level] < most_shared_spread {
-    found = encode_by_cell(level, tables.chunk(level, table_size), points, chosen)
-    for i in 0..features_per_slot { rows[features_per_slot * level + i] = found[i] }
-    level += 1
-  }
+  // These have a lane for each level.
+  (low, high) = (points.lowest(), points.highest())
+  firsts = Bundle.by(k => (low * resolutions[k % level_count]).map(F32.floor))
+  spans = bundle.row(k => {
+    span = (high * resolutions[k % level_count]).map(F32.floor) - firsts.point(k)
+    at_least(at_least(span.x, span.y), span.z)
+  })
 
-  while level < level_count {
+  (in_cell, in_block) = (bundle.mask(k => spans[k] == 0), bundle.mask(k => spans[k] <= 1))
+  blocks = blocks_from(firsts)
+  each_level(in_cell, level => {
+    (table, block) = (tables.chunk(level, table_size), blocks[level])
+    blend(
+      level,
+      points,
+      edit rows,
+      (corner, i) => [table[Int(block[place_in_block(corner)]) + i]; lanes],
+    )
+  })
+
+  each_level(in_block & ~in_cell, level => {
+    table = tables.chunk(level, table_size)
+    encode_in_block(level, table, points, firsts.point(level), blocks[level], edit rows)
+  })
+
+  each_level(~in_block, level => {
     var features = [F32(0); lanes * features_per_slot], quarters = [[F32(0); lanes]; 4]
     encode_level(level, tables.chunk(level, table_size), points, edit features)
     for quarter in 0..4 { quarters[quarter] = bundle.load(features, quarter * lanes) }
     found = bundle.unzip(bundle.unzip(quarters))
     for i in 0..features_per_slot { rows[features_per_slot * level + i] = found[i] }
-    level += 1
+  })
+}
+
+// Takes a mask with a lane for each level.
+inline fn each_level(chosen: Mask, visit: fn(Level)) {
+  var left = u64(chosen % (1 << level_count))
+  while left != 0 {
+    visit(masks.first_set_bit(left))
+    left = masks.clear_first_set_bit(left)
   }
 }
 
-// Points that are spread over less of a cell than this share enough cells to go a cell at a time.
-const most_shared_spread: F32 = 1.5
+// The 27 corners of a block of eight cells, by z, y and x. The five spare ones go on along z.
+type Block = [Offset; 2 * lanes]
 
-inline fn encode_by_cell(level: Level, table: [F32], points: Bundle, chosen: Mask) -> [Row; 4] {
-  require table.size == table_size
+inline fn place_in_block(corner: Int) -> Int { corner % 2 + corner / 2 % 2 * 3 + corner / 4 * 9 }
 
-  cells = cells_around(points, resolutions[level])
-  keys = bundle.row(k => {
-    cell = (points.point(k) * resolutions[level]).map(F32.floor)
-    cell.z.mul_add(256, cell.y).mul_add(256, cell.x)
-  })
-
-  var features = [[F32(0); lanes]; features_per_slot], left = chosen
-  while left != 0 {
-    first = left.trailing_zeros()
-    var blended = [[F32(0); lanes]; features_per_slot]
-    for corner in 0..8 {
-      at = Int(cells.offsets[corner][first])
-      for i in 0..features_per_slot {
-        for k in 0..lanes {
-          blended[i][k] = table[at + i].mul_add(cells.weights[corner][k], blended[i][k])
-        }
-      }
+// Takes a lane for each level, with its block's lowest corner.
+inline fn blocks_from(firsts: Bundle) -> [Block; level_count] {
+  (x_hashes, _) = walls_around(firsts.x, 1, 1)
+  (y_hashes, _) = walls_around(firsts.y, 1, y_factor)
+  (z_hashes, _) = walls_around(firsts.z, 1, z_factor)
+  var blocks: [Block; level_count] = [[0; 2 * lanes]; level_count]
+  for level in 0..level_count {
+    for k in 0..2 * lanes {
+      hash = (x_hashes[0][level] +% block_steps[0][k])
+        ^ (y_hashes[0][level] +% block_steps[1][k])
+        ^ (z_hashes[0][level] +% block_steps[2][k])
+      blocks[level][k] = hash & (table_size - features_per_slot)
     }
-
-    key = bundle.shuffle(keys, [u32(first); lanes])
-    for i in 0..features_per_slot {
-      features[i] = bundle.row(k => if keys[k] == key[k] { blended[i][k] } else { features[i][k] })
-    }
-
-    left &= ~bundle.mask(k => keys[k] == key[k])
   }
 
-  features
+  blocks
+}
+
+// What each of a block's corners adds to the first one's hash, along each axis.
+const block_steps = [steps_along(1, 1), steps_along(3, y_factor), steps_along(9, z_factor)]
+
+fn steps_along(stride: Int, factor: u32) -> [u16; 2 * lanes] {
+  var steps = [u16(0); 2 * lanes]
+  for k in 0..27 {
+    steps[k] = u16.wrap(u32(k / stride % 3 * features_per_slot) *% factor)
+  }
+
+  steps
+}
+
+inline fn encode_in_block(
+  level: Level,
+  table: [F32],
+  points: Bundle,
+  first: Vec3,
+  block: Block,
+  edit rows: FeatureRows,
+) {
+  require table.size == table_size
+
+  front = features_of(table, k => Int(block[k]))
+  back = features_of(table, k => Int(block[lanes + k % 12]))
+  var places = [u32(0); lanes]
+  for k in 0..lanes {
+    cell = (points.point(k) * resolutions[level]).map(F32.floor) - first
+    places[k] = bundle.whole(cell.z.mul_add(3, cell.y).mul_add(3, cell.x))
+  }
+
+  blend(level, points, edit rows, (corner, i) => {
+    both = bundle.join(front[i], back[i])
+    bundle.row(k => both[Int((places[k] + u32(place_in_block(corner))) % 32)])
+  })
+}
+
+// Sets a level's rows. `feature_at` takes one of a cell's corners, and the number of a feature.
+inline fn blend(
+  level: Level,
+  points: Bundle,
+  edit rows: FeatureRows,
+  feature_at: fn(Int, Int) -> Row,
+) {
+  positions = Bundle.by(k => points.point(k) * resolutions[level])
+  uppers = Bundle.by(k => positions.point(k) - positions.point(k).map(F32.floor))
+  walls = [Bundle.by(k => uppers.point(k).map(upper => 1 - upper)), uppers]
+  var blended = [[F32(0); lanes]; features_per_slot]
+  for corner in 0..8 {
+    weights =
+      bundle.row(k => walls[corner % 2].x[k] * walls[corner / 2 % 2].y[k] * walls[corner / 4].z[k])
+    for i in 0..features_per_slot {
+      features = feature_at(corner, i)
+      for k in 0..lanes {
+        blended[i][k] = features[k].mul_add(weights[k], blended[i][k])
+      }
+    }
+  }
+
+  for i in 0..features_per_slot { rows[features_per_slot * level + i] = blended[i] }
+}
+
+// Returns each feature of sixteen slots.
+inline fn features_of(table: [F32], offset_of: fn(Int) -> Int) -> [Row; features_per_slot] {
+  var slots = [[F32(0); lanes]; 4]
+  for quarter in 0..4 {
+    for slot in 0..4 {
+      at = offset_of(4 * quarter + slot)
+      for k in 0..4 { slots[quarter][4 * slot + k] = table[at + k] }
+    }
+  }
+
+  bundle.unzip(bundle.unzip(slots))
 }
 
 // The reverse of `encode_level`. Shares out the derivative by each point's features among its
@@ -201,13 +284,5 @@ pub inline fn features_along_x(table: [F32], x: Int, y: Int, z: Int) -> [Row; fe
   require table.size == table_size
 
   line = (u32.wrap(y) *% y_factor) ^ (u32.wrap(z) *% z_factor)
-  var slots = [[F32(0); lanes]; 4]
-  for quarter in 0..4 {
-    for corner in 0..4 {
-      at = Int((u32.wrap(x + 4 * quarter + corner) ^ line) % slots_per_level) * features_per_slot
-      for k in 0..4 { slots[quarter][4 * corner + k] = table[at + k] }
-    }
-  }
-
-  bundle.unzip(bundle.unzip(slots))
+  features_of(table, k => Int((u32.wrap(x + k) ^ line) % slots_per_level) * features_per_slot)
 }

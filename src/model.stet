@@ -68,17 +68,16 @@ pub simd fn Model.densities(self, points: Bundle, edit scratch: Scratch) -> Row 
 }
 
 // Does the same for the chosen lanes, and gives the others 0. It's faster if the points are close
-// together, and `spread` is about how far apart they are along an axis.
+// together.
 pub simd fn Model.close_densities(
   self,
   points: Bundle,
   chosen: Mask,
-  spread: F32,
   edit scratch: Scratch,
 ) -> Row {
   hint.no_inline()
   simd512.enable()
-  grid.encode_rows(@tables, points, chosen, spread, edit scratch.rows)
+  grid.encode_rows(@tables, points.pad(chosen), edit scratch.rows)
   outputs = network.forward_rows(@weights, scratch.rows, chosen, edit scratch.hidden)
   bundle.choose(chosen, bundle.row(lane => to_density(outputs[lane])), [0; lanes])
 }

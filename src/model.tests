@@ -45,16 +45,16 @@ test "densities are exactly the untuned version's" (seed: u8, count: u8) {
   expect model.local_densities(points) == points.map(point => untuned.density(model, point))
 }
 
-test "close points have exactly the untuned densities, whatever their spread is said to be" (
+test "the chosen points have exactly the untuned densities, however close they are" (
   chosen: u16,
   seed: u8,
 ) {
-  (size, spread) = (each(F32(0), F32(0.005), F32(0.5)), each(F32(0), F32(0.03), F32(1)))
+  size = each(F32(0), F32(0.002), F32(0.005), F32(0.03), F32(0.5))
   model = plain.random_model(1)
   corner = plain.random_points(seed + 1, 1)[0] / 2
   points = plain.random_points(seed, lanes).map(point => corner + point * size)
   var scratch = Scratch.new()
-  for k, density in model.close_densities(Bundle.of(points), chosen, spread, edit scratch) {
+  for k, density in model.close_densities(Bundle.of(points), chosen, edit scratch) {
     expect density == if (chosen >> k) & 1 != 0 { untuned.density(model, points[k]) } else { 0 }
   }
 }

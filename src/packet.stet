@@ -6,7 +6,7 @@ import hint
 import shading { Vec3, vec3 }
 import cpu/simd
 import cpu/simd512
-import ./bundle { Bundle, Mask, Row, at_least, at_most, lanes }
+import ./bundle { Bundle, Mask, Row, at_least, at_most, lanes, pad }
 import ./occupancy { Occupancy, flag_reach }
 
 // This is far more than rounding can move a point that's in or near the box.
@@ -21,7 +21,6 @@ pub type Packet {
   first_turns: Row,
   step_counts: Row,
   turn_count: Int,
-  pub readonly spread: F32 = 0,  // about how far apart a turn's points are along an axis
   trail: Trail? = none,
   turn: Int = -lanes,                        // the first of the sixteen that were last surveyed
   pending: Mask = 0,                         // which of those are still to be taken
@@ -47,12 +46,7 @@ pub inline fn Packet.new(
   marching = wanted & bundle.mask(k => enter[k] < leave[k])
   if marching == 0 { return none }
 
-  along = Bundle {
-    x: pad(directions.x, marching),
-    y: pad(directions.y, marching),
-    z: pad(directions.z, marching),
-  }
-
+  along = directions.pad(marching)
   (near, far, starts) = (pad(enter, marching), pad(leave, marching), pad(offsets, marching))
   entries = Bundle.by(k => origin + along.point(k) * near[k])
   step_counts = bundle.row(k => ((far[k] - near[k]) / step - starts[k]).ceil())
@@ -73,13 +67,8 @@ pub inline fn Packet.new(
     points: entries,
   }
 
-  packet.find_trail()
+  packet.trail = packet.find_trail()
   packet
-}
-
-// Fills the other lanes with one of the chosen ones.
-inline fn pad(values: Row, chosen: Mask) -> Row {
-  bundle.choose(chosen, values, [values[chosen.trailing_zeros()]; lanes])
 }
 
 // Gives what `Ray.span_in` does for each lane. A ray that misses enters no sooner than it leaves.
@@ -109,24 +98,12 @@ inline fn Packet.points_at(self, turn: Int) -> Bundle {
 }
 
 // Each ray is straight, so what holds of the first turn and the last holds of those between.
-inline fn Packet.find_trail(edit self) {
-  (start, start_size) = extent(@points_at(0))
-  (end, end_size) = extent(@points_at(@turn_count + 1))
-  @spread = max(start_size, end_size)
-  if @spread + 2 * slack > flag_reach { return }
-  stride = (end - start) / F32(@turn_count + 1)
-  @trail = Trail { start: start - vec3(slack, slack, slack), stride }
-}
-
-// Returns the lowest corner of some points' box, and its longest side.
-inline fn extent(points: Bundle) -> (Vec3, F32) {
-  low = vec3(bundle.lowest(points.x), bundle.lowest(points.y), bundle.lowest(points.z))
-  sides = bundle.row(k => {
-    offset = points.point(k) - low
-    at_least(at_least(offset.x, offset.y), offset.z)
-  })
-
-  (low, bundle.highest(sides))
+inline fn Packet.find_trail(self) -> Trail? {
+  (first, last) = (@points_at(0), @points_at(@turn_count + 1))
+  (start, end) = (first.lowest(), last.lowest())
+  size = (first.highest() - start).max(last.highest() - end).max_abs_component()
+  if size + 2 * slack > flag_reach { return none }
+  Trail { start: start - vec3(slack, slack, slack), stride: (end - start) / F32(@turn_count + 1) }
 }
 
 // Goes on to the next turn in which a marching ray may be in the cloud, and says if there was one.

@@ -102,7 +102,7 @@ simd fn Scene.trace(
   phases = lighting.phases_along(directions, @sky)
   var color = Colors.by(_ => black), transmittances = [F32(1); lanes], opaque: Mask = 0
   while packet.advance(@occupancy) {
-    densities = @model.close_densities(packet.points, packet.chosen, packet.spread, edit scratch)
+    densities = @model.close_densities(packet.points, packet.chosen, edit scratch)
     if bundle.mask(k => densities[k] > 0) == 0 { continue }
 
     // A clear lane lets everything pass, and adds nothing.

@@ -172,7 +172,7 @@ pub simd fn ShadowMap.depths_at(self, points: Bundle) -> Row {
   position = Bundle.by(k => (lattice.axes.measure(points.point(k)) - lattice.low) / lattice.spacing)
   node = Bundle.by(k => position.point(k).map(F32.trunc))
   inside = Bundle.by(k => position.point(k) - node.point(k))
-  first = vec3(bundle.lowest(node.x), bundle.lowest(node.y), bundle.lowest(node.z))
+  first = node.lowest()
   offset = Bundle.by(k => node.point(k) - first)
   is_close = bundle.mask(k => at_least(at_least(offset.x[k], offset.y[k]), offset.z[k]) > 1) == 0
   if not is_close {

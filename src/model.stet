@@ -29,7 +29,7 @@ pub fn Model.untrained(bounds: Bounds, edit rng: random.Rng) -> Model {
 
 // Returns the density at a point in world coordinates.
 pub fn Model.density(self, point: Vec3) -> F32 {
-  tested claim 0 <= result <= 1
+  claim 0 <= result <= 1
 
   if not @bounds.has(point) { return 0 }
   @local_densities([@bounds.to_local(point)])[0]
@@ -37,7 +37,7 @@ pub fn Model.density(self, point: Vec3) -> F32 {
 
 // Returns the densities at points of the box, in local coordinates.
 pub fn Model.local_densities(self, points: [Vec3]) -> List<F32> {
-  tested claim every density in result { 0 <= density <= 1 }
+  claim every density in result { 0 <= density <= 1 }
 
   var densities = List<F32>(), scratch = Scratch {}
   for group in points.chunks(lanes) {
@@ -58,7 +58,7 @@ pub fn Scratch.new() -> Scratch { Scratch {} }
 
 // Returns the densities at a bundle of points of the box, in local coordinates.
 pub simd fn Model.densities(self, points: Bundle, edit scratch: Scratch) -> Row {
-  tested claim every density in result { 0 <= density <= 1 }
+  claim every density in result { 0 <= density <= 1 }
 
   simd512.enable()
   grid.encode(@tables, points, edit scratch.inputs)
@@ -75,6 +75,8 @@ pub simd fn Model.close_densities(
   chosen: Mask,
   edit scratch: Scratch,
 ) -> Row {
+  claim every density in result { 0 <= density <= 1 }
+
   hint.no_inline()
   simd512.enable()
   grid.encode_rows(@tables, points.pad(chosen), edit scratch.rows)

@@ -9,7 +9,6 @@
 // between two of them, the nearer one is raised until the line between them clears the peak. So
 // blending the resampled g never gives less than g. And since max is convex, blending the corners'
 // totals never gives less than the output.
-import hint
 import random
 import cpu/simd512
 import ./bundle { Bundle, Row, at_least, lanes }
@@ -261,7 +260,6 @@ simd fn resample(
   up: Stretch,
   edit sheets: [Sheet],
 ) {
-  hint.no_inline()
   simd512.enable()
   factors = [shares[0], shares[1], shares[2], shares[3]]
   var lines = [[F32(0); lanes]; block_height]
@@ -296,7 +294,6 @@ simd fn add_term(
   deeps: [Stretch],
   edit totals: [Sheet],
 ) {
-  hint.no_inline()
   simd512.enable()
   factors = [term.factors[28], term.factors[29], term.factors[30], term.factors[31]]
   for z, edit total in totals {

@@ -1,7 +1,6 @@
 // The detailed density field that a description stands for, in world coordinates.
 part sweep
 
-import hint
 import shading { Vec3, mix, smoothstep, vec3 }
 import cpu/simd
 import cpu/simd512

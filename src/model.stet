@@ -1,5 +1,4 @@
 // A fitted cloud: its box, its hash tables and its network.
-import hint
 import random
 import shading { Vec3 }
 import cpu/simd512
@@ -77,7 +76,6 @@ pub simd fn Model.close_densities(
 ) -> Row {
   claim every density in result { 0 <= density <= 1 }
 
-  hint.no_inline()
   simd512.enable()
   grid.encode_rows(@tables, points.pad(chosen), edit scratch.rows)
   outputs = network.forward_rows(@weights, scratch.rows, chosen, edit scratch.hidden)

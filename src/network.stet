@@ -1,6 +1,5 @@
 // The tiny neural network that turns a point's features into a density. It has one hidden layer of
 // rectified linear units, and one linear output.
-import hint
 import masks
 import cpu/simd512
 import ./bundle { Lane, Mask, Row, at_least, lanes }
@@ -23,7 +22,6 @@ pub type Inputs = [LevelFeatures; grid.level_count]
 pub simd fn forward(weights: [F32], inputs: Inputs, edit hidden: [Hidden; lanes]) -> Row {
   require weights.size == weight_count
 
-  hint.no_inline()
   simd512.enable()
   for first in 0..lanes by 4 {
     four: [Lane; 4] = [first, first + 1, first + 2, first + 3]
@@ -56,7 +54,6 @@ simd fn forward_four(
 ) -> Mask {
   require weights.size == weight_count
 
-  hint.no_inline()
   simd512.enable()
   var four: [Lane; 4] = [0; 4], left = u64(chosen)
   for point in 0..4 {
@@ -234,7 +231,6 @@ pub simd fn Backlog.settle<n>(
 ) {
   require d_weights.size == weight_count
 
-  hint.no_inline()
   simd512.enable()
 
   // Each of these loops keeps as many sums as there are registers for.

@@ -2,7 +2,6 @@
 //
 // A ray takes its own steps from where it enters the box. Those that enter later wait some of the
 // packet's turns, which keeps the rays' points together, so that they can skip clear air as one.
-import hint
 import shading { Vec3, vec3 }
 import cpu/simd
 import cpu/simd512
@@ -125,7 +124,6 @@ pub inline fn Packet.advance(edit self, occupancy: Occupancy) -> Bool {
 // Looks ahead, sixteen turns at a time, until some are pending, and says if any are. No branch
 // waits for a turn's answer, so the processor works on several at once.
 simd fn Packet.survey(edit self, occupancy: Occupancy) -> Bool {
-  hint.no_inline()
   simd512.enable()
   simd.enable_gathers()
   @pending = 0

@@ -1,5 +1,4 @@
 // Eight of std's random streams, side by side in the lanes of a vector.
-import hint
 import masks
 import random
 import ./bundle
@@ -109,7 +108,6 @@ pub inline fn Lottery.winners(self, tickets: [Ticket; bundle.lanes]) -> [u32; bu
 }
 
 fn Lottery.decide(self, ticket: Ticket) -> Int {
-  hint.no_inline()
   draw = F64(draw_for(ticket))
   likely = min(@ends.partition_point(end => end <= draw), @ends.size - 1)
   (low, high) = @sure_draws(likely)

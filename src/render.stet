@@ -1,7 +1,6 @@
 // Renders a model by ray marching.
 //
 // Each pixel depends only on the scene and its own position, so threads can't affect the picture.
-import hint
 import shading { Vec3, black }
 import cpu/simd512
 import ./bundle { Bundle, Colors, Mask, Row, lanes }
@@ -94,7 +93,6 @@ simd fn Scene.trace(
   wanted: Mask,
   edit scratch: Scratch,
 ) -> Colors {
-  hint.no_inline()
   simd512.enable()
   step = 1 / F32(@settings.steps)
   var packet =

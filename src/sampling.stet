@@ -1,5 +1,4 @@
 // Draws random samples of a field, to train a model on or to judge it by.
-import hint
 import parallel
 import shading { Vec3, vec3 }
 import cpu/filters
@@ -122,7 +121,6 @@ type Turns {
 const turn_count = streams_per_run * lanes
 
 simd fn Turns.draw(edit self, edit kept: Streams, draws_near_shapes: u64) {
-  hint.no_inline()
   simd512.enable()
   var streams = kept
   for first in 0..turn_count by streams_per_run {

@@ -2,7 +2,6 @@
 //
 // Marching towards the light from every step of every pixel would be slow. Instead the light's own
 // rays are marched once, side by side, and what they've passed through is kept in a grid.
-import hint
 import parallel
 import shading { Vec3, mix, vec3 }
 import cpu/simd
@@ -165,7 +164,6 @@ inline fn Sheet.add_line(edit self, first: Size, densities: [F32], spacing: F32)
 
 // Returns the integral of the density from each of some points of the box towards the light.
 pub simd fn ShadowMap.depths_at(self, points: Bundle) -> Row {
-  hint.no_inline()
   simd512.enable()
   simd.enable_gathers()
   lattice = @lattice

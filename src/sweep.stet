@@ -171,7 +171,6 @@ simd fn Sweep.apply_ball(edit self, part: Part, ball: Ball) {
 // Adds one size of billow to the first `count` waiting points, and applies the ball to those whose
 // cover is then known. Returns how many are still waiting.
 simd fn Sweep.add_billows(edit self, part: Part, ball: Ball, size: Size, count: Size) -> Size {
-  hint.no_inline()
   simd512.enable()
   simd.enable_gathers()
   if count == 0 { return 0 }

@@ -1,7 +1,6 @@
 // Sixteen points that are worked on side by side, one in each lane of a vector.
 import masks
 import shading { Rgb, Vec3, rgb, vec3 }
-import cpu/filters
 
 pub const lanes = 16
 
@@ -120,7 +119,40 @@ pub inline fn shuffle<T: Plain>(values: [T; lanes], sources: [u32; lanes]) -> [T
 
 // Moves the chosen lanes to the front, in order.
 pub inline fn pack<T: Plain>(values: [T; lanes], chosen: Mask) -> [T; lanes] {
-  shuffle(values, filters.compress_indexes<lanes>(chosen))
+  (low, high) = (chosen % 256, chosen / 256)
+  var halves = [u32(0); lanes], sources = counting_from(0)
+  for k in 0..8 { halves[k] = set_bits[Int(low)][k] }
+  for k in 0..8 { halves[8 + k] = set_bits[Int(high)][k] }
+  for k in 0..lanes { halves[k] |= u32(k / 8 * 8) }
+
+  count = u32(low.count_ones())
+  for k in 0..lanes {
+    sources[k] += if sources[k] < count { 0 } else { 8 - count }
+  }
+
+  shuffle(values, shuffle(halves, sources))
+}
+
+// For each byte, the places of its set bits, lowest first.
+const set_bits: [[u32; 8]; 256] = find_set_bits()
+
+fn find_set_bits() -> [[u32; 8]; 256] {
+  var table = [[u32(0); 8]; 256]
+  for byte, edit places in table {
+    for bit in 0..8 {
+      if (byte >> bit) & 1 != 0 { places[(byte % (1 << bit)).count_ones()] = u32(bit) }
+    }
+  }
+
+  table
+}
+
+// The reverse of `pack`. The lanes that weren't chosen are 0.
+pub inline fn unpack(values: Row, chosen: Mask) -> Row {
+  var sources = [u32(0); lanes]
+  for lane in 0..lanes { sources[lane] = u32(chosen) & ((u32(1) << lane) - 1) }
+  for lane in 0..lanes { sources[lane] = u32(sources[lane].count_ones()) }
+  choose(chosen, shuffle(values, sources), [0; lanes])
 }
 
 // Moves the numbers at even places to the first half of the rows, and the rest to the second.

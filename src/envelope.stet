@@ -10,7 +10,6 @@
 // blending the resampled g never gives less than g. And since max is convex, blending the corners'
 // totals never gives less than the output.
 import random
-import cpu/simd512
 import ./bundle { Bundle, Row, at_least, lanes }
 import ./grid { Features, Level, feature_count }
 import ./model { Model, Scratch }
@@ -235,7 +234,6 @@ simd fn fetch(
 ) {
   require table.size == grid.table_size
 
-  simd512.enable()
   for z in corner.2..corner.2 + depth {
     for y in corner.1..corner.1 + height {
       features.push(grid.features_along_x(table, corner.0, y, z))
@@ -260,7 +258,6 @@ simd fn resample(
   up: Stretch,
   edit sheets: [Sheet],
 ) {
-  simd512.enable()
   factors = [shares[0], shares[1], shares[2], shares[3]]
   var lines = [[F32(0); lanes]; block_height]
   for z, edit sheet in sheets {
@@ -294,7 +291,6 @@ simd fn add_term(
   deeps: [Stretch],
   edit totals: [Sheet],
 ) {
-  simd512.enable()
   factors = [term.factors[28], term.factors[29], term.factors[30], term.factors[31]]
   for z, edit total in totals {
     corners = features.chunk(z, block_height)

@@ -2,8 +2,6 @@
 part sweep
 
 import shading { Vec3, mix, smoothstep, vec3 }
-import cpu/simd
-import cpu/simd512
 import ./bounds { Bounds }
 import ./bundle { Bundle, Points, lanes }
 import ./description { Ball, Description, Shape, Streak }

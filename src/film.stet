@@ -1,6 +1,5 @@
 // Turns light into a picture's bytes, a patch of four pixels by four at a time.
 import shading { fract }
-import cpu/simd512
 import ./bundle { Colors, Mask, Row, at_least, at_most, lanes }
 
 pub const patch_side = 4
@@ -26,7 +25,6 @@ pub inline fn Patch.grain(self) -> Row {
 
 // Returns three sRGB bytes for each lane.
 pub simd fn develop(light: Colors, exposure: F32, grain: Row) -> [u8; 3 * lanes] {
-  simd512.enable()
   red = develop_channel(light.r, exposure, grain)
   green = develop_channel(light.g, exposure, grain)
   blue = develop_channel(light.b, exposure, grain)

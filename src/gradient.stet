@@ -6,7 +6,6 @@
 // The work is divided in the same way on any number of threads, and sums are taken in a fixed
 // order, so the result doesn't depend on the threads.
 import shading { Vec3, vec3 }
-import cpu/simd512
 import ./bundle { Points, lanes }
 import ./grid { Level, LevelFeatures, Slot }
 import ./model { target_for }
@@ -76,7 +75,6 @@ pub fn room_for_features(batch_size: Size) -> List<LevelFeatures> {
 pub simd fn encode(level: Level, table: [F32], batch: Batch, edit features: [LevelFeatures]) {
   require table.size == grid.table_size
 
-  simd512.enable()
   for at in 0..batch.size by lanes {
     grid.encode_level(level, table, batch.points.bundle(at), edit features[at / lanes])
   }
@@ -122,7 +120,6 @@ simd fn Share.measure(
 ) {
   require weights.size == network.weight_count, features.size == grid.level_count
 
-  simd512.enable()
   @missed = 0
   @d_weights.fill(0)
   var inputs = [[F32(0); 4 * lanes]; grid.level_count]
@@ -157,7 +154,6 @@ simd fn Share.measure(
 pub simd fn Shares.add_to_table(self, level: Level, edit d_table: [F32]) {
   require d_table.size == grid.table_size
 
-  simd512.enable()
   groups = @groups[..@used]
   for group, share in groups {
     points = Points { x: share.x, y: share.y, z: share.z }
@@ -179,7 +175,6 @@ inline fn Share.prefetch(self, level: Level, at: Size) {
 
 // Adds the derivatives by a run of the network's weights, which starts at `start`.
 pub simd fn Shares.add_to_weights(self, start: Size, edit totals: [F32]) {
-  simd512.enable()
   for share in @groups[..@used] {
     amounts = share.d_weights[start..start + totals.size]
     for at in 0..totals.size { totals[at] += amounts[at] }

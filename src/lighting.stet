@@ -1,5 +1,4 @@
 // The light that reaches each point of a cloud, and how much of it is scattered to the camera.
-import cpu/simd512
 import ./bundle { Bundle, Colors, Row, at_least }
 import ./model { Model }
 import ./occupancy { Occupancy }
@@ -49,7 +48,6 @@ pub fn Shadows.cast(
 pub type Shares = [Row; 5]
 
 pub simd fn Shadows.shares_at(self, points: Bundle) -> Shares {
-  simd512.enable()
   sun = @towards_sun.depths_at(points)
   (up, down) = (@upwards.depths_at(points), @downwards.depths_at(points))
   depths = bundle.row(k => sun[k] * @thickness)

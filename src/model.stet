@@ -1,7 +1,6 @@
 // A fitted cloud: its box, its hash tables and its network.
 import random
 import shading { Vec3 }
-import cpu/simd512
 import ./bounds { Bounds }
 import ./bundle { Bundle, Mask, Row, lanes }
 import ./grid
@@ -59,7 +58,6 @@ pub fn Scratch.new() -> Scratch { Scratch {} }
 pub simd fn Model.densities(self, points: Bundle, edit scratch: Scratch) -> Row {
   claim every density in result { 0 <= density <= 1 }
 
-  simd512.enable()
   grid.encode(@tables, points, edit scratch.inputs)
 
   outputs = network.forward(@weights, scratch.inputs, edit scratch.hidden)
@@ -76,7 +74,6 @@ pub simd fn Model.close_densities(
 ) -> Row {
   claim every density in result { 0 <= density <= 1 }
 
-  simd512.enable()
   grid.encode_rows(@tables, points.pad(chosen), edit scratch.rows)
   outputs = network.forward_rows(@weights, scratch.rows, chosen, edit scratch.hidden)
   bundle.choose(chosen, bundle.row(lane => to_density(outputs[lane])), [0; lanes])

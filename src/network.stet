@@ -1,7 +1,6 @@
 // The tiny neural network that turns a point's features into a density. It has one hidden layer of
 // rectified linear units, and one linear output.
 import masks
-import cpu/simd512
 import ./bundle { Lane, Mask, Row, at_least, lanes }
 import ./grid { FeatureRows, Features, LevelFeatures, Slot, feature_count }
 
@@ -22,7 +21,6 @@ pub type Inputs = [LevelFeatures; grid.level_count]
 pub simd fn forward(weights: [F32], inputs: Inputs, edit hidden: [Hidden; lanes]) -> Row {
   require weights.size == weight_count
 
-  simd512.enable()
   for first in 0..lanes by 4 {
     four: [Lane; 4] = [first, first + 1, first + 2, first + 3]
     set_hidden(weights, four, (lane, i) => inputs[i / 4][4 * lane + i % 4], edit hidden)
@@ -54,7 +52,6 @@ simd fn forward_four(
 ) -> Mask {
   require weights.size == weight_count
 
-  simd512.enable()
   var four: [Lane; 4] = [0; 4], left = u64(chosen)
   for point in 0..4 {
     four[point] = masks.first_set_bit(left | (1 << (lanes - 1)))
@@ -230,8 +227,6 @@ pub simd fn Backlog.settle<n>(
   start: Size,
 ) {
   require d_weights.size == weight_count
-
-  simd512.enable()
 
   // Each of these loops keeps as many sums as there are registers for.
   for first in 0..feature_count by 8 {

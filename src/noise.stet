@@ -1,7 +1,6 @@
 // The two kinds of noise that give a cloud its detail. Each has features about 1 apart, and works
 // on all of a point's neighboring cells at once, one in each vector lane.
 import shading { Vec3 }
-import cpu/simd512
 import ./bundle { Bundle, Row, lanes }
 
 // The offsets, along one axis, of a cell and its 26 neighbors. The five spare lanes repeat cells.
@@ -40,7 +39,6 @@ pub simd fn cells(point: Vec3, seed: u32) -> F32 {
 
 // Gives what `cells` does for each of a bundle's points.
 pub simd fn bundle_cells(points: Bundle, seed: u32) -> Row {
-  simd512.enable()
   inside_x = bundle.row(lane => points.x[lane] - points.x[lane].floor())
   inside_y = bundle.row(lane => points.y[lane] - points.y[lane].floor())
   inside_z = bundle.row(lane => points.z[lane] - points.z[lane].floor())

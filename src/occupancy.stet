@@ -2,7 +2,6 @@
 // is exactly 0, so a renderer that skips those points draws the same picture.
 import parallel
 import shading { Vec3 }
-import cpu/simd512
 import ./bundle { Bundle, Mask, at_least, at_most, lanes, whole }
 import ./envelope { Band, Envelope, block_depth, block_height, resolution }
 import ./model { Model }
@@ -66,7 +65,6 @@ pub fn Occupancy.of(model: Model) -> Occupancy {
 }
 
 simd fn round_up(totals: [envelope.Sheet], x: Size, width: Size, edit band: [u8]) {
-  simd512.enable()
   for z, sheet in totals {
     for y, row in sheet {
       var bytes = [u8(0); lanes]
@@ -102,7 +100,6 @@ fn Occupancy.find_flags(self) -> List<u32> {
 
 // Flags each corner that's above 0, and the three before it along x.
 simd fn Occupancy.flag_plane(self, z: Size, edit plane: [u32]) {
-  simd512.enable()
   for y in 0..@height {
     line = Int(@line_at(F32(y), F32(z)))
     var ahead: u64 = 0

@@ -3,8 +3,6 @@
 // A ray takes its own steps from where it enters the box. Those that enter later wait some of the
 // packet's turns, which keeps the rays' points together, so that they can skip clear air as one.
 import shading { Vec3, vec3 }
-import cpu/simd
-import cpu/simd512
 import ./bundle { Bundle, Mask, Row, at_least, at_most, lanes, pad }
 import ./occupancy { Occupancy, flag_reach }
 
@@ -124,8 +122,6 @@ pub inline fn Packet.advance(edit self, occupancy: Occupancy) -> Bool {
 // Looks ahead, sixteen turns at a time, until some are pending, and says if any are. No branch
 // waits for a turn's answer, so the processor works on several at once.
 simd fn Packet.survey(edit self, occupancy: Occupancy) -> Bool {
-  simd512.enable()
-  simd.enable_gathers()
   @pending = 0
   while @pending == 0 and @turn + lanes < @turn_count {
     @turn += lanes

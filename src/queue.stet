@@ -1,5 +1,4 @@
 // Gathers the points that need a model's density, so that it works on full bundles.
-import cpu/filters
 import ./bundle { Bundle, Mask, Points, Row, lanes }
 import ./model { Model, Scratch }
 
@@ -38,8 +37,7 @@ pub inline fn Queue.evaluate(edit self, model: Model, edit scratch: Scratch) {
 
 // Returns the densities of the lanes that were chosen, and 0 for the others.
 pub inline fn Queue.pop(edit self, chosen: Mask) -> Row {
-  sources = filters.expand_u32(bundle.counting_from(0), chosen, [0; lanes])
-  densities = bundle.shuffle(bundle.load(@densities, @popped), sources)
+  densities = bundle.unpack(bundle.load(@densities, @popped), chosen)
   @popped += chosen.count_ones()
-  bundle.choose(chosen, densities, [0; lanes])
+  densities
 }

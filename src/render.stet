@@ -2,7 +2,6 @@
 //
 // Each pixel depends only on the scene and its own position, so threads can't affect the picture.
 import shading { Vec3, black }
-import cpu/simd512
 import ./bundle { Bundle, Colors, Mask, Row, lanes }
 import ./camera { Camera }
 import ./film { Patch, patch_side }
@@ -68,7 +67,6 @@ fn Scene.draw(self) -> List<u8> {
 }
 
 simd fn Scene.draw_band(self, top: Size, edit band: [u8]) {
-  simd512.enable()
   bottom = min(top + band_height, @settings.height)
   var scratch = Scratch.new()
   for column in 0..@settings.width by patch_side {
@@ -93,7 +91,6 @@ simd fn Scene.trace(
   wanted: Mask,
   edit scratch: Scratch,
 ) -> Colors {
-  simd512.enable()
   step = 1 / F32(@settings.steps)
   var packet =
     Packet.new(origin, directions, offsets, wanted, @high, step) else return @sky.colors(directions)

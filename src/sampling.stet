@@ -1,9 +1,6 @@
 // Draws random samples of a field, to train a model on or to judge it by.
 import parallel
 import shading { Vec3, vec3 }
-import cpu/filters
-import cpu/simd
-import cpu/simd512
 import ./bounds { Bounds }
 import ./bundle { Bundle, Mask, Points, lanes }
 import ./field { Field }
@@ -76,8 +73,6 @@ simd fn Sampler.draw_run(
   edit y: [F32],
   edit z: [F32],
 ) {
-  simd512.enable()
-  simd.enable_gathers()
   var streams = Streams.new(@seed, run * run_size + Int(@purpose), block_size)
   var turns = Turns {}, drawn = [[F32(0); turn_count]; 3]
   whole = u32(@lows[0].size - 1)
@@ -121,7 +116,6 @@ type Turns {
 const turn_count = streams_per_run * lanes
 
 simd fn Turns.draw(edit self, edit kept: Streams, draws_near_shapes: u64) {
-  simd512.enable()
   var streams = kept
   for first in 0..turn_count by streams_per_run {
     chances = streams.tickets()
@@ -203,20 +197,17 @@ pub fn draw(field: Field, purpose: Purpose, count: Size, seed: u32) -> List<Samp
 }
 
 // Most samples are clear or full, and those take two bits each.
-type PackedDensities { bundles: List<(Mask, Mask)>, others: List<u32> }
+type PackedDensities { bundles: List<(Mask, Mask)>, others: List<F32> }
 
 simd fn PackedDensities.of(densities: [F32]) -> PackedDensities {
-  simd512.enable()
   other_count = densities.count(density => (density != 0) & (density != 1))
-  var others = List.filled(other_count + lanes, u32(0)), end: Size = 0
+  var others = List.filled(other_count + lanes, F32(0)), end: Size = 0
   var bundles = List.filled(densities.size / lanes, (Mask(0), Mask(0)))
   for at in 0..bundles.size {
     row = bundle.load(densities, at * lanes)
     is_other = bundle.mask(k => (row[k] != 0) & (row[k] != 1))
     bundles[at] = (bundle.mask(k => row[k] == 1), is_other)
-    var bits = [u32(0); lanes]
-    for k in 0..lanes { bits[k] = row[k].bits() }
-    bundle.store(edit others, end, bundle.pack(bits, is_other))
+    bundle.store(edit others, end, bundle.pack(row, is_other))
     end += is_other.count_ones()
   }
 
@@ -224,11 +215,9 @@ simd fn PackedDensities.of(densities: [F32]) -> PackedDensities {
 }
 
 simd fn PackedDensities.unpack(self, edit densities: [F32]) {
-  simd512.enable()
   var end: Size = 0
   for at, (is_full, is_other) in @bundles {
-    bits = filters.expand_u32(bundle.load(@others, end), is_other, [0; lanes])
-    others = bundle.row(k => F32.from_bits(bits[k]))
+    others = bundle.unpack(bundle.load(@others, end), is_other)
     bundle.store(edit densities, at * lanes, bundle.choose(is_full, [1; lanes], others))
     end += is_other.count_ones()
   }

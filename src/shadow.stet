@@ -4,8 +4,6 @@
 // rays are marched once, side by side, and what they've passed through is kept in a grid.
 import parallel
 import shading { Vec3, mix, vec3 }
-import cpu/simd
-import cpu/simd512
 import ./bounds { Bounds }
 import ./bundle { Bundle, Mask, Row, at_least, lanes, whole }
 import ./model { Model, Scratch }
@@ -82,8 +80,6 @@ fn Lattice.around(box: Bounds, axes: Axes, resolution: Resolution) -> Lattice {
 
 // Sets each node to the depth of the cloud beyond it.
 simd fn Lattice.cast_row(self, model: Model, occupancy: Occupancy, row: Size) -> Sheet {
-  simd512.enable()
-  simd.enable_gathers()
   box = model.bounds.local()
 
   // The last node is beyond the box.
@@ -164,8 +160,6 @@ inline fn Sheet.add_line(edit self, first: Size, densities: [F32], spacing: F32)
 
 // Returns the integral of the density from each of some points of the box towards the light.
 pub simd fn ShadowMap.depths_at(self, points: Bundle) -> Row {
-  simd512.enable()
-  simd.enable_gathers()
   lattice = @lattice
   position = Bundle.by(k => (lattice.axes.measure(points.point(k)) - lattice.low) / lattice.spacing)
   node = Bundle.by(k => position.point(k).map(F32.trunc))

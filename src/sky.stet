@@ -1,7 +1,6 @@
 // The sky, the sea below it, and the light that they and the sun cast. Colors are linear, and are
 // chosen by eye. The sunset fades into an afternoon as the sun rises.
 import shading { Rgb, Vec3, rgb, smoothstep, vec3 }
-import cpu/simd512
 import ./bundle { Bundle, Colors, at_least }
 import ./noise
 import ./ray { Bearing }
@@ -37,7 +36,6 @@ pub fn Sky.new(sun: Bearing) -> Sky {
 }
 
 pub simd fn Sky.colors(self, directions: Bundle) -> Colors {
-  simd512.enable()
   below = bundle.mask(k => directions.y[k] < 0)
   if below == bundle.all_lanes { return @sea(directions) }
 
@@ -48,7 +46,6 @@ pub simd fn Sky.colors(self, directions: Bundle) -> Colors {
 }
 
 simd fn Sky.air(self, directions: Bundle) -> Colors {
-  simd512.enable()
   Colors.by(k => {
     (angle, y) = ((directions.point(k) - @sun).length(), directions.y[k])
     horizon = @horizon_opposite.mix(@horizon_near_sun, (-0.7 * angle * angle).exp())
@@ -61,7 +58,6 @@ simd fn Sky.air(self, directions: Bundle) -> Colors {
 // The sea mirrors the air, tilted by its waves, and fades into haze at the horizon. That's also
 // what it shows for a lane that looks up.
 simd fn Sky.sea(self, directions: Bundle) -> Colors {
-  simd512.enable()
   dips = bundle.row(k => at_least(-directions.y[k], 0))
   level = Bundle { ..directions, y: [0; bundle.lanes] }
   surface = Bundle.by(k => level.point(k) / (dips[k] + 0.02))

@@ -75,7 +75,6 @@ type Sweep {
 }
 
 simd fn Sweep.of(bounds: Bounds, points: Points) -> Sweep {
-  simd512.enable()
   bins = Bins.over(bounds)
   (low, side) = (bounds.low, bounds.size().max_abs_component())
   var places = List.filled(points.size(), u32(0))
@@ -127,7 +126,6 @@ inline fn lanes_near(center: Vec3, scale: Vec3, points: Bundle) -> bundle.Mask {
 
 // Fills the part of a puff that's below its deepest creases.
 simd fn Sweep.fill_core(edit self, part: Part, ball: Ball) {
-  simd512.enable()
   radii = ball.radii * ((1 - part.shape.rough * crease_depth - edge_width) / slack)
   scale = radii.map(radius => 1 / radius)
   all = Points { x: @x, y: @y, z: @z }
@@ -141,7 +139,6 @@ simd fn Sweep.fill_core(edit self, part: Part, ball: Ball) {
 }
 
 simd fn Sweep.apply_ball(edit self, part: Part, ball: Ball) {
-  simd512.enable()
   is_hollow = part.shape.form is :hollow(_)
   settled = if is_hollow { F32(0) } else { 1 }
   scale = ball.radii.map(radius => 1 / (radius * (1 + part.shape.rough * billow_rise) * slack))
@@ -171,8 +168,6 @@ simd fn Sweep.apply_ball(edit self, part: Part, ball: Ball) {
 // Adds one size of billow to the first `count` waiting points, and applies the ball to those whose
 // cover is then known. Returns how many are still waiting.
 simd fn Sweep.add_billows(edit self, part: Part, ball: Ball, size: Size, count: Size) -> Size {
-  simd512.enable()
-  simd.enable_gathers()
   if count == 0 { return 0 }
   shape = part.shape
   is_hollow = shape.form is :hollow(_)
@@ -227,7 +222,6 @@ simd fn Sweep.add_billows(edit self, part: Part, ball: Ball, size: Size, count: 
 
 // Returns how many points in a box have another density than `settled`, and makes them wait.
 simd fn Sweep.select(edit self, box: Bounds, settled: F32) -> Size {
-  simd512.enable()
   all = Points { x: @x, y: @y, z: @z }
   densities = @densities[..]
   edit waiting = @waiting[..]

@@ -2,7 +2,6 @@
 import math { pi }
 import parallel
 import random
-import cpu/simd512
 import ./bounds { Bounds }
 import ./gradient { Batch, Columns, Shares }
 import ./grid { Level, LevelFeatures }
@@ -147,7 +146,6 @@ simd fn descend(edit values: [F32], edit derivatives: [F32], edit moments: Momen
   require derivatives.size == values.size
   require moments.means.size == values.size, moments.squares.size == values.size
 
-  simd512.enable()
   for at in 0..values.size {
     derivative = replace(edit derivatives[at], 0)
 

@@ -167,6 +167,19 @@ pub inline fn unzip<n>(rows: [Row; n]) -> [Row; n] {
   parted
 }
 
+// Reads four numbers for each lane, and returns a row of the first ones, of the second, and so on.
+pub inline fn columns_of(numbers_at: fn(Lane) -> [F32]) -> [Row; 4] {
+  var quarters = [[F32(0); lanes]; 4]
+  for quarter in 0..4 {
+    for lane in 0..4 {
+      four = numbers_at(4 * quarter + lane)[..4]
+      for k in 0..4 { quarters[quarter][4 * lane + k] = four[k] }
+    }
+  }
+
+  unzip(unzip(quarters))
+}
+
 // Moves each point to the nearest one in the box from the origin to `high`.
 pub inline fn Bundle.clamp(self, high: Vec3) -> Bundle {
   Bundle {

@@ -209,8 +209,8 @@ inline fn encode_in_block(
 ) {
   require table.size == table_size
 
-  front = features_of(table, k => Int(block[k]))
-  back = features_of(table, k => Int(block[lanes + k % 12]))
+  front = bundle.columns_of(k => table[Int(block[k])..])
+  back = bundle.columns_of(k => table[Int(block[lanes + k % 12])..])
   var places = [u32(0); lanes]
   for k in 0..lanes {
     cell = (points.point(k) * resolutions[level]).map(F32.floor) - first
@@ -248,19 +248,6 @@ inline fn blend(
   for i in 0..features_per_slot { rows[features_per_slot * level + i] = blended[i] }
 }
 
-// Returns each feature of sixteen slots.
-inline fn features_of(table: [F32], offset_of: fn(Int) -> Int) -> [Row; features_per_slot] {
-  var slots = [[F32(0); lanes]; 4]
-  for quarter in 0..4 {
-    for slot in 0..4 {
-      at = offset_of(4 * quarter + slot)
-      for k in 0..4 { slots[quarter][4 * slot + k] = table[at + k] }
-    }
-  }
-
-  bundle.unzip(bundle.unzip(slots))
-}
-
 // The reverse of `encode_level`. Shares out the derivative by each point's features among its
 // cell's corners, and adds it to `d_table`. Corners that collide simply add up.
 pub inline fn scatter(level: Level, points: Bundle, d_features: [Slot], edit d_table: [F32]) {
@@ -284,5 +271,7 @@ pub inline fn features_along_x(table: [F32], x: Int, y: Int, z: Int) -> [Row; fe
   require table.size == table_size
 
   line = (u32.wrap(y) *% y_factor) ^ (u32.wrap(z) *% z_factor)
-  features_of(table, k => Int((u32.wrap(x + k) ^ line) % slots_per_level) * features_per_slot)
+  bundle.columns_of(
+    k => table[Int((u32.wrap(x + k) ^ line) % slots_per_level) * features_per_slot..]
+  )
 }

@@ -6,9 +6,6 @@ import ./ray { Bearing }
 import ./shadow { ShadowMap }
 import ./sky { Sky }
 
-// How many steps a ray takes along the box's longest side.
-pub type Steps = Int where 1 <= it <= 256
-
 pub type Shadows {
   thickness: F32,
   towards_sun: ShadowMap,
@@ -23,7 +20,7 @@ pub fn Shadows.cast(
   sun: Bearing,
   view: F32,
   thickness: F32,
-  steps: Steps,
+  steps: Size,
 ) -> Shadows {
   // The sky's light is soft, so its shadows can be coarser.
   (fine, coarse) = ((3 * steps).ceil_div(4), steps.ceil_div(3))
@@ -47,7 +44,7 @@ pub fn Shadows.cast(
 // These are the shares that reach a point: those three, and the sky's from above and from below.
 pub type Shares = [Row; 5]
 
-pub simd fn Shadows.shares_at(self, points: Bundle) -> Shares {
+pub inline fn Shadows.shares_at(self, points: Bundle) -> Shares {
   sun = @towards_sun.depths_at(points)
   (up, down) = (@upwards.depths_at(points), @downwards.depths_at(points))
   depths = bundle.row(k => sun[k] * @thickness)

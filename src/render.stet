@@ -5,7 +5,7 @@ import shading { Vec3, black }
 import ./bundle { Bundle, Colors, Mask, Row, lanes }
 import ./camera { Camera }
 import ./film { Patch, patch_side }
-import ./lighting { Shadows, Steps }
+import ./lighting { Shadows }
 import ./model { Model, Scratch }
 import ./occupancy { Occupancy }
 import ./packet { Packet }
@@ -25,7 +25,7 @@ pub data Settings {
   sun: Bearing,
   thickness: F32,  // the optical depth of a full density along the box's longest side
   exposure: F32,
-  steps: Steps,
+  steps: Size,  // along the box's longest side
 }
 
 type Scene {
@@ -40,7 +40,7 @@ type Scene {
 
 // Returns three sRGB bytes for each pixel, row by row from the top.
 pub fn picture(model: Model, settings: Settings) -> List<u8> {
-  require settings.width > 0, settings.height > 0
+  require settings.width > 0, settings.height > 0, settings.steps > 0
 
   // For a small picture, finding the clear air takes longer than marching through it.
   is_large = settings.width * settings.height * settings.steps > 3 * occupancy.cost(model)

@@ -21,51 +21,33 @@ type Lattice {
   layers: Size,
 }
 
-// A line's depth only changes inside the cloud, so just the bundles of nodes there are kept. From
-// its top, a Line says where those are among the map's bundles, which of the line's is the first,
-// and how many more there are.
-type Line = u32
+// Depths are read this many at a time, along a line.
+const window_size = 4
 
-const field_bits = 6
+// A line's depth only changes inside the cloud, so just the nodes around that are kept. They give
+// the windows that start from layer `first` to `last`. One that starts further out is the same as
+// the nearest of those. A layer's node is at `shift` plus the layer, among its sheet's depths.
+type Line { shift: i32 = 0, first: i16 = 0, last: i16 = 0 }
 
-// This keeps each part of a Line within its bits, for a box of any shape.
-pub type Resolution = Int where 1 <= it <= 200
-
-pub type ShadowMap {
-  lattice: Lattice,
-  lines: List<Line>,  // by row, and then column
-  depths: List<F32>,
-}
-
-// One row of lines. Its first bundle is all zeros, for those that meet no cloud.
+// One row of lines. Its first window is all zeros, for those that meet no cloud.
 type Sheet { lines: List<Line>, depths: List<F32> }
+
+// It has a row and a column more than its lattice, which a lookup may read but makes no use of.
+pub type ShadowMap { lattice: Lattice, sheets: List<Sheet> }
 
 // `resolution` is the number of nodes along a length of 1, in local coordinates.
 pub fn ShadowMap.cast(
   model: Model,
   occupancy: Occupancy,
   light: Bearing,
-  resolution: Resolution,
+  resolution: Size,
 ) -> ShadowMap {
   lattice = Lattice.around(model.bounds.local(), light.axes(), resolution)
-  sheets = parallel.filled_by(lattice.rows, row => lattice.cast_row(model, occupancy, row))
-
-  var starts: List<Int> = [0], lines = List<Line>()
-  for row, sheet in sheets {
-    shift = u32(starts[row] / lanes) << (2 * field_bits)
-    for line in sheet.lines { lines.push(line + shift) }
-    starts.push(starts[row] + sheet.depths.size)
-  }
-
-  // A lookup may reach past the last row, though it makes no use of what it finds.
-  lines.grow_to(lines.size + lattice.columns + 1, 0)
-
-  var depths = List.filled(starts[lattice.rows], F32(0))
-  parallel.parts(edit depths, starts, (row, edit part) => part.copy_from(sheets[row].depths))
-  ShadowMap { lattice, lines, depths }
+  sheets = parallel.filled_by(lattice.rows + 1, row => lattice.cast_row(model, occupancy, row))
+  ShadowMap { lattice, sheets }
 }
 
-fn Lattice.around(box: Bounds, axes: Axes, resolution: Resolution) -> Lattice {
+fn Lattice.around(box: Bounds, axes: Axes, resolution: Size) -> Lattice {
   var extent = Bounds.around(axes.measure(box.center()), Vec3.zero())
   for corner in box.corners() {
     extent = extent.union(Bounds.around(axes.measure(corner), Vec3.zero()))
@@ -84,16 +66,16 @@ simd fn Lattice.cast_row(self, model: Model, occupancy: Occupancy, row: Size) ->
 
   // The last node is beyond the box.
   bundle_count = @layers / lanes + 1
-  var sheet = Sheet { lines: [], depths: List.filled(lanes, F32(0)) }
+  var sheet = Sheet { lines: [], depths: List.filled(window_size, F32(0)) }
   var queue = Queue.new(bundle_count)
   var scratch = Scratch.new()
   var chosen = List.filled(bundle_count, Mask(0))
   var densities = List.filled(bundle_count * lanes, F32(0))
-  for column in 0..@columns {
+  for column in 0..=@columns {
     origin = @axes.combine(@low + vec3(F32(column), F32(row), 0) * @spacing)
     ray = Ray { origin, direction: @axes.forward }
     (enter, leave) = ray.span_in(box) else {
-      sheet.lines.push(0)
+      sheet.lines.push(Line {})
       continue
     }
 
@@ -109,24 +91,24 @@ simd fn Lattice.cast_row(self, model: Model, occupancy: Occupancy, row: Size) ->
     }
 
     queue.evaluate(model, edit scratch)
-    var nearest = densities.size, furthest = -1
-    densities.fill(0)
+    var nearest = densities.size, cloud_end = 0
     for at in first_bundle..end_bundle {
       found = queue.pop(chosen[at])
       bundle.store(edit densities, at * lanes, found)
       cloudy = bundle.mask(k => found[k] > 0)
       if cloudy == 0 { continue }
-      nearest = min(nearest, at * lanes)
-      furthest = at * lanes + cloudy.bit_width()
+      nearest = min(nearest, at * lanes + cloudy.trailing_zeros())
+      cloud_end = at * lanes + cloudy.bit_width()
     }
 
-    if furthest < 0 {
-      sheet.lines.push(0)
+    if cloud_end == 0 {
+      sheet.lines.push(Line {})
     } else {
-      sheet.add_line(nearest, densities[nearest..(furthest + 1).round_up(lanes)], @spacing)
+      sheet.add_line(nearest, densities[nearest..cloud_end], @spacing)
     }
   }
 
+  sheet.depths.shrink_to_fit()
   sheet
 }
 
@@ -144,18 +126,26 @@ inline fn maybe_cloudy(occupancy: Occupancy, box: Bounds, points: Bundle) -> Mas
   }
 }
 
-// Takes whole bundles of densities, from node `first` to one that's beyond all the line's cloud.
-inline fn Sheet.add_line(edit self, first: Size, densities: [F32], spacing: F32) {
-  start = @depths.size
-  parts = (((start / lanes) << field_bits) + first / lanes) << field_bits
-  @lines.push(u32(parts + densities.size / lanes - 1))
-  @depths.extend(densities)
+// Takes all the densities that aren't 0, the first of which follows node `nearest`.
+inline fn Sheet.add_line(edit self, nearest: Size, densities: [F32], spacing: F32) {
+  (start, lead) = (@depths.size, window_size - 1)
+  (first, last) = (nearest - lead, nearest + densities.size)
+  @lines.push(Line { shift: i32(start - first), first: i16(first), last: i16(last) })
+  @depths.grow_to(start + lead + densities.size + window_size, 0)
+  edit nodes = @depths[start + lead..][..densities.size]
   var depth = F32(0)
-  edit nodes = @depths[start..]
   for node in reverse 0..nodes.size {
-    depth += nodes[node] * spacing
+    depth += densities[node] * spacing
     nodes[node] = depth
   }
+
+  @depths[start..start + lead].fill(depth)
+}
+
+// Where the window of a column's line starts, at a layer.
+inline fn Sheet.window_at(self, column: Int, layer: Int) -> Int {
+  line = @lines[column]
+  Int(line.shift) + min(max(layer, Int(line.first)), Int(line.last))
 }
 
 // Returns the integral of the density from each of some points of the box towards the light.
@@ -167,35 +157,47 @@ pub simd fn ShadowMap.depths_at(self, points: Bundle) -> Row {
   first = node.lowest()
   offset = Bundle.by(k => node.point(k) - first)
   is_close = bundle.mask(k => at_least(at_least(offset.x[k], offset.y[k]), offset.z[k]) > 1) == 0
-  if not is_close {
-    return blend(inside, (right, up) => {
-      lines =
-        @lines_at(bundle.row(k => node.x[k] + F32(right)), bundle.row(k => node.y[k] + F32(up)))
-      (@depths_in(lines, node.z), @depths_in(lines, bundle.row(k => node.z[k] + 1)))
-    })
+  if not is_close { return @spread_depths_at(node, inside) }
+
+  // The points are among three nodes along each axis, so those are looked up just once. Each row
+  // has a window for each of the three columns.
+  (column, row, layer) = (Int(first.x), Int(first.y), Int(first.z))
+  var rows = [[F32(0); lanes]; 3], places = [u32(0); lanes]
+  for up in 0..3 {
+    sheet = @sheets[row + up]
+    for right in 0..3 {
+      window = sheet.depths[sheet.window_at(column + right, layer)..][..window_size]
+      for k in 0..window_size { rows[up][window_size * right + k] = window[k] }
+    }
   }
 
-  // The points are among three nodes along each axis, so those 27 are looked up just once.
-  lines =
-    @lines_at(bundle.row(k => first.x + F32(k % 3)), bundle.row(k => first.y + F32(k % 9 / 3)))
-  var later_lines = copy lines
-  for k in 0..lanes { later_lines[k] = lines[(lanes + k) % 9] }
-  cube = bundle.join(
-    @depths_in(lines, bundle.row(k => first.z + F32(k / 9))),
-    @depths_in(later_lines, bundle.row(k => first.z + F32((lanes + k) / 9))),
-  )
-
-  var places = [u32(0); lanes]
   for k in 0..lanes {
-    places[k] = whole(offset.z[k].mul_add(3, offset.y[k]).mul_add(3, offset.x[k]))
+    places[k] = whole(offset.y[k].mul_add(lanes, offset.x[k].mul_add(window_size, offset.z[k])))
   }
 
   blend(inside, (right, up) => {
-    corner = u32(3 * up + right)
+    (both, corner) = (bundle.join(rows[up], rows[up + 1]), u32(window_size * right))
     (
-      bundle.row(k => cube[Int((places[k] + corner) % 32)]),
-      bundle.row(k => cube[Int((places[k] + corner + 9) % 32)]),
+      bundle.row(k => both[Int((places[k] + corner) % 32)]),
+      bundle.row(k => both[Int((places[k] + corner + 1) % 32)]),
     )
+  })
+}
+
+// Takes the node at the lowest corner of each point's cell, and where in the cell the point is.
+inline fn ShadowMap.spread_depths_at(self, node: Bundle, inside: Bundle) -> Row {
+  var columns = [u32(0); lanes], rows = [u32(0); lanes], layers = [u32(0); lanes]
+  for k in 0..lanes {
+    (columns[k], rows[k], layers[k]) = (whole(node.x[k]), whole(node.y[k]), whole(node.z[k]))
+  }
+
+  blend(inside, (right, up) => {
+    windows = bundle.columns_of(k => {
+      sheet = @sheets[Int(rows[k]) + up]
+      sheet.depths[sheet.window_at(Int(columns[k]) + right, Int(layers[k]))..]
+    })
+
+    (windows[0], windows[1])
   })
 }
 
@@ -211,28 +213,4 @@ inline fn blend(inside: Bundle, pair_at: fn(Int, Int) -> (Row, Row)) -> Row {
     below = mix(lines[0][k], lines[1][k], inside.x[k])
     mix(below, mix(lines[2][k], lines[3][k], inside.x[k]), inside.y[k])
   })
-}
-
-inline fn ShadowMap.lines_at(self, columns: Row, rows: Row) -> [Line; lanes] {
-  var places = [u32(0); lanes], found = [Line(0); lanes]
-  for k in 0..lanes {
-    places[k] = whole(rows[k].mul_add(F32(@lattice.columns), columns[k]))
-  }
-
-  lines = @lines[..]
-  for k in 0..lanes { found[k] = lines[Int(places[k])] }
-  found
-}
-
-inline fn ShadowMap.depths_in(self, lines: [Line; lanes], layers: Row) -> Row {
-  var places = [u32(0); lanes]
-  for k in 0..lanes { places[k] = place_of(lines[k], whole(layers[k])) }
-  bundle.gather(@depths, places)
-}
-
-// A node that isn't kept has the depth of the nearest that is.
-inline fn place_of(line: Line, layer: u32) -> u32 {
-  first = (line >> field_bits) % (1 << field_bits) * lanes
-  last = line % (1 << field_bits) * lanes + (lanes - 1)
-  (line >> (2 * field_bits)) * lanes + min(max(layer, first) - first, last)
 }

@@ -72,14 +72,18 @@ inline fn set_hidden(
   require weights.size == weight_count
 
   // Each unit sums its even features and its odd ones apart. A point's units are two rows.
+  // Taking one kind after the other needs half as many registers.
   var evens = [[F32(0); lanes]; 8], odds = [[F32(0); lanes]; 8]
   for row in 0..8 {
     evens[row] = bundle.load(weights, hidden_biases_at + row % 2 * lanes)
   }
 
-  for pair in 0..feature_count / 2 {
-    add_feature(weights, 2 * pair, point => feature(four[point], 2 * pair), edit evens)
-    add_feature(weights, 2 * pair + 1, point => feature(four[point], 2 * pair + 1), edit odds)
+  for i in 0..feature_count by 2 {
+    add_feature(weights, i, point => feature(four[point], i), edit evens)
+  }
+
+  for i in 1..feature_count by 2 {
+    add_feature(weights, i, point => feature(four[point], i), edit odds)
   }
 
   for row in 0..8 {

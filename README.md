@@ -17,7 +17,7 @@ Describe a cloud as puffs, hollows and wisps, fit it once into a 1 MiB model, an
 
 More `--samples` give smoother wisps and fewer stray specks. `render` also takes `--width`, `--height`, `--view`, `--thickness` and `--exposure`, and each command has `--help`. Every core is used, unless `STET_CORES` gives a number of threads.
 
-On four cores, fitting a million samples takes 0.5 s and the default four million 2 s. A 320×180 picture takes 0.2 s, and the default 960×540 takes 1 s.
+On four cores with AVX-512, fitting the example to a million samples takes 0.2 s and to the default four million 0.7 s. The default 960×540 picture takes 0.12 s. A tower of 450 shapes fits in 0.9 s, or in 4 s and 33 MB with twenty million samples, and renders at 1920×1080 in 0.5 s and 28 MB. slow/load.sh times that tower. With only AVX2, expect up to twice as long.
 
 ## Describing a cloud
 
@@ -44,6 +44,8 @@ A wisp's core arches from one end to the other, through the ends' midpoint plus 
 
 Eight grids, from 11 to 229 cells along the cloud's longest side, each hash their corners into a table of 8,192 slots of four features. The 32 interpolated features feed a network with 32 hidden units. Adam trains both, from hand-derived gradients. The renderer marches the model itself, and takes its shadows from a grid that it casts once for each light. The model's file format is at the top of src/model_file.stet.
 
+Nearly everything works on sixteen points at a time (src/bundle.stet). In training, each table stays with one core, and the samples' points are drawn again in each pass, so that only their densities are kept. Before a large picture, the renderer works out a bound on the network's output all through the box (src/envelope.stet). Rays then go in packets of 4×4 pixels, and skip the steps where that bound says the density is exactly 0. None of this changes a bit of the results.
+
 ## What's proved
 
 - A saved model reloads bit for bit, provided that its numbers are finite and its box has some volume. Any other model is refused.
@@ -56,6 +58,8 @@ Eight grids, from 11 to 229 cells along the cloud's longest side, each hash thei
 
 - The gradients agree with finite differences of a separate F64 model, for every weight and every table entry that a batch reaches, including colliding ones.
 - Models, reports and pictures are the same, byte for byte, on 1, 2, 3 and 7 threads.
+- The fast code gives exactly what the plain code does, which goes a point at a time and skips nothing. That's tried for the field, the gradients, densities, shadows and whole pictures, and the tool's outputs are checked against those from before it was tuned.
+- No cloudy point is skipped as clear air. The argument is at the top of src/envelope.stet, and it's tried on random and extreme models.
 - A kill, a power cut or a failing disk during `render` leaves the old picture or the new one.
 - A bent wisp has an unbent one's density all along its core, and its box holds all of it. This is tried on random slopes and bends, up to the limit.
 - The description language, the rest of the field, the quality of the fit, the lighting and the PNG files.

@@ -164,7 +164,7 @@ inline fn each_level(chosen: Mask, visit: fn(Level)) {
   }
 }
 
-// The 27 corners of a block of eight cells, by z, y and x. The five spare ones go on along z.
+// The 27 corners of a block of eight cells, by z, y and x. The five spare ones repeat the first.
 type Block = [Offset; 2 * lanes]
 
 inline fn place_in_block(corner: Int) -> Int { corner % 2 + corner / 2 % 2 * 3 + corner / 4 * 9 }

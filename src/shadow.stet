@@ -6,7 +6,7 @@ import parallel
 import shading { Vec3, mix, vec3 }
 import ./bounds { Bounds }
 import ./bundle { Bundle, Mask, Row, at_least, lanes, whole }
-import ./model { Model, Scratch }
+import ./model { Model }
 import ./occupancy { Occupancy }
 import ./queue { Queue }
 import ./ray { Axes, Bearing, Ray }
@@ -62,38 +62,36 @@ fn Lattice.around(box: Bounds, axes: Axes, resolution: Size) -> Lattice {
 
 // Sets each node to the depth of the cloud beyond it.
 simd fn Lattice.cast_row(self, model: Model, occupancy: Occupancy, row: Size) -> Sheet {
+  // For each line, this has the range of its bundles of nodes that are in the box.
+  var ranges = List<(Int, Int)>(), chosen = List<Mask>(), queue = Queue.new()
   box = model.bounds.local()
-
-  // The last node is beyond the box.
-  bundle_count = @layers / lanes + 1
-  var sheet = Sheet { lines: [], depths: List.filled(window_size, F32(0)) }
-  var queue = Queue.new(bundle_count)
-  var scratch = Scratch.new()
-  var chosen = List.filled(bundle_count, Mask(0))
-  var densities = List.filled(bundle_count * lanes, F32(0))
   for column in 0..=@columns {
     origin = @axes.combine(@low + vec3(F32(column), F32(row), 0) * @spacing)
     ray = Ray { origin, direction: @axes.forward }
-    (enter, leave) = ray.span_in(box) else {
-      sheet.lines.push(Line {})
-      continue
-    }
+    (enter, leave) = ray.span_in(box) else (0, 0)
 
     // The density between one node and the next is taken at their midpoint.
     (first, end) = ((enter / @spacing).round(), (leave / @spacing).round())
     (first_bundle, end_bundle) = (Int(first) / lanes, Int(end).ceil_div(lanes))
+    ranges.push((first_bundle, end_bundle))
     for at in first_bundle..end_bundle {
       nodes = bundle.row(k => F32(at * lanes) + F32(k))
       points = Bundle.by(k => ray.at((nodes[k] + 0.5) * @spacing))
       wanted = bundle.mask(k => (first <= nodes[k]) & (nodes[k] < end))
-      chosen[at] = wanted & maybe_cloudy(occupancy, box, points)
-      queue.push(points, chosen[at])
+      kept = wanted & maybe_cloudy(occupancy, box, points)
+      chosen.push(kept)
+      queue.push(model, points, kept)
     }
+  }
 
-    queue.evaluate(model, edit scratch)
+  queue.finish(model)
+  var sheet = Sheet { lines: [], depths: List.filled(window_size, F32(0)) }
+  var densities = List.filled(@layers.round_up(lanes), F32(0)), taken = 0
+  for (first_bundle, end_bundle) in ranges {
     var nearest = densities.size, cloud_end = 0
     for at in first_bundle..end_bundle {
-      found = queue.pop(chosen[at])
+      found = queue.pop(chosen[taken])
+      taken += 1
       bundle.store(edit densities, at * lanes, found)
       cloudy = bundle.mask(k => found[k] > 0)
       if cloudy == 0 { continue }

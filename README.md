@@ -17,7 +17,7 @@ Describe a cloud as puffs, hollows and wisps, fit it once into a 1 MiB model, an
 
 More `--samples` give smoother wisps and fewer stray specks. `render` also takes `--width`, `--height`, `--view`, `--thickness` and `--exposure`, and each command has `--help`. Every core is used, unless `STET_CORES` gives a number of threads.
 
-On four cores with AVX-512, fitting the example to a million samples takes 0.2 s and to the default four million 0.7 s. The default 960×540 picture takes 0.12 s. A tower of 450 shapes fits in 0.9 s, or in 4 s and 33 MB with twenty million samples, and renders at 1920×1080 in 0.5 s and 28 MB. slow/load.sh times that tower. With only AVX2, expect up to twice as long.
+On four cores with AVX-512, fitting the example to a million samples takes 0.2 s and to the default four million 0.7 s. The default 960×540 picture takes 0.12 s. A tower of 450 shapes fits in 0.9 s, or in 4 s and 35 MB with twenty million samples, and renders at 1920×1080 in about 0.4 s and 30 MB. slow/load.sh times that tower. With only AVX2, expect up to twice as long.
 
 ## Describing a cloud
 

@@ -14,9 +14,6 @@ import ./render
 import ./sampling
 import ./training
 
-// How many unseen points each line of the error report is measured on.
-const judging_count = 100_000
-
 // A ray's steps are a little shorter than the finest grid's cells.
 const render_steps = 256
 
@@ -66,22 +63,24 @@ type Factor = F32 where 0 < it <= 10_000, "has to be above 0, and at most 10000"
 // A mistake in a file's contents exits with 1, and trouble with the files themselves with 2.
 type Failure { exit_code: u8, message: Text }
 
-fn fit(source: Path, out: Path, options: Fit) {
+fn fit(source: Path, out: Path, options: Fit, judging_count: Size) {
   refuse_to_overwrite(source, out)
   field = read_field(source)
   model = train(field, options)
-  io.save(out, model_file.encode(model))
+  in_box = accuracy.measure(model, sampling.draw(field, :judging_box, judging_count, options.seed))
+  near_shapes =
+    accuracy.measure(model, sampling.draw(field, :judging_shapes, judging_count, options.seed))
 
-  in_box = sampling.draw(field, :judging_box, judging_count, options.seed)
-  near_shapes = sampling.draw(field, :judging_shapes, judging_count, options.seed)
+  // The old model is only replaced once all the work is done.
+  io.save(out, model_file.encode(model))
   Console.print(
     "Fitted {options.samples.with_noun("sample", "samples")} in {options.passes.with_noun("pass", "passes")}."
   )
   Console.print(
     "Error in density (0 to 1) on {judging_count.with_commas()} points each, never trained on:"
   )
-  Console.print("  whole box    {error_text(accuracy.measure(model, in_box))}")
-  Console.print("  near shapes  {error_text(accuracy.measure(model, near_shapes))}")
+  Console.print("  whole box    {error_text(in_box)}")
+  Console.print("  near shapes  {error_text(near_shapes)}")
 }
 
 fn train(field: Field, options: Fit) -> Model {
@@ -143,21 +142,24 @@ fn bad_file(path: Path, problem: Str) -> Failure {
   Failure { exit_code: 1, message: "{path}: {problem}" }
 }
 
-fn run(command: Command) {
+fn run(command: Command, judging_count: Size) {
   // Files only change by a save that's all or nothing, once it's known not to replace the input.
   claim never uses files except [files.read, io.save]
   claim before io.save(saved, _) { io.is_same_file(_, saved) returned false }
 
   match command {
-    :fit(source, options) => fit(source.path(), options.out.path(), options)
+    :fit(source, options) => fit(source.path(), options.out.path(), options, judging_count)
     :render(file, options) => render_to_file(file.path(), options.out.path(), options)
     :density(file, x, y, z) => Console.print("{read_model(file.path()).density(vec3(x, y, z))}")
   }
 }
 
-fn main() -> u8 {
+fn main() -> u8 { run_tool(judging_count: 100_000) }
+
+// Each line of a fit's report is measured on `judging_count` unseen points.
+fn run_tool(judging_count: Size) -> u8 {
   command = cli.read<Command>("cloud") catch e { return cli.report(e) }
-  run(command) catch e {
+  run(command, judging_count) catch e {
     return match e {
       Failure(failure) =>
         io.report(failure.exit_code, "cloud: {system.unquoted_line(failure.message)}")

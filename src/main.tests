@@ -1,6 +1,7 @@
 // These tests run the real main on a simulated machine.
 import server/scenarios {
-  CommandResult, check_all_or_nothing, read_file, read_file_bytes, run_command, write_file,
+  CommandResult, check_all_or_nothing, main_host, read_file, read_file_bytes, run_command,
+  write_file,
 }
 import ./gradient
 import ./plain
@@ -131,5 +132,32 @@ test "whatever fails, the old picture or the new one is there" with scenarios {
     write_file("m", file)
     write_file("p", "the old picture")
     check_all_or_nothing("render m -o p --width 2 --height 2")
+  })
+}
+
+// The real report takes too long for a simulation to try every fault.
+fn main_with_short_report() -> u8 { run_tool(judging_count: 16) }
+
+fn with_old_model(scene: fn()) {
+  scenarios.run(main_with_short_report, autostart: false, files: [("puff.cloud", puff)], () => {
+    write_file("m", "the old model")
+    scene()
+  })
+}
+
+test "whatever fails, the old model or the new one is there, and the description" with scenarios {
+  set_time_limit(120s)
+  with_old_model(() => {
+    check_all_or_nothing("fit puff.cloud -o m --samples 1 --passes 1")
+    expect read_file("puff.cloud") == puff
+  })
+}
+
+test "a fit that fills the disk says so, reports nothing and keeps the old model" with scenarios {
+  with_old_model(() => {
+    main_host().edit_disk(disk => { disk.free_bytes = 500_000 })
+    expect run_command("fit puff.cloud -o m --samples 1 --passes 1")
+      == refusal(2, "\"m\": the disk is full")
+    expect read_file("m") == "the old model"
   })
 }

@@ -42,10 +42,13 @@ type Scene {
 pub fn picture(model: Model, settings: Settings) -> List<u8> {
   require settings.width > 0, settings.height > 0, settings.steps > 0
 
-  // For a small picture, finding the clear air takes longer than marching through it.
-  is_large = settings.width * settings.height * settings.steps > 3 * occupancy.cost(model)
-  Scene.new(model, if is_large { Occupancy.of(model) } else { Occupancy.unknown() }, settings)
-    .draw()
+  found = if skips_clear_air(model, settings) { Occupancy.of(model) } else { Occupancy.unknown() }
+  Scene.new(model, found, settings).draw()
+}
+
+// For a small picture, finding the clear air takes longer than marching through it.
+fn skips_clear_air(model: Model, settings: Settings) -> Bool {
+  settings.width * settings.height * settings.steps > 3 * occupancy.cost(model)
 }
 
 fn Scene.new(model: Model, take occupancy: Occupancy, settings: Settings) -> Scene {

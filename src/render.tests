@@ -77,3 +77,15 @@ test "any view of any box can be rendered" (view: i16, azimuth: i16, elevation: 
   sun = Bearing { azimuth: F32(azimuth), elevation: F32(elevation % 91) }
   expect picture(model, Settings { ..small, view: F32(view), sun, steps: 6 }).size == 3 * 9 * 7
 }
+
+test "all but the smallest of test/threads.sh's pictures skip clear air" {
+  // These are the boxes of its tower, its cumulus and its wisp.
+  (high, width, height, skips) = each(
+    (vec3(1, 0.61, 0.91), 411, 213, true),
+    (vec3(1, 0.46, 0.44), 253, 141, true),
+    (vec3(1, 0.07, 0.05), 101, 57, true),
+    (vec3(1, 0.06, 0.04), 7, 19, false),
+  )
+  model = Model { ..plain.fog(1), bounds: Bounds { low: Vec3.zero(), high } }
+  expect skips_clear_air(model, Settings { ..small, width, height, steps: 256 }) == skips
+}

@@ -63,3 +63,8 @@ test "the model is exactly the untuned version's" {
   samples = sampling.draw(field, :training, count, 4)
   expect fit_list(field.bounds, samples, passes, 4) == untuned_fit(field.bounds, samples, passes, 4)
 }
+
+test "test/threads.sh has a fit that starts a third window, and one that just starts a second" {
+  expect 540_001 > 2 * window_size
+  expect 262_145 == window_size + 1
+}

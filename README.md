@@ -52,7 +52,7 @@ Nearly everything works on sixteen points at a time (src/bundle.stet). In traini
 - A file only loads if it has the right size and checksum, so one that's cut short, added to or changed in a single byte is always refused. Wider damage is left to the CRC-32, which misses about one case in four billion. No file can crash the decoder.
 - A model's density is always from 0 to 1.
 - Samples for training and for judging are snapped to different points of a lattice. That these stay different as floats, and that the report uses the judging ones, is only tested.
-- Files are only changed by the library's all-or-nothing save, and only after a check has found that the output isn't the same file as another. That this other file is the command's input is only tested.
+- A command changes at most one file, the one that `--out` names, by the library's durable, all-or-nothing save of a whole model or picture. It only does so after it has read its input, and the library has said that the two aren't the same file. Another program could still swap them in between.
 
 ## What's only tested
 
@@ -60,7 +60,7 @@ Nearly everything works on sixteen points at a time (src/bundle.stet). In traini
 - Models, reports and pictures are the same, byte for byte, on 1, 2, 3 and 7 threads and on every core, as far as the machine has that many. That's tried on three clouds, with fits of several windows and pictures that skip clear air.
 - The fast code gives exactly what the plain code does, which goes a point at a time and skips nothing. That's tried for the field, the gradients, densities, shadows and whole pictures, and the tool's outputs are checked against those from before it was tuned.
 - No cloudy point is skipped as clear air. The argument is at the top of src/envelope.stet, and it's tried on random and extreme models.
-- A kill, a power cut or a failing disk during `render` leaves the old picture or the new one.
+- A kill, a power cut or a failing disk during `fit` or `render` leaves the old file or the new one. An input is recognized through a link.
 - A bent wisp has an unbent one's density all along its core, and its box holds all of it. This is tried on random slopes and bends, up to the limit.
 - The description language, the rest of the field, the quality of the fit, the lighting and the PNG files.
 

@@ -17,6 +17,24 @@ import ./training
 // A ray's steps are a little shorter than the finest grid's cells.
 const render_steps = 256
 
+// Files only change by a save that's all or nothing, and they're only read whole.
+claim never uses files except [io.read, io.is_same_file, io.save]
+
+// A save comes after the input has been read, and found not to be the file that's saved.
+claim before io.save(saved, _) {
+  io.read returned _
+    and every io.read(input, _) returned _ { io.is_same_file(input, saved) returned false }
+}
+
+// There's one save at most, and it's durable.
+claim before io.save(_, _, durable) { durable and io.save never called }
+
+// What's saved is a whole model or picture.
+claim before io.save(_, bytes) {
+  any model_file.encode(_) returned file { file == bytes }
+    or any png.encode(_, _, _) returned file { file == bytes }
+}
+
 // Sculpts a cloud, fits it into small hash grids, and renders it at sunset.
 type Command =
   | fit(description: cli.File, Fit)  // fit a model to a description, and report its error
@@ -143,15 +161,24 @@ fn bad_file(path: Path, problem: Str) -> Failure {
 }
 
 fn run(command: Command, judging_count: Size) {
-  // Files only change by a save that's all or nothing, once it's known not to replace the input.
-  claim never uses files except [files.read, io.save]
-  claim before io.save(saved, _) { io.is_same_file(_, saved) returned false }
+  // Only the file that --out names is saved, and it isn't the one that the command names first.
+  claim before io.save(saved, _) {
+    match command {
+      :fit(input, options) => is_other_file(input, options.out, saved)
+      :render(input, options) => is_other_file(input, options.out, saved)
+      :density(_, _, _, _) => false
+    }
+  }
 
   match command {
     :fit(source, options) => fit(source.path(), options.out.path(), options, judging_count)
     :render(file, options) => render_to_file(file.path(), options.out.path(), options)
     :density(file, x, y, z) => Console.print("{read_model(file.path()).density(vec3(x, y, z))}")
   }
+}
+
+spec fn is_other_file(input: cli.File, out: cli.File, saved: Path) -> Bool {
+  saved == out.path() and io.is_same_file(input.path(), saved) returned false
 }
 
 fn main() -> u8 { run_tool(judging_count: 100_000) }

@@ -33,5 +33,17 @@ head -c 1000000 cave.model > short.model
 expect_exit 1 "$PROGRAM" density short.model 0 0 0
 expect_text err damaged
 
+# The input is known by any of its names.
+cp cave.cloud kept.cloud
+ln -s cave.cloud symbolic
+ln cave.cloud hard
+for name in symbolic hard "$PWD/cave.cloud"; do
+  expect_exit 2 "$PROGRAM" fit cave.cloud -o "$name" --samples 1
+  expect_text err 'is the input file'
+  expect_exit 2 "$PROGRAM" fit "$name" -o cave.cloud --samples 1
+  expect_text err 'is the input file'
+done
+cmp cave.cloud kept.cloud
+
 expect_exit 0 "$PROGRAM" --help
 expect_text out usage

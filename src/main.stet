@@ -35,6 +35,13 @@ claim before io.save(_, bytes) {
     or any png.encode(_, _, _) returned file { file == bytes }
 }
 
+// A model only learns from what `train` loads, and is judged on points that can't be among those.
+claim never uses training.fit except [train]
+
+claim before accuracy.measure(_, samples) {
+  every sample in samples { not sampling.is_kept_for(:training, sample.point.x) }
+}
+
 // Sculpts a cloud, fits it into small hash grids, and renders it at sunset.
 type Command =
   | fit(description: cli.File, Fit)  // fit a model to a description, and report its error
@@ -102,6 +109,9 @@ fn fit(source: Path, out: Path, options: Fit, judging_count: Size) {
 }
 
 fn train(field: Field, options: Fit) -> Model {
+  claim never uses sampling.draw
+  claim before sampling.Source.load(from, _, _, _) { from.purpose() is :training }
+
   var source = sampling.Source.new(field, :training, options.samples, options.seed)
   training.fit(
     field.bounds,

@@ -38,6 +38,8 @@ type Sampler {
 }
 
 fn Sampler.new(field: Field, purpose: Purpose, seed: u32) -> Sampler {
+  claim result.purpose == purpose
+
   shape_boxes = field.shape_boxes()
   var boxes = shape_boxes.map(box => Bounds {
     low: field.bounds.to_local(box.low),
@@ -73,12 +75,21 @@ simd fn Sampler.draw_run(
   edit y: [F32],
   edit z: [F32],
 ) {
+  proved require x.size == run_size, y.size == run_size, z.size == run_size
+  claim every at in 0..min(count, run_size) { is_kept_for(@purpose, x[at]) }
+
   var streams = Streams.new(@seed, run * run_size + Int(@purpose), block_size)
   var turns = Turns {}, drawn = [[F32(0); turn_count]; 3]
   whole = u32(@lows[0].size - 1)
   for at in 0..min(count, block_size) by lanes {
+    invariant every k in 0..run_size {
+      if k % block_size < at { is_kept_for(@purpose, x[k]) }
+    }
+
     turns.draw(edit streams, @draws_near_shapes)
     for first in 0..turn_count by lanes {
+      invariant every k in 0..first { is_kept_for(@purpose, drawn[0][k]) }
+
       winners = @lottery.winners(bundle.load(turns.tickets, first))
       is_near = bundle.load(turns.is_near, first)
       var boxes = [whole; lanes]
@@ -94,7 +105,13 @@ simd fn Sampler.draw_run(
       }
 
       var points = Bundle { x: places[0], y: places[1], z: places[2] }
-      for k in 0..lanes { points.set(k, snap(points.point(k), @purpose).position()) }
+      for k in 0..lanes {
+        invariant every done in 0..k { is_kept_for(@purpose, points.x[done]) }
+
+        proof snapping_keeps_to_a_purpose(points.point(k), @purpose)
+        points.set(k, snap(points.point(k), @purpose).position())
+      }
+
       bundle.store(edit drawn[0], first, points.x)
       bundle.store(edit drawn[1], first, points.y)
       bundle.store(edit drawn[2], first, points.z)
@@ -140,6 +157,15 @@ simd fn Turns.draw(edit self, edit kept: Streams, draws_near_shapes: u64) {
 
 // Deals a bundle to each block, at `at`, from numbers that the blocks drew in turn.
 inline fn deal(drawn: [F32; turn_count], at: Size, edit run: [F32]) {
+  proved require run.size == run_size, at + lanes <= block_size
+  claim every k in 0..run_size {
+    turn = k % block_size - at
+    identical(
+      run[k],
+      if 0 <= turn < lanes { drawn[turn * streams_per_run + k / block_size] } else { (old run)[k] },
+    )
+  }
+
   var rows = [[F32(0); lanes]; streams_per_run]
   for k in 0..streams_per_run { rows[k] = bundle.load(drawn, k * lanes) }
   rows = bundle.unzip(bundle.unzip(bundle.unzip(rows)))
@@ -150,7 +176,11 @@ inline fn deal(drawn: [F32; turn_count], at: Size, edit run: [F32]) {
 // again, so only the densities are kept.
 pub type Source { field: read Field, sampler: Sampler, count: Size, runs: List<PackedDensities?> }
 
+pub spec fn Source.purpose(self) -> Purpose { @sampler.purpose }
+
 pub fn Source.new(field: Field, purpose: Purpose, count: Size, seed: u32) -> Source {
+  claim result.purpose() == purpose
+
   runs = List<PackedDensities?>.filled(count.ceil_div(run_size), none)
   Source { field, sampler: Sampler.new(field, purpose, seed), count, runs }
 }
@@ -158,6 +188,9 @@ pub fn Source.new(field: Field, purpose: Purpose, count: Size, seed: u32) -> Sou
 // Replaces a window's samples with up to `size` of them, from `start` on.
 pub fn Source.load(edit self, start: Size, size: Size, edit window: Columns) {
   require start % run_size == 0, size % run_size == 0
+
+  claim @purpose() == old @purpose()
+  claim every at in 0..window.size { is_kept_for(@purpose(), window.x[at]) }
 
   count = min(@count - start, size)
   window.resize(count, room: count.round_up(run_size))
@@ -169,6 +202,8 @@ pub fn Source.load(edit self, start: Size, size: Size, edit window: Columns) {
   edit z = window.z[..]
   edit densities = window.densities[..]
   parallel.each_index(count.ceil_div(run_size), k => {
+    invariant every at in 0..min(k * run_size, count) { is_kept_for(sampler.purpose, x[at]) }
+
     used = min(count - k * run_size, run_size)
     edit xs = x.chunk(k, run_size)
     edit ys = y.chunk(k, run_size)
@@ -191,6 +226,8 @@ pub fn Source.load(edit self, start: Size, size: Size, edit window: Columns) {
 }
 
 pub fn draw(field: Field, purpose: Purpose, count: Size, seed: u32) -> List<Sample> {
+  claim every sample in result { is_kept_for(purpose, sample.point.x) }
+
   var source = Source.new(field, purpose, count, seed), all = Columns.of([])
   source.load(0, count.round_up(run_size), edit all)
   all.samples()
@@ -235,11 +272,27 @@ inline fn snap(point: Vec3, purpose: Purpose) -> LatticePoint {
   }
 }
 
-// Whatever the random numbers are, a model is never judged at a lattice point that it trained on.
+// Whether the lattice's plane that's nearest to `x` is one of those that a purpose has.
+pub spec fn is_kept_for(purpose: Purpose, x: F32) -> Bool {
+  opaque
+  plane_of(x) % 2 == Int(purpose is not :training)
+}
+
+spec fn plane_of(x: F32) -> Int { (F64(x) * 4_194_304 + 0.5).to_int_clamped(0, 8_388_608) }
+
+// So whatever the random numbers are, a model is never judged at a point that it trained on.
 pub proof fn judged_points_are_unseen(trained: Vec3, judged: Vec3, purpose: Purpose) {
   require purpose is not :training
+  require is_kept_for(:training, trained.x), is_kept_for(purpose, judged.x)
 
-  claim snap(trained, :training) != snap(judged, purpose)
+  claim trained != judged
+}
+
+proof fn snapping_keeps_to_a_purpose(point: Vec3, purpose: Purpose) {
+  claim is_kept_for(purpose, snap(point, purpose).position().x)
+
+  // Rounding doesn't move a point as far as the next plane.
+  prove plane_of(snap(point, purpose).position().x) == snap(point, purpose).x
 }
 
 inline fn LatticePoint.position(self) -> Vec3 {

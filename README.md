@@ -52,6 +52,7 @@ Nearly everything works on sixteen points at a time (src/bundle.stet). In traini
 - A file only loads if it has the right size and checksum, so one that's cut short, added to or changed in a single byte is always refused. Wider damage is left to the CRC-32, which misses about one case in four billion. No file can crash the decoder.
 - A model's density is always from 0 to 1.
 - No point that a model is judged on equals, as floats, one that's loaded for training, whatever the cloud, the seed and the number of samples. That training passes on the points that it loads unchanged, and that the report prints the errors that were measured, is only tested.
+- In training, every table and weight has its own derivative and its own running means. The tables have their full size, and the cores' runs of weights cover the network with no gap or overlap.
 - A command changes at most one file, the one that `--out` names, by the library's durable, all-or-nothing save of a whole model or picture. It only does so after it has read its input, and the library has said that the two aren't the same file. Another program could still swap them in between.
 
 ## What's only tested

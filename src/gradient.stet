@@ -102,6 +102,8 @@ pub fn Shares.new(batch_size: Size) -> Shares {
 
 // Replaces the shares with a batch's. `features` has what `encode` found at each level.
 pub fn Shares.measure(edit self, weights: [F32], features: [[LevelFeatures]], batch: Batch) {
+  proved require weights.size == network.weight_count, features.size == grid.level_count
+
   @used = batch.size.ceil_div(group_size)
   network.transpose(weights, edit @transposed.value)
   transposed = @transposed.value
@@ -153,6 +155,7 @@ simd fn Share.measure(
 // Adds the derivative by each entry of a level's table.
 pub simd fn Shares.add_to_table(self, level: Level, edit d_table: [F32]) {
   require d_table.size == grid.table_size
+  proved require d_table.size == grid.table_size
 
   groups = @groups[..@used]
   for group, share in groups {
@@ -175,6 +178,8 @@ inline fn Share.prefetch(self, level: Level, at: Size) {
 
 // Adds the derivatives by a run of the network's weights, which starts at `start`.
 pub simd fn Shares.add_to_weights(self, start: Size, edit totals: [F32]) {
+  proved require start + totals.size <= network.weight_count
+
   for share in @groups[..@used] {
     amounts = share.d_weights[start..start + totals.size]
     for at in 0..totals.size { totals[at] += amounts[at] }

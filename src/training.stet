@@ -29,6 +29,8 @@ fn Moments.zero(size: Size) -> Moments {
 
 // Some of a model's numbers, and what Adam knows of them.
 type Learned { values: List<F32>, derivatives: List<F32>, moments: Moments }
+  claim @derivatives.size == @values.size
+  claim @moments.means.size == @values.size and @moments.squares.size == @values.size
 
 fn Learned.of(values: [F32]) -> Learned {
   Learned {
@@ -44,6 +46,14 @@ fn Learned.descend(edit self, rate: F64) {
 
 // One core's job: a level's table, its features for the batch, and a run of the network's weights.
 type Learner { level: Level, table: Learned, features: List<LevelFeatures>, weights: Learned }
+  claim @table.values.size == grid.table_size
+  // The levels' runs lie end to end, and the last one ends with the network.
+  claim @level * weights_per_level + @weights.values.size
+    == if @level == grid.level_count - 1 {
+      network.weight_count
+    } else {
+      (@level + 1) * weights_per_level
+    }
 
 const weights_per_level = network.weight_count.ceil_div(grid.level_count)
 
@@ -66,6 +76,8 @@ pub fn fit(
 ) -> Model {
   require count > 0
 
+  claim result.tables.size == grid.tables_size and result.weights.size == network.weight_count
+
   batch_size = min(count.ceil_div(min_batch_count), max_batch_size)
   batch_count = count.ceil_div(batch_size)
   step_count = passes * batch_count
@@ -74,6 +86,8 @@ pub fn fit(
   var seats = seat_learners(bounds, seed, window.batch(0, batch_size))
   var shares = Shares.new(batch_size)
   for step in 0..step_count {
+    invariant is_seated(seats)
+
     features = List.filled_by(grid.level_count, level => learner_at(seats, level).features[..])
     weights = joined(seats, learner => learner.weights.values[..])
     shares.measure(
@@ -90,18 +104,30 @@ pub fn fit(
     next = window.batch(upcoming % batches_per_window, batch_size)
     pace = pace_at(step, step_count)
     seats.parallel_each((_, edit seat) => {
+      invariant is_seated(seats)
+
       if edit seat is some(learner) { learner.learn(shares, pace, next) }
     })
   }
 
-  Model {
-    bounds,
-    tables: joined(seats, learner => learner.table.values[..]),
-    weights: joined(seats, learner => learner.weights.values[..]),
+  tables = joined(seats, learner => learner.table.values[..])
+  weights = joined(seats, learner => learner.weights.values[..])
+
+  // This holds without the model's own check of its sizes.
+  prove tables.size == grid.tables_size and weights.size == network.weight_count
+  Model { bounds, tables, weights }
+}
+
+// Each level's seat has that level's learner.
+spec fn is_seated(seats: [Learner?]) -> Bool {
+  seats.size == grid.level_count * seats_per_level and every level in 0..grid.level_count {
+    seats[level * seats_per_level] is some(learner) and learner.level == level
   }
 }
 
 fn seat_learners(bounds: Bounds, seed: u32, first: Batch) -> List<Learner?> {
+  claim is_seated(result)
+
   var rng = random.new(seed)
   model = Model.untrained(bounds, edit rng)
   parallel.filled_by(grid.level_count * seats_per_level, seat => {
@@ -127,6 +153,8 @@ fn joined(seats: [Learner?], part: fn(Learner) -> [F32]) -> List<F32> {
 
 // Takes a step down a batch's gradient, and then encodes the next batch.
 fn Learner.learn(edit self, shares: Shares, pace: F64, next: Batch) {
+  claim @level == old @level
+
   shares.add_to_weights(@level * weights_per_level, edit @weights.derivatives)
   @weights.descend(network_rate * pace)
   shares.add_to_table(@level, edit @table.derivatives)
@@ -145,6 +173,8 @@ fn pace_at(step: Int, step_count: Int) -> F64 {
 simd fn descend(edit values: [F32], edit derivatives: [F32], edit moments: Moments, rate: F32) {
   require derivatives.size == values.size
   require moments.means.size == values.size, moments.squares.size == values.size
+  proved require derivatives.size == values.size
+  proved require moments.means.size == values.size, moments.squares.size == values.size
 
   for at in 0..values.size {
     derivative = replace(edit derivatives[at], 0)

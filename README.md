@@ -59,7 +59,7 @@ Nearly everything works on sixteen points at a time (src/bundle.stet). In traini
 
 - The gradients agree with finite differences of a separate F64 model, for every weight and every table entry that a batch reaches, including colliding ones.
 - Models, reports and pictures are the same, byte for byte, on 1, 2, 3 and 7 threads and on every core, as far as the machine has that many. That's tried on three clouds, with fits of several windows and pictures that skip clear air.
-- The fast code gives exactly what the plain code does, which goes a point at a time and skips nothing. That's tried for the field, the gradients, densities, shadows and whole pictures, and the tool's outputs are checked against those from before it was tuned.
+- The fast code gives exactly what the plain code does, which goes a point at a time and skips nothing. That's tried for the field, the gradients, fits of several windows, densities, shadows and whole pictures, and the tool's outputs are checked against those from before it was tuned.
 - No cloudy point is skipped as clear air. The argument is at the top of src/envelope.stet, and it's tried on random and extreme models.
 - A kill, a power cut or a failing disk during `fit` or `render` leaves the old file or the new one. An input is recognized through a link.
 - A bent wisp has an unbent one's density all along its core, and its box holds all of it. This is tried on random slopes and bends, up to the limit.

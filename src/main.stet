@@ -91,7 +91,7 @@ type Failure { exit_code: u8, message: Text }
 fn fit(source: Path, out: Path, options: Fit, judging_count: Size) {
   refuse_to_overwrite(source, out)
   field = read_field(source)
-  model = train(field, options)
+  model = train(field, options.samples, options.passes, options.seed)
   in_box = accuracy.measure(model, sampling.draw(field, :judging_box, judging_count, options.seed))
   near_shapes =
     accuracy.measure(model, sampling.draw(field, :judging_shapes, judging_count, options.seed))
@@ -108,18 +108,14 @@ fn fit(source: Path, out: Path, options: Fit, judging_count: Size) {
   Console.print("  near shapes  {error_text(near_shapes)}")
 }
 
-fn train(field: Field, options: Fit) -> Model {
+fn train(field: Field, samples: SampleCount, passes: Passes, seed: u32) -> Model {
   claim never uses sampling.draw
   claim before sampling.Source.load(from, _, _, _) { from.purpose() is :training }
 
-  var source = sampling.Source.new(field, :training, options.samples, options.seed)
-  training.fit(
-    field.bounds,
-    options.samples,
-    options.passes,
-    options.seed,
-    (start, size, edit window) => { source.load(start, size, edit window) },
-  )
+  var source = sampling.Source.new(field, :training, samples, seed)
+  training.fit(field.bounds, samples, passes, seed, (start, size, edit window) => {
+    source.load(start, size, edit window)
+  })
 }
 
 fn error_text(error: Accuracy) -> Text {

@@ -40,6 +40,22 @@ test "fit saves the trained model, and reports its error on other points" with s
   })
 }
 
+test "drawing a full-sized window again gives the model that keeping its samples does" {
+  set_time_limit(120s)
+
+  // The second window is short, so the first one's samples are still there after its own.
+  (field, count) = (Field.of(description.parse(puff)), 262_144 + 4100)
+  samples = sampling.draw(field, :training, count, 5)
+  var loads = List<Int>()
+  kept = training.fit(field.bounds, count, 2, 5, (start, size, edit window) => {
+    loads.push(start)
+    window = gradient.Columns.of(samples[start..].first_items(size))
+  })
+
+  expect loads == [0, 262_144, 0, 262_144]
+  expect train(field, count, 2, 5) == kept
+}
+
 test "density prints the saved model's exact density" with scenarios {
   model = plain.random_model(1)
   with_tool(() => {

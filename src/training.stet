@@ -63,30 +63,38 @@ const seats_per_level = 8
 
 // Samples are loaded this many batches at a time.
 const batches_per_window = min_batch_count
-const window_size = batches_per_window * max_batch_size
 
 // Goes through `count` samples `passes` times. They're already in a random order. `load` has to
-// replace a window's samples with up to a number of them, from a position on.
+// replace a window's samples with up to a number of them, from a position on. Tests lower
+// `batch_limit`, to get several windows from a few samples.
 pub fn fit(
   bounds: Bounds,
   count: Size,
   passes: Size,
   seed: u32,
+  batch_limit: Size = max_batch_size,
   load: fn(Size, Size, edit Columns),
 ) -> Model {
-  require count > 0
+  require count > 0, batch_limit > 0
 
-  claim result.tables.size == grid.tables_size and result.weights.size == network.weight_count
+  claim identical(result.bounds, bounds)
 
-  batch_size = min(count.ceil_div(min_batch_count), max_batch_size)
+  batch_size = min(count.ceil_div(min_batch_count), batch_limit)
+  window_size = batches_per_window * batch_limit
   batch_count = count.ceil_div(batch_size)
   step_count = passes * batch_count
   var window = Columns.of([])
   load(0, window_size, edit window)
+  spec var first_loaded = 0
   var seats = seat_learners(bounds, seed, window.batch(0, batch_size))
   var shares = Shares.new(batch_size)
   for step in 0..step_count {
     invariant is_seated(seats)
+
+    // The window always holds the step's own batch, so each pass takes each batch once.
+    invariant if step < step_count {
+      first_loaded + step % batch_count % batches_per_window == step % batch_count
+    }
 
     features = List.filled_by(grid.level_count, level => learner_at(seats, level).features[..])
     weights = joined(seats, learner => learner.weights.values[..])
@@ -99,6 +107,7 @@ pub fn fit(
     upcoming = (step + 1) % batch_count
     if upcoming % batches_per_window == 0 and count > window_size and step + 1 < step_count {
       load(upcoming * batch_size, window_size, edit window)
+      spec first_loaded = upcoming
     }
 
     next = window.batch(upcoming % batches_per_window, batch_size)

@@ -10,8 +10,14 @@ fn carved_puff() -> Field {
   Field.of(description.parse("puff at 0 0 0 radius 1\nhollow at 0.7 0 0 radius 0.6"))
 }
 
-fn fit_list(bounds: Bounds, samples: [Sample], passes: Size, seed: u32) -> Model {
-  fit(bounds, samples.size, passes, seed, (start, size, edit window) => {
+fn fit_list(
+  bounds: Bounds,
+  samples: [Sample],
+  passes: Size,
+  seed: u32,
+  batch_limit: Size = max_batch_size,
+) -> Model {
+  fit(bounds, samples.size, passes, seed, batch_limit, (start, size, edit window) => {
     window = Columns.of(samples[start..].first_items(size))
   })
 }
@@ -41,11 +47,17 @@ test "Adam's first step is the learning rate, downhill, and an idle value stays 
   expect values[0].is_near(0.875, 1e-5) and values[1].is_near(1.125, 1e-5) and values[2] == 1
 }
 
-fn untuned_fit(bounds: Bounds, samples: [Sample], passes: Size, seed: u32) -> Model {
+fn untuned_fit(
+  bounds: Bounds,
+  samples: [Sample],
+  passes: Size,
+  seed: u32,
+  batch_limit: Size = 8192,
+) -> Model {
   var rng = random.new(seed)
   var model = Model.untrained(bounds, edit rng)
   var table_moments = Moments.zero(model.tables.size), weight_moments = Moments.zero(1089)
-  batches = samples.chunks(min(samples.size.ceil_div(32), 8192)).list()
+  batches = samples.chunks(min(samples.size.ceil_div(32), batch_limit)).list()
   for step in 0..passes * batches.size {
     var derivatives = untuned.gradient(model, batches[step % batches.size])
     pace = pace_at(step, passes * batches.size)
@@ -64,7 +76,19 @@ test "the model is exactly the untuned version's" {
   expect fit_list(field.bounds, samples, passes, 4) == untuned_fit(field.bounds, samples, passes, 4)
 }
 
+test "a fit of several windows is exactly the untuned one, which has all its samples at once" {
+  set_time_limit(120s)
+
+  // A window has 96 samples. The last one is full, or has one sample, or ends in a short batch.
+  (count, passes) = each((96, 2), (97, 3), (192, 2), (209, 2))
+  field = carved_puff()
+  samples = sampling.draw(field, :training, count, 4)
+  expect fit_list(field.bounds, samples, passes, 4, batch_limit: 3)
+    == untuned_fit(field.bounds, samples, passes, 4, batch_limit: 3)
+}
+
 test "test/threads.sh has a fit that starts a third window, and one that just starts a second" {
+  window_size = batches_per_window * max_batch_size
   expect 540_001 > 2 * window_size
   expect 262_145 == window_size + 1
 }

@@ -74,6 +74,16 @@ test "no cloudy point is skipped, however large or small the model's numbers" {
   expect cloudy > 0 or table_scale == 3e38
 }
 
+test "specks that are nothing but rounding are kept too" {
+  // Two units cancel, so without rounding the output would be -0.03 everywhere.
+  var weights = List.filled(1089, F32(0))
+  (weights[32 * 28], weights[1024], weights[1056]) = (1, 10_000, 50)
+  (weights[32 * 28 + 1], weights[1025], weights[1057]) = (1, 20_000, -50)
+  weights[1088] = 500_000 - 0.03125
+  (cloudy, _) = survey(in_box(Model { ..plain.random_model(5), weights }, boxes[0]), 5)
+  expect cloudy > 0
+}
+
 test "an unknown occupancy skips nothing" {
   points = Bundle.of(plain.random_points(0, lanes))
   expect Occupancy.unknown().flagged(points) == 0xffff

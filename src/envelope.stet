@@ -73,6 +73,8 @@ fn units_on_in_clear_air(model: Model) -> List<Bool> {
   votes.map(vote => vote > 0)
 }
 
+const margin_share: F32 = 2.5e-4
+
 // Returns more than rounding can add to an output and take from the envelope, together. As shares
 // of the largest sum that the network could make, a point's rounded position accounts for up to
 // 1e-4, and the arithmetic for up to 6e-5.
@@ -103,7 +105,17 @@ simd fn rounding_margin(model: Model) -> F32 {
     total += sum * model.weights[network.output_weights_at + unit].abs()
   }
 
-  2.5e-4 * total
+  margin_share * total
+}
+
+// A level and the finest grid each round a point's position. The gap between the two takes under
+// half of the margin, even if a feature changes by twice its size in a cell, along all three axes.
+pub proof fn rounded_positions_agree(coordinate: F32, level: Level) {
+  require 0 <= coordinate <= 1, level < finest
+
+  spec cells = grid.resolutions[level]
+  spec gap = F64(coordinate * cells) - F64(coordinate * F32(resolution)) / 229 * F64(cells)
+  claim 2 * 3 * gap.abs() < F64(margin_share) / 2
 }
 
 // Where one of the finest grid's walls is among a level's.
@@ -119,6 +131,11 @@ type Stop {
 type Stretch { first: Int, count: Size, stops: List<Stop> }
 
 fn Stretch.new(level: Level, start: Size, size: Size) -> Stretch {
+  claim result.stops.size == size
+  claim every k, stop in result.stops {
+    is_placed(stop, result, Int(grid.resolutions[level]), start + k)
+  }
+
   cells = Int(grid.resolutions[level])
   first = nearest_wall(start, cells) - 1
   stops = List.filled_by(size, k => {
@@ -137,12 +154,50 @@ fn Stretch.new(level: Level, start: Size, size: Size) -> Stretch {
   Stretch { first, count: nearest_wall(start + size - 1, cells) + 2 - first, stops }
 }
 
+// Whether a stop is right for the finest grid's wall `number`, in a level of `cells` cells.
+spec fn is_placed(stop: Stop, stretch: Stretch, cells: Int, number: Int) -> Bool {
+  // In these units, the level's walls are 229 apart, and the stops are `cells` apart.
+  past = number * cells - (stretch.first + stop.near) * 229
+  2 * past.abs() <= 229
+    and stop.inner == stop.near + (if past < 0 { -1 } else { 1 })
+    and stop.inner + stop.outer == 2 * stop.near
+    and stop.inner < stretch.count
+    and stop.outer < stretch.count
+    and identical(stop.distance, F32(past.abs()) / 229)
+    and stop.is_raised == (2 * past.abs() <= cells)
+}
+
+pub proof fn other_levels_are_coarser(level: Level) {
+  claim level == finest or 0 < Int(grid.resolutions[level]) < 229
+}
+
+// No peak is missed. If a level's wall is between two stops, one of them is raised to clear it.
+pub proof fn every_wall_has_a_raised_stop(
+  stretch: Stretch,
+  stops: (Stop, Stop),
+  cells: Int,
+  number: Int,
+  wall: Int,
+) {
+  require 0 < cells < 229
+  require is_placed(stops.0, stretch, cells, number), is_placed(stops.1, stretch, cells, number + 1)
+  require number * cells <= wall * 229 <= (number + 1) * cells
+
+  claim (stops.0.is_raised and stretch.first + stops.0.near == wall)
+    or (stops.1.is_raised and stretch.first + stops.1.near == wall)
+}
+
 fn nearest_wall(stop: Size, cells: Int) -> Int {
   (2 * stop * cells + resolution) / (2 * resolution)
 }
 
 // A raised stop takes the higher of the two lines that meet at its nearest wall.
 inline fn raised(near: F32, inner: F32, outer: F32, distance: F32) -> F32 {
+  claim if near.abs() <= 1 and inner.abs() <= 1 and outer.abs() <= 1 and 0 <= distance <= 0.5 {
+    F64(result) + 1e-6 >= F64(near) + (F64(inner) - F64(near)) * F64(distance)
+      and F64(result) + 1e-6 >= F64(near) + (F64(near) - F64(outer)) * F64(distance)
+  }
+
   at_least(inner - near, near - outer).mul_add(distance, near)
 }
 

@@ -68,15 +68,18 @@ simd fn round_up(totals: [envelope.Sheet], x: Size, width: Size, edit band: [u8]
   for z, sheet in totals {
     for y, row in sheet {
       var bytes = [u8(0); lanes]
-      for k in 0..lanes {
-        // The extra hundredth allows for rounding, here and where the levels are blended.
-        level = (row[k] * levels_per_unit + (zero_level + 0.01)).ceil()
-        bytes[k] = u8(i32(at_least(at_most(level, F32(top_level)), 0)))
-      }
-
+      for k in 0..lanes { bytes[k] = level_for(row[k]) }
       bundle.store(edit band, (z * block_height + y) * width + x, bytes)
     }
   }
+}
+
+// The extra hundredth allows for rounding, here and where the levels are blended.
+inline fn level_for(total: F32) -> u8 {
+  claim result == 255 or F64(result) >= 64 * F64(total) + 128.009
+
+  level = (total * levels_per_unit + (zero_level + 0.01)).ceil()
+  u8(i32(at_least(at_most(level, F32(top_level)), 0)))
 }
 
 // Where a line of corners starts among the levels.
@@ -219,4 +222,23 @@ inline fn above_zero(points: Bundle, lines: [[u32; lanes]; 4]) -> Mask {
   bundle.mask(k => levels[k] > zero_level) | bundle.mask(k => highest[k] == F32(top_level))
 }
 
-inline fn blend(from: F32, to: F32, share: F32) -> F32 { (to - from).mul_add(share, from) }
+spec fn exact_blend(from: F64, to: F64, share: F32) -> F64 { from + (to - from) * F64(share) }
+
+// A level that's ahead of its total, in levels, stays ahead when both are blended. Three blends use
+// up a third of the lead that `level_for` gives.
+pub proof fn blending_keeps_a_lead(levels: (F32, F32), totals: (F64, F64), share: F32, lead: F64) {
+  require 0 <= share <= 1, 0 <= lead <= 1
+  require -1 <= levels.0 <= 256, -1 <= levels.1 <= 256, -2 <= totals.0, -2 <= totals.1
+  require totals.0 + lead <= F64(levels.0), totals.1 + lead <= F64(levels.1)
+
+  claim exact_blend(totals.0, totals.1, share) + lead - 0.001
+    <= F64(blend(levels.0, levels.1, share))
+}
+
+inline fn blend(from: F32, to: F32, share: F32) -> F32 {
+  claim if -1 <= from <= 256 and -1 <= to <= 256 and 0 <= share <= 1 {
+    (F64(result) - (F64(from) * (1 - F64(share)) + F64(to) * F64(share))).abs() <= 0.0001
+  }
+
+  (to - from).mul_add(share, from)
+}

@@ -227,6 +227,138 @@ fn random_description(edit rng: random.Rng) -> Text {
   text
 }
 
+// A ball as the artist means it, at any scale. Its words suit a puff or a hollow.
+type Lump { center: Vec3, radii: Vec3, density: F32, rough: F32, seed: Int }
+
+fn random_lump(edit rng: random.Rng) -> Lump {
+  size = F32(rng.choice([0.05, 1, 1, 500]) else 1)
+  Lump {
+    center: random_direction(edit rng) * size * F32(10 * rng.float()),
+    radii: origin.map(_ => size * F32(0.2 + 2 * rng.float())),
+    density: F32(rng.choice([1, 0.01 + 0.99 * rng.float()]) else 1),
+    rough: F32(rng.choice([0, 1, rng.float()]) else 0),
+    seed: rng.below(1_000_001),
+  }
+}
+
+fn Lump.line(self, kind: Str) -> Text {
+  place = "at {words_of(@center)} radius {words_of(@radii)}"
+  "{kind} {place} density {@density} rough {@rough} seed {@seed}\n"
+}
+
+// The point that's some number of radii from the center.
+fn Lump.point(self, direction: Vec3, distance: F32) -> Vec3 {
+  @center + direction * @radii * distance
+}
+
+test "a smooth puff is the ball that its three radii give, at its own density" (seed: u32) {
+  var rng = random.new(seed)
+  lump = Lump { ..random_lump(edit rng), rough: 0 }
+  field = field_of(lump.line("puff"))
+  for _ in 0..100 {
+    direction = random_direction(edit rng)
+    inside = lump.point(direction, F32(0.89 * rng.float()))
+    expect field.density(inside).is_near(lump.density, 1e-6)
+    expect 0 < field.density(lump.point(direction, 0.99)) < lump.density / 2
+    expect field.density(lump.point(direction, F32(1.001 + rng.float()))) == 0
+  }
+}
+
+test "a rough puff has a solid core, and the box cuts none of its billows off" (seed: u32) {
+  var rng = random.new(seed)
+  lump = random_lump(edit rng)
+  field = field_of(lump.line("puff"))
+  :puff(ball) = field.parts[0].shape.form else panic("it's a puff")
+  for _ in 0..100 {
+    direction = random_direction(edit rng)
+    core = lump.point(direction, F32(0.29 * rng.float()))
+    expect field.density(core).is_near(lump.density, 1e-6)
+    expect field.density(lump.point(direction, 1.001 + 0.3 * lump.rough)) == 0
+
+    // The box is tightest along the axes.
+    axis = direction.map(part => part.powi(9)).normalize_or_zero()
+    point = lump.point(axis, F32(1.5 * rng.float()))
+    cover = ball_cover(ball, lump.rough, field.parts[0].seed, point)
+    expect field.density(point).is_near(lump.density * cover, 1e-6)
+    expect cover == 0 or field.bounds.has(point)
+  }
+}
+
+test "a rough puff billows in and out, and another seed gives it other billows" (seed: u32) {
+  var rng = random.new(seed)
+  lump = Lump { ..random_lump(edit rng), density: 1, rough: F32(0.6 + 0.4 * rng.float()) }
+  directions = List.filled_by(300, _ => random_direction(edit rng))
+  field = field_of(lump.line("puff"))
+  expect directions.any(direction => field.density(lump.point(direction, 1.01)) > 0)
+  expect directions.any(direction => field.density(lump.point(direction, 0.89)) < 1)
+
+  other = field_of(Lump { ..lump, seed: (lump.seed + 1) % 1_000_001 }.line("puff"))
+  skin = directions.map(direction => lump.point(direction, 1))
+  expect skin.count(point => field.density(point) != other.density(point)) > 30
+}
+
+test "a hollow removes its density's share of the lines above it, and no more" (seed: u32) {
+  var rng = random.new(seed)
+  lump = random_lump(edit rng)
+  around = Lump { ..lump, radii: lump.radii * 2, density: F32(rng.float()), rough: 0 }
+  (puff, hollow) = (around.line("puff"), lump.line("hollow"))
+  (whole, carved, refilled) = (field_of(puff), field_of(puff + hollow), field_of(hollow + puff))
+  expect carved.bounds == whole.bounds
+  expect carved.density(lump.center).is_near(around.density * (1 - lump.density), 1e-6)
+  for _ in 0..100 {
+    distance = F32(2.2 * rng.float())
+    point = lump.point(random_direction(edit rng), distance)
+    expect 0 <= carved.density(point) <= whole.density(point)
+    expect refilled.density(point) == whole.density(point)
+    if distance > 1.301 { expect carved.density(point) == whole.density(point) }
+  }
+}
+
+// Points in and around each shape's box.
+fn points_near(field: Field, edit rng: random.Rng) -> List<Vec3> {
+  field.parts.flat_map(part => List.filled_by(8, _ => {
+    part.reach.low + part.reach.size() * (origin.map(_ => F32(rng.float())) * 1.1 - 0.05)
+  }))
+}
+
+fn without_floor(source: Str) -> List<Str> {
+  source.lines().filter(line => not line.starts_with("floor"))
+}
+
+test "a cloud is its lines, each drawn alone, with hollows shaped as puffs are" (seed: u32) {
+  var rng = random.new(seed)
+  lines = without_floor(random_description(edit rng))
+  field = field_of(lines.join("\n"))
+  alone = lines.map(line => field_of(line.replace("hollow", "puff")))
+  for point in points_near(field, edit rng) {
+    var expected = 0.0
+    for at, line in lines {
+      own = F64(alone[at].density(point))
+      expected += if line.starts_with("hollow") { -own * expected } else { own * (1 - expected) }
+    }
+
+    expect F64(field.density(point)).is_near(expected, 1e-5)
+    expect 0 <= field.density(point) <= 1
+    expect field.density(point) == 0 or field.bounds.has(point)
+  }
+}
+
+test "a floor removes what's below it and little else, wherever it's written" (seed: u32) {
+  var rng = random.new(seed)
+  shapes = without_floor(random_description(edit rng)).join("\n")
+  whole = field_of(shapes)
+  floor = whole.bounds.low.y + whole.bounds.size().y * F32(1.2 * rng.float() - 0.3)
+  (first, last) = (field_of("floor at {floor}\n{shapes}"), field_of("{shapes}\nfloor at {floor}"))
+  top_of_base = floor + 0.041 * first.bounds.size().max_abs_component()
+  for point in points_near(whole, edit rng) {
+    density = first.density(point)
+    expect last.density(point) == density and 0 <= density <= whole.density(point)
+    expect density == 0 or first.bounds.has(point)
+    if point.y <= floor { expect density == 0 }
+    if point.y > top_of_base { expect density == whole.density(point) }
+  }
+}
+
 test "a sweep gives exactly the density of each point alone" (seed: u32, count: u8) {
   var rng = random.new(seed)
   source = random_description(edit rng)

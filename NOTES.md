@@ -3,7 +3,8 @@
 ## Open questions
 - The spec doesn't say how good a fit has to be. `fit` reports its error and always saves the model, however poor.
 - "Damaged" is taken to mean damaged by accident. Someone who edits a model and its checksum to match gets a different cloud.
-- Rule 7 is taken to be about the field. The fit can still lose a wisp that's thinner than its finest detail, with no warning. A bend that's many times a wisp's length makes its two legs that thin, which was left because wisps bent at right angles have to keep their shapes.
+- Rule 7 is taken to be about the field. The fit can still lose a wisp that's thinner than its finest detail, with no warning. A bend that's many times a wisp's length makes its two legs that thin, which was left because wisps bent at right angles have to keep their shapes. Near coordinates of 10,000, floats are 0.001 apart, so even the field loses the part of a tip or a leg that's thinner than that.
+- Rule 6 is taken to mean that the old file or the whole new one is there. `fit` prints its report after it saves, so if only the printing fails, the command fails with the new model in place.
 
 ## Rules that must always hold
 1. The hand-derived gradients agree with finite differences, even where corners collide in a table.

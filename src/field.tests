@@ -80,6 +80,36 @@ test "all along its core, a wisp is as dense and as frayed as an unbent one" (se
   }
 }
 
+test "a smooth wisp is unbroken and in its box, however large, small or far away" (seed: u32) {
+  var rng = random.new(seed)
+  (size, distance) = each((F32(0.1), F32(0)), (F32(0.1), F32(9990)), (F32(900), F32(5000)))
+  drawn = random_wisp(edit rng)
+  wisp = Wisp {
+    from: random_direction(edit rng) * distance,
+    axis: drawn.axis * size,
+    push: 0.9 * drawn.push,  // far away, rounding the ends moves the limit
+    aside: drawn.aside * size,
+    radius: drawn.radius * size,
+    rough: 0,
+  }
+
+  field = wisp.field()
+  expect field.density(wisp.core(0.5)) > 0.2
+
+  // Far away, rounding moves a point by this much. That can take it past an end that's nearer, or
+  // out of a tip that's thinner.
+  rounding = 2e-7 * distance
+  thinning = wisp.axis.length() / wisp.axis.length().hypot(4 * wisp.bend().length())
+  for step in 1..40 {
+    t = F32(step) / 40
+    point = wisp.core(t)
+    to_end = min((point - wisp.core(0)).length(), (point - wisp.core(1)).length())
+    thickness = wisp.radius * (4 * t * (1 - t)).sqrt() * thinning
+    expect field.bounds.has(point)
+    if min(to_end, thickness) > rounding { expect field.density(point) > 0 }
+  }
+}
+
 test "a wisp is refused just when its core would pass one of its ends" (seed: u32) {
   var rng = random.new(seed)
   for _ in 0..20 {

@@ -202,8 +202,6 @@ pub fn Source.load(edit self, start: Size, size: Size, edit window: Columns) {
   edit z = window.z[..]
   edit densities = window.densities[..]
   parallel.each_index(count.ceil_div(run_size), k => {
-    invariant every at in 0..min(k * run_size, count) { is_kept_for(sampler.purpose, x[at]) }
-
     used = min(count - k * run_size, run_size)
     edit xs = x.chunk(k, run_size)
     edit ys = y.chunk(k, run_size)

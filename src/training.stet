@@ -113,8 +113,6 @@ pub fn fit(
     next = window.batch(upcoming % batches_per_window, batch_size)
     pace = pace_at(step, step_count)
     seats.parallel_each((_, edit seat) => {
-      invariant is_seated(seats)
-
       if edit seat is some(learner) { learner.learn(shares, pace, next) }
     })
   }

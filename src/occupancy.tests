@@ -75,13 +75,20 @@ test "no cloudy point is skipped, however large or small the model's numbers" {
 }
 
 test "specks that are nothing but rounding are kept too" {
-  // Two units cancel, so without rounding the output would be -0.03 everywhere.
-  var weights = List.filled(1089, F32(0))
-  (weights[32 * 28], weights[1024], weights[1056]) = (1, 10_000, 50)
-  (weights[32 * 28 + 1], weights[1025], weights[1057]) = (1, 20_000, -50)
-  weights[1088] = 500_000 - 0.03125
-  (cloudy, _) = survey(in_box(Model { ..plain.random_model(5), weights }, boxes[0]), 5)
-  expect cloudy > 0
+  // With a large feature a and a small one b, the output is 50 (a + b) - 50 (2a + b) + 50 a - 0.03.
+  // That all cancels in the envelope, so only its margin keeps the specks.
+  var model = in_box(plain.random_model(5), boxes[0])
+  model.tables[..32_768].fill(10_000)
+  model.weights[..].fill(0)
+  for unit, (a, b, v) in [(1, 1, 50), (2, 1, -50), (1, 0, 50)] {
+    model.weights[unit] = F32(a)
+    model.weights[32 * 28 + unit] = F32(b)
+    model.weights[1056 + unit] = F32(v)
+  }
+
+  model.weights[1088] = -0.03
+  (cloudy, _) = survey(model, 5)
+  expect 0 < cloudy < 0.5
 }
 
 test "an unknown occupancy skips nothing" {

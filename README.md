@@ -54,15 +54,23 @@ Nearly everything works on sixteen points at a time (src/bundle.stet). In traini
 - No point that a model is judged on equals, as floats, one that's loaded for training, whatever the cloud, the seed and the number of samples. That training passes on the points that it loads unchanged, and that the report prints the errors that were measured, is only tested.
 - In training, every table and weight has its own derivative and its own running means. The tables have their full size, and the cores' runs of weights cover the network with no gap or overlap.
 - A command changes at most one file, the one that `--out` names, by the library's durable, all-or-nothing save of a whole model or picture. It only does so after it has read its input, and the library has said that the two aren't the same file. Another program could still swap them in between.
+- These steps of the argument that no cloud is skipped as clear air, though not the whole of it:
+  - Each corner of the finest grid is placed rightly among a coarser level's walls, and every wall between two corners has one of them marked to be raised.
+  - Along y and z, a raised corner is on or above both lines that meet at its wall, to within a millionth, for values up to 1.
+  - Two levels round a point's position to places so close that the gap takes under half of the margin for rounding.
+  - A bound is rounded up to its byte, or else gets the highest one, and a blend of two bytes loses at most a ninth of the allowance that this adds.
 
 ## What's only tested
 
 - The gradients agree with finite differences of a separate F64 model, for every weight and every table entry that a batch reaches, including colliding ones.
 - Models, reports and pictures are the same, byte for byte, on 1, 2, 3 and 7 threads and on every core, as far as the machine has that many. That's tried on three clouds, with fits of several windows and pictures that skip clear air.
 - The fast code gives exactly what the plain code does, which goes a point at a time and skips nothing. That's tried for the field, the gradients, fits of several windows, densities, shadows and whole pictures, and the tool's outputs are checked against those from before it was tuned.
-- No cloudy point is skipped as clear air. The argument is at the top of src/envelope.stet, and it's tried on random and extreme models.
+- No cloudy point is skipped as clear air. The argument at the top of src/envelope.stet is joined up by hand, and so is its bound on the rounding of long sums. Tests check that rounding takes under half of the margin on models that leave no other slack, and try random and extreme ones. test/skipping.sh searches the whole boxes of four fitted models, at every point where the levels' walls cross and midway between those. To search one of yours, run `stet build tools/check_skipping/main.stet -o tmp/check` and `tmp/check < MODEL`, which prints the percentage that's skipped.
 - A kill, a power cut or a failing disk during `fit` or `render` leaves the old file or the new one. An input is recognized through a link.
-- A bent wisp has an unbent one's density all along its core, and its box holds all of it. This is tried on random slopes and bends, up to the limit.
-- The description language, the rest of the field, the quality of the fit, the lighting and the PNG files.
+- A bent wisp has an unbent one's density all along its core, and its box holds all of it. This is tried on random slopes and bends, up to the limit. Very large, small and distant wisps are checked to be unbroken.
+- Puffs, hollows and floors do as "Describing a cloud" says, alone and together. This is tried on random shapes of many sizes.
+- The description language, the quality of the fit, the lighting and the PNG files.
 
 Indexes and conversions that aren't proved safe are checked at run time.
+
+`stet prove --thorough` and `stet test --thorough --scripts` check all of this. Without `--thorough`, the scripts get an unoptimized build and take minutes.

@@ -191,6 +191,16 @@ test "nothing is left below the floor" {
   expect field_of("puff at 0 0 0 radius 1\nfloor at 2") fails AllBelowFloor {}
 }
 
+test "a wide, flat cloud is still there above its floor" {
+  field = field_of("floor at {each(0, -2)}\npuff at 0 0 0 radius 100 1 100")
+  expect field.density(vec3(0, 0.25, 0)) == 1
+}
+
+test "a long wisp doesn't let the floor eat a puff" {
+  field = field_of("floor at 0\npuff at 0 0 0 radius 1\nwisp from 0 3 0 to 60 3 0 radius 1")
+  expect field.density(vec3(0, 0.25, 0)) == 1
+}
+
 test "a shape's detail changes with its seed, and not with other lines" {
   puff = "puff at 0 0 0 radius 1"
   skin = List.filled_by(50, i => vec3(F32(i).cos(), F32(i).sin(), 0) * 0.95)

@@ -399,6 +399,42 @@ test "a floor removes what's below it and little else, wherever it's written" (s
   }
 }
 
+test "a floor spares all but the lowest tenth of a shape of any proportions" (seed: u32) {
+  var rng = random.new(seed)
+  for _ in 0..10 {
+    size = origin.map(_ => F32(rng.choice([0.1, 1, 10, 1000]) else 1))
+    shape = if rng.chance(0.5) {
+      Lump { ..random_lump(edit rng), center: origin, radii: size }.line("puff")
+    } else {
+      "wisp from 0 0 0 to {words_of(size)} radius {0.2 * size.y} rough 0\n"
+    }
+
+    whole = field_of(shape)
+    (bottom, top) = (whole.bounds.low.y, whole.bounds.high.y)
+    floor = bottom + (top - bottom) * F32(1.5 * rng.float() - 0.7)
+    field = field_of("{shape}floor at {floor}")
+    lowest_tenth = mix(max(floor, bottom), top, 0.101)
+    for point in points_near(whole, edit rng) + List.filled_by(10, k => size * F32(k) / 10) {
+      if point.y <= floor { expect field.density(point) == 0 }
+      if point.y > lowest_tenth { expect field.density(point) == whole.density(point) }
+    }
+  }
+}
+
+test "what a floor leaves of a cloud doesn't depend on a shape that's elsewhere" (seed: u32) {
+  var rng = random.new(seed)
+  shapes = without_floor(random_description(edit rng)).join("\n")
+  box = field_of(shapes).bounds
+  source = "floor at {box.center().y}\n{shapes}\n"
+  elsewhere = Lump {
+    ..random_lump(edit rng),
+    center: vec3(if box.center().x < 0 { 10_000 } else { -10_000 }, box.center().y, 0),
+  }
+
+  (field, wider) = (field_of(source), field_of(source + elsewhere.line("puff")))
+  for point in points_near(field, edit rng) { expect wider.density(point) == field.density(point) }
+}
+
 test "a sweep gives exactly the density of each point alone" (seed: u32, count: u8) {
   var rng = random.new(seed)
   source = random_description(edit rng)

@@ -21,7 +21,7 @@
 - An existing output file is replaced without asking, unless it's the command's own input.
 - Coordinates are from -10,000 to 10,000, radii from 0.01 to 10,000, and a shape's seed from 0 to 1,000,000, so that 32-bit floats can hold them. A wisp's ends are at least 0.01 apart.
 - A description needs a puff or a wisp that reaches above its floor, and has at most one floor, which applies wherever it's written.
-- A shape's details depend on its own line alone, so moving it changes them, and editing another line doesn't.
+- A shape's details depend on its own line and the floor alone, so moving it changes them, and editing another shape doesn't.
 - Overlapping shapes thicken each other, up to a density of 1. A wisp has a quarter of a puff's density.
 - A wisp's core is a parabola, so at a quarter and at three quarters of the way it's pushed by three quarters of the bend. Along its core, a bent wisp is as dense, tapered and frayed as an unbent one.
 - The limit on a bend has 0.1% of slack, so that rounding doesn't refuse one that's exactly at it.

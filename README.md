@@ -12,8 +12,8 @@ Describe a cloud as puffs, hollows and wisps, fit it once into a 1 MiB model, an
 
     Fitted 4,000,000 samples in 4 passes.
     Error in density (0 to 1) on 100,000 points each, never trained on:
-      whole box    rms 0.0186  worst 0.7020  (a constant guess has rms 0.3515)
-      near shapes  rms 0.0299  worst 0.6856  (a constant guess has rms 0.4825)
+      whole box    rms 0.0200  worst 0.6331  (a constant guess has rms 0.3672)
+      near shapes  rms 0.0315  worst 0.5806  (a constant guess has rms 0.4871)
 
 More `--samples` give smoother wisps and fewer stray specks. `render` also takes `--width`, `--height`, `--view`, `--thickness` and `--exposure`, and each command has `--help`. Every core is used, unless `STET_CORES` gives a number of threads.
 
@@ -34,7 +34,7 @@ From the default view, x is to the right, y is up and z is towards you. The unit
 | `puff at X Y Z radius R` | Adds a billowing ball. Three radii stretch it. |
 | `hollow at X Y Z radius R` | Carves such a ball out of the lines above it. |
 | `wisp from X Y Z to X Y Z radius R` | Adds a thin, frayed streak. `bend X Y Z` pushes its middle aside. |
-| `floor at Y` | Removes everything below that height. |
+| `floor at Y` | Removes everything below that height. Just above it, each shape fades in over at most its lowest tenth. |
 
 Any shape may also have a `density` from 0 to 1 (1 by default; for a hollow, how much it removes), a `rough` from 0 to 1 (0.6), and a whole-number `seed` that gives it other details.
 
@@ -64,7 +64,7 @@ Nearly everything works on sixteen points at a time (src/bundle.stet). In traini
 
 - The gradients agree with finite differences of a separate F64 model, for every weight and every table entry that a batch reaches, including colliding ones.
 - Models, reports and pictures are the same, byte for byte, on 1, 2, 3 and 7 threads and on every core, as far as the machine has that many. That's tried on three clouds, with fits of several windows and pictures that skip clear air.
-- The fast code gives exactly what the plain code does, which goes a point at a time and skips nothing. That's tried for the field, the gradients, fits of several windows, densities, shadows and whole pictures, and the tool's outputs are checked against those from before it was tuned.
+- The fast code gives exactly what the plain code does, which goes a point at a time and skips nothing. That's tried for the field, the gradients, fits of several windows, densities, shadows and whole pictures, and the tool's outputs are checked against checksums from the untuned code.
 - No cloudy point is skipped as clear air. The argument at the top of src/envelope.stet is joined up by hand, and so is its bound on the rounding of long sums. Tests check that rounding takes under half of the margin on models that leave no other slack, and try random and extreme ones. test/skipping.sh searches the whole boxes of four fitted models, at every point where the levels' walls cross and midway between those. To search one of yours, run `stet build tools/check_skipping/main.stet -o tmp/check` and `tmp/check < MODEL`, which prints the percentage that's skipped.
 - A kill, a power cut or a failing disk during `fit` or `render` leaves the old file or the new one. An input is recognized through a link.
 - A bent wisp has an unbent one's density all along its core, and its box holds all of it. This is tried on random slopes and bends, up to the limit. Very large, small and distant wisps are checked to be unbroken.

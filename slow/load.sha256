@@ -1,16 +1,16 @@
-fee27e44d2426f6c43fa22c356f2f2d0f3f2e71ea2da87a4265ffb928e2631c0  20.model
-8ecf52343d2f4b4926b850f80560a347c4e0bd0b161cda6364601c14a1d15df6  4.model
-f3968c9e64c27f7716dcfd0b901fd9817d276d42db53f6887625654c652da8c3  20.txt
-63882177751c4b14d71e917eaa5d1f1a19c7b9ad022aac08fdac47cec6bc7474  4.txt
-ca761a6fa29fda4362f401a38bf5e433a899b2f5b643dbc361bd86f12b553255  0.png
-b4fbc621c5ca7a3decc37d5da673967857d6dd05775179cfe3c3941f70186610  1.png
-f7034c0604c5190cb19129c43414a3fff4d00b3da773d145a837b04efde02c28  10.png
-9eeb1edbac254ab44e77fe7b8751bb2f8e12330f51c94620076a0c42b0614677  11.png
-7c9754f1622c7b98021fce73411c560f3170ae65a3a60e9a4c4d703c6d8b936d  2.png
-043ef9c4ff676c09f9f20360af60063c6affc2924677dec4c6ed8998766c6d54  3.png
-f0accbfe97fcf69bb99fc60a57e344b4e43e71a16bed92e9b65e5ebc91632a20  4.png
-9b015d8f8447d16bd738971005c401236b13c24ea46d144ddf1acdc6a06d9486  5.png
-c53ca63b75857497fb7951a39ec189bf60b64363ab2c76c5331e0b58b8de7203  6.png
-2a0b2a494331bc87c67ce987fc5bf47e49ead4844207346ecc8384b487dc6d8a  7.png
-52aacc05cc9334d7a6bf05f5c216702150ee63bcfeb6580091995e415102ee5c  8.png
-7757b33f44ca01944bc79f0f2a777a411ab35fa18b74f8d8a7aa86da9e9b9613  9.png
+41362305bf84c8ffdf6a010adc81a5cf1e83407745ce47473276b984110ae9da  20.model
+1d6502c1e5adcb16380f532fea052933e00bde81d18d55f0f7ed8f516c96c6d2  4.model
+ecae4641d1604f07cb9c141addb7317f5569b298b32d37840574f88355ad60c9  20.txt
+6c64da9337f521e1879290c9303f896f656d1a29ed93f68220a940a055f7371a  4.txt
+afdf00f4bccc0a5304107ea550857f8f3e32113a97725694bd6cec014762b130  0.png
+34f84465edbe033c09b38b9d21e7941676fe840be32e1c472992a89c77f70028  1.png
+ce90ff64b6ffc181cd6ff2a8ec3d4f5e18b92c363f464b6f1617801c83b6e4e7  10.png
+8c1305011f039ee0777e75f0887bdfeffe417fa4c8ab2f3adcb0e45d5e7da243  11.png
+537b0500dbe33e5232878a0bee463aa97205dbc93336d2ea6316480b895fd2b6  2.png
+1cab7cac9379a98b78610ef9397e4f11ee0a2440332fa183f7d121ff1fe6fd3d  3.png
+c2bc2702497018282d86ae5c7605b6fe918410079f8cc647755539f5f14df750  4.png
+9a9047238f98d4d962a7152db476e1d8c2dcbc43d1708b601ac9277b62f4305f  5.png
+9055597f4e0b17e45a5255d84219738339d178cfe39db339a6b9359ba9a57394  6.png
+ea9840fd26504814b0f6c2555755562e33c7c97a565efb0df7fd7e78f3033d93  7.png
+87bc7fb71ebb6f26a0b7314631e787354bf37bd5675ea83aeaeecc68c8ab9737  8.png
+35756b1beb62cc2122159b65211adf648a19ce26d184b6bc33906f23be18c9d4  9.png

@@ -16,10 +16,20 @@ const edge_width: F32 = 0.1
 // A wisp is much thinner than a puff of the same `density`.
 const wisp_density: F32 = 0.25
 
-// A shape, with a box outside which it has no effect.
-type Part { shape: Shape, reach: Bounds, seed: u32 }
+// A floor thins at most these shares of a shape's height above it, and of its longest side.
+const base_share_of_height: F32 = 0.1
+const base_share_of_side: F32 = 0.04
 
-pub type Field { parts: List<Part>, floor: F32?, pub readonly bounds: Bounds }
+// A shape, with a box outside which it has no effect. It fades in from the floor to `base_top`.
+type Part {
+  shape: Shape,
+  reach: Bounds,
+  seed: u32,
+  floor: F32 = -F32.infinity(),
+  base_top: F32 = -F32.infinity(),
+}
+
+pub type Field { parts: List<Part>, pub readonly bounds: Bounds }
 
 pub type AllBelowFloor {}
 
@@ -28,12 +38,24 @@ AllBelowFloor is Shown {
 }
 
 pub fn Field.of(description: Description) -> Field fails AllBelowFloor {
-  parts =
-    description.shapes.map(shape => Part { shape, reach: reach_of(shape), seed: seed_of(shape) })
-  boxes = boxes_above(description.floor, parts.filter(part => part.shape.form is not :hollow(_)))
+  parts = description.shapes.filter_map(shape => Part.of(shape, description.floor))
+  boxes = parts.filter(part => part.shape.form is not :hollow(_)).map(part => part.reach)
   var bounds = boxes.first() else fail AllBelowFloor {}
   for box in boxes { bounds = bounds.union(box) }
-  Field { parts, floor: description.floor, bounds }
+  Field { parts, bounds }
+}
+
+// Returns none if the floor removes the whole shape. A hollow has no cloud for it to remove.
+fn Part.of(shape: Shape, floor: F32?) -> Part? {
+  whole = Part { shape, reach: reach_of(shape), seed: seed_of(shape) }
+  level = floor else return whole
+  if shape.form is :hollow(_) { return whole }
+
+  above = Bounds { ..whole.reach, low: Vec3 { ..whole.reach.low, y: level } }
+  reach = try whole.reach.intersection(above)
+  size = reach.size()
+  base = min(base_share_of_height * size.y, base_share_of_side * size.max_abs_component())
+  Part { ..whole, reach, floor: level, base_top: level + base }
 }
 
 // Returns a box around each shape, which is where the detail is. There's at least one.
@@ -49,26 +71,28 @@ pub fn Field.density(self, point: Vec3) -> F32 {
     if not part.reach.has(point) { continue }
     shape = part.shape
     density = match shape.form {
-      :puff(ball) => blend(density, shape.density * ball_cover(ball, shape.rough, part.seed, point))
+      :puff(ball) => {
+        cover = ball_cover(ball, shape.rough, part.seed, point)
+        blend(density, shape.density * cover * part.above_floor(point))
+      }
       :hollow(ball) =>
         density * (1 - shape.density * ball_cover(ball, shape.rough, part.seed, point))
       :wisp(streak) => {
         cover = streak_cover(streak, shape.rough, part.seed, point)
-        blend(density, wisp_density * shape.density * cover)
+        blend(density, wisp_density * shape.density * cover * part.above_floor(point))
       }
     }
   }
 
-  floor = @floor else return density
-  if density == 0 { return 0 }
-  density * @above_floor(floor, point)
+  density
 }
 
-// Returns how much of a density the floor leaves. The base is nearly flat, with a slight ripple.
-inline fn Field.above_floor(self, floor: F32, point: Vec3) -> F32 {
-  local = @bounds.to_local(point)
-  height = (point.y - floor) / @bounds.size().max_abs_component()
-  smoothstep(0, 0.02, height - 0.02 * noise.smooth(local * 14, 0))
+// Returns how much of a shape the floor leaves. Its base is nearly flat, with a slight ripple.
+inline fn Part.above_floor(self, point: Vec3) -> F32 {
+  if point.y > @base_top { return 1 }
+  if point.y <= @floor { return 0 }
+  height = (point.y - @floor) / (@base_top - @floor)
+  smoothstep(0, 0.5, height - 0.5 * noise.smooth(@reach.to_local(point) * 14, 0))
 }
 
 // Overlapping shapes thicken each other, but never past 1.
@@ -157,14 +181,4 @@ fn seed_of(shape: Shape) -> u32 {
   }
 
   noise.hash(i32(anchor.x * 100), i32(anchor.y * 100), i32(anchor.z * 100), shape.seed)
-}
-
-fn boxes_above(floor: F32?, parts: [Part]) -> List<Bounds> {
-  endless = F32.infinity()
-  above = Bounds {
-    low: vec3(-endless, floor else -endless, -endless),
-    high: vec3(endless, endless, endless),
-  }
-
-  parts.filter_map(part => part.reach.intersection(above))
 }

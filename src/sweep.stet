@@ -31,7 +31,6 @@ pub fn Field.local_densities(self, points: Points) -> List<F32> {
     }
   }
 
-  if @floor is some(floor) { sweep.apply_floor(self, floor) }
   sweep.places.map(place => sweep.densities[Int(place)])
 }
 
@@ -119,12 +118,16 @@ inline fn lanes_in(box: Bounds, points: Bundle) -> bundle.Mask {
     & bundle.mask(k => (box.low.z <= points.z[k]) & (points.z[k] <= box.high.z))
 }
 
+inline fn lanes_in_base(part: Part, points: Bundle) -> bundle.Mask {
+  bundle.mask(k => points.y[k] <= part.base_top)
+}
+
 // Returns the lanes that are within 1 of a center, once they're scaled.
 inline fn lanes_near(center: Vec3, scale: Vec3, points: Bundle) -> bundle.Mask {
   bundle.mask(k => ((points.point(k) - center) * scale).length_squared() < 1)
 }
 
-// Fills the part of a puff that's below its deepest creases.
+// Fills the part of a puff that's below its deepest creases, and above its base.
 simd fn Sweep.fill_core(edit self, part: Part, ball: Ball) {
   radii = ball.radii * ((1 - part.shape.rough * crease_depth - edge_width) / slack)
   scale = radii.map(radius => 1 / radius)
@@ -132,7 +135,9 @@ simd fn Sweep.fill_core(edit self, part: Part, ball: Ball) {
   edit densities = @densities[..]
   visit_bins(@bins, @starts, Bounds.around(ball.center, radii), (at, _) => {
     points = all.bundle(at)
-    inside = lanes_in(part.reach, points) & lanes_near(ball.center, scale, points)
+    inside = lanes_in(part.reach, points)
+      & lanes_near(ball.center, scale, points)
+      & ~lanes_in_base(part, points)
     before = bundle.load(densities, at)
     bundle.store(edit densities, at, bundle.choose(inside, [1; lanes], before))
   })
@@ -203,11 +208,16 @@ simd fn Sweep.add_billows(edit self, part: Part, ball: Ball, size: Size, count: 
       (weight_left > 0) & (most[k] > 0) & (least < edge_width * slack)
     })
 
+    var above_floor = [F32(1); lanes]
+    if lanes_in_base(part, points) & ~is_open != 0 {
+      above_floor = bundle.row(k => part.above_floor(points.point(k)))
+    }
+
     before = bundle.gather(@densities, places)
     after = bundle.row(k => {
       skin = smoothstep(0, edge_width, most[k])
       amount = shape.density * (if depths[k] >= deepest_crease + edge_width { 1 } else { skin })
-      if is_hollow { before[k] * (1 - amount) } else { blend(before[k], amount) }
+      if is_hollow { before[k] * (1 - amount) } else { blend(before[k], amount * above_floor[k]) }
     })
 
     for k, density in bundle.choose(is_open, before, after) { @densities[Int(places[k])] = density }
@@ -220,15 +230,15 @@ simd fn Sweep.add_billows(edit self, part: Part, ball: Ball, size: Size, count: 
   left
 }
 
-// Returns how many points in a box have another density than `settled`, and makes them wait.
-simd fn Sweep.select(edit self, box: Bounds, settled: F32) -> Size {
+// Returns how many points in a box aren't full yet, and makes them wait.
+simd fn Sweep.select(edit self, box: Bounds) -> Size {
   all = Points { x: @x, y: @y, z: @z }
   densities = @densities[..]
   edit waiting = @waiting[..]
   var count: Size = 0
   visit_bins(@bins, @starts, box, (at, in_bins) => {
     before = bundle.load(densities, at)
-    chosen = in_bins & lanes_in(box, all.bundle(at)) & bundle.mask(k => before[k] != settled)
+    chosen = in_bins & lanes_in(box, all.bundle(at)) & bundle.mask(k => before[k] != 1)
     bundle.store(edit waiting, count, bundle.pack(bundle.counting_from(u32(at)), chosen))
     count += chosen.count_ones()
   })
@@ -237,20 +247,11 @@ simd fn Sweep.select(edit self, box: Bounds, settled: F32) -> Size {
 }
 
 simd fn Sweep.apply_wisp(edit self, part: Part, streak: Streak) {
-  for k in 0..@select(part.reach, 1) {
+  for k in 0..@select(part.reach) {
     at = Int(@waiting[k])
-    cover = streak_cover(streak, part.shape.rough, part.seed, vec3(@x[at], @y[at], @z[at]))
-    @densities[at] = blend(@densities[at], wisp_density * part.shape.density * cover)
-  }
-}
-
-simd fn Sweep.apply_floor(edit self, field: Field, floor: F32) {
-  // The ripple and the fade each take up 0.02 of the box.
-  top = floor + 0.04 * slack * field.bounds.size().max_abs_component()
-  endless = F32.infinity()
-  base = Bounds { low: vec3(-endless, -endless, -endless), high: vec3(endless, top, endless) }
-  for k in 0..@select(base, 0) {
-    at = Int(@waiting[k])
-    @densities[at] *= field.above_floor(floor, vec3(@x[at], @y[at], @z[at]))
+    point = vec3(@x[at], @y[at], @z[at])
+    cover = streak_cover(streak, part.shape.rough, part.seed, point)
+    amount = wisp_density * part.shape.density * cover * part.above_floor(point)
+    @densities[at] = blend(@densities[at], amount)
   }
 }

@@ -20,3 +20,9 @@ test "even a tall cloud is wholly above the horizon" {
   tall = Bounds { ..box, high: vec3(0.2, 1, 0.2) }
   expect Camera.framing(tall, 0, 400, 100).origin.y < tall.low.y
 }
+
+test "a long cloud doesn't run off the sides of a square picture" {
+  long = Bounds { ..box, high: vec3(1, 0.1, 0.1) }
+  (camera, outside) = (Camera.framing(long, 0, 400, 400), each(F32(-1), F32(400)))
+  for row in 0..400 { expect camera.ray(outside, F32(row)).span_in(long) is none }
+}

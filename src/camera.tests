@@ -1,3 +1,5 @@
+import random
+
 const box = Bounds { low: vec3(0, 0, 0), high: vec3(1, 0.5, 0.25) }
 
 test "the middle pixel looks at the middle of the box" (azimuth: i16) {
@@ -25,4 +27,25 @@ test "a long cloud doesn't run off the sides of a square picture" {
   long = Bounds { ..box, high: vec3(1, 0.1, 0.1) }
   (camera, outside) = (Camera.framing(long, 0, 400, 400), each(F32(-1), F32(400)))
   for row in 0..400 { expect camera.ray(outside, F32(row)).span_in(long) is none }
+}
+
+test "any box is wholly in any picture of it, from any side" (seed: u32) {
+  var rng = random.new(seed)
+  sides = Vec3.zero().map(_ => F32(rng.choice([0.001, 0.1, 1, 0.01 + rng.float()]) else 1))
+  local = Bounds { low: Vec3.zero(), high: sides }.local()
+  (width, height) = each((960, 540), (400, 400), (300, 900), (2000, 100), (16_384, 1), (1, 16_384))
+  camera = Camera.framing(local, F32(720 * rng.float() - 360), width, height)
+
+  // These go through the picture's corners and the middles of its sides, clockwise.
+  edges = [(0, 0), (1, 0), (2, 0), (2, 1), (2, 2), (1, 2), (0, 2), (0, 1)].map(((x, y)) => {
+    camera.ray(F32(x * width - 1) / 2, F32(y * height - 1) / 2).direction.to_f64()
+  })
+
+  for side in 0..8 by 2 {
+    inwards = edges[side].cross(edges[side + 1]).normalize_or_zero()
+    for corner in local.corners() {
+      // Rounding may take a corner out by this small an angle.
+      expect (corner - camera.origin).to_f64().normalize_or_zero().dot(inwards) > -1e-6
+    }
+  }
 }

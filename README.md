@@ -69,7 +69,7 @@ Nearly everything works on sixteen points at a time (src/bundle.stet). In traini
 - A kill, a power cut or a failing disk during `fit` or `render` leaves the old file or the new one. An input is recognized through a link.
 - A bent wisp has an unbent one's density all along its core, and its box holds all of it. This is tried on random slopes and bends, up to the limit. Very large, small and distant wisps are checked to be unbroken.
 - Puffs, hollows and floors do as "Describing a cloud" says, alone and together. This is tried on random shapes of many sizes.
-- The description language, the quality of the fit, the lighting and the PNG files.
+- The description language, the quality of the fit, the framing, the lighting and the PNG files.
 
 Indexes and conversions that aren't proved safe are checked at run time.
 

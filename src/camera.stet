@@ -9,9 +9,6 @@ const half_height: F32 = 0.36
 // This leaves a strip of sea at the bottom of the picture.
 const tilt_degrees: F32 = 16
 
-// A cloud doesn't fill its box's corners, so they may fall this far outside the picture.
-const overscan: F32 = 1.1
-
 pub type Camera { pub readonly origin: Vec3, axes: Axes, width: F32, height: F32 }
 
 pub fn Camera.framing(box: Bounds, azimuth: F32, width: Size, height: Size) -> Camera {
@@ -22,7 +19,7 @@ pub fn Camera.framing(box: Bounds, azimuth: F32, width: Size, height: Size) -> C
   var distance = max(1, 0.55 * box.size().y / axes.forward.y)
   for corner in box.corners() {
     offset = axes.measure(corner - box.center())
-    needed = max(offset.x.abs() / half_width, offset.y.abs() / half_height) / overscan
+    needed = max(offset.x.abs() / half_width, offset.y.abs() / half_height)
     distance = max(distance, needed - offset.z)
   }
 

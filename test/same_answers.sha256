@@ -10,9 +10,9 @@ b2e1df5f7a04f59ccb35be16f7bf8d88168396f1a74a1746cd040155989f5836  far.txt
 ab0d8f0a8a573d555b276bb397dbc95373f32464f9930520080bb2a774401334  tower.txt
 37171f83efbe117a28165a2f3be1eec2e8bfb7ff64416651804690ed2e89c1f9  ball-dot.png
 463127c13e62227252aa79073ed6d319cb350949e2e0c6e8c53cd93b198256dd  ball-small.png
-57b6fb8439ac7865998f32e8020b46c08c4b8898e0ec79acda0fc3dac9179f13  cumulus-default.png
-81a454bee6f6008402566e12e6c144962fdcc4c5f32d9c4c6bd605e6b0ea8676  far-side.png
+7a31b140f4e6c6a647e4133fa6693fc6ca2a97cec76db3b79795df1bf07285e6  cumulus-default.png
+9835fb61acf98537443d9d2e7724a9ded749c13216745c7e1663c3de1207630b  far-side.png
 a47f772e15bfbad39afc3eddfc36057b28d7b4a7a2fe9dce777fa234a47ba990  thread-end.png
-6d1ed0c7820a1d13c20b617738e00025d6a1e45f381ce61b43c39fe6db4c412d  tower-large.png
-f198914764e5b426853e1809d21c5cf0fe3c1cdc18b13abebfc0d773ee59944e  tower-noon.png
-7c7c207afda9534a72bbdf86021eb78c86ea998fcd4c6b0248f99800c429d7d0  tower-thin.png
+11c79a6590dd5c3cc3197fdccdb9283d936ad96d7ed8290992ba0b106945ded8  tower-large.png
+a2771c24ad484063e60ca558479493f84c0b257d481014a8d560d98d979084dd  tower-noon.png
+0137a28a971405b256d3db0e53284689c32ba9db2d2651cc600b275b7e2c06da  tower-thin.png

@@ -67,6 +67,11 @@ test "a bend may push a wisp along by a quarter of its length, and no further" {
     == "line 2: `bend` can push a wisp along its length by at most a quarter of it"
 }
 
+test "rounding doesn't refuse a wisp that's exactly at a limit" {
+  at_limit = each("from 1 0 0 to 1.01 0 0", "from 9000.2 0 0 to 9000.6 0 0 bend 0.1 0 0")
+  expect mistake_in("wisp {at_limit} radius 0.01") == "none"
+}
+
 test "a description needs text, and something to see" {
   expect parse([0xff]) fails :not_text
   expect parse(each("", "# nothing", "hollow at 0 0 0 radius 1")) fails :no_cloud

@@ -1,3 +1,5 @@
+import random
+
 fn mistake_in(source: [u8]) -> Text {
   _ = parse(source) catch e { return "{e}" }
   "none"
@@ -70,6 +72,26 @@ test "a bend may push a wisp along by a quarter of its length, and no further" {
 test "rounding doesn't refuse a wisp that's exactly at a limit" {
   at_limit = each("from 1 0 0 to 1.01 0 0", "from 9000.2 0 0 to 9000.6 0 0 bend 0.1 0 0")
   expect mistake_in("wisp {at_limit} radius 0.01") == "none"
+}
+
+// Takes ten-thousandths, in which the limits can be worked out exactly.
+fn words_of(numbers: [Int]) -> Text { numbers.map(number => "{number}e-4").join(" ") }
+
+test "the limits on a wisp go by its numbers as they're written, wherever it is" (seed: u32) {
+  var rng = random.new(seed)
+  for _ in 0..20 {
+    reach = rng.choice([0, 10_000, 1_000_000, 99_000_000]) else 0
+    from = List.filled_by(3, _ => rng.between(-reach, reach))
+
+    // The wisp is 20 times `size` long, and its bend pushes it 5 times `push` along that.
+    size = rng.choice([4, 5, 6, 50, 200]) else 5
+    push = (size + rng.between(-1, 1)) * (rng.choice([-1, 0, 1]) else 0)
+    aside = rng.choice([0, 10, 100_000]) else 0
+    to = [from[0] + 12 * size, from[1] + 16 * size, from[2]]
+    bend = [3 * push - 4 * aside, 4 * push + 3 * aside, aside]
+    line = "wisp from {words_of(from)} to {words_of(to)} bend {words_of(bend)} radius 1"
+    expect (mistake_in(line) == "none") == (20 * size >= 100 and push.abs() <= size)
+  }
 }
 
 test "a description needs text, and something to see" {

@@ -60,7 +60,9 @@ fn Wisp.unbent(self) -> Wisp { Wisp { ..self, push: 0, aside: origin } }
 fn Wisp.core(self, t: F32) -> Vec3 { @from + @axis * t + @bend() * (1 - (2 * t - 1).powi(2)) }
 
 fn Wisp.field(self) -> Field {
-  ends = "from {words_of(@from)} to {words_of(@from + @axis)}"
+  // Far away, writing the ends as F32s would change the axis.
+  (from, to) = (@from.to_f64(), @from.to_f64() + @axis.to_f64())
+  ends = "from {from.x} {from.y} {from.z} to {to.x} {to.y} {to.z}"
   field_of("wisp {ends} bend {words_of(@bend())} radius {@radius} rough {@rough}")
 }
 
@@ -87,7 +89,7 @@ test "a smooth wisp is unbroken and in its box, however large, small or far away
   wisp = Wisp {
     from: random_direction(edit rng) * distance,
     axis: drawn.axis * size,
-    push: 0.9 * drawn.push,  // far away, rounding the ends moves the limit
+    push: drawn.push,
     aside: drawn.aside * size,
     radius: drawn.radius * size,
     rough: 0,

@@ -24,7 +24,7 @@
 - A shape's details depend on its own line and the floor alone, so moving it changes them, and editing another shape doesn't.
 - Overlapping shapes thicken each other, up to a density of 1. A wisp has a quarter of a puff's density.
 - A wisp's core is a parabola, so at a quarter and at three quarters of the way it's pushed by three quarters of the bend. Along its core, a bent wisp is as dense, tapered and frayed as an unbent one.
-- The limit on a bend has 0.1% of slack, so that rounding doesn't refuse one that's exactly at it.
+- The limits on a wisp's length and bend go by its numbers as they're written, with 0.1% of slack, so that rounding doesn't refuse one that's exactly at them.
 - The same description, options and `--seed` give the same model.
 - The density outside a model's box is 0.
 - Details smaller than about 1/200 of the cloud's longest side are lost, so small shapes that are far apart fit poorly.

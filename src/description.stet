@@ -1,22 +1,21 @@
 // Reads an artist's description of a cloud. README.md describes the language.
-import shading { Vec3, vec3 }
+import shading { Vec3 }
+import vectors
 
 // Within these limits, an F32 can still tell the sides of the smallest shape apart at the greatest
 // distance from the origin.
 const max_coordinate: F32 = 10_000
 const min_radius: F32 = 0.01
 
+// A wisp's limits apply to its numbers as they're written, since rounding its ends to F32 can
+// change a short one's length by a tenth. The slack allows for the rounding that's left.
+type Written = vectors.Vec3<F64>
+const slack = 1.001
+
 pub data Ball { center: Vec3, radii: Vec3 }
 
-// A streak whose middle is pushed aside by `bend`.
+// A streak whose middle is pushed aside by `bend`, but not back past either of its ends.
 pub data Streak { from: Vec3, to: Vec3, bend: Vec3, radius: F32 }
-  where not passes_an_end(to - from, bend)
-
-// Whether a bend would carry a streak's core back past one of its ends, which it does if it pushes
-// the middle along the axis by over a quarter of the length. The extra 0.1% allows for rounding.
-fn passes_an_end(axis: Vec3, bend: Vec3) -> Bool {
-  4 * bend.dot(axis).abs() > 1.001 * axis.length_squared()
-}
 
 pub type Form = puff(Ball) | hollow(Ball) | wisp(Streak)
 
@@ -55,7 +54,7 @@ fn Description.add_line(edit self, line: Str) {
   kind = clauses.kind else return
   if kind == "floor" {
     if @floor is not none { fail BadLine { problem: "there's already a floor" } }
-    @floor = clauses.number("at", -max_coordinate, max_coordinate) else fail missing("at")
+    @floor = F32(clauses.number("at", -max_coordinate, max_coordinate) else fail missing("at"))
   } else {
     @shapes.push(clauses.shape(kind))
   }
@@ -95,8 +94,8 @@ fn Clauses.shape(edit self, kind: Str) -> Shape {
 
   Shape {
     form,
-    density: @number("density", 0, 1) else 1,
-    rough: @number("rough", 0, 1) else 0.6,
+    density: F32(@number("density", 0, 1) else 1),
+    rough: F32(@number("rough", 0, 1) else 0.6),
     seed: @seed(),
   }
 }
@@ -104,28 +103,34 @@ fn Clauses.shape(edit self, kind: Str) -> Shape {
 fn Clauses.ball(edit self) -> Ball {
   center = @point("at") else fail missing("at")
   radii = match @numbers("radius", min_radius, max_coordinate) else fail missing("radius") {
-    [r] => vec3(r, r, r)
-    [x, y, z] => vec3(x, y, z)
+    [r] => Written { x: r, y: r, z: r }
+    [x, y, z] => Written { x, y, z }
     else => fail BadLine { problem: "`radius` takes one number or three" }
   }
 
-  Ball { center, radii }
+  Ball { center: center.to_f32(), radii: radii.to_f32() }
 }
 
 fn Clauses.streak(edit self) -> Streak {
   from = @point("from") else fail missing("from")
   to = @point("to") else fail missing("to")
-  if (to - from).length() < min_radius {
+  if slack * (to - from).length() < min_radius {
     fail BadLine { problem: "a wisp's ends have to be apart" }
   }
 
   radius = @number("radius", min_radius, max_coordinate) else fail missing("radius")
-  bend = @point("bend") else Vec3.zero()
+  bend = @point("bend") else Written.zero()
   if passes_an_end(to - from, bend) {
     fail BadLine { problem: "`bend` can push a wisp along its length by at most a quarter of it" }
   }
 
-  Streak { from, to, bend, radius }
+  Streak { from: from.to_f32(), to: to.to_f32(), bend: bend.to_f32(), radius: F32(radius) }
+}
+
+// Whether a bend would carry a streak's core back past one of its ends, which it does if it pushes
+// the middle along the axis by over a quarter of the length.
+fn passes_an_end(axis: Written, bend: Written) -> Bool {
+  4 * bend.dot(axis).abs() > slack * axis.length_squared()
 }
 
 fn Clauses.seed(edit self) -> u32 {
@@ -134,22 +139,22 @@ fn Clauses.seed(edit self) -> u32 {
   u32(seed)
 }
 
-fn Clauses.point(edit self, name: Str) -> Vec3? {
+fn Clauses.point(edit self, name: Str) -> Written? {
   numbers = try @numbers(name, -max_coordinate, max_coordinate)
   [x, y, z] = numbers else fail BadLine { problem: "`{name}` takes three numbers" }
-  vec3(x, y, z)
+  Written { x, y, z }
 }
 
-fn Clauses.number(edit self, name: Str, low: F32, high: F32) -> F32? {
+fn Clauses.number(edit self, name: Str, low: F32, high: F32) -> F64? {
   numbers = try @numbers(name, low, high)
   [number] = numbers else fail BadLine { problem: "`{name}` takes one number" }
   number
 }
 
 // Removes a clause and returns its numbers, or none if the line doesn't have it.
-fn Clauses.numbers(edit self, name: Str, low: F32, high: F32) -> List<F32>? {
-  numbers = (try @unread.swap_remove(name)).map(number => F32(number))
-  if not numbers.all(number => low <= number <= high) {
+fn Clauses.numbers(edit self, name: Str, low: F32, high: F32) -> List<F64>? {
+  numbers = try @unread.swap_remove(name)
+  if not numbers.all(number => low <= F32(number) <= high) {
     fail BadLine { problem: "`{name}` has to be from {low} to {high}" }
   }
 

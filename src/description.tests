@@ -1,4 +1,5 @@
 import random
+import shading { vec3 }
 
 fn mistake_in(source: [u8]) -> Text {
   _ = parse(source) catch e { return "{e}" }
@@ -44,6 +45,7 @@ test "a mistake is reported with its line" {
     ("puff at 0 0 0 radius 1 density 1.5", "`density` has to be from 0 to 1"),
     ("puff at 0 0 0 radius 1 rough", "`rough` takes one number"),
     ("puff at 0 0 0 radius 1 seed 0.5", "`seed` takes a whole number"),
+    ("puff at 0 0 0 radius 1 seed 999999.99", "`seed` takes a whole number"),
     ("wisp from 1 1 1 to 1 1 1 radius 1", "a wisp's ends have to be apart"),
     ("floor at 1", "there's already a floor"),
   )

@@ -143,7 +143,8 @@ fn slice_through(axis: Vec3, bend: Vec3, offset: Vec3) -> F32? {
   facing = axis - turn * (axis.dot(turn) / (axis.length_squared() + turn.length_squared()))
 
   // In that direction, the core has covered t + lead * t * (1 - t) of the span between its ends.
-  // Streak's limit on the bend keeps that rising, so only one slice holds the point.
+  // The limit on a bend keeps that rising, apart from rounding at a tip, so only one slice holds
+  // the point.
   span = axis.dot(facing)
   lead = turn.dot(facing) / span
   covered = try between_ends(offset.dot(facing) / span)

@@ -57,7 +57,7 @@ fn Wisp.bend(self) -> Vec3 { @axis * @push + @aside }
 fn Wisp.unbent(self) -> Wisp { Wisp { ..self, push: 0, aside: origin } }
 
 // The parabola through both ends and the bent middle, as `t` goes from 0 to 1.
-fn Wisp.core(self, t: F32) -> Vec3 { @from + @axis * t + @bend() * (1 - (2 * t - 1).powi(2)) }
+fn Wisp.core(self, t: F32) -> Vec3 { @from + (@axis * t + @bend() * (1 - (2 * t - 1).powi(2))) }
 
 fn Wisp.field(self) -> Field {
   // Far away, writing the ends as F32s would change the axis.
@@ -99,13 +99,14 @@ test "a smooth wisp is unbroken and in its box, however large, small or far away
   expect field.density(wisp.core(0.5)) > 0.2
 
   // Far away, rounding moves a point by this much. That can take it past an end that's nearer, or
-  // out of a tip that's thinner.
+  // out of a tip that's thinner. A bent wisp meets its ends at a slant, which brings them nearer
+  // too.
   rounding = 2e-7 * distance
   thinning = wisp.axis.length() / wisp.axis.length().hypot(4 * wisp.bend().length())
   for step in 1..40 {
     t = F32(step) / 40
     point = wisp.core(t)
-    to_end = min((point - wisp.core(0)).length(), (point - wisp.core(1)).length())
+    to_end = min((point - wisp.core(0)).length(), (point - wisp.core(1)).length()) * thinning
     thickness = wisp.radius * (4 * t * (1 - t)).sqrt() * thinning
     expect field.bounds.has(point)
     if min(to_end, thickness) > rounding { expect field.density(point) > 0 }

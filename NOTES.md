@@ -3,8 +3,11 @@
 ## Open questions
 - The spec doesn't say how good a fit has to be. `fit` reports its error and always saves the model, however poor.
 - "Damaged" is taken to mean damaged by accident. Someone who edits a model and its checksum to match gets a different cloud.
-- Rule 7 is taken to be about the field. The fit can still lose a wisp that's thinner than its finest detail, with no warning. A bend that's many times a wisp's length makes its two legs that thin, which was left because wisps bent at right angles have to keep their shapes. Near coordinates of 10,000, floats are 0.001 apart, so even the field loses the part of a tip or a leg that's thinner than that.
-- Rule 6 is taken to mean that the old file or the whole new one is there. `fit` prints its report after it saves, so if only the printing fails, the command fails with the new model in place.
+- Rule 7 is taken to be about the field. Should `fit` warn when it loses a wisp? The default samples lose most of `wisp from 0 0 0 to 10 10 10 radius 0.05 rough 0`, and the report still reads rms 0.0009. Ten times the samples bring it back. A bend that's many times a wisp's length makes its two legs that thin, as `bend 0 20 0` does to one of length 1 and radius 0.3. That was left because wisps bent at right angles have to keep their shapes. Near coordinates of 10,000, floats are 0.001 apart, so even the field loses the part of a tip or a leg that's thinner than that.
+- Rule 6 is taken to mean that the old file or the whole new one is there. `fit` prints its report after it saves, so if only the printing fails, the command fails with the new model in place. Should it keep the old one, and throw the fit away?
+- Should `fit` refuse a description that leaves no cloud? It saves an empty model, and reports an error of 0, if a hollow removes everything, every density is 0, or only a shape's box reaches above the floor.
+- Should a wisp get rougher above `rough 0.5`? It's fully frayed there, so 0.5, the default 0.6 and 1 give the same wisp. Spreading them out would change existing wisps.
+- Should `fit` be able to write a model to a pipe? With `-o /dev/stdout` it succeeds, but the report lands after the model, which is then refused as damaged. Printing the report to standard error would mend that, and break scripts that read it.
 
 ## Rules that must always hold
 1. The hand-derived gradients agree with finite differences, even where corners collide in a table.
@@ -17,16 +20,17 @@
 8. No part of a bent wisp is cut off by the model's box.
 
 ## Other rules
-- The exit code is 1 for a mistake in a description or a damaged model, and 2 for a wrong option or a file that can't be read or written.
+- The exit code is 1 for a mistake in a description or a damaged model, 2 for a wrong option or a file that can't be read or written, and 101 if standard output can't be written.
 - An existing output file is replaced without asking, unless it's the command's own input.
 - Coordinates are from -10,000 to 10,000, radii from 0.01 to 10,000, and a shape's seed from 0 to 1,000,000, so that 32-bit floats can hold them. A wisp's ends are at least 0.01 apart.
-- A description needs a puff or a wisp that reaches above its floor, and has at most one floor, which applies wherever it's written.
+- A description needs a puff or a wisp whose box reaches above its floor, and has at most one floor, which applies wherever it's written.
+- A description's lines end with LF or CR LF. A lone CR doesn't end a line or a comment.
 - A shape's details depend on its own line and the floor alone, so moving it changes them, and editing another shape doesn't.
 - Overlapping shapes thicken each other, up to a density of 1. A wisp has a quarter of a puff's density.
 - A wisp's core is a parabola, so at a quarter and at three quarters of the way it's pushed by three quarters of the bend. Along its core, a bent wisp is as dense, tapered and frayed as an unbent one.
 - The limits on a wisp's length and bend go by its numbers as they're written, with 0.1% of slack, so that rounding doesn't refuse one that's exactly at them.
 - The same description, options and `--seed` give the same model.
 - The density outside a model's box is 0.
-- Details smaller than about 1/200 of the cloud's longest side are lost, so small shapes that are far apart fit poorly.
+- Details smaller than about 1/200 of the cloud's longest side are lost, so small shapes that are far apart fit poorly. A slanting wisp gets few of the samples, so by default it has to be about four times that thick.
 - The sun stays where it is when `--view` turns the camera. Above a few degrees of elevation, the sunset fades into daylight.
 - Pictures are uncompressed PNG files, of three bytes a pixel.

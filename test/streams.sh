@@ -3,5 +3,50 @@
 set -eu
 
 echo 'puff at 0 0 0 radius 1' > a.cloud
-"$PROGRAM" fit a.cloud -o /dev/stdout --samples 1000 > a.model
-"$PROGRAM" density a.model 0 0 0 > /dev/null
+
+# The exit code goes to a file, since a pipeline would hide it.
+fit() {
+  code=0
+  "$PROGRAM" fit a.cloud --samples 20000 -o "$1" || code=$?
+  echo $code > code
+}
+
+fit plain.model > report 2> warnings
+"$PROGRAM" density plain.model 0 0 0 > /dev/null
+grep -q 'never trained on' report
+cat report warnings > messages
+
+# Takes a command that should succeed, and files with what it should leave in `out` and `err`.
+expect_streams() {
+  : > out
+  : > err
+  eval "$1"
+  test "$(cat code)" = 0 && cmp out "$2" && cmp err "$3" || { echo "after $1"; exit 1; }
+}
+
+for name in /dev/stdout /dev/./stdout /dev/fd/1 /dev/fd/3; do
+  expect_streams "fit $name > out 3>&1 2> err" plain.model messages
+  expect_streams "fit $name 3>&1 2> err | cat > out" plain.model messages
+  expect_streams "fit $name > /dev/null 3>&1 2> err" /dev/null messages
+done
+expect_streams 'fit out > out 2> err' plain.model messages
+
+for name in /dev/stderr /dev/fd/2; do
+  expect_streams "fit $name > out 2> err" messages plain.model
+  expect_streams "fit $name 2>&1 > out | cat > err" messages plain.model
+done
+
+# A model that goes anywhere else moves no message.
+expect_streams 'fit /dev/fd/3 > out 2> err 3> third.model' report warnings
+cmp third.model plain.model
+expect_streams 'fit /dev/null > /dev/null 2> err' /dev/null warnings
+expect_streams 'fit /dev/null > out 2> /dev/null' report /dev/null
+expect_streams 'fit /dev/stdout > /dev/null 2>&1' /dev/null /dev/null
+
+# If both streams lead to the model, the report has nowhere to go.
+for command in 'fit /dev/stdout > out 2>&1' 'fit /dev/stdout 2>&1 | cat > out'; do
+  eval "$command"
+  test "$(cat code)" = 2
+  echo 'cloud: standard output and standard error both go to --out, so the report would damage it' |
+    cmp - out
+done

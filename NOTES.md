@@ -7,7 +7,7 @@
 - Rule 6 is taken to mean that the old file or the whole new one is there. `fit` prints its report after it saves, so if only the printing fails, the command fails with the new model in place. Should it keep the old one, and throw the fit away?
 - Should `fit` refuse a description that leaves no cloud? It saves an empty model, and reports an error of 0, if a hollow removes everything, every density is 0, or only a shape's box reaches above the floor.
 - Should a wisp get rougher above `rough 0.5`? It's fully frayed there, so 0.5, the default 0.6 and 1 give the same wisp. Spreading them out would change existing wisps.
-- Should `fit` be able to write a model to a pipe? With `-o /dev/stdout` it succeeds, but the report lands after the model, which is then refused as damaged. Printing the report to standard error would mend that, and break scripts that read it.
+- Is it right to refuse `-o /dev/stdout 2>&1`? The report would land in the model, against rule 9, so `fit` exits with 2 when both of its streams lead to the model's file or pipe. It could drop the report instead.
 
 ## Rules that must always hold
 1. The hand-derived gradients agree with finite differences, even where corners collide in a table.
@@ -18,9 +18,10 @@
 6. A failed or interrupted command never costs me my description, or the model or picture that I had.
 7. Every wisp that's accepted runs unbroken between its ends, through its bent middle, unless its own roughness, a hollow or the floor removes part of it.
 8. No part of a bent wisp is cut off by the model's box.
+9. When `fit` succeeds, what it wrote loads as a model.
 
 ## Other rules
-- The exit code is 1 for a mistake in a description or a damaged model, 2 for a wrong option or a file that can't be read or written, and 101 if standard output can't be written.
+- The exit code is 1 for a mistake in a description or a damaged model, 2 for a wrong option or a file that can't be read or written, and 101 if a report or a density can't be printed.
 - An existing output file is replaced without asking, unless it's the command's own input.
 - Coordinates are from -10,000 to 10,000, radii from 0.01 to 10,000, and a shape's seed from 0 to 1,000,000, so that 32-bit floats can hold them. A wisp's ends are at least 0.01 apart.
 - A description needs a puff or a wisp whose box reaches above its floor, and has at most one floor, which applies wherever it's written.

@@ -15,6 +15,8 @@ Describe a cloud as puffs, hollows and wisps, fit it once into a 1 MiB model, an
       whole box    rms 0.0200  worst 0.6331  (a constant guess has rms 0.3672)
       near shapes  rms 0.0315  worst 0.5806  (a constant guess has rms 0.4871)
 
+With `-o /dev/stdout`, into a file or a pipe, standard output gets the model alone, and the report goes to standard error.
+
 More `--samples` give smoother wisps and fewer stray specks. `render` also takes `--width`, `--height`, `--view`, `--thickness` and `--exposure`, and each command has `--help`. Every core is used, unless `STET_CORES` gives a number of threads.
 
 On four cores with AVX-512, fitting the example to a million samples takes 0.2 s and to the default four million 0.7 s. The default 960×540 picture takes 0.12 s. A tower of 450 shapes fits in 0.9 s, or in 4 s and 35 MB with twenty million samples, and renders at 1920×1080 in about 0.4 s and 30 MB. slow/load.sh times that tower. With only AVX2, expect up to twice as long.
@@ -67,6 +69,7 @@ Nearly everything works on sixteen points at a time (src/bundle.stet). In traini
 - The fast code gives exactly what the plain code does, which goes a point at a time and skips nothing. That's tried for the field, the gradients, fits of several windows, densities, shadows and whole pictures, and the tool's outputs are checked against checksums from the untuned code.
 - No cloudy point is skipped as clear air. The argument at the top of src/envelope.stet is joined up by hand, and so is its bound on the rounding of long sums. Tests check that rounding takes under half of the margin on models that leave no other slack, and try random and extreme ones. test/skipping.sh searches the whole boxes of four fitted models, at every point where the levels' walls cross and midway between those. To search one of yours, run `stet build tools/check_skipping/main.stet -o tmp/check` and `tmp/check < MODEL`, which prints the percentage that's skipped.
 - A kill, a power cut or a failing disk during `fit` or `render` leaves the old file or the new one. An input is recognized through a link.
+- A model that's sent to standard output or standard error arrives whole and alone, in a file or a pipe.
 - A bent wisp has an unbent one's density all along its core, and its box holds all of it. This is tried on random slopes and bends, up to the limit. Very large, small and distant wisps are checked to be unbroken.
 - Puffs, hollows and floors do as "Describing a cloud" says, alone and together. This is tried on random shapes of many sizes.
 - The description language, the quality of the fit, the framing, the lighting and the PNG files.

@@ -3,6 +3,7 @@ import cli
 import io
 import shading { vec3 }
 import system
+import unix { Stderr }
 import ./accuracy { Accuracy }
 import ./description
 import ./field { Field }
@@ -18,7 +19,7 @@ import ./training
 const render_steps = 256
 
 // Files only change by a save that's all or nothing, and they're only read whole.
-claim never uses files except [io.read, io.is_same_file, io.save]
+claim never uses files except [io.read, io.is_same_file, io.stat, io.save]
 
 // A save comes after the input has been read, and found not to be the file that's saved.
 claim before io.save(saved, _) {
@@ -88,8 +89,18 @@ type Factor = F32 where 0 < it <= 10_000, "has to be above 0, and at most 10000"
 // A mistake in a file's contents exits with 1, and trouble with the files themselves with 2.
 type Failure { exit_code: u8, message: Text }
 
+type Stream = stdout | stderr
+
+// Where a model goes. Nothing else may be written there, or it wouldn't load.
+table Destination | report: Stream {
+  elsewhere       | :stdout
+  stdout          | :stderr
+  stderr          | :stdout
+}
+
 fn fit(source: Path, out: Path, options: Fit, judging_count: Size) {
   refuse_to_overwrite(source, out)
+  destination = destination_of(out)
   field = read_field(source)
   model = train(field, options.samples, options.passes, options.seed)
   in_box = accuracy.measure(model, sampling.draw(field, :judging_box, judging_count, options.seed))
@@ -98,14 +109,41 @@ fn fit(source: Path, out: Path, options: Fit, judging_count: Size) {
 
   // The old model is only replaced once all the work is done.
   io.save(out, model_file.encode(model))
-  Console.print(
-    "Fitted {options.samples.with_noun("sample", "samples")} in {options.passes.with_noun("pass", "passes")}."
-  )
-  Console.print(
-    "Error in density (0 to 1) on {judging_count.with_commas()} points each, never trained on:"
-  )
-  Console.print("  whole box    {error_text(in_box)}")
-  Console.print("  near shapes  {error_text(near_shapes)}")
+  for line in [
+    "Fitted {options.samples.with_noun("sample", "samples")} in {options.passes.with_noun("pass", "passes")}.",
+    "Error in density (0 to 1) on {judging_count.with_commas()} points each, never trained on:",
+    "  whole box    {error_text(in_box)}",
+    "  near shapes  {error_text(near_shapes)}",
+  ] {
+    destination.report.print(line)
+  }
+}
+
+// Call this before saving, which gives a plain file a new identity.
+fn destination_of(out: Path) -> Destination {
+  // This isn't one of the streams, even if that's being thrown away too.
+  if "{out}" == "/dev/null" { return :elsewhere }
+
+  // Sharing a terminal does no harm, since no model is read back from one.
+  is_stderr = io.is_same_file(out, "/dev/stderr") and io.stat(out)?.kind != :char_device
+  match (io.is_same_file(out, "/dev/stdout"), is_stderr) {
+    (false, false) => :elsewhere
+    (true, false) => :stdout
+    (false, true) => :stderr
+    (true, true) => fail Failure {
+      exit_code: 2,
+      message: "standard output and standard error both go to --out, so the report would damage it",
+    }
+  }
+}
+
+fn Stream.print(self, line: Str) {
+  match self {
+    :stdout => Console.print(line)
+    :stderr => if Stderr.write("{line}\n") is :failed(_) {
+      fail Failure { exit_code: 101, message: "standard error can't be written" }
+    }
+  }
 }
 
 fn train(field: Field, samples: SampleCount, passes: Passes, seed: u32) -> Model {

@@ -50,3 +50,10 @@ for command in 'fit /dev/stdout > out 2>&1' 'fit /dev/stdout 2>&1 | cat > out'; 
   echo 'cloud: standard output and standard error both go to --out, so the report would damage it' |
     cmp - out
 done
+
+# A lost report is a failure on either stream, though the model is whole by then.
+for command in 'fit out > /dev/full 2> err' 'fit /dev/stdout > out 2> /dev/full'; do
+  eval "$command"
+  test "$(cat code)" = 101
+  cmp out plain.model
+done

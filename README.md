@@ -74,6 +74,6 @@ Nearly everything works on sixteen points at a time (src/bundle.stet). In traini
 - Puffs, hollows and floors do as "Describing a cloud" says, alone and together. This is tried on random shapes of many sizes.
 - The description language, the quality of the fit, the framing, the lighting and the PNG files.
 
-Indexes and conversions that aren't proved safe are checked at run time.
+Indexes and conversions that aren't proved safe are checked at run time. So is, on every `fit`, that the model's bytes load, before they're saved.
 
 `stet prove --thorough` and `stet test --thorough --scripts` check all of this. Without `--thorough`, the scripts get an unoptimized build and take minutes.

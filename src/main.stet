@@ -108,7 +108,7 @@ fn fit(source: Path, out: Path, options: Fit, judging_count: Size) {
     accuracy.measure(model, sampling.draw(field, :judging_shapes, judging_count, options.seed))
 
   // The old model is only replaced once all the work is done.
-  io.save(out, model_file.encode(model))
+  save_model(out, model)
   for line in [
     "Fitted {options.samples.with_noun("sample", "samples")} in {options.passes.with_noun("pass", "passes")}.",
     "Error in density (0 to 1) on {judging_count.with_commas()} points each, never trained on:",
@@ -117,6 +117,14 @@ fn fit(source: Path, out: Path, options: Fit, judging_count: Size) {
   ] {
     destination.report.print(line)
   }
+}
+
+fn save_model(out: Path, model: Model) {
+  claim before io.save(_, bytes) { model_file.decode(bytes) returned _ }
+
+  file = model_file.encode(model)
+  _ = model_file.decode(file) catch _ { panic("training keeps a model's numbers finite") }
+  io.save(out, file)
 }
 
 // Call this before saving, which gives a plain file a new identity.

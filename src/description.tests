@@ -1,5 +1,7 @@
 import random
 import shading { vec3 }
+import sim
+import tasks
 
 fn mistake_in(source: [u8]) -> Text {
   _ = parse(source) catch e { return "{e}" }
@@ -94,6 +96,17 @@ test "the limits on a wisp go by its numbers as they're written, wherever it is"
     line = "wisp from {words_of(from)} to {words_of(to)} bend {words_of(bend)} radius 1"
     expect (mistake_in(line) == "none") == (20 * size >= 100 and push.abs() <= size)
   }
+}
+
+fn can_build_streak(from: Vec3, to: Vec3, bend: Vec3) -> Bool {
+  sim.allow_panics(1)
+  _ = tasks.isolated(() => Streak { from, to, bend, radius: 1 }) catch _ { return false }
+  true
+}
+
+test "no code can build a streak that doubles back" {
+  expect can_build_streak(vec3(0, 0, 0), vec3(4, 0, 0), vec3(1, 0, 0))
+  expect not can_build_streak(vec3(0, 0, 0), vec3(4, 0, 0), vec3(1.1, 0, 0))
 }
 
 test "a description needs text, and something to see" {

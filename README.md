@@ -70,7 +70,7 @@ Nearly everything works on sixteen points at a time (src/bundle.stet). In traini
 - No cloudy point is skipped as clear air. The argument at the top of src/envelope.stet is joined up by hand, and so is its bound on the rounding of long sums. Tests check that rounding takes under half of the margin on models that leave no other slack, and try random and extreme ones. test/skipping.sh searches the whole boxes of four fitted models, at every point where the levels' walls cross and midway between those. To search one of yours, run `stet build tools/check_skipping/main.stet -o tmp/check` and `tmp/check < MODEL`, which prints the percentage that's skipped.
 - A kill, a power cut or a failing disk during `fit` or `render` leaves the old file or the new one. An input is recognized through a link.
 - A model that's sent to standard output or standard error arrives whole and alone, in a file or a pipe.
-- A bent wisp has an unbent one's density all along its core, and its box holds all of it. This is tried on random slopes and bends, up to the limit. Very large, small and distant wisps are checked to be unbroken.
+- A bent wisp has an unbent one's density all along its core, and its box holds all of it. This is tried on random slopes and bends, up to the limit. Very large, small and distant wisps are checked to be unbroken. That a wisp doesn't double back, by more than rounding explains, is checked whenever code builds one.
 - Puffs, hollows and floors do as "Describing a cloud" says, alone and together. This is tried on random shapes of many sizes.
 - The description language, the quality of the fit, the framing, the lighting and the PNG files.
 

@@ -16,6 +16,7 @@ pub data Ball { center: Vec3, radii: Vec3 }
 
 // A streak whose middle is pushed aside by `bend`, but not back past either of its ends.
 pub data Streak { from: Vec3, to: Vec3, bend: Vec3, radius: F32 }
+  where not surely_passes_an_end(from, to, bend)
 
 pub type Form = puff(Ball) | hollow(Ball) | wisp(Streak)
 
@@ -131,6 +132,17 @@ fn Clauses.streak(edit self) -> Streak {
 // the middle along the axis by over a quarter of the length.
 fn passes_an_end(axis: Written, bend: Written) -> Bool {
   4 * bend.dot(axis).abs() > slack * axis.length_squared()
+}
+
+// Whether `passes_an_end` holds of all the written numbers that round to these.
+fn surely_passes_an_end(from: Vec3, to: Vec3, bend: Vec3) -> Bool {
+  axis = to.to_f64() - from.to_f64()
+
+  // Rounding the ends moves the axis by up to a quarter of this. Rounding the bend changes the push
+  // by no more than that can, and the other half is to spare.
+  error = (from.to_f64().abs() + to.to_f64().abs()) * F64(2 * F32.epsilon())
+  least_push = bend.to_f64().dot(axis).abs() - bend.to_f64().abs().dot(error)
+  4 * least_push > slack * (axis.abs() + error).length_squared()
 }
 
 fn Clauses.seed(edit self) -> u32 {

@@ -109,6 +109,34 @@ test "no code can build a streak that doubles back" {
   expect not can_build_streak(vec3(0, 0, 0), vec3(4, 0, 0), vec3(1.1, 0, 0))
 }
 
+fn random_vector(edit rng: random.Rng, lengths: [F64]) -> Written {
+  Written.zero().map(_ => rng.normal()).normalize_or_zero() * lengths[rng.below(lengths.size)]
+}
+
+test "no streak of any size or slope can be built well past the limit" (seed: u32) {
+  var rng = random.new(seed)
+  axis = random_vector(edit rng, [0.01, 4, 400])
+  from = random_vector(edit rng, [0, 1, min(2000 * axis.length(), 9000)])
+  aside = axis.cross(random_vector(edit rng, [0, 1]))
+  bend = axis * each(-0.26, 0.26, 3.0) + aside
+  expect not can_build_streak(from.to_f32(), (from + axis).to_f32(), bend.to_f32())
+}
+
+test "a wisp that uses all of the parser's slack is still a streak once it's rounded" (seed: u32) {
+  var rng = random.new(seed)
+  for _ in 0..50 {
+    from = random_vector(edit rng, [0, 1e-40, 1, 100, 9500])
+    axis = random_vector(edit rng, [0.009991, 0.1, 4, 400])
+    aside = axis.normalize_or_zero().cross(random_vector(edit rng, [0, 0.01, 1, 9800]))
+    bend = axis * (if rng.chance(0.5) { 0.2502499 } else { -0.2502499 }) + aside
+    to = from + axis
+    line = "wisp from {from.x} {from.y} {from.z} to {to.x} {to.y} {to.z} radius 1"
+      + " bend {bend.x} {bend.y} {bend.z}"
+    is_allowed = 4 * bend.dot(to - from).abs() <= 1.001 * (to - from).length_squared()
+    expect (mistake_in(line) == "none") == is_allowed
+  }
+}
+
 test "a description needs text, and something to see" {
   expect parse([0xff]) fails :not_text
   expect parse(each("", "# nothing", "hollow at 0 0 0 radius 1")) fails :no_cloud

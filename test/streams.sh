@@ -2,7 +2,8 @@
 # Checks that a model that's sent to one of the tool's own streams arrives whole, and alone.
 set -eu
 
-echo 'puff at 0 0 0 radius 1' > a.cloud
+# The speck is lost, so there's a warning to keep out of the model too.
+printf 'puff at 0 0 0 radius 10\npuff at 15 0 0 radius 0.01\n' > a.cloud
 
 # The exit code goes to a file, since a pipeline would hide it.
 fit() {
@@ -14,6 +15,7 @@ fit() {
 fit plain.model > report 2> warnings
 "$PROGRAM" density plain.model 0 0 0 > /dev/null
 grep -q 'never trained on' report
+grep -q 'line 2: warning' warnings
 cat report warnings > messages
 
 # Takes a command that should succeed, and files with what it should leave in `out` and `err`.
@@ -43,6 +45,10 @@ expect_streams 'fit /dev/null > /dev/null 2> err' /dev/null warnings
 expect_streams 'fit /dev/null > out 2> /dev/null' report /dev/null
 expect_streams 'fit /dev/stdout > /dev/null 2>&1' /dev/null /dev/null
 
+# Where the two streams meet, the warnings come last.
+expect_streams 'fit other.model > out 2>&1' messages /dev/null
+expect_streams 'fit other.model 2>&1 | cat > out' messages /dev/null
+
 # If both streams lead to the model, the report has nowhere to go.
 for command in 'fit /dev/stdout > out 2>&1' 'fit /dev/stdout 2>&1 | cat > out'; do
   eval "$command"
@@ -51,8 +57,9 @@ for command in 'fit /dev/stdout > out 2>&1' 'fit /dev/stdout 2>&1 | cat > out'; 
     cmp - out
 done
 
-# A lost report is a failure on either stream, though the model is whole by then.
-for command in 'fit out > /dev/full 2> err' 'fit /dev/stdout > out 2> /dev/full'; do
+# A lost report or warning is a failure on either stream, though the model is whole by then.
+for command in 'fit out > /dev/full 2> err' 'fit /dev/stdout > out 2> /dev/full' \
+  'fit out > /dev/null 2> /dev/full'; do
   eval "$command"
   test "$(cat code)" = 101
   cmp out plain.model

@@ -1,5 +1,5 @@
 #!/bin/sh
-# Checks that the number of threads changes neither a model, nor its report, nor its pictures.
+# Checks that the number of threads changes neither a model, nor its messages, nor its pictures.
 #
 # The sizes are chosen to reach all the threaded code. src/training.tests and src/render.tests check
 # that they still do, so change them there too.
@@ -20,11 +20,12 @@ other_counts=$(for threads in 2 3 7 "$cores"; do echo $((threads < cores ? threa
 compare_threads() {
   out=$1
   shift
-  STET_CORES=1 "$PROGRAM" "$@" -o $out > $out.txt
+  STET_CORES=1 "$PROGRAM" "$@" -o $out > $out.txt 2> $out.err
   for threads in $other_counts; do
-    STET_CORES=$threads "$PROGRAM" "$@" -o $threads-$out > $threads-$out.txt
+    STET_CORES=$threads "$PROGRAM" "$@" -o $threads-$out > $threads-$out.txt 2> $threads-$out.err
     cmp $out $threads-$out
     cmp $out.txt $threads-$out.txt
+    cmp $out.err $threads-$out.err
   done
 }
 
@@ -45,6 +46,10 @@ echo 'wisp from 0 0 0 to 9 0 0 bend 0 0.2 0 radius 0.2' > wisp.cloud
 compare_threads wisp.model fit wisp.cloud --samples 262145 --passes 2
 compare_threads wisp.png render wisp.model --width 101 --height 57
 compare_threads wisp-small.png render wisp.model --width 7 --height 19
+
+# So few samples leave many shapes near one half, where any difference would change a warning.
+compare_threads poor.model fit tower.cloud --samples 3000
+grep -q 'other shapes' poor.model.err
 
 # The comparison would notice a change in just the cloud.
 "$PROGRAM" render wisp.model -o thinner.png --width 101 --height 57 --thickness 100

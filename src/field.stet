@@ -1,6 +1,8 @@
 // The detailed density field that a description stands for, in world coordinates.
-part sweep
+part interior, sweep
 
+import math { tau }
+import random
 import shading { Vec3, mix, smoothstep, vec3 }
 import ./bounds { Bounds }
 import ./bundle { Bundle, Points, lanes }
@@ -39,7 +41,7 @@ AllBelowFloor is Shown {
 
 pub fn Field.of(description: Description) -> Field fails AllBelowFloor {
   parts = description.shapes.filter_map(shape => Part.of(shape, description.floor))
-  boxes = parts.filter(part => part.shape.form is not :hollow(_)).map(part => part.reach)
+  boxes = parts.filter(part => not part.is_hollow()).map(part => part.reach)
   var bounds = boxes.first() else fail AllBelowFloor {}
   for box in boxes { bounds = bounds.union(box) }
   Field { parts, bounds }
@@ -69,22 +71,25 @@ pub fn Field.density(self, point: Vec3) -> F32 {
   var density = F32(0)
   for part in @parts {
     if not part.reach.has(point) { continue }
-    shape = part.shape
-    density = match shape.form {
-      :puff(ball) => {
-        cover = ball_cover(ball, shape.rough, part.seed, point)
-        blend(density, shape.density * cover * part.above_floor(point))
-      }
-      :hollow(ball) =>
-        density * (1 - shape.density * ball_cover(ball, shape.rough, part.seed, point))
-      :wisp(streak) => {
-        cover = streak_cover(streak, shape.rough, part.seed, point)
-        blend(density, wisp_density * shape.density * cover * part.above_floor(point))
-      }
-    }
+    amount = part.amount(point)
+    density = if part.is_hollow() { density * (1 - amount) } else { blend(density, amount) }
   }
 
   density
+}
+
+fn Part.is_hollow(self) -> Bool { @shape.form is :hollow(_) }
+
+// Returns the density that a shape has by itself, or the share that a hollow removes.
+fn Part.amount(self, point: Vec3) -> F32 {
+  if not @reach.has(point) { return 0 }
+  whole = match @shape.form {
+    :puff(ball) | :hollow(ball) => @shape.density * ball_cover(ball, @shape.rough, @seed, point)
+    :wisp(streak) =>
+      wisp_density * @shape.density * streak_cover(streak, @shape.rough, @seed, point)
+  }
+
+  whole * @above_floor(point)
 }
 
 // Returns how much of a shape the floor leaves. Its base is nearly flat, with a slight ripple.
@@ -137,20 +142,23 @@ fn slice_through(axis: Vec3, bend: Vec3, offset: Vec3) -> F32? {
     return between_ends(offset.dot(axis) / axis.length_squared())
   }
 
-  // The core sets out along axis + turn, and arrives along axis - turn. The slices face between the
-  // two, since the wisp would be paper thin wherever its core met them edge on.
-  turn = bend * 4
-  facing = axis - turn * (axis.dot(turn) / (axis.length_squared() + turn.length_squared()))
-
-  // In that direction, the core has covered t + lead * t * (1 - t) of the span between its ends.
-  // The limit on a bend keeps that rising, apart from rounding at a tip, so only one slice holds
-  // the point.
+  // In the direction that the slices face, the core has covered t + lead * t * (1 - t) of the span
+  // between its ends. The limit on a bend keeps that rising, apart from rounding at a tip, so only
+  // one slice holds the point.
+  facing = slice_facing(axis, bend)
   span = axis.dot(facing)
-  lead = turn.dot(facing) / span
+  lead = (bend * 4).dot(facing) / span
   covered = try between_ends(offset.dot(facing) / span)
 
   // This form of the quadratic's root stays accurate as lead nears 0.
   between_ends(2 * covered / (1 + lead + ((1 + lead) * (1 + lead) - 4 * lead * covered).sqrt()))
+}
+
+// The core sets out along axis + turn, and arrives along axis - turn. The slices face between the
+// two, since the wisp would be paper thin wherever its core met them edge on.
+inline fn slice_facing(axis: Vec3, bend: Vec3) -> Vec3 {
+  turn = bend * 4
+  axis - turn * (axis.dot(turn) / (axis.length_squared() + turn.length_squared()))
 }
 
 // This also rules out the NaN or infinity that rounding can give at a wisp's very tip.

@@ -1,0 +1,53 @@
+// Scatters points inside each puff and wisp. A thin or slanting one fills next to none of its box.
+part of field
+
+// Enough to tell a model's share of a shape to within a few hundredths.
+const points_per_shape = 512
+
+// A shape gets fewer points if only a sliver of it is left.
+const tries_per_shape = 32 * points_per_shape
+
+// This leaves out the shapes whose boxes are below the floor.
+pub fn Field.shape_count(self) -> Size { @parts.size }
+
+// Returns points in world coordinates, spread evenly over wherever a shape has cloud left. They
+// don't depend on a fit's options.
+pub fn Field.points_inside(self, shape: Size) -> List<Vec3> {
+  part = @parts[shape]
+  if part.is_hollow() { return [] }
+
+  hollows = @parts[shape + 1..].filter(later => later.can_clear(part.reach))
+  var rng = random.new(part.seed), points = List<Vec3>()
+  for _ in 0..tries_per_shape {
+    point = part.point_around(edit rng) else continue
+
+    // Blending rounds the very faintest cloud away.
+    if blend(0, part.amount(point)) > 0 and hollows.all(hollow => hollow.amount(point) < 1) {
+      points.push(point)
+      if points.size == points_per_shape { break }
+    }
+  }
+
+  points
+}
+
+fn Part.can_clear(self, box: Bounds) -> Bool {
+  @is_hollow() and @shape.density == 1 and @reach.intersection(box) is not none
+}
+
+// Draws evenly from a volume that holds a shape closely: a ball's box, or a wisp before it tapers.
+fn Part.point_around(self, edit rng: random.Rng) -> Vec3? {
+  shares = Vec3.zero().map(_ => F32(rng.float()))
+  :wisp(streak) = @shape.form else return @reach.low + @reach.size() * shares
+
+  // The slices are parallel, so those through even steps of the axis are evenly spaced.
+  axis = streak.to - streak.from
+  along = try slice_through(axis, streak.bend, axis * shares.x)
+  core = axis * along + streak.bend * (4 * along * (1 - along))
+
+  facing = slice_facing(axis, streak.bend).normalize_or_zero()
+  sideways = try facing.unit_perpendicular()
+  angle = F32(tau) * shares.y
+  outwards = sideways * angle.cos() + facing.cross(sideways) * angle.sin()
+  streak.from + (core + outwards * (streak.radius * shares.z.sqrt()))
+}

@@ -520,3 +520,10 @@ test "a hollow takes a shape's points just where it removes all of the shape" {
   shell = field_of("{puff}\n{hollow}").points_inside(0)
   expect shell.size == 512 and shell.all(point => point.length() > 0.899)
 }
+
+test "a sweep in world coordinates gives exactly the density of each point alone" (seed: u32) {
+  var rng = random.new(seed)
+  field = field_of(random_description(edit rng))
+  points = points_near(field, edit rng)
+  expect field.densities(points) == points.map(point => field.density(point))
+}

@@ -231,6 +231,37 @@ pub fn draw(field: Field, purpose: Purpose, count: Size, seed: u32) -> List<Samp
   all.samples()
 }
 
+// Returns samples inside each of some shapes, to judge a model by.
+//
+// A shape can be thinner than the lattice's steps, so a sample keeps the density from before its
+// point was moved onto the lattice. That move is under a thousandth of a model's finest cell.
+pub fn draw_inside(field: Field, shapes: [Size]) -> List<List<Sample>> {
+  claim every samples in result {
+    every sample in samples { is_kept_for(:judging_shapes, sample.point.x) }
+  }
+
+  points = shapes.map(shape => field.points_inside(shape))
+  densities = field.densities(points.flatten())
+  var drawn = List<List<Sample>>(), start = 0
+  for inside in points {
+    drawn.push(List.filled_by(inside.size, at => Sample {
+      point: judging_point_near(field.bounds.to_local(inside[at])),
+      density: densities[start + at],
+    }))
+
+    start += inside.size
+  }
+
+  drawn
+}
+
+fn judging_point_near(point: Vec3) -> Vec3 {
+  claim is_kept_for(:judging_shapes, result.x)
+
+  proof snapping_keeps_to_a_purpose(point, :judging_shapes)
+  snap(point, :judging_shapes).position()
+}
+
 // Most samples are clear or full, and those take two bits each.
 type PackedDensities { bundles: List<(Mask, Mask)>, others: List<F32> }
 

@@ -82,3 +82,27 @@ test "a window has the same samples whenever it's loaded" {
     expect window.samples() == all[start..].first_items(2 * run_size)
   }
 }
+
+test "samples inside a shape have the whole cloud's density, on planes that training never uses" {
+  field = mixed_shapes()
+  shapes: List<Size> = [2, 1, 0, 3]
+  drawn = draw_inside(field, shapes)
+  expect drawn.map(samples => samples.size) == [512, 0, 512, 512]
+  for k, shape in shapes {
+    for at, point in field.points_inside(shape) {
+      sample = drawn[k][at]
+      expect sample.density == field.density(point)
+      expect (sample.point - field.bounds.to_local(point)).length() < 1e-6
+      expect (sample.point.x * F32(lattice_steps)) % 2 == 1
+    }
+  }
+}
+
+test "a shape that's thinner than the lattice's steps still has cloud in all of its samples" {
+  field = Field.of(description.parse("""
+    wisp from 0 0 0 to 0.01 0 0 bend 0 10000 0 radius 0.01
+    puff at -10000 0 0 radius 10000
+    """))
+  samples = draw_inside(field, [0])[0]
+  expect samples.size == 512 and samples.all(sample => sample.density > 0)
+}

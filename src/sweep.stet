@@ -16,7 +16,16 @@ const slack: F32 = 1.001
 
 // Takes points of the box in local coordinates, and gives exactly what `density` would.
 pub fn Field.local_densities(self, points: Points) -> List<F32> {
-  var sweep = Sweep.of(@bounds, points)
+  @sweep_over(Sweep.of(@bounds, points, @bounds.low, @bounds.size().max_abs_component()))
+}
+
+// Does the same in world coordinates.
+pub fn Field.densities(self, points: [Vec3]) -> List<F32> {
+  (x, y, z) = (points.map(it => it.x), points.map(it => it.y), points.map(it => it.z))
+  @sweep_over(Sweep.of(@bounds, Points { x, y, z }, Vec3.zero(), 1))
+}
+
+fn Field.sweep_over(self, take sweep: Sweep) -> List<F32> {
   for run in @parts.chunks_by(part => part.shape.form is :hollow(_)) {
     // Once a point is full, only a hollow can change it. So the easy ones are filled first.
     for part in run {
@@ -73,9 +82,9 @@ type Sweep {
   creases: List<F32>,  // and for each of those, the sum of its billows so far
 }
 
-simd fn Sweep.of(bounds: Bounds, points: Points) -> Sweep {
+// In world coordinates, each point is at `low + point * side`.
+simd fn Sweep.of(bounds: Bounds, points: Points, low: Vec3, side: F32) -> Sweep {
   bins = Bins.over(bounds)
-  (low, side) = (bounds.low, bounds.size().max_abs_component())
   var places = List.filled(points.size(), u32(0))
   for at in 0..places.size {
     (x, y, z) = bins.place(low + points.point(at) * side)

@@ -19,9 +19,12 @@
 7. Every wisp that's accepted runs unbroken between its ends, through its bent middle, unless its own roughness, a hollow or the floor removes part of it.
 8. No part of a bent wisp is cut off by the model's box.
 9. When `fit` succeeds, what it wrote loads as a model.
+10. If a fit plainly loses one of my shapes, I'm told, and the warnings are the same on any number of threads.
 
 ## Other rules
-- The exit code is 1 for a mistake in a description or a damaged model, 2 for a wrong option or a file that can't be read or written, and 101 if a report or a density can't be printed.
+- The exit code is 1 for a mistake in a description or a damaged model, 2 for a wrong option or a file that can't be read or written, and 101 if a report, a warning or a density can't be printed.
+- A shape is only judged where it has cloud of its own left, so one that's been removed gets no warning, even if another is lost in the same place. A model's density beyond the description's counts for nothing.
+- Warnings come after the report. If the model goes to standard error, they go to standard output.
 - An existing output file is replaced without asking, unless it's the command's own input.
 - Coordinates are from -10,000 to 10,000, radii from 0.01 to 10,000, and a shape's seed from 0 to 1,000,000, so that 32-bit floats can hold them. A wisp's ends are at least 0.01 apart.
 - A description needs a puff or a wisp whose box reaches above its floor, and has at most one floor, which applies wherever it's written.

@@ -15,6 +15,12 @@ Describe a cloud as puffs, hollows and wisps, fit it once into a 1 MiB model, an
       whole box    rms 0.0200  worst 0.6331  (a constant guess has rms 0.3672)
       near shapes  rms 0.0315  worst 0.5806  (a constant guess has rms 0.4871)
 
+A small shape can vanish from the model without showing in those errors. So each puff and wisp is also judged at points inside it, wherever it has cloud left. If the model has under half of the description's cloud there, `fit` still saves it and exits with 0, but warns on standard error:
+
+    cloud: sky.cloud: line 4: warning: the model has lost most of this shape; try more --samples, or make it thicker
+
+After ten warnings, a last line counts the others. This goes by samples, so a sliver may be missed, and a shape near one half may go either way.
+
 With `-o /dev/stdout`, into a file or a pipe, standard output gets the model alone, and the report goes to standard error.
 
 More `--samples` give smoother wisps and fewer stray specks. `render` also takes `--width`, `--height`, `--view`, `--thickness` and `--exposure`, and each command has `--help`. Every core is used, unless `STET_CORES` gives a number of threads.

@@ -1,7 +1,12 @@
 // Measures how far a model's densities are from the true ones.
 import parallel
+import ./field { Field }
 import ./gradient { Sample }
 import ./model { Model }
+import ./sampling
+
+// A sweep costs less a point if it has many, but only so many are kept at once.
+const shapes_per_sweep = 16
 
 pub data Accuracy {
   rms: F64,           // the root of the mean squared error
@@ -29,4 +34,31 @@ pub fn measure(model: Model, samples: [Sample]) -> Accuracy {
   }
 
   Accuracy { rms: (squares / count).sqrt(), worst, baseline_rms: (baseline_squares / count).sqrt() }
+}
+
+// Returns the lines of the puffs and wisps that a model has lost most of, in order.
+pub fn lost_lines(model: Model, field: Field) -> List<Int> {
+  shapes: List<Size> = List.filled_by(field.shape_count(), shape => shape)
+  parallel
+    .map(shapes.chunks(shapes_per_sweep).list(), group => lost_lines_among(model, field, group))
+    .flatten()
+}
+
+fn lost_lines_among(model: Model, field: Field, shapes: [Size]) -> List<Int> {
+  var lines = List<Int>()
+  for at, samples in sampling.draw_inside(field, shapes) {
+    if has_lost(model, samples) { lines.push(field.line_of(shapes[at])) }
+  }
+
+  lines
+}
+
+// Whether a model has under half of the samples' cloud. Too much at one can't make up for another.
+fn has_lost(model: Model, samples: [Sample]) -> Bool {
+  proved require every sample in samples { sampling.is_kept_for(:judging_shapes, sample.point.x) }
+
+  guesses = model.local_densities(samples.map(sample => sample.point))
+  var kept = 0.0
+  for at, sample in samples { kept += min(guesses[at], sample.density) }
+  kept < samples.sum(sample => F64(sample.density)) / 2
 }

@@ -1,3 +1,4 @@
+import ./description
 import ./plain
 
 test "the errors of a model that always says 0.25, worked by hand" {
@@ -19,4 +20,46 @@ test "a model has no error against its own densities" {
   samples = plain.random_points(0, 600)
     .map(point => Sample { point, density: model.local_densities([point])[0] })
   expect measure(model, samples).worst == 0
+}
+
+fn samples_of(densities: [F32]) -> List<Sample> {
+  points = plain.random_points(0, densities.size)
+  List.filled_by(densities.size, at => Sample { point: points[at], density: densities[at] })
+}
+
+test "cloud is lost if the model has under half of it" {
+  expect not has_lost(plain.fog(0.25), samples_of([0.5, 0.5]))
+  expect has_lost(plain.fog(0.25), samples_of([0.5, 0.501]))
+  expect has_lost(plain.fog(0), samples_of([1e-7]))
+  expect not has_lost(plain.fog(0), samples_of(each([], [0, 0])))
+}
+
+test "too much density at one point doesn't make up for too little at another" {
+  expect has_lost(plain.fog(0.25), samples_of([1, 0.01, 0.01, 0.01]))
+}
+
+fn lines_lost_by(model: Model, source: Str) -> List<Int> {
+  lost_lines(model, Field.of(description.parse(source)))
+}
+
+test "a shape is judged by the whole description's cloud" {
+  (faint, model) = ("puff at 0 0 0 radius 1 density 0.3\n", plain.fog(0.25))
+  expect lines_lost_by(model, faint) == []
+  expect lines_lost_by(model, "{faint}puff at 0 0 0 radius 5") == [1, 2]
+  expect lines_lost_by(model, "puff at 0 0 0 radius 1\nhollow at 0 0 0 radius 5 density 0.7") == []
+}
+
+test "an empty model loses each shape that has cloud left, and no other" {
+  set_time_limit(120s)
+  source = """
+    floor at -2
+    puff at 0 -9 0 radius 1
+    puff at 0 0 0 radius 1
+    hollow at 0 0 0 radius 3
+    wisp from 0 0 0 to 1 1 1 radius 0.1 density 0
+
+    """
+  wisps = "wisp from 0 0 0 to 1 1 1 radius 0.01\n".repeat(2 * shapes_per_sweep)
+  expect lines_lost_by(plain.fog(0), source + wisps)
+    == List.filled_by(2 * shapes_per_sweep, at => 6 + at)
 }

@@ -20,7 +20,7 @@ pub data Streak { from: Vec3, to: Vec3, bend: Vec3, radius: F32 }
 
 pub type Form = puff(Ball) | hollow(Ball) | wisp(Streak)
 
-pub data Shape { form: Form, density: F32, rough: F32, seed: u32 }
+pub data Shape { line: Int, form: Form, density: F32, rough: F32, seed: u32 }
 
 // There's at least one puff or wisp among the shapes.
 pub data Description { shapes: List<Shape>, floor: F32? }
@@ -43,21 +43,24 @@ pub fn parse(source: [u8]) -> Description fails Mistake {
   text = source.utf8() else fail Mistake.not_text
   var description = Description { shapes: [], floor: none }
   for index, line in text.trim_prefix("\u{feff}").lines() {
-    description.add_line(line.cut('#').0) catch e { fail Mistake.on_line(index + 1, e.problem) }
+    number = index + 1
+    description.add_line(number, line.cut('#').0) catch e {
+      fail Mistake.on_line(number, e.problem)
+    }
   }
 
   if description.shapes.all(shape => shape.form is :hollow(_)) { fail Mistake.no_cloud }
   description
 }
 
-fn Description.add_line(edit self, line: Str) {
+fn Description.add_line(edit self, number: Int, line: Str) {
   var clauses = Clauses.of(line)
   kind = clauses.kind else return
   if kind == "floor" {
     if @floor is not none { fail BadLine { problem: "there's already a floor" } }
     @floor = F32(clauses.number("at", -max_coordinate, max_coordinate) else fail missing("at"))
   } else {
-    @shapes.push(clauses.shape(kind))
+    @shapes.push(clauses.shape(number, kind))
   }
 
   if clauses.unread.keys().first() is some(word) {
@@ -85,7 +88,7 @@ fn Clauses.of(line: Str) -> Clauses {
   Clauses { kind: words.first(), unread }
 }
 
-fn Clauses.shape(edit self, kind: Str) -> Shape {
+fn Clauses.shape(edit self, line: Int, kind: Str) -> Shape {
   form: Form = match kind {
     "puff" => :puff(@ball())
     "hollow" => :hollow(@ball())
@@ -94,6 +97,7 @@ fn Clauses.shape(edit self, kind: Str) -> Shape {
   }
 
   Shape {
+    line,
     form,
     density: F32(@number("density", 0, 1) else 1),
     rough: F32(@number("rough", 0, 1) else 0.6),

@@ -22,9 +22,9 @@ test "every kind of line is read, with its words in any order" {
   wisp = Streak { from: vec3(0, 0, 0), to: vec3(4, 0, 0), bend: vec3(0, 1, 0), radius: 0.25 }
   expect parse(source).floor == -0.5
   expect parse(source).shapes == [
-    Shape { form: :puff(puff), density: 1, rough: 0.6, seed: 0 },
-    Shape { form: :hollow(hollow), density: 0.25, rough: 0, seed: 7 },
-    Shape { form: :wisp(wisp), density: 1, rough: 0.6, seed: 0 },
+    Shape { line: 3, form: :puff(puff), density: 1, rough: 0.6, seed: 0 },
+    Shape { line: 4, form: :hollow(hollow), density: 0.25, rough: 0, seed: 7 },
+    Shape { line: 5, form: :wisp(wisp), density: 1, rough: 0.6, seed: 0 },
   ]
 }
 

@@ -10,6 +10,8 @@ const tries_per_shape = 32 * points_per_shape
 // This leaves out the shapes whose boxes are below the floor.
 pub fn Field.shape_count(self) -> Size { @parts.size }
 
+pub fn Field.line_of(self, shape: Size) -> Int { @parts[shape].shape.line }
+
 // Returns points in world coordinates, spread evenly over wherever a shape has cloud left. They
 // don't depend on a fit's options.
 pub fn Field.points_inside(self, shape: Size) -> List<Vec3> {

@@ -18,6 +18,9 @@ import ./training
 // A ray's steps are a little shorter than the finest grid's cells.
 const render_steps = 256
 
+// Any more lost shapes are only counted.
+const max_warnings = 10
+
 // Files only change by a save that's all or nothing, and they're only read whole.
 claim never uses files except [io.read, io.is_same_file, io.stat, io.save]
 
@@ -92,10 +95,10 @@ type Failure { exit_code: u8, message: Text }
 type Stream = stdout | stderr
 
 // Where a model goes. Nothing else may be written there, or it wouldn't load.
-table Destination | report: Stream {
-  elsewhere       | :stdout
-  stdout          | :stderr
-  stderr          | :stdout
+table Destination | report: Stream | warnings: Stream {
+  elsewhere       | :stdout        | :stderr
+  stdout          | :stderr        | :stderr
+  stderr          | :stdout        | :stdout
 }
 
 fn fit(source: Path, out: Path, options: Fit, judging_count: Size) {
@@ -106,6 +109,7 @@ fn fit(source: Path, out: Path, options: Fit, judging_count: Size) {
   in_box = accuracy.measure(model, sampling.draw(field, :judging_box, judging_count, options.seed))
   near_shapes =
     accuracy.measure(model, sampling.draw(field, :judging_shapes, judging_count, options.seed))
+  lost_lines = accuracy.lost_lines(model, field)
 
   // The old model is only replaced once all the work is done.
   save_model(out, model)
@@ -117,6 +121,22 @@ fn fit(source: Path, out: Path, options: Fit, judging_count: Size) {
   ] {
     destination.report.print(line)
   }
+
+  for warning in warnings_of(lost_lines) {
+    destination.warnings.print("cloud: {system.unquoted_line("{source}: {warning}")}")
+  }
+}
+
+fn warnings_of(lost_lines: [Int]) -> List<Text> {
+  loss = "warning: the model has lost most of"
+  var warnings = lost_lines.first_items(max_warnings)
+    .map(line => "line {line}: {loss} this shape; try more --samples, or make it thicker")
+  others = lost_lines.size - warnings.size
+  if others > 0 {
+    warnings.push("{loss} {others.with_noun("other shape", "other shapes")}")
+  }
+
+  warnings
 }
 
 fn save_model(out: Path, model: Model) {

@@ -169,6 +169,30 @@ test "whatever fails, the old model or the new one is there, and the description
   })
 }
 
+// A large puff, and then some specks that no model could keep.
+fn with_specks(count: Size) -> Text {
+  "puff at 0 0 0 radius 100\n" + "puff at 150 90 90 radius 0.01\n".repeat(count)
+}
+
+test "fit saves the model, warns of ten lost shapes, and counts the rest" with scenarios {
+  set_time_limit(120s)
+  (count, last) = each(
+    (1, ""),
+    (10, ""),
+    (11, "cloud: a b: warning: the model has lost most of 1 other shape\n"),
+    (13, "cloud: a b: warning: the model has lost most of 3 other shapes\n"),
+  )
+  advice = "warning: the model has lost most of this shape; try more --samples, or make it thicker"
+  warnings = List.filled_by(min(count, 10), at => "cloud: a b: line {at + 2}: {advice}\n")
+  with_old_model(() => {
+    write_file("a b", with_specks(count))
+    fitted = run_command("fit 'a b' -o m --samples 3000 --passes 1")
+    expect fitted.exit_code == 0 and fitted.stdout.starts_with("Fitted 3,000 samples")
+    expect fitted.stderr == warnings.join("") + last
+    expect model_file.decode(read_file_bytes("m") else []) succeeds
+  })
+}
+
 test "a fit that fills the disk says so, reports nothing and keeps the old model" with scenarios {
   with_old_model(() => {
     main_host().edit_disk(disk => { disk.free_bytes = 500_000 })

@@ -463,7 +463,7 @@ test "a shape of any proportions gets all of its points, and they're in its clou
   )
   field = field_of(shape)
   points = field.points_inside(0)
-  expect points.size == 512 and points.all(point => field.density(point) > 0)
+  expect points.size == 256 and points.all(point => field.density(point) > 0)
 }
 
 test "even a puff's top thousandth gets some points" {
@@ -481,12 +481,12 @@ test "a shape's points are spread as those are that hit it from all over its box
   field = if rng.chance(0.3) { field_of(random_lump(edit rng).line("puff")) } else { wisp.field() }
   box = field.bounds
   var hits = List<Vec3>()
-  while hits.size < 512 {
+  while hits.size < 1024 {
     point = box.low + box.size() * origin.map(_ => F32(rng.float()))
     if field.density(point) > 0 { hits.push(point) }
   }
 
-  // Each limit is over six standard deviations.
+  // Each limit is over five standard deviations.
   points = field.points_inside(0)
   for axis in 0..3 {
     gap = mean_of(points, it => it.component(axis)) - mean_of(hits, it => it.component(axis))
@@ -518,7 +518,7 @@ test "a hollow takes a shape's points just where it removes all of the shape" {
   expect field_of("{puff}\n{hollow} density 0.99").points_inside(0) == whole
 
   shell = field_of("{puff}\n{hollow}").points_inside(0)
-  expect shell.size == 512 and shell.all(point => point.length() > 0.899)
+  expect shell.size == 256 and shell.all(point => point.length() > 0.899)
 }
 
 test "a sweep in world coordinates gives exactly the density of each point alone" (seed: u32) {

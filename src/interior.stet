@@ -2,10 +2,10 @@
 part of field
 
 // Enough to tell a model's share of a shape to within a few hundredths.
-const points_per_shape = 512
+const points_per_shape = 256
 
 // A shape gets fewer points if only a sliver of it is left.
-const tries_per_shape = 32 * points_per_shape
+const tries_per_shape = 64 * points_per_shape
 
 // This leaves out the shapes whose boxes are below the floor.
 pub fn Field.shape_count(self) -> Size { @parts.size }

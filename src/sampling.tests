@@ -87,7 +87,7 @@ test "samples inside a shape have the whole cloud's density, on planes that trai
   field = mixed_shapes()
   shapes: List<Size> = [2, 1, 0, 3]
   drawn = draw_inside(field, shapes)
-  expect drawn.map(samples => samples.size) == [512, 0, 512, 512]
+  expect drawn.map(samples => samples.size) == [256, 0, 256, 256]
   for k, shape in shapes {
     for at, point in field.points_inside(shape) {
       sample = drawn[k][at]
@@ -104,5 +104,5 @@ test "a shape that's thinner than the lattice's steps still has cloud in all of 
     puff at -10000 0 0 radius 10000
     """))
   samples = draw_inside(field, [0])[0]
-  expect samples.size == 512 and samples.all(sample => sample.density > 0)
+  expect samples.size == 256 and samples.all(sample => sample.density > 0)
 }

@@ -5,8 +5,10 @@ import ./gradient { Sample }
 import ./model { Model }
 import ./sampling
 
-// A sweep costs less a point if it has many, but only so many are kept at once.
-const shapes_per_sweep = 16
+// Shapes are judged in groups. Each group sweeps the whole field, so there are just enough to keep
+// the threads busy, until their samples would take much memory.
+const group_count = 32
+const max_group_size = 256
 
 pub data Accuracy {
   rms: F64,           // the root of the mean squared error
@@ -39,9 +41,8 @@ pub fn measure(model: Model, samples: [Sample]) -> Accuracy {
 // Returns the lines of the puffs and wisps that a model has lost most of, in order.
 pub fn lost_lines(model: Model, field: Field) -> List<Int> {
   shapes: List<Size> = List.filled_by(field.shape_count(), shape => shape)
-  parallel
-    .map(shapes.chunks(shapes_per_sweep).list(), group => lost_lines_among(model, field, group))
-    .flatten()
+  groups = shapes.chunks(min(shapes.size.ceil_div(group_count), max_group_size)).list()
+  parallel.map(groups, group => lost_lines_among(model, field, group)).flatten()
 }
 
 fn lost_lines_among(model: Model, field: Field, shapes: [Size]) -> List<Int> {

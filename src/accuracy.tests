@@ -59,7 +59,6 @@ test "an empty model loses each shape that has cloud left, and no other" {
     wisp from 0 0 0 to 1 1 1 radius 0.1 density 0
 
     """
-  wisps = "wisp from 0 0 0 to 1 1 1 radius 0.01\n".repeat(2 * shapes_per_sweep)
-  expect lines_lost_by(plain.fog(0), source + wisps)
-    == List.filled_by(2 * shapes_per_sweep, at => 6 + at)
+  wisps = "wisp from 0 0 0 to 1 1 1 radius 0.01\n".repeat(group_count)
+  expect lines_lost_by(plain.fog(0), source + wisps) == List.filled_by(group_count, at => 6 + at)
 }

@@ -31,7 +31,11 @@ type Part {
   base_top: F32 = -F32.infinity(),
 }
 
-pub type Field { parts: List<Part>, pub readonly bounds: Bounds }
+pub type Field {
+  parts: List<Part>,
+  clearings: List<Part>,  // the hollows among those that can remove everything
+  pub readonly bounds: Bounds,
+}
 
 pub type AllBelowFloor {}
 
@@ -44,7 +48,8 @@ pub fn Field.of(description: Description) -> Field fails AllBelowFloor {
   boxes = parts.filter(part => not part.is_hollow()).map(part => part.reach)
   var bounds = boxes.first() else fail AllBelowFloor {}
   for box in boxes { bounds = bounds.union(box) }
-  Field { parts, bounds }
+  clearings = parts.filter(part => part.is_hollow() and part.shape.density == 1)
+  Field { parts, clearings, bounds }
 }
 
 // Returns none if the floor removes the whole shape. A hollow has no cloud for it to remove.

@@ -18,7 +18,7 @@ pub fn Field.points_inside(self, shape: Size) -> List<Vec3> {
   part = @parts[shape]
   if part.is_hollow() { return [] }
 
-  hollows = @parts[shape + 1..].filter(later => later.can_clear(part.reach))
+  hollows = @clearings.filter(hollow => hollow.can_carve(part))
   var rng = random.new(part.seed), points = List<Vec3>()
   for _ in 0..tries_per_shape {
     point = part.point_around(edit rng) else continue
@@ -33,8 +33,8 @@ pub fn Field.points_inside(self, shape: Size) -> List<Vec3> {
   points
 }
 
-fn Part.can_clear(self, box: Bounds) -> Bool {
-  @is_hollow() and @shape.density == 1 and @reach.intersection(box) is not none
+fn Part.can_carve(self, other: Part) -> Bool {
+  @shape.line > other.shape.line and @reach.intersection(other.reach) is not none
 }
 
 // Draws evenly from a volume that holds a shape closely: a ball's box, or a wisp before it tapers.

@@ -98,6 +98,20 @@ test "a fit that's refused leaves the files as they were" with scenarios {
   })
 }
 
+test "an empty sky doesn't replace a model" with scenarios {
+  set_time_limit(120s)
+  sky = each(
+    "{puff}hollow at 0 0 0 radius 3 rough 0\n",
+    "puff at 0 0 0 radius 1 density 0\nwisp from 0 2 0 to 4 2 0 radius 0.3 density 0\n",
+  )
+  with_old_model(() => {
+    write_file("sky", sky)
+    expect run_command("fit sky -o m --samples 1")
+      == refusal(1, "sky: the description leaves no cloud")
+    expect read_file("m") == "the old model"
+  })
+}
+
 test "a number that's out of range is refused" with scenarios {
   with_tool(() => {
     for command in [

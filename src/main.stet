@@ -1,7 +1,7 @@
 // The command line, and the only module that touches files.
 import cli
 import io
-import shading { vec3 }
+import shading { Vec3, vec3 }
 import system
 import unix { Stderr }
 import ./accuracy { Accuracy }
@@ -45,6 +45,9 @@ claim never uses training.fit except [train]
 claim before accuracy.measure(_, samples) {
   every sample in samples { not sampling.is_kept_for(:training, sample.point.x) }
 }
+
+// No model is made of a field that's clear everywhere.
+claim before train(field, _, _, _) { any point: Vec3 { field.density(point) > 0 } }
 
 // Sculpts a cloud, fits it into small hash grids, and renders it at sunset.
 type Command =

@@ -20,6 +20,7 @@
 8. No part of a bent wisp is cut off by the model's box.
 9. When `fit` succeeds, what it wrote loads as a model.
 10. If a fit plainly loses one of my shapes, I'm told, and the warnings are the same on any number of threads.
+11. A refused description leaves my files as they were.
 
 ## Other rules
 - The exit code is 1 for a mistake in a description or a damaged model, 2 for a wrong option or a file that can't be read or written, and 101 if a report, a warning or a density can't be printed.
@@ -27,7 +28,8 @@
 - Warnings come after the report. If the model goes to standard error, they go to standard output.
 - An existing output file is replaced without asking, unless it's the command's own input.
 - Coordinates are from -10,000 to 10,000, radii from 0.01 to 10,000, and a shape's seed from 0 to 1,000,000, so that 32-bit floats can hold them. A wisp's ends are at least 0.01 apart.
-- A description needs a puff or a wisp whose box reaches above its floor, and has at most one floor, which applies wherever it's written.
+- Whether a description leaves any cloud doesn't depend on `--seed`. If not even a shape's box reaches above the floor, the refusal says that instead.
+- A description has at most one floor, which applies wherever it's written.
 - A description's lines end with LF or CR LF. A lone CR doesn't end a line or a comment.
 - A shape's details depend on its own line and the floor alone, so moving it changes them, and editing another shape doesn't.
 - Overlapping shapes thicken each other, up to a density of 1. A wisp has a quarter of a puff's density.

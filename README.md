@@ -19,7 +19,7 @@ A small shape can vanish from the model without showing in those errors. So each
 
     cloud: sky.cloud: line 4: warning: the model has lost most of this shape; try more --samples, or make it thicker
 
-After ten warnings, a last line counts the others. This goes by samples, so a sliver may be missed, and a shape near one half may go either way.
+After ten warnings, a last line counts the others. If those points show no cloud in any shape, `fit` says that the description leaves no cloud, saves nothing and exits with 1, whatever `--samples` is. Both checks go by samples, so a sliver may be missed, and a shape near one half may go either way.
 
 With `-o /dev/stdout`, into a file or a pipe, standard output gets the model alone, and the report goes to standard error.
 

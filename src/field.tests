@@ -527,3 +527,26 @@ test "a sweep in world coordinates gives exactly the density of each point alone
   points = points_near(field, edit rng)
   expect field.densities(points) == points.map(point => field.density(point))
 }
+
+test "a sky that's been cleared has no cloud, until the least shape is added" (seed: u32) {
+  set_time_limit(120s)
+  var rng = random.new(seed)
+  lump = random_lump(edit rng)
+  cleared = match rng.below(3) {
+    0 => Lump { ..lump, density: 0 }.line("puff")
+    1 => lump.line("puff")
+      + Lump { ..lump, radii: lump.radii * 1.5, density: 1, rough: 0 }.line("hollow")
+    else => "wisp from 0 0 0 to 0 -4 0 radius 1\nfloor at 0\n"
+  }
+
+  expect not field_of(cleared).has_cloud()
+
+  (start, axis) = (vec3(0, 2000, 0), random_direction(edit rng) * F32(0.1 + 1000 * rng.float()))
+  least = if rng.chance(0.5) {
+    "puff at {words_of(start)}"
+  } else {
+    "wisp from {words_of(start)} to {words_of(start + axis)}"
+  }
+
+  expect field_of("{cleared}{least} radius 0.01 rough 0.3 density 0.001").has_cloud()
+}

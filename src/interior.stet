@@ -33,6 +33,21 @@ pub fn Field.points_inside(self, shape: Size) -> List<Vec3> {
   points
 }
 
+// Whether the points inside any shape show cloud.
+pub fn Field.has_cloud(self) -> Bool {
+  claim if result {
+    any point: Vec3 { @density(point) > 0 }
+  }
+
+  for shape in 0..@shape_count() {
+    for point in @points_inside(shape) {
+      if @density(point) > 0 { return true }
+    }
+  }
+
+  false
+}
+
 fn Part.can_carve(self, other: Part) -> Bool {
   @shape.line > other.shape.line and @reach.intersection(other.reach) is not none
 }

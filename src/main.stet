@@ -47,7 +47,9 @@ claim before accuracy.measure(_, samples) {
 }
 
 // No model is made of a field that's clear everywhere.
-claim before train(field, _, _, _) { any point: Vec3 { field.density(point) > 0 } }
+claim before train(field, _, _, _) {
+  any point: Vec3 { field.density(point) > 0 }
+}
 
 // Sculpts a cloud, fits it into small hash grids, and renders it at sunset.
 type Command =
@@ -108,6 +110,8 @@ fn fit(source: Path, out: Path, options: Fit, judging_count: Size) {
   refuse_to_overwrite(source, out)
   destination = destination_of(out)
   field = read_field(source)
+  if not field.has_cloud() { fail bad_file(source, "the description leaves no cloud") }
+
   model = train(field, options.samples, options.passes, options.seed)
   in_box = accuracy.measure(model, sampling.draw(field, :judging_box, judging_count, options.seed))
   near_shapes =

@@ -103,12 +103,20 @@ test "an empty sky doesn't replace a model" with scenarios {
   sky = each(
     "{puff}hollow at 0 0 0 radius 3 rough 0\n",
     "puff at 0 0 0 radius 1 density 0\nwisp from 0 2 0 to 4 2 0 radius 0.3 density 0\n",
+    "wisp from 0 0 0 to 4 4 0 radius 1\nfloor at 4.5\n",
   )
   with_old_model(() => {
     write_file("sky", sky)
     expect run_command("fit sky -o m --samples 1")
       == refusal(1, "sky: the description leaves no cloud")
     expect read_file("m") == "the old model"
+  })
+}
+
+test "a cloud that no training sample hits isn't taken for an empty sky" with scenarios {
+  with_old_model(() => {
+    write_file("hair", "wisp from 0 0 0 to 10 10 10 radius 0.01 rough 0\n")
+    expect run_command("fit hair -o m --samples 1").exit_code == 0
   })
 }
 

@@ -1,22 +1,17 @@
 # Notes
 
 ## Open questions
-- The spec doesn't say how good a fit has to be. `fit` reports its error and always saves the model, however poor.
-- "Damaged" is taken to mean damaged by accident. Someone who edits a model and its checksum to match gets a different cloud.
-- Rule 7 is taken to be about the field. Should `fit` warn when it loses a wisp? The default samples lose most of `wisp from 0 0 0 to 10 10 10 radius 0.05 rough 0`, and the report still reads rms 0.0009. Ten times the samples bring it back. A bend that's many times a wisp's length makes its two legs that thin, as `bend 0 20 0` does to one of length 1 and radius 0.3. That was left because wisps bent at right angles have to keep their shapes. Near coordinates of 10,000, floats are 0.001 apart, so even the field loses the part of a tip or a leg that's thinner than that.
-- Rule 6 is taken to mean that the old file or the whole new one is there. `fit` prints its report after it saves, so if only the printing fails, the command fails with the new model in place. Should it keep the old one, and throw the fit away?
-- Should `fit` refuse a description that leaves no cloud? It saves an empty model, and reports an error of 0, if a hollow removes everything, every density is 0, or only a shape's box reaches above the floor.
-- Should a wisp get rougher above `rough 0.5`? It's fully frayed there, so 0.5, the default 0.6 and 1 give the same wisp. Spreading them out would change existing wisps.
 - Is it right to refuse `-o /dev/stdout 2>&1`? The report would land in the model, against rule 9, so `fit` exits with 2 when both of its streams lead to the model's file or pipe. It could drop the report instead.
+- Is it right that `-o /dev/stderr` sends the warnings to standard output? They belong on standard error, but there they'd land in the model, against rule 9.
 
 ## Rules that must always hold
 1. The hand-derived gradients agree with finite differences, even where corners collide in a table.
 2. A saved model reloads to give exactly the same densities.
-3. A damaged model file is refused.
+3. A damaged model file is refused. That means damaged by accident, and not forged.
 4. A model renders the same picture on any number of threads.
 5. The error that `fit` reports is measured on points that it never trained on.
-6. A failed or interrupted command never costs me my description, or the model or picture that I had.
-7. Every wisp that's accepted runs unbroken between its ends, through its bent middle, unless its own roughness, a hollow or the floor removes part of it.
+6. A failed or interrupted command never costs me my description, or the model or picture that I had. The old file or the whole new one is there, so a report or a warning that can't be printed may leave the new model.
+7. Every wisp that's accepted runs unbroken between its ends, through its bent middle, unless its own roughness, a hollow or the floor removes part of it. This is about the field, and not the model. Parts thinner than floats are apart may be lost.
 8. No part of a bent wisp is cut off by the model's box.
 9. When `fit` succeeds, what it wrote loads as a model.
 10. If a fit plainly loses one of my shapes, I'm told, and the warnings are the same on any number of threads.
@@ -25,7 +20,7 @@
 ## Other rules
 - The exit code is 1 for a mistake in a description or a damaged model, 2 for a wrong option or a file that can't be read or written, and 101 if a report, a warning or a density can't be printed.
 - A shape is only judged where it has cloud of its own left, so one that's been removed gets no warning, even if another is lost in the same place. A model's density beyond the description's counts for nothing.
-- Warnings come after the report. If the model goes to standard error, they go to standard output.
+- A poor fit is reported and still saved. Warnings come after the report.
 - An existing output file is replaced without asking, unless it's the command's own input.
 - Coordinates are from -10,000 to 10,000, radii from 0.01 to 10,000, and a shape's seed from 0 to 1,000,000, so that 32-bit floats can hold them. A wisp's ends are at least 0.01 apart.
 - Whether a description leaves any cloud doesn't depend on `--seed`. If not even a shape's box reaches above the floor, the refusal says that instead.
@@ -34,6 +29,7 @@
 - A shape's details depend on its own line and the floor alone, so moving it changes them, and editing another shape doesn't.
 - Overlapping shapes thicken each other, up to a density of 1. A wisp has a quarter of a puff's density.
 - A wisp's core is a parabola, so at a quarter and at three quarters of the way it's pushed by three quarters of the bend. Along its core, a bent wisp is as dense, tapered and frayed as an unbent one.
+- A bend that's many times a wisp's length makes its two legs thin, as `bend 0 20 0` does to one of length 1 and radius 0.3. If all of a wisp is thinner than floats are apart, it may count as no cloud.
 - The limits on a wisp's length and bend go by its numbers as they're written, with 0.1% of slack, so that rounding doesn't refuse one that's exactly at them.
 - The same description, options and `--seed` give the same model.
 - The density outside a model's box is 0.

@@ -21,7 +21,7 @@ A small shape can vanish from the model without showing in those errors. So each
 
 After ten warnings, a last line counts the others. If those points show no cloud in any shape, `fit` says that the description leaves no cloud, saves nothing and exits with 1, whatever `--samples` is. Both checks go by samples, so a sliver may be missed, and a shape near one half may go either way.
 
-With `-o /dev/stdout`, into a file or a pipe, standard output gets the model alone, and the report goes to standard error.
+With `-o /dev/stdout`, into a file or a pipe, standard output gets the model alone, and the report goes to standard error, before any warnings.
 
 More `--samples` give smoother wisps and fewer stray specks. `render` also takes `--width`, `--height`, `--view`, `--thickness` and `--exposure`, and each command has `--help`. Every core is used, unless `STET_CORES` gives a number of threads.
 
@@ -44,7 +44,7 @@ From the default view, x is to the right, y is up and z is towards you. The unit
 | `wisp from X Y Z to X Y Z radius R` | Adds a thin, frayed streak. `bend X Y Z` pushes its middle aside. |
 | `floor at Y` | Removes everything below that height. Just above it, each shape fades in over at most its lowest tenth. |
 
-Any shape may also have a `density` from 0 to 1 (1 by default; for a hollow, how much it removes), a `rough` from 0 to 1 (0.6), and a whole-number `seed` that gives it other details.
+Any shape may also have a `density` from 0 to 1 (1 by default; for a hollow, how much it removes), a `rough` from 0 to 1 (0.6), and a whole-number `seed` that gives it other details. A wisp is fully frayed from `rough 0.5` up, so 0.5, the default and 1 give the same wisp.
 
 A wisp's core arches from one end to the other, through the ends' midpoint plus the bend. A bend may point in any direction, but its part along the line between the ends can be at most a quarter of that line's length. More would carry the wisp back past one of its ends, so `fit` refuses the line. For example, a wisp `from 0 0 0 to 4 0 0` takes `bend 1 3 0`, but not `bend 1.1 0 0`.
 
@@ -59,7 +59,8 @@ Nearly everything works on sixteen points at a time (src/bundle.stet). In traini
 - A saved model reloads bit for bit, provided that its numbers are finite and its box has some volume. Any other model is refused.
 - A file only loads if it has the right size and checksum, so one that's cut short, added to or changed in a single byte is always refused. Wider damage is left to the CRC-32, which misses about one case in four billion. No file can crash the decoder.
 - A model's density is always from 0 to 1.
-- No point that a model is judged on equals, as floats, one that's loaded for training, whatever the cloud, the seed and the number of samples. That training passes on the points that it loads unchanged, and that the report prints the errors that were measured, is only tested.
+- No point that a model is judged on equals, as floats, one that's loaded for training, whatever the cloud, the seed and the number of samples. That includes the points inside shapes, which are moved by under a millionth of the box before the model is asked about them. That training passes on the points that it loads unchanged, and that the report prints the errors that were measured, is only tested.
+- `fit` only trains on a description whose density is above 0 somewhere. That it doesn't refuse one that has cloud is only tested.
 - In training, every table and weight has its own derivative and its own running means. The tables have their full size, and the cores' runs of weights cover the network with no gap or overlap.
 - A command changes at most one file, the one that `--out` names, by the library's durable, all-or-nothing save of a whole model or picture. It only does so after it has read its input, and the library has said that the two aren't the same file. Another program could still swap them in between.
 - These steps of the argument that no cloud is skipped as clear air, though not the whole of it:
@@ -71,10 +72,11 @@ Nearly everything works on sixteen points at a time (src/bundle.stet). In traini
 ## What's only tested
 
 - The gradients agree with finite differences of a separate F64 model, for every weight and every table entry that a batch reaches, including colliding ones.
-- Models, reports and pictures are the same, byte for byte, on 1, 2, 3 and 7 threads and on every core, as far as the machine has that many. That's tried on three clouds, with fits of several windows and pictures that skip clear air.
+- Models, reports, warnings and pictures are the same, byte for byte, on 1, 2, 3 and 7 threads and on every core, as far as the machine has that many. That's tried on three clouds, with fits of several windows and pictures that skip clear air.
 - The fast code gives exactly what the plain code does, which goes a point at a time and skips nothing. That's tried for the field, the gradients, fits of several windows, densities, shadows and whole pictures, and the tool's outputs are checked against checksums from the untuned code.
 - No cloudy point is skipped as clear air. The argument at the top of src/envelope.stet is joined up by hand, and so is its bound on the rounding of long sums. Tests check that rounding takes under half of the margin on models that leave no other slack, and try random and extreme ones. test/skipping.sh searches the whole boxes of four fitted models, at every point where the levels' walls cross and midway between those. To search one of yours, run `stet build tools/check_skipping/main.stet -o tmp/check` and `tmp/check < MODEL`, which prints the percentage that's skipped.
 - A kill, a power cut or a failing disk during `fit` or `render` leaves the old file or the new one. An input is recognized through a link.
+- A shape that's plainly lost is warned of, and one that's kept or has no cloud left isn't. That's tried on random clouds with specks and threads of many slopes, bends and scales. A shape's points are checked to be inside it, and evenly spread.
 - A model that's sent to standard output or standard error arrives whole and alone, in a file or a pipe.
 - A bent wisp has an unbent one's density all along its core, and its box holds all of it. This is tried on random slopes and bends, up to the limit. Very large, small and distant wisps are checked to be unbroken. That a wisp doesn't double back, by more than rounding explains, is checked whenever code builds one.
 - Puffs, hollows and floors do as "Describing a cloud" says, alone and together. This is tried on random shapes of many sizes.

@@ -1,14 +1,13 @@
 # Notes
 
 ## Open questions
-- Is it right to refuse `-o /dev/stdout 2>&1`? The report would land in the model, against rule 9, so `fit` exits with 2 when both of its streams lead to the model's file or pipe. It could drop the report instead.
-- Is it right that `-o /dev/stderr` sends the warnings to standard output? They belong on standard error, but there they'd land in the model, against rule 9.
+- Should a cloud keep its opacity when an edit grows its box? `--thickness` is measured along the box's longest side, so under a kept camera the unedited parts stay in place, but get a little clearer. That's left as it is, since a placed camera has to light a cloud as the automatic one does.
 
 ## Rules that must always hold
 1. The hand-derived gradients agree with finite differences, even where corners collide in a table.
 2. A saved model reloads to give exactly the same densities.
 3. A damaged model file is refused. That means damaged by accident, and not forged.
-4. A model renders the same picture on any number of threads.
+4. A model renders the same picture on any number of threads, with either camera, transparent or not.
 5. The error that `fit` reports is measured on points that it never trained on.
 6. A failed or interrupted command never costs me my description, or the model or picture that I had. The old file or the whole new one is there, so a report or a warning that can't be printed may leave the new model.
 7. Every wisp that's accepted runs unbroken between its ends, through its bent middle, unless its own roughness, a hollow or the floor removes part of it. This is about the field, and not the model. Parts thinner than floats are apart may be lost.
@@ -16,9 +15,13 @@
 9. When `fit` succeeds, what it wrote loads as a model.
 10. If a fit plainly loses one of my shapes, I'm told, and the warnings are the same on any number of threads.
 11. A refused description leaves my files as they were.
+12. No picture skips cloud as clear air.
+13. A cloud appears where my camera would see it, whatever its model's box, so pictures of different models line up.
+14. Changing `--sun`, `--elevation` or `--exposure` never changes any pixel's alpha.
 
 ## Other rules
-- The exit code is 1 for a mistake in a description or a damaged model, 2 for a wrong option or a file that can't be read or written, and 101 if a report, a warning or a density can't be printed.
+- The exit code is 1 for a mistake in a description or a damaged model, 2 for a wrong option or a file that can't be read or written, and 101 if a report, a warning, a density or a camera can't be printed.
+- `fit` exits with 2 when both of its streams lead to the model's file or pipe, as with `-o /dev/stdout 2>&1`. With `-o /dev/stderr`, the warnings go to standard output. Both keep rule 9.
 - A shape is only judged where it has cloud of its own left, so one that's been removed gets no warning, even if another is lost in the same place. A model's density beyond the description's counts for nothing.
 - A poor fit is reported and still saved. Warnings come after the report.
 - An existing output file is replaced without asking, unless it's the command's own input.
@@ -34,5 +37,12 @@
 - The same description, options and `--seed` give the same model.
 - The density outside a model's box is 0.
 - Details smaller than about 1/200 of the cloud's longest side are lost, so small shapes that are far apart fit poorly. A slanting wisp gets few of the samples, so by default it has to be about four times that thick.
-- The sun stays where it is when `--view` turns the camera. Above a few degrees of elevation, the sunset fades into daylight.
-- Pictures are uncompressed PNG files, of three bytes a pixel.
+- A placed camera is a level pinhole with square pixels, and its target is at the picture's centre. Looking straight up or down, +x is to the right. Any other direction, however steep, has its own right.
+- The eye may be anywhere. Nothing behind it is drawn, though that still casts shadows, and the sky and the sea never hide the cloud.
+- A placed camera lights the cloud as a `--view` that faces the same way does, or as `--view 0` if it looks straight up or down.
+- `--eye` and `--target` are each three numbers from -1e10 to 1e10, with commas and no spaces. They're read as 64-bit floats, and are the same point if those are equal. `--fov` is from 1 to 170, and 40 by default.
+- `render` exits with 2, names the options and saves nothing for an eye without a target or the reverse, the same point for both, `--fov` without them or any `--view` with them.
+- `camera` prints the automatic camera with every digit that it has, and its target is the centre of the model's box. At the same size, that line gives the automatic framing to within a tenth of a pixel, in the same light.
+- In a transparent picture, alpha is the share of light that the cloud blocks, times 255, rounded, and colour isn't premultiplied. Alpha is 255 just where the ordinary picture lets no sky through, and there the colours are the same. Where it's 0, so is the colour.
+- The sun stays where it is when the camera turns. Above a few degrees of elevation, the sunset fades into daylight.
+- Pictures are uncompressed PNG files, of three bytes a pixel, or four if they're transparent.

@@ -5,6 +5,7 @@
 import shading { Vec3, vec3 }
 import ./bundle { Bundle, Mask, Row, at_least, at_most, lanes, pad }
 import ./occupancy { Occupancy, flag_reach }
+import ./ray { Rays }
 
 // This is far more than rounding can move a point that's in or near the box.
 const slack: F32 = 1e-5
@@ -31,21 +32,14 @@ pub type Packet {
 data Trail { start: Vec3, stride: Vec3 }
 
 // Each ray's steps start its offset of a step into the box from the origin to `high`.
-pub inline fn Packet.new(
-  origin: Vec3,
-  directions: Bundle,
-  offsets: Row,
-  wanted: Mask,
-  high: Vec3,
-  step: F32,
-) -> Packet? {
-  (enter, leave) = spans(origin, directions, high)
+pub inline fn Packet.new(rays: Rays, offsets: Row, wanted: Mask, high: Vec3, step: F32) -> Packet? {
+  (enter, leave) = spans(rays, high)
   marching = wanted & bundle.mask(k => enter[k] < leave[k])
   if marching == 0 { return none }
 
-  along = directions.pad(marching)
+  (origins, along) = (rays.origins.pad(marching), rays.directions.pad(marching))
   (near, far, starts) = (pad(enter, marching), pad(leave, marching), pad(offsets, marching))
-  entries = Bundle.by(k => origin + along.point(k) * near[k])
+  entries = Bundle.by(k => origins.point(k) + along.point(k) * near[k])
   step_counts = bundle.row(k => ((far[k] - near[k]) / step - starts[k]).ceil())
 
   nearest = bundle.lowest(near)
@@ -69,14 +63,15 @@ pub inline fn Packet.new(
 }
 
 // Gives what `Ray.span_in` does for each lane. A ray that misses enters no sooner than it leaves.
-inline fn spans(origin: Vec3, directions: Bundle, high: Vec3) -> (Row, Row) {
+inline fn spans(rays: Rays, high: Vec3) -> (Row, Row) {
   var enter = [F32(0); lanes], leave = [F32.infinity(); lanes]
-  speeds = [directions.x, directions.y, directions.z]
+  starts = [rays.origins.x, rays.origins.y, rays.origins.z]
+  speeds = [rays.directions.x, rays.directions.y, rays.directions.z]
   for axis in 0..3 {
-    (start, side) = (origin.component(axis), high.component(axis))
-    end_if_still = if 0 <= start <= side { F32.infinity() } else { 0 }
+    side = high.component(axis)
     for k in 0..lanes {
-      speed = speeds[axis][k]
+      (start, speed) = (starts[axis][k], speeds[axis][k])
+      end_if_still = if (0 <= start) & (start <= side) { F32.infinity() } else { 0 }
       (first, second) = ((0 - start) / speed, (side - start) / speed)
       enter[k] = at_least(if speed == 0 { 0 } else { at_most(first, second) }, enter[k])
       leave[k] = at_most(if speed == 0 { end_if_still } else { at_least(first, second) }, leave[k])

@@ -1,6 +1,7 @@
 // Rays, and the axes of someone who looks along one. Y is up.
 import shading { Vec3, vec3 }
 import ./bounds { Bounds }
+import ./bundle { Bundle, Lane, lanes }
 
 // `direction` has length 1.
 pub data Ray { origin: Vec3, direction: Vec3 }
@@ -23,6 +24,20 @@ pub fn Ray.span_in(self, box: Bounds) -> (F32, F32)? {
   }
 
   if enter < leave { (enter, leave) } else { none }
+}
+
+// A ray for each lane.
+pub data Rays { origins: Bundle, directions: Bundle }
+
+pub inline fn Rays.by(at_lane: fn(Lane) -> Ray) -> Rays {
+  var origins = Bundle.by(_ => Vec3.zero()), directions = Bundle.by(_ => Vec3.zero())
+  for lane in 0..lanes {
+    ray = at_lane(lane)
+    origins.set(lane, ray.origin)
+    directions.set(lane, ray.direction)
+  }
+
+  Rays { origins, directions }
 }
 
 // A direction, in degrees. An azimuth of 0 is along -z and one of 90 is along +x.

@@ -2,14 +2,14 @@
 //
 // Each pixel depends only on the scene and its own position, so threads can't affect the picture.
 import shading { Vec3, black }
-import ./bundle { Bundle, Colors, Mask, Row, lanes }
+import ./bundle { Colors, Mask, Row, lanes }
 import ./camera { Camera }
 import ./film { Patch, patch_side }
 import ./lighting { Shadows }
 import ./model { Model, Scratch }
 import ./occupancy { Occupancy }
 import ./packet { Packet }
-import ./ray { Bearing }
+import ./ray { Bearing, Rays }
 import ./sky { Sky }
 
 // A ray stops once this little of what's behind would show.
@@ -76,9 +76,9 @@ simd fn Scene.draw_band(self, top: Size, edit band: [u8]) {
     for row in top..bottom by patch_side {
       patch = Patch { column, row }
       (columns, rows, grain) = (patch.columns(), patch.rows(), patch.grain())
-      directions = Bundle.by(k => @camera.ray(columns[k], rows[k]).direction)
+      rays = Rays.by(k => @camera.ray(columns[k], rows[k]))
       wanted = patch.lanes_within(@settings.width, bottom)
-      light = @trace(@camera.origin, directions, grain, wanted, edit scratch)
+      light = @trace(rays, grain, wanted, edit scratch)
       patch.write(film.develop(light, @settings.exposure, grain), @settings.width, top, edit band)
     }
   }
@@ -86,18 +86,11 @@ simd fn Scene.draw_band(self, top: Size, edit band: [u8]) {
 
 // Returns the light that arrives along the wanted rays. Their steps start `offsets` of a step into
 // the box.
-simd fn Scene.trace(
-  self,
-  origin: Vec3,
-  directions: Bundle,
-  offsets: Row,
-  wanted: Mask,
-  edit scratch: Scratch,
-) -> Colors {
+simd fn Scene.trace(self, rays: Rays, offsets: Row, wanted: Mask, edit scratch: Scratch) -> Colors {
   step = 1 / F32(@settings.steps)
   var packet =
-    Packet.new(origin, directions, offsets, wanted, @high, step) else return @sky.colors(directions)
-  phases = lighting.phases_along(directions, @sky)
+    Packet.new(rays, offsets, wanted, @high, step) else return @sky.colors(rays.directions)
+  phases = lighting.phases_along(rays.directions, @sky)
   var color = Colors.by(_ => black), transmittances = [F32(1); lanes], opaque: Mask = 0
   while packet.advance(@occupancy) {
     densities = @model.close_densities(packet.points, packet.chosen, edit scratch)
@@ -115,7 +108,7 @@ simd fn Scene.trace(
   solid = Colors.by(k => color.color(k) / (1 - transmittances[k]))
   if opaque == bundle.all_lanes { return solid }
 
-  background = @sky.colors(directions)
+  background = @sky.colors(rays.directions)
   Colors.choose(
     opaque,
     solid,

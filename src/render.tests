@@ -19,8 +19,7 @@ fn ray_at(x: F32) -> Ray { Ray { origin: vec3(x, 0.25, 2), direction: vec3(0, 0,
 
 fn trace(scene: Scene, ray: Ray, offset: F32) -> Rgb {
   var scratch = Scratch.new()
-  directions = Bundle.by(_ => ray.direction)
-  scene.trace(ray.origin, directions, [offset; lanes], 1, edit scratch).color(0)
+  scene.trace(Rays.by(_ => ray), [offset; lanes], 1, edit scratch).color(0)
 }
 
 test "an empty model shows just the sky" {

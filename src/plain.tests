@@ -4,6 +4,7 @@ import random
 import shading { Vec3, vec3 }
 import ./bounds { Bounds }
 import ./model { Model }
+import ./placement { Placement, Vector }
 
 pub data Plain { tables: List<F64>, weights: List<F64> }
 
@@ -73,9 +74,26 @@ pub fn random_points(seed: Int, count: Size) -> List<Vec3> {
   List.filled_by(count, _ => vec3(F32(rng.float()), F32(rng.float()), F32(rng.float())))
 }
 
+pub fn random_vector(edit rng: random.Rng, reach: F64) -> Vector {
+  Vector.zero().map(_ => reach * (2 * rng.float() - 1))
+}
+
 // A model that fills its box with one density.
 pub fn fog(density: F32) -> Model {
   var weights = List.filled(1089, F32(0))
   weights[1088] = density.sqrt()
   Model { ..random_model(0), weights }
+}
+
+// The column and row at which a level pinhole camera sees a point. It goes by the camera's angles.
+pub fn pixel_of(point: Vector, camera: Placement, width: Int, height: Int) -> (F64, F64) {
+  (aim, offset) = (camera.target - camera.eye, point - camera.eye)
+  turn = if aim.x == 0 and aim.z == 0 { 0.0 } else { aim.x.atan2(-aim.z) }
+  tilt = aim.y.atan2(aim.x.hypot(aim.z))
+  right = offset.x * turn.cos() + offset.z * turn.sin()
+  ahead = offset.x * turn.sin() - offset.z * turn.cos()
+  up = offset.y * tilt.cos() - ahead * tilt.sin()
+  depth = offset.y * tilt.sin() + ahead * tilt.cos()
+  scale = F64(height) / 2 / (camera.fov / 2).to_radians().tan() / depth
+  (F64(width - 1) / 2 + right * scale, F64(height - 1) / 2 - up * scale)
 }

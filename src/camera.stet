@@ -1,7 +1,9 @@
-// A camera that looks up at a cloud from just far enough away to see all of it.
+// The camera that takes a picture, which is automatic unless the artist has placed it.
 import shading { Vec3, vec3 }
 import ./bounds { Bounds }
-import ./ray { Axes, Bearing, Ray }
+import ./bundle { Row }
+import ./placement { Pinhole, Placement }
+import ./ray { Axes, Bearing, Ray, Rays }
 
 // The picture's top is this far above its center, on a screen at a distance of 1.
 const half_height: F32 = 0.36
@@ -9,9 +11,37 @@ const half_height: F32 = 0.36
 // This leaves a strip of sea at the bottom of the picture.
 const tilt_degrees: F32 = 16
 
-pub type Camera { pub readonly origin: Vec3, axes: Axes, width: F32, height: F32 }
+pub type Viewpoint = automatic(azimuth: F32) | placed(Placement)
 
-pub fn Camera.framing(box: Bounds, azimuth: F32, width: Size, height: Size) -> Camera {
+// The way that the camera faces, which the lighting goes by.
+pub fn Viewpoint.azimuth(self) -> F32 {
+  match self {
+    :automatic(azimuth) => azimuth
+    :placed(placement) => placement.azimuth()
+  }
+}
+
+pub type Camera = automatic(Framing) | placed(Pinhole)
+
+pub fn Camera.new(view: Viewpoint, bounds: Bounds, width: Size, height: Size) -> Camera {
+  match view {
+    :automatic(azimuth) => :automatic(Framing.new(bounds.local(), azimuth, width, height))
+    :placed(placement) => :placed(Pinhole.new(placement, bounds, width, height))
+  }
+}
+
+// Returns the rays through some pixels' centers, in the box's local coordinates.
+pub inline fn Camera.rays(self, columns: Row, rows: Row) -> Rays {
+  match self {
+    :automatic(framing) => Rays.by(k => framing.ray(columns[k], rows[k]))
+    :placed(pinhole) => Rays.by(k => pinhole.ray(columns[k], rows[k]))
+  }
+}
+
+// A camera that looks up at a cloud from just far enough away to see all of it.
+pub type Framing { origin: Vec3, axes: Axes, width: F32, height: F32 }
+
+pub fn Framing.new(box: Bounds, azimuth: F32, width: Size, height: Size) -> Framing {
   axes = Bearing { azimuth, elevation: tilt_degrees }.axes()
   half_width = half_height * F32(width) / F32(height)
 
@@ -23,7 +53,7 @@ pub fn Camera.framing(box: Bounds, azimuth: F32, width: Size, height: Size) -> C
     distance = max(distance, needed - offset.z)
   }
 
-  Camera {
+  Framing {
     origin: box.center() - axes.forward * distance,
     axes,
     width: F32(width),
@@ -32,7 +62,7 @@ pub fn Camera.framing(box: Bounds, azimuth: F32, width: Size, height: Size) -> C
 }
 
 // Returns the ray through a pixel's center. Rows are counted from the top.
-pub inline fn Camera.ray(self, column: F32, row: F32) -> Ray {
+pub inline fn Framing.ray(self, column: F32, row: F32) -> Ray {
   pixel_size = 2 * half_height / @height
   right = (column + 0.5 - @width / 2) * pixel_size
   up = (@height / 2 - row - 0.5) * pixel_size

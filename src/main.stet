@@ -201,7 +201,7 @@ fn render_to_file(source: Path, out: Path, options: Render) {
   settings = render.Settings {
     width: options.width,
     height: options.height,
-    view: options.view,
+    view: :automatic(options.view),
     sun: Bearing { azimuth: options.sun, elevation: options.elevation },
     thickness: options.thickness,
     exposure: options.exposure,

@@ -146,7 +146,7 @@ test "render passes on each option, and saves the picture" with scenarios {
   settings = render.Settings {
     width: 5,
     height: 3,
-    view: 20,
+    view: :automatic(20),
     sun: Bearing { azimuth: -40, elevation: 9 },
     thickness: 30,
     exposure: 2,

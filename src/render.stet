@@ -3,7 +3,7 @@
 // Each pixel depends only on the scene and its own position, so threads can't affect the picture.
 import shading { Vec3, black }
 import ./bundle { Colors, Mask, Row, lanes }
-import ./camera { Camera }
+import ./camera { Camera, Viewpoint }
 import ./film { Patch, patch_side }
 import ./lighting { Shadows }
 import ./model { Model, Scratch }
@@ -21,7 +21,7 @@ const band_height = 2 * patch_side
 pub data Settings {
   width: Size,
   height: Size,
-  view: F32,  // the azimuth that the camera faces
+  view: Viewpoint,
   sun: Bearing,
   thickness: F32,  // the optical depth of a full density along the box's longest side
   exposure: F32,
@@ -52,10 +52,10 @@ fn skips_clear_air(model: Model, settings: Settings) -> Bool {
 }
 
 fn Scene.new(model: Model, take occupancy: Occupancy, settings: Settings) -> Scene {
-  box = model.bounds.local()
+  (box, azimuth) = (model.bounds.local(), settings.view.azimuth())
   shadows =
-    Shadows.cast(model, occupancy, settings.sun, settings.view, settings.thickness, settings.steps)
-  camera = Camera.framing(box, settings.view, settings.width, settings.height)
+    Shadows.cast(model, occupancy, settings.sun, azimuth, settings.thickness, settings.steps)
+  camera = Camera.new(settings.view, model.bounds, settings.width, settings.height)
   Scene { model, high: box.high, settings, camera, sky: Sky.new(settings.sun), occupancy, shadows }
 }
 
@@ -75,8 +75,7 @@ simd fn Scene.draw_band(self, top: Size, edit band: [u8]) {
   for column in 0..@settings.width by patch_side {
     for row in top..bottom by patch_side {
       patch = Patch { column, row }
-      (columns, rows, grain) = (patch.columns(), patch.rows(), patch.grain())
-      rays = Rays.by(k => @camera.ray(columns[k], rows[k]))
+      (rays, grain) = (@camera.rays(patch.columns(), patch.rows()), patch.grain())
       wanted = patch.lanes_within(@settings.width, bottom)
       light = @trace(rays, grain, wanted, edit scratch)
       patch.write(film.develop(light, @settings.exposure, grain), @settings.width, top, edit band)

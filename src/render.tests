@@ -1,5 +1,7 @@
 import shading { Rgb, vec3 }
+import vectors
 import ./bounds { Bounds }
+import ./placement { Placement }
 import ./plain
 import ./ray { Ray }
 import ./untuned
@@ -7,7 +9,7 @@ import ./untuned
 const small = Settings {
   width: 9,
   height: 7,
-  view: 0,
+  view: :automatic(0),
   sun: Bearing { azimuth: 90, elevation: 5 },
   thickness: 40,
   exposure: 1,
@@ -16,6 +18,16 @@ const small = Settings {
 
 // A ray from the front, through the 0.25 of the test models' depth.
 fn ray_at(x: F32) -> Ray { Ray { origin: vec3(x, 0.25, 2), direction: vec3(0, 0, -1) } }
+
+type Triple = (F64, F64, F64)
+
+fn placed(eye: Triple, target: Triple, fov: F64) -> Viewpoint {
+  :placed(Placement {
+    eye: vectors.vec3(eye.0, eye.1, eye.2),
+    target: vectors.vec3(target.0, target.1, target.2),
+    fov,
+  })
+}
 
 fn trace(scene: Scene, ray: Ray, offset: F32) -> Rgb {
   var scratch = Scratch.new()
@@ -66,15 +78,46 @@ test "the picture is exactly the untuned one when clear air is skipped" {
     each((150, 10, F32(0), F32(120)), (37, 21, F32(80), F32(3)), (3, 90, F32(-135), F32(10_000)))
   bounds = Bounds { low: Vec3.zero(), high: vec3(1, 0.1, 0.1) }
   model = Model { ..plain.patchy_model(2), bounds }
-  settings = Settings { ..small, width, height, view, thickness, steps: 64 }
+  settings = Settings { ..small, width, height, view: :automatic(view), thickness, steps: 64 }
   expect Scene.new(model, Occupancy.of(model), settings).draw() == untuned.picture(model, settings)
+}
+
+test "a placed camera's picture is exactly the untuned one too, from inside the box or far away" {
+  (eye, target, fov) = each(
+    ((0.5, 0.05, 0.05), (1.0, 0.05, 0.05), 170.0),
+    ((0.1, 0.08, 0.02), (0.6, 0.05, 0.05), 1.0),
+    ((0.0, 0.1, 0.1), (1.0, 0.1, 0.1), 40.0),
+    ((0.5, 0.3, 0.05), (0.5, 0.0, 0.05), 60.0),
+    ((0.5, -0.3, 0.05), (0.5, 0.0, 0.05), 60.0),
+    ((20.0, 1.0, -3.0), (0.5, 0.05, 0.05), 1.0),
+    ((-1e10, 2e8, 0.0), (0.5, 0.05, 0.05), 40.0),
+  )
+  bounds = Bounds { low: Vec3.zero(), high: vec3(1, 0.1, 0.1) }
+  model = Model { ..plain.patchy_model(2), bounds }
+  settings = Settings { ..small, width: 31, height: 17, view: placed(eye, target, fov), steps: 64 }
+  drawn = Scene.new(model, Occupancy.of(model), settings).draw()
+  expect drawn == untuned.picture(model, settings)
+  expect drawn != picture(Model { ..plain.fog(0), bounds }, settings)
+}
+
+test "nothing behind the eye is drawn, but it casts shadows" {
+  // The fog ends at z = 1, and these look along +z with the sun behind them.
+  settings = Settings { ..small, sun: Bearing { azimuth: 0, elevation: 5 }, thickness: 400 }
+  outside = Settings { ..settings, view: placed((0.0, 2.0, 1.01), (0.0, 2.0, 9.0), 170) }
+  expect picture(plain.fog(1), outside) == picture(plain.fog(0), outside)
+
+  inside = Settings { ..settings, view: placed((0.0, 2.0, 0.5), (0.0, 2.0, 9.0), 10) }
+  var front = plain.fog(1)
+  front.bounds.low.z = 0.5
+  expect picture(front, inside)[0] > picture(plain.fog(1), inside)[0] + 50
 }
 
 test "any view of any box can be rendered" (view: i16, azimuth: i16, elevation: u8) {
   high = each(vec3(1, 1, 1), vec3(20_000, 0.02, 0.02), vec3(0.02, 20_000, 0.02))
   model = Model { ..plain.fog(0.1), bounds: Bounds { low: vec3(0, 0, 0), high } }
   sun = Bearing { azimuth: F32(azimuth), elevation: F32(elevation % 91) }
-  expect picture(model, Settings { ..small, view: F32(view), sun, steps: 6 }).size == 3 * 9 * 7
+  expect picture(model, Settings { ..small, view: :automatic(F32(view)), sun, steps: 6 }).size
+    == 3 * 9 * 7
 }
 
 test "all but the smallest of test/threads.sh's pictures skip clear air" {

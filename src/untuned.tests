@@ -2,10 +2,11 @@
 // exactly as the real one has to, so tests compare the two bit for bit.
 import shading { Rgb, Vec3, black, fract, mix, smoothstep, vec3 }
 import ./bounds { Bounds }
-import ./camera { Camera }
+import ./camera { Framing }
 import ./gradient { Sample }
 import ./model { Model }
 import ./noise
+import ./placement { Pinhole }
 import ./ray { Axes, Bearing, Ray }
 import ./render { Settings }
 import ./sky { Sky }
@@ -208,23 +209,32 @@ pub fn steps_along(ray: Ray, offset: F32, box: Bounds, step: F32) -> List<Vec3> 
 
 pub fn picture(model: Model, settings: Settings) -> List<u8> {
   (fine, coarse) = ((3 * settings.steps).ceil_div(4), settings.steps.ceil_div(3))
+  behind = settings.view.azimuth() + 180
   maps = [
     Shadows.cast(model, settings.sun, fine),
-    Shadows.cast(model, Bearing { azimuth: settings.view + 180, elevation: 60 }, coarse),
-    Shadows.cast(model, Bearing { azimuth: settings.view + 180, elevation: -40 }, coarse),
+    Shadows.cast(model, Bearing { azimuth: behind, elevation: 60 }, coarse),
+    Shadows.cast(model, Bearing { azimuth: behind, elevation: -40 }, coarse),
   ]
 
-  camera = Camera.framing(model.bounds.local(), settings.view, settings.width, settings.height)
   var bytes = List<u8>()
   for row in 0..settings.height {
     for column in 0..settings.width {
       grain = grain_at(column, row)
-      light = trace(model, settings, maps, camera.ray(F32(column), F32(row)), grain)
+      light =
+        trace(model, settings, maps, ray_at(model.bounds, settings, F32(column), F32(row)), grain)
       bytes.extend(develop(light * settings.exposure, grain))
     }
   }
 
   bytes
+}
+
+fn ray_at(bounds: Bounds, settings: Settings, column: F32, row: F32) -> Ray {
+  (width, height) = (settings.width, settings.height)
+  match settings.view {
+    :automatic(azimuth) => Framing.new(bounds.local(), azimuth, width, height).ray(column, row)
+    :placed(placement) => Pinhole.new(placement, bounds, width, height).ray(column, row)
+  }
 }
 
 fn trace(model: Model, settings: Settings, maps: [Shadows], ray: Ray, offset: F32) -> Rgb {

@@ -5,10 +5,12 @@ import shading { Vec3, vec3 }
 import system
 import unix { Stderr }
 import ./accuracy { Accuracy }
+import ./camera { Viewpoint }
 import ./description
 import ./field { Field }
 import ./model { Model }
 import ./model_file
+import ./placement { Fov, Placement, Point }
 import ./png
 import ./ray { Bearing }
 import ./render
@@ -66,14 +68,17 @@ data Fit {
 }
 
 data Render {
-  out: cli.File,             // where to save the picture
-  width: Pixels = 960,       // in pixels
-  height: Pixels = 540,      // in pixels
-  sun: Azimuth = 100,        // where the sun is: 0 is towards -z, and 90 towards +x
+  out: cli.File,  // where to save the picture
+  width: Pixels = 960,  // in pixels
+  height: Pixels = 540,  // in pixels
+  sun: Azimuth = 100,  // where the sun is: 0 is towards -z, and 90 towards +x
   elevation: Elevation = 4,  // how high the sun is
-  view: Azimuth = 0,         // which way the camera faces, measured as for --sun
-  thickness: Factor = 120,   // how strongly the cloud blocks light
-  exposure: Factor = 1,      // multiplies the brightness
+  view: Azimuth?,  // which way the automatic camera faces, measured as for --sun (default 0)
+  eye: Point?,  // where to place the camera, in the description's units
+  target: Point?,  // the point at the picture's center, for --eye
+  fov: Fov?,  // the angle from the picture's top to its bottom, for --eye (default 40)
+  thickness: Factor = 120,  // how strongly the cloud blocks light
+  exposure: Factor = 1,  // multiplies the brightness
 }
 
 Command is cli.Cli
@@ -83,7 +88,10 @@ Render is cli.Cli {
   out as "-o --out PNG",
   sun as "--sun DEGREES",
   elevation as "--elevation DEGREES",
-  view as "--view DEGREES"
+  view as "--view DEGREES",
+  eye as "--eye X,Y,Z",
+  target as "--target X,Y,Z",
+  fov as "--fov DEGREES"
 }
 
 type Coordinate = F32 where it.is_finite(), "has to be a finite number"
@@ -201,7 +209,7 @@ fn render_to_file(source: Path, out: Path, options: Render) {
   settings = render.Settings {
     width: options.width,
     height: options.height,
-    view: :automatic(options.view),
+    view: viewpoint_of(options),
     sun: Bearing { azimuth: options.sun, elevation: options.elevation },
     thickness: options.thickness,
     exposure: options.exposure,
@@ -210,6 +218,25 @@ fn render_to_file(source: Path, out: Path, options: Render) {
 
   pixels = render.picture(read_model(source), settings)
   io.save(out, png.encode(options.width, options.height, pixels))
+}
+
+fn viewpoint_of(options: Render) -> Viewpoint {
+  if options.view is not none and (options.eye else options.target) is not none {
+    fail bad_options("--view can't be used with --eye or --target")
+  }
+
+  match (options.eye, options.target, options.fov) {
+    (none, none, none) => :automatic(options.view else 0)
+    (some(eye), some(target), fov) => {
+      if eye == target {
+        fail bad_options("--eye and --target can't be the same point")
+      }
+
+      :placed(Placement { eye: eye.at, target: target.at, fov: fov else 40 })
+    }
+    (_, _, some(_)) => fail bad_options("--fov needs both --eye and --target")
+    (_, _, none) => fail bad_options("--eye and --target need each other")
+  }
 }
 
 fn read_field(path: Path) -> Field {
@@ -231,9 +258,11 @@ fn read_model(path: Path) -> Model {
 
 fn refuse_to_overwrite(input: Path, out: Path) {
   if io.is_same_file(input, out) {
-    fail Failure { exit_code: 2, message: "--out is the input file, which would be lost" }
+    fail bad_options("--out is the input file, which would be lost")
   }
 }
+
+fn bad_options(message: Str) -> Failure { Failure { exit_code: 2, message } }
 
 fn bad_file(path: Path, problem: Str) -> Failure {
   Failure { exit_code: 1, message: "{path}: {problem}" }

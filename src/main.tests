@@ -3,6 +3,7 @@ import server/scenarios {
   CommandResult, check_all_or_nothing, main_host, read_file, read_file_bytes, run_command,
   write_file,
 }
+import vectors
 import ./gradient
 import ./plain
 
@@ -160,6 +161,55 @@ test "render passes on each option, and saves the picture" with scenarios {
     expect read_file_bytes("p") == png.encode(5, 3, render.picture(thin_model(), settings))
     expect run_command("render m -o m")
       == refusal(2, "--out is the input file, which would be lost")
+  })
+}
+
+test "render passes on a placed camera, whose angle is 40 by default" with scenarios {
+  (option, fov) = each(("", 40.0), ("--fov 1", 1.0), ("--fov 170", 170.0))
+  (eye, target) = (vectors.vec3(-2.1, 1.0, 0.0), vectors.vec3(-1.5, 1.01, 0.01))
+  settings = render.Settings {
+    width: 5,
+    height: 3,
+    view: :placed(Placement { eye, target, fov }),
+    sun: Bearing { azimuth: 100, elevation: 4 },
+    thickness: 120,
+    exposure: 1,
+    steps: 256,
+  }
+
+  with_tool(() => {
+    write_file("m", model_file.encode(thin_model()))
+    options = "--width 5 --height 3 --eye -2.1,1,0 --target -1.5,1.01,0.01 {option}"
+    expect run_command("render m -o p {options}") == CommandResult {}
+    expect read_file_bytes("p") == png.encode(5, 3, render.picture(thin_model(), settings))
+  })
+}
+
+test "a camera that makes no sense is refused, by the names of its options" with scenarios {
+  with_tool(() => {
+    write_file("m", model_file.encode(thin_model()))
+    write_file("p", "the old picture")
+    for (options, names) in [
+      ("--eye 1,2,3", "--eye --target"),
+      ("--target 1,2,3", "--eye --target"),
+      ("--eye 1,2,3 --target 1.0,2,3", "--eye --target"),
+      ("--eye 0,0,0 --target -0,0,0", "--eye --target"),
+      ("--fov 40", "--fov --eye --target"),
+      ("--fov 40 --view 0", "--fov --eye --target"),
+      ("--fov 40 --eye 1,2,3", "--fov --eye --target"),
+      ("--eye -10,20,35 --target -10,20,30 --view 0", "--view --eye --target"),
+      ("--target 1,2,3 --view 5", "--view --eye --target"),
+      ("--eye 1,2 --target 0,0,0", "--eye"),
+      ("--eye 1,2,3 --target 0,1.1e10,0", "--target"),
+      ("--eye 1,2,3 --target 0,0,0 --fov 0.99999999", "--fov"),
+      ("--eye 1,2,3 --target 0,0,0 --fov 170.000001", "--fov"),
+      ("--eye 1,2,3 --target 0,0,0 --fov nan", "--fov"),
+    ] {
+      refused = run_command("render m -o p {options}")
+      expect refused.exit_code == 2 and refused.stdout == ""
+      for name in names.words() { expect refused.stderr.contains(name) }
+      expect read_file("p") == "the old picture"
+    }
   })
 }
 

@@ -8,6 +8,29 @@ import ./ray { Ray }
 
 pub type Vector = vectors.Vec3<F64>
 
+// A point as it's written on the command line.
+pub data Point { at: Vector }
+
+pub Point is Shown {
+  fn text(self) -> Text {
+    "{@at.x.without_exponent()},{@at.y.without_exponent()},{@at.z.without_exponent()}"
+  }
+}
+
+pub Point is FromText {
+  misfit = "has to be X,Y,Z, with each from -1e10 to 1e10"
+
+  fn read(text: Str) -> Point? {
+    [x, y, z] = text.split(',').list() else return none
+    Point { at: vec3(try read_coordinate(x), try read_coordinate(y), try read_coordinate(z)) }
+  }
+}
+
+fn read_coordinate(text: Str) -> F64? {
+  number = try text.to_float()
+  if number.abs() <= 1e10 { number } else { none }
+}
+
 // The angle from a picture's top edge to its bottom edge, in degrees.
 pub type Fov = F64 where 1 <= it <= 170, "has to be from 1 to 170"
 

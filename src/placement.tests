@@ -13,6 +13,21 @@ fn is_along(found: Vector, wanted: Vector) -> Bool {
   (found - wanted / wanted.length()).length() < 1e-6
 }
 
+test "a point is three numbers, with commas between them" {
+  expect Point.read("-1e10,.5,+10000000000") == Point { at: vec3(-1e10, 0.5, 1e10) }
+  for text in ["", "1,2", "1,2,3,", "1,,3", "1, 2, 3", "1,2,x", "nan,0,0", "0,inf,0", "1e999,0,0"] {
+    expect Point.read(text) is none
+  }
+
+  expect Point.read("0,0,-10000000000.001") is none
+}
+
+test "a point reads back exactly as it was" (seed: u32) {
+  var rng = random.new(seed)
+  point = Point { at: plain.random_vector(edit rng, 10.0.pow(10 - 40 * rng.float())) }
+  expect Point.read("{point}") == point
+}
+
 test "the angle spans the picture from edge to edge, and pixels are square" {
   placement = looking(vec3(0, 0, -5))
   expect is_along(direction(placement, 99.5, 49.5), vec3(0, 0, -1))

@@ -1,5 +1,6 @@
 // The camera that takes a picture, which is automatic unless the artist has placed it.
 import shading { Vec3, vec3 }
+import vectors
 import ./bounds { Bounds }
 import ./bundle { Row }
 import ./placement { Pinhole, Placement }
@@ -39,7 +40,7 @@ pub inline fn Camera.rays(self, columns: Row, rows: Row) -> Rays {
 }
 
 // A camera that looks up at a cloud from just far enough away to see all of it.
-pub type Framing { origin: Vec3, axes: Axes, width: F32, height: F32 }
+pub type Framing { origin: Vec3, distance: F32, axes: Axes, width: F32, height: F32 }
 
 pub fn Framing.new(box: Bounds, azimuth: F32, width: Size, height: Size) -> Framing {
   axes = Bearing { azimuth, elevation: tilt_degrees }.axes()
@@ -55,9 +56,25 @@ pub fn Framing.new(box: Bounds, azimuth: F32, width: Size, height: Size) -> Fram
 
   Framing {
     origin: box.center() - axes.forward * distance,
+    distance,
     axes,
     width: F32(width),
     height: F32(height),
+  }
+}
+
+// The automatic camera, as the artist would place it. That's worked out in F64, since far from the
+// origin an F32 can't say where a small cloud's center is.
+pub fn automatic_placement(bounds: Bounds, azimuth: F32, width: Size, height: Size) -> Placement {
+  framing = Framing.new(bounds.local(), azimuth, width, height)
+  distance = F64(framing.distance) * F64(bounds.size().max_abs_component())
+  (turn, tilt) = (F64(azimuth).to_radians(), F64(tilt_degrees).to_radians())
+  forward = vectors.vec3(turn.sin() * tilt.cos(), tilt.sin(), -turn.cos() * tilt.cos())
+  target = (bounds.low.to_f64() + bounds.high.to_f64()) / 2
+  Placement {
+    eye: target - forward * distance,
+    target,
+    fov: 2 * F64(half_height).atan().to_degrees(),
   }
 }
 

@@ -1,4 +1,5 @@
 import random
+import ./plain
 
 const box = Bounds { low: vec3(0, 0, 0), high: vec3(1, 0.5, 0.25) }
 
@@ -47,5 +48,27 @@ test "any box is wholly in any picture of it, from any side" (seed: u32) {
       // Rounding may take a corner out by this small an angle.
       expect (corner - camera.origin).to_f64().normalize_or_zero().dot(inwards) > -1e-6
     }
+  }
+}
+
+test "placing the automatic camera keeps its framing and its light, wherever the box is" (
+  seed: u32,
+) {
+  var rng = random.new(seed)
+  sides = Vec3.zero().map(_ => F32(rng.choice([0.02, 0.05, 1, 40_000 * rng.float() + 1]) else 1))
+  low = plain.random_vector(edit rng, 10_000).to_f32()
+  (bounds, azimuth) = (Bounds { low, high: low + sides }, F32(720 * rng.float() - 360))
+  (width, height) = each((960, 540), (16_384, 16_384), (16_384, 1), (1, 16_384))
+  placement = automatic_placement(bounds, azimuth, width, height)
+  expect placement.eye.max_abs_component() <= 1e10
+  expect (F64(placement.azimuth() - azimuth) + 180).floor_mod(360).is_near(180, 1e-4)
+
+  framing = Framing.new(bounds.local(), azimuth, width, height)
+  for corner in bounds.corners() {
+    (column, row) = plain.pixel_of(corner.to_f64(), placement, width, height)
+    seen = framing.axes.measure(bounds.to_local(corner) - framing.origin).to_f64()
+    scale = F64(height) / 0.72 / seen.z
+    expect (F64(width - 1) / 2 + seen.x * scale - column).abs() < 0.02
+    expect (F64(height - 1) / 2 - seen.y * scale - row).abs() < 0.02
   }
 }

@@ -20,6 +20,11 @@ import ./training
 // A ray's steps are a little shorter than the finest grid's cells.
 const render_steps = 256
 
+// `render` and `camera` have to agree on these.
+const default_width = 960
+const default_height = 540
+const default_view: F32 = 0
+
 // Any more lost shapes are only counted.
 const max_warnings = 10
 
@@ -57,6 +62,7 @@ claim before train(field, _, _, _) {
 type Command =
   | fit(description: cli.File, Fit)  // fit a model to a description, and report its error
   | render(model: cli.File, Render)  // render a model to a PNG file
+  | camera(model: cli.File, Shot)    // print the automatic camera, as options for render
   // print the density at a point
   | density(model: cli.File, x: Coordinate, y: Coordinate, z: Coordinate)
 
@@ -69,8 +75,8 @@ data Fit {
 
 data Render {
   out: cli.File,  // where to save the picture
-  width: Pixels = 960,  // in pixels
-  height: Pixels = 540,  // in pixels
+  width: Pixels = default_width,  // in pixels
+  height: Pixels = default_height,  // in pixels
   sun: Azimuth = 100,  // where the sun is: 0 is towards -z, and 90 towards +x
   elevation: Elevation = 4,  // how high the sun is
   view: Azimuth?,  // which way the automatic camera faces, measured as for --sun (default 0)
@@ -81,8 +87,15 @@ data Render {
   exposure: Factor = 1,  // multiplies the brightness
 }
 
+data Shot {
+  width: Pixels = default_width,  // of the picture, in pixels
+  height: Pixels = default_height,  // of the picture, in pixels
+  view: Azimuth = default_view,  // which way the camera faces: 0 is towards -z, and 90 towards +x
+}
+
 Command is cli.Cli
 Fit is cli.Cli { out as "-o --out MODEL" }
+Shot is cli.Cli { view as "--view DEGREES" }
 
 Render is cli.Cli {
   out as "-o --out PNG",
@@ -226,7 +239,7 @@ fn viewpoint_of(options: Render) -> Viewpoint {
   }
 
   match (options.eye, options.target, options.fov) {
-    (none, none, none) => :automatic(options.view else 0)
+    (none, none, none) => :automatic(options.view else default_view)
     (some(eye), some(target), fov) => {
       if eye == target {
         fail bad_options("--eye and --target can't be the same point")
@@ -237,6 +250,12 @@ fn viewpoint_of(options: Render) -> Viewpoint {
     (_, _, some(_)) => fail bad_options("--fov needs both --eye and --target")
     (_, _, none) => fail bad_options("--eye and --target need each other")
   }
+}
+
+fn print_camera(source: Path, shot: Shot) {
+  found = camera.automatic_placement(read_model(source).bounds, shot.view, shot.width, shot.height)
+  (eye, target) = (Point { at: found.eye }, Point { at: found.target })
+  Console.print("--eye {eye} --target {target} --fov {found.fov}")
 }
 
 fn read_field(path: Path) -> Field {
@@ -274,13 +293,14 @@ fn run(command: Command, judging_count: Size) {
     match command {
       :fit(input, options) => is_other_file(input, options.out, saved)
       :render(input, options) => is_other_file(input, options.out, saved)
-      :density(_, _, _, _) => false
+      :camera(_, _) | :density(_, _, _, _) => false
     }
   }
 
   match command {
     :fit(source, options) => fit(source.path(), options.out.path(), options, judging_count)
     :render(file, options) => render_to_file(file.path(), options.out.path(), options)
+    :camera(file, shot) => print_camera(file.path(), shot)
     :density(file, x, y, z) => Console.print("{read_model(file.path()).density(vec3(x, y, z))}")
   }
 }

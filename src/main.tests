@@ -78,6 +78,9 @@ test "a damaged model is refused" with scenarios {
     expect run_command("render m -o p")
       == refusal(1, "m: the model is damaged: its checksum doesn't match")
     expect read_file("p") is none
+    expect run_command("camera m")
+      == refusal(1, "m: the model is damaged: its checksum doesn't match")
+    expect run_command("camera absent") == refusal(2, "\"absent\": no such file or folder")
     expect run_command("density huge 0 0 0")
       == refusal(1, "huge: it's too large to be a cloud model")
     expect run_command("density puff.cloud 0 0 0")
@@ -130,6 +133,8 @@ test "a number that's out of range is refused" with scenarios {
       "render puff.cloud -o p --width 0",
       "render puff.cloud -o p --elevation -1",
       "render puff.cloud -o p --thickness 0",
+      "camera puff.cloud --height 0",
+      "camera puff.cloud --view 361",
     ] {
       expect run_command(command).exit_code == 2
     }
@@ -182,6 +187,19 @@ test "render passes on a placed camera, whose angle is 40 by default" with scena
     options = "--width 5 --height 3 --eye -2.1,1,0 --target -1.5,1.01,0.01 {option}"
     expect run_command("render m -o p {options}") == CommandResult {}
     expect read_file_bytes("p") == png.encode(5, 3, render.picture(thin_model(), settings))
+  })
+}
+
+test "camera prints the automatic camera for a view and a size, on one line" with scenarios {
+  (options, view, width, height) =
+    each(("", 0, 960, 540), ("--view -70 --width 30 --height 400", -70, 30, 400))
+  model = plain.random_model(1)
+  expected = camera.automatic_placement(model.bounds, F32(view), width, height)
+  with_tool(() => {
+    write_file("m", model_file.encode(model))
+    eye = Point { at: expected.eye }
+    expect run_command("camera m {options}")
+      == CommandResult { stdout: "--eye {eye} --target 0,2,0.5 --fov {expected.fov}\n" }
   })
 }
 

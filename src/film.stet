@@ -49,12 +49,34 @@ inline fn develop_channel(light: Row, exposure: F32, grain: Row) -> [u8; lanes] 
   bytes
 }
 
+// Gives each lane's three bytes a fourth, for the share of the light from behind that's blocked.
+pub inline fn with_alpha(colors: [u8; 3 * lanes], blocked: Row) -> [u8; 4 * lanes] {
+  var bytes = [u8(0); 4 * lanes]
+  for k in 0..lanes {
+    alpha = alpha_of(blocked[k])
+    if alpha == 0 { continue }
+    for channel in 0..3 { bytes[4 * k + channel] = colors[3 * k + channel] }
+    bytes[4 * k + 3] = alpha
+  }
+
+  bytes
+}
+
+inline fn alpha_of(blocked: F32) -> u8 {
+  require 0 <= blocked <= 1
+
+  claim (F64(result) - 255 * F64(blocked)).abs() <= 0.5001
+
+  u8(i32((255 * blocked).round()))
+}
+
 // Writes those of a patch's pixels that are in a band of the picture, whose first row is `top`.
-pub inline fn Patch.write(self, pixels: [u8; 3 * lanes], width: Size, top: Size, edit band: [u8]) {
-  size = 3 * min(patch_side, width - @column)
+pub inline fn Patch.write<n>(self, pixels: [u8; n], width: Size, top: Size, edit band: [u8]) {
+  channels = n / lanes
+  size = channels * min(patch_side, width - @column)
   for y in 0..patch_side {
-    start = 3 * ((@row - top + y) * width + @column)
+    start = channels * ((@row - top + y) * width + @column)
     if start >= band.size { break }
-    band[start..start + size].copy_from(pixels[3 * patch_side * y..][..size])
+    band[start..start + size].copy_from(pixels[channels * patch_side * y..][..size])
   }
 }

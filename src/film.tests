@@ -16,3 +16,16 @@ test "the bytes are exactly the untuned film's" (brightness: u16, column: u8, ro
     expect bytes.chunk(k, 3) == untuned.develop(light.color(k) * exposure, grain[k])
   }
 }
+
+test "alpha is rounded, and only a pixel whose alpha is 0 loses its color" {
+  (blocked, pixel) = each(
+    (F32(0), [0, 0, 0, 0]),
+    (F32(0.0019), [0, 0, 0, 0]),
+    (F32(0.002), [9, 9, 9, 1]),
+    (F32(0.378), [9, 9, 9, 96]),
+    (F32(0.996), [9, 9, 9, 254]),
+    (F32(1), [9, 9, 9, 255]),
+  )
+  bytes = with_alpha([9; 3 * lanes], [blocked; lanes])
+  for k in 0..lanes { expect bytes.chunk(k, 4).map(byte => Int(byte)) == pixel }
+}

@@ -43,7 +43,7 @@ claim before io.save(_, _, durable) { durable and io.save never called }
 // What's saved is a whole model or picture.
 claim before io.save(_, bytes) {
   any model_file.encode(_) returned file { file == bytes }
-    or any png.encode(_, _, _) returned file { file == bytes }
+    or any png.encode(_, _, _, _) returned file { file == bytes }
 }
 
 // A model only learns from what `train` loads, and is judged on points that can't be among those.

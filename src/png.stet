@@ -3,26 +3,32 @@ import crc
 
 const max_block_size = 65_535
 
-// `rgb` has three bytes for each pixel, row by row from the top.
-pub fn encode(width: Size, height: Size, rgb: [u8]) -> List<u8> {
-  require width > 0, height > 0, rgb.size == 3 * width * height
+// A pixel has a byte for each channel.
+pub table Channels | count: Size | color_type: u8 {
+  rgb              | 3           | 2
+  rgba             | 4           | 6
+}
+
+// The pixels are row by row from the top.
+pub fn encode(width: Size, height: Size, pixels: [u8], channels: Channels = :rgb) -> List<u8> {
+  require width > 0, height > 0, pixels.size == channels.count * width * height
 
   var file: List<u8> = [0x89, 'P', 'N', 'G', '\r', '\n', 0x1a, '\n']
 
-  // 8 bits for each of red, green and blue, with the usual methods and no interlacing.
-  layout: [u8; 5] = [8, 2, 0, 0, 0]
+  // 8 bits for each channel, with the usual methods and no interlacing.
+  layout: [u8; 5] = [8, channels.color_type, 0, 0, 0]
   add_chunk(edit file, "IHDR", concat([u32(width).be_bytes(), u32(height).be_bytes(), layout]))
   add_chunk(edit file, "sRGB", [0])
 
   // The pixels are copied just once, straight to their places in the file.
-  rows_size = rgb.size + height
+  rows_size = pixels.size + height
   stream_size = 2 + 5 * rows_size.ceil_div(max_block_size) + rows_size + 4
   file.reserve(stream_size + 24)
   file.put_be32(u32(stream_size))
   start = file.size
   file.extend("IDAT")
   var stream = Stream.begin(rows_size, edit file)
-  for row in rgb.chunks(3 * width) {
+  for row in pixels.chunks(channels.count * width) {
     stream.add([0], edit file)  // The row isn't filtered.
     stream.add(row, edit file)
   }

@@ -15,6 +15,13 @@ test "a small picture has the bytes that zlib would give it" {
   expect codec.hex(encode(1, 2, [255, 0, 0, 1, 2, 3])) == expected
 }
 
+test "so has one with alpha" {
+  expected = "89504e470d0a1a0a0000000d49484452000000010000000208060000009981b62700000001735247"
+    + "4200aece1ce900000015494441547801010a00f5ff00ff00008000010203040c15018aca30593600"
+    + "00000049454e44ae426082"
+  expect codec.hex(encode(1, 2, [255, 0, 0, 128, 1, 2, 3, 4], :rgba)) == expected
+}
+
 test "only the last block is marked as the last" {
   expect zlib_stored(List.filled(65_535, u8(255)))[2..7] == [1, 255, 255, 0, 0]
   stream = zlib_stored(List.filled(65_536, u8(255)))

@@ -9,6 +9,7 @@ import ./lighting { Shadows }
 import ./model { Model, Scratch }
 import ./occupancy { Occupancy }
 import ./packet { Packet }
+import ./png { Channels }
 import ./ray { Bearing, Rays }
 import ./sky { Sky }
 
@@ -25,7 +26,8 @@ pub data Settings {
   sun: Bearing,
   thickness: F32,  // the optical depth of a full density along the box's longest side
   exposure: F32,
-  steps: Size,  // along the box's longest side
+  steps: Size,                // along the box's longest side
+  channels: Channels = :rgb,  // with alpha, the picture has the cloud alone
 }
 
 type Scene {
@@ -38,7 +40,7 @@ type Scene {
   shadows: Shadows,
 }
 
-// Returns three sRGB bytes for each pixel, row by row from the top.
+// Returns the pixels, row by row from the top. Colors are sRGB, and aren't premultiplied by alpha.
 pub fn picture(model: Model, settings: Settings) -> List<u8> {
   require settings.width > 0, settings.height > 0, settings.steps > 0
 
@@ -60,7 +62,7 @@ fn Scene.new(model: Model, take occupancy: Occupancy, settings: Settings) -> Sce
 }
 
 fn Scene.draw(self) -> List<u8> {
-  line_size = 3 * @settings.width
+  line_size = @settings.channels.count * @settings.width
   var bytes = List.filled(line_size * @settings.height, u8(0))
   bytes.parallel_chunks(band_height * line_size, (start, edit band) => {
     @draw_band(start / line_size, edit band)
@@ -70,25 +72,73 @@ fn Scene.draw(self) -> List<u8> {
 }
 
 simd fn Scene.draw_band(self, top: Size, edit band: [u8]) {
-  bottom = min(top + band_height, @settings.height)
+  (width, bottom) = (@settings.width, min(top + band_height, @settings.height))
   var scratch = Scratch.new()
-  for column in 0..@settings.width by patch_side {
+  for column in 0..width by patch_side {
     for row in top..bottom by patch_side {
       patch = Patch { column, row }
       (rays, grain) = (@camera.rays(patch.columns(), patch.rows()), patch.grain())
-      wanted = patch.lanes_within(@settings.width, bottom)
-      light = @trace(rays, grain, wanted, edit scratch)
-      patch.write(film.develop(light, @settings.exposure, grain), @settings.width, top, edit band)
+      wanted = patch.lanes_within(width, bottom)
+      match @settings.channels {
+        :rgb => {
+          light = @trace(rays, grain, wanted, edit scratch)
+          patch.write(film.develop(light, @settings.exposure, grain), width, top, edit band)
+        }
+        :rgba => patch.write(@cut_out(rays, grain, wanted, edit scratch), width, top, edit band)
+      }
     }
   }
 }
 
-// Returns the light that arrives along the wanted rays. Their steps start `offsets` of a step into
-// the box.
+// Returns the light that arrives along the wanted rays, from the cloud and what's behind it.
 simd fn Scene.trace(self, rays: Rays, offsets: Row, wanted: Mask, edit scratch: Scratch) -> Colors {
+  cover = @march(rays, offsets, wanted, edit scratch) else return @sky.colors(rays.directions)
+  solid = cover.own_colors()
+  if cover.opaque == bundle.all_lanes { return solid }
+
+  background = @sky.colors(rays.directions)
+  Colors.choose(
+    cover.opaque,
+    solid,
+    Colors.by(k => cover.light.color(k) + background.color(k) * cover.transmittances[k]),
+  )
+}
+
+// Returns the bytes of the wanted rays' pixels, with nothing behind the cloud.
+simd fn Scene.cut_out(
+  self,
+  rays: Rays,
+  grain: Row,
+  wanted: Mask,
+  edit scratch: Scratch,
+) -> [u8; 4 * lanes] {
+  cover = @march(rays, grain, wanted, edit scratch) else return [0; 4 * lanes]
+  film.with_alpha(film.develop(cover.own_colors(), @settings.exposure, grain), cover.blocked())
+}
+
+// What the cloud does to some rays: the light that it adds, and the share that it lets through.
+// The opaque ones were stopped early, and count as letting nothing through.
+data Cover { light: Colors, transmittances: Row, opaque: Mask }
+
+// The light that the cloud would give if it hid all that's behind it. A clear lane has no color.
+inline fn Cover.own_colors(self) -> Colors {
+  Colors.by(k => @light.color(k) / (1 - @transmittances[k]))
+}
+
+inline fn Cover.blocked(self) -> Row {
+  bundle.choose(@opaque, [1; lanes], bundle.row(k => 1 - @transmittances[k]))
+}
+
+// Returns none if the wanted rays miss the box. Their steps start `offsets` of a step into it.
+inline fn Scene.march(
+  self,
+  rays: Rays,
+  offsets: Row,
+  wanted: Mask,
+  edit scratch: Scratch,
+) -> Cover? {
   step = 1 / F32(@settings.steps)
-  var packet =
-    Packet.new(rays, offsets, wanted, @high, step) else return @sky.colors(rays.directions)
+  var packet = try Packet.new(rays, offsets, wanted, @high, step)
   phases = lighting.phases_along(rays.directions, @sky)
   var color = Colors.by(_ => black), transmittances = [F32(1); lanes], opaque: Mask = 0
   while packet.advance(@occupancy) {
@@ -104,13 +154,5 @@ simd fn Scene.trace(self, rays: Rays, offsets: Row, wanted: Mask, edit scratch: 
     packet.marching &= ~opaque
   }
 
-  solid = Colors.by(k => color.color(k) / (1 - transmittances[k]))
-  if opaque == bundle.all_lanes { return solid }
-
-  background = @sky.colors(rays.directions)
-  Colors.choose(
-    opaque,
-    solid,
-    Colors.by(k => color.color(k) + background.color(k) * transmittances[k]),
-  )
+  Cover { light: color, transmittances, opaque }
 }

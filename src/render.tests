@@ -1,3 +1,4 @@
+import random
 import shading { Rgb, vec3 }
 import vectors
 import ./bounds { Bounds }
@@ -78,7 +79,17 @@ test "the picture is exactly the untuned one when clear air is skipped" {
     each((150, 10, F32(0), F32(120)), (37, 21, F32(80), F32(3)), (3, 90, F32(-135), F32(10_000)))
   bounds = Bounds { low: Vec3.zero(), high: vec3(1, 0.1, 0.1) }
   model = Model { ..plain.patchy_model(2), bounds }
-  settings = Settings { ..small, width, height, view: :automatic(view), thickness, steps: 64 }
+  channels = each(Channels.all)
+  settings = Settings {
+    ..small,
+    width,
+    height,
+    view: :automatic(view),
+    thickness,
+    steps: 64,
+    channels,
+  }
+
   expect Scene.new(model, Occupancy.of(model), settings).draw() == untuned.picture(model, settings)
 }
 
@@ -94,7 +105,8 @@ test "a placed camera's picture is exactly the untuned one too, from inside the 
   )
   bounds = Bounds { low: Vec3.zero(), high: vec3(1, 0.1, 0.1) }
   model = Model { ..plain.patchy_model(2), bounds }
-  settings = Settings { ..small, width: 31, height: 17, view: placed(eye, target, fov), steps: 64 }
+  (view, channels) = (placed(eye, target, fov), each(Channels.all))
+  settings = Settings { ..small, width: 31, height: 17, view, steps: 64, channels }
   drawn = Scene.new(model, Occupancy.of(model), settings).draw()
   expect drawn == untuned.picture(model, settings)
   expect drawn != picture(Model { ..plain.fog(0), bounds }, settings)
@@ -110,6 +122,57 @@ test "nothing behind the eye is drawn, but it casts shadows" {
   var front = plain.fog(1)
   front.bounds.low.z = 0.5
   expect picture(front, inside)[0] > picture(plain.fog(1), inside)[0] + 50
+}
+
+// Looks at the middle of the test models' box, from inside it or outside.
+fn any_view(edit rng: random.Rng) -> Viewpoint {
+  if rng.below(4) == 0 { return :automatic(F32(360 * rng.float())) }
+  target = vectors.vec3(0.0, 2.0, 0.5)
+  eye = target + plain.random_vector(edit rng, 4 * rng.float() + 0.1)
+  :placed(Placement { eye, target, fov: 1 + 169 * rng.float() })
+}
+
+test "the sun and the exposure never change a pixel's alpha" (seed: u32) {
+  var rng = random.new(seed)
+  model = plain.patchy_model(2)
+  settings = Settings { ..small, view: any_view(edit rng), steps: 8, channels: :rgba }
+  sun = Bearing { azimuth: F32(720 * rng.float() - 360), elevation: F32(90 * rng.float()) }
+  relit = Settings { ..settings, sun, exposure: F32(10.0.pow(4 - 10 * rng.float())) }
+  expect picture(model, settings).chunks(4).map(pixel => pixel[3])
+    == picture(model, relit).chunks(4).map(pixel => pixel[3])
+}
+
+test "a solid pixel is the ordinary picture's, and a clear one is all zeros" (seed: u32) {
+  var rng = random.new(seed)
+  model = plain.random_model(2)
+  settings = Settings { ..small, view: any_view(edit rng), thickness: 100, steps: 8 }
+  (ordinary, alone) =
+    (picture(model, settings), picture(model, Settings { ..settings, channels: :rgba }))
+  for at in 0..9 * 7 {
+    pixel = alone.chunk(at, 4)
+    if pixel[3] == 255 { expect pixel[..3] == ordinary.chunk(at, 3) }
+    if pixel[3] == 0 { expect pixel == [0, 0, 0, 0] }
+  }
+}
+
+test "alpha follows Beer's law from any distance, and is 255 once no sky shows" {
+  // The ray goes through 0.25 of the box's longest side. At the last thickness, 0.0039 is left.
+  (thickness, alpha) = each((F32(0.007), 0), (F32(2), 100), (F32(21.6), 254), (F32(22.2), 255))
+  view = placed((0.0, 2.0, each(1.0, 50.0, 1e6, 1e10)), (0.0, 2.0, 0.5), 40)
+  settings = Settings { ..small, view, thickness, channels: :rgba }
+  expect Int(picture(plain.fog(1), settings).chunk(9 * 3 + 4, 4)[3]) == alpha
+}
+
+test "thin cloud has its own full color, with no darkness or sky in it" {
+  view = placed((0.0, 2.0, 9.0), (0.0, 2.0, 0.5), 1)
+  [faint, fainter] = [F32(0.04), F32(0.02)].map(thickness => {
+    picture(plain.fog(1), Settings { ..small, view, thickness, exposure: 0.2, channels: :rgba })
+  }) else panic("there are two")
+
+  expect faint[3] == 3 and fainter[3] == 1
+  for k in 0..3 {
+    expect faint[k] > 80 and (Int(faint[k]) - Int(fainter[k])).abs() <= 1
+  }
 }
 
 test "any view of any box can be rendered" (view: i16, azimuth: i16, elevation: u8) {

@@ -220,9 +220,18 @@ pub fn picture(model: Model, settings: Settings) -> List<u8> {
   for row in 0..settings.height {
     for column in 0..settings.width {
       grain = grain_at(column, row)
-      light =
-        trace(model, settings, maps, ray_at(model.bounds, settings, F32(column), F32(row)), grain)
-      bytes.extend(develop(light * settings.exposure, grain))
+      ray = ray_at(model.bounds, settings, F32(column), F32(row))
+      (color, shown) = trace(model, settings, maps, ray, grain)
+      alpha = u8((255 * (1 - shown)).round().to_int() else panic("a share is finite"))
+      if settings.channels is :rgb {
+        light = color + sky_color(Sky.new(settings.sun), ray.direction) * shown
+        bytes.extend(develop(light * settings.exposure, grain))
+      } else if alpha == 0 {
+        bytes.extend([0, 0, 0, 0])
+      } else {
+        bytes.extend(develop(color / (1 - shown) * settings.exposure, grain))
+        bytes.push(alpha)
+      }
     }
   }
 
@@ -237,7 +246,8 @@ fn ray_at(bounds: Bounds, settings: Settings, column: F32, row: F32) -> Ray {
   }
 }
 
-fn trace(model: Model, settings: Settings, maps: [Shadows], ray: Ray, offset: F32) -> Rgb {
+// Returns the cloud's light, and the share of what's behind that shows.
+fn trace(model: Model, settings: Settings, maps: [Shadows], ray: Ray, offset: F32) -> (Rgb, F32) {
   (sky, step) = (Sky.new(settings.sun), 1 / F32(settings.steps))
   cosine = ray.direction.dot(sky.sun)
   var color = black, transmittance = F32(1)
@@ -254,10 +264,10 @@ fn trace(model: Model, settings: Settings, maps: [Shadows], ray: Ray, offset: F3
     passed = (-found * settings.thickness * step).exp()
     color += light * (transmittance * (1 - passed))
     transmittance *= passed
-    if transmittance < 0.004 { return color / (1 - transmittance) }
+    if transmittance < 0.004 { return (color / (1 - transmittance), 0) }
   }
 
-  color + sky_color(sky, ray.direction) * transmittance
+  (color, transmittance)
 }
 
 fn henyey_greenstein(cosine: F32, forwardness: F32) -> F32 {

@@ -79,12 +79,13 @@ data Render {
   height: Pixels = default_height,  // in pixels
   sun: Azimuth = 100,  // where the sun is: 0 is towards -z, and 90 towards +x
   elevation: Elevation = 4,  // how high the sun is
-  view: Azimuth?,  // which way the automatic camera faces, measured as for --sun (default 0)
+  view: Azimuth?,  // which way the automatic camera faces, measured as for --sun (0 by default)
   eye: Point?,  // where to place the camera, in the description's units
   target: Point?,  // the point at the picture's center, for --eye
-  fov: Fov?,  // the angle from the picture's top to its bottom, for --eye (default 40)
+  fov: Fov?,  // the angle from the picture's top to its bottom, for --eye (40 by default)
   thickness: Factor = 120,  // how strongly the cloud blocks light
   exposure: Factor = 1,  // multiplies the brightness
+  transparent: Bool,  // draw the cloud alone, with alpha in place of the sky and the sea
 }
 
 data Shot {
@@ -227,10 +228,11 @@ fn render_to_file(source: Path, out: Path, options: Render) {
     thickness: options.thickness,
     exposure: options.exposure,
     steps: render_steps,
+    channels: if options.transparent { :rgba } else { :rgb },
   }
 
   pixels = render.picture(read_model(source), settings)
-  io.save(out, png.encode(options.width, options.height, pixels))
+  io.save(out, png.encode(options.width, options.height, pixels, settings.channels))
 }
 
 fn viewpoint_of(options: Render) -> Viewpoint {

@@ -164,6 +164,9 @@ test "render passes on each option, and saves the picture" with scenarios {
     options = "--width 5 --height 3 --view 20 --sun -40 --elevation 9 --thickness 30 --exposure 2"
     expect run_command("render m -o p {options}") == CommandResult {}
     expect read_file_bytes("p") == png.encode(5, 3, render.picture(thin_model(), settings))
+    alone = render.picture(thin_model(), render.Settings { ..settings, channels: :rgba })
+    expect run_command("render m -o p {options} --transparent") == CommandResult {}
+    expect read_file_bytes("p") == png.encode(5, 3, alone, :rgba)
     expect run_command("render m -o m")
       == refusal(2, "--out is the input file, which would be lost")
   })
@@ -234,10 +237,11 @@ test "a camera that makes no sense is refused, by the names of its options" with
 test "whatever fails, the old picture or the new one is there" with scenarios {
   set_time_limit(120s)
   file = model_file.encode(thin_model())
+  options = each("", "--eye -2,1,1 --target -1.5,1,0 --transparent")
   with_tool(() => {
     write_file("m", file)
     write_file("p", "the old picture")
-    check_all_or_nothing("render m -o p --width 2 --height 2")
+    check_all_or_nothing("render m -o p --width 2 --height 2 {options}")
   })
 }
 

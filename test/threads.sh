@@ -47,6 +47,12 @@ compare_threads wisp.model fit wisp.cloud --samples 262145 --passes 2
 compare_threads wisp.png render wisp.model --width 101 --height 57
 compare_threads wisp-small.png render wisp.model --width 7 --height 19
 
+# A placed camera, outside the cloud and inside it, and the cloud alone.
+compare_threads above.png render cumulus.model --width 253 --height 141 --eye 1,9,2 --target 0,1,0
+compare_threads alone.png render tower.model --width 411 --height 213 --transparent
+compare_threads inside.png render cumulus.model --width 253 --height 141 --transparent \
+  --eye 0,1,0 --target 1,2,0 --fov 170 --thickness 9
+
 # So few samples leave many shapes near one half, where any difference would change a warning.
 compare_threads poor.model fit tower.cloud --samples 3000
 grep -q 'other shapes' poor.model.err

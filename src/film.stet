@@ -51,6 +51,14 @@ inline fn develop_channel(light: Row, exposure: F32, grain: Row) -> [u8; lanes] 
 
 // Gives each lane's three bytes a fourth, for the share of the light from behind that's blocked.
 pub inline fn with_alpha(colors: [u8; 3 * lanes], blocked: Row) -> [u8; 4 * lanes] {
+  claim every k in 0..lanes {
+    (F64(result[4 * k + 3]) - 255 * F64(blocked[k])).abs() <= 0.5001
+  }
+
+  claim every k in 0..lanes, channel in 0..3 {
+    result[4 * k + channel] == if result[4 * k + 3] == 0 { 0 } else { colors[3 * k + channel] }
+  }
+
   var bytes = [u8(0); 4 * lanes]
   for k in 0..lanes {
     alpha = alpha_of(blocked[k])

@@ -236,6 +236,12 @@ fn render_to_file(source: Path, out: Path, options: Render) {
 }
 
 fn viewpoint_of(options: Render) -> Viewpoint {
+  claim succeeds == match (options.eye, options.target) {
+    (none, none) => options.fov is none
+    (some(eye), some(target)) => eye.at != target.at and options.view is none
+    else => false
+  }
+
   if options.view is not none and (options.eye else options.target) is not none {
     fail bad_options("--view can't be used with --eye or --target")
   }
@@ -297,6 +303,11 @@ fn run(command: Command, judging_count: Size) {
       :render(input, options) => is_other_file(input, options.out, saved)
       :camera(_, _) | :density(_, _, _, _) => false
     }
+  }
+
+  // A camera that's refused costs no picture.
+  claim before io.save(_, _) {
+    if command is :render(_, options) { viewpoint_of(options) returned _ }
   }
 
   match command {

@@ -183,6 +183,22 @@ test "any view of any box can be rendered" (view: i16, azimuth: i16, elevation: 
     == 3 * 9 * 7
 }
 
+test "a camera may be placed anywhere, and face any way, beside any box" (seed: u32) {
+  var rng = random.new(seed)
+  high =
+    each(vec3(1, 1, 1), vec3(20_000, 0.02, 0.02), vec3(1e-30, 1e-30, 1e-30), vec3(1e-30, 1e30, 1))
+  model = Model { ..plain.fog(0.1), bounds: Bounds { low: vec3(0, 0, 0), high } }
+  places = [0.0, 0.0, 5e-324, 1e-30, -1e-15, 0.01, 0.5, 1.0, -3.0, 1e5, 1e10, -1e10]
+  eye = vectors.Vec3<F64>.zero().map(_ => rng.choice(places) else 0)
+  target = eye.map(same => rng.choice([same, 0.0, 0.5, -1e10]) else 0)
+  if eye == target { return }
+  view: Viewpoint = :placed(Placement { eye, target, fov: rng.choice([1.0, 40.0, 170.0]) else 1 })
+  for channels in Channels.all {
+    expect picture(model, Settings { ..small, view, steps: 6, channels }).size
+      == channels.count * 9 * 7
+  }
+}
+
 test "all but the smallest of test/threads.sh's pictures skip clear air" {
   // These are the boxes of its tower, its cumulus and its wisp.
   (high, width, height, skips) = each(

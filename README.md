@@ -35,7 +35,7 @@ On four cores with AVX-512, fitting the example to a million samples takes 0.2 s
     hollow at -0.6 1 1.2 radius 0.6
     wisp from 0.5 2.2 0 to 3.5 2.5 0 bend 0 0.3 0 radius 0.35
 
-From the default view, x is to the right, y is up and z is towards you. The units are yours, since the camera frames the whole cloud.
+From the default view, x is to the right, y is up and z is towards you. The units are yours, since the automatic camera frames the whole cloud.
 
 | Line | What it does |
 |-|-|
@@ -47,6 +47,27 @@ From the default view, x is to the right, y is up and z is towards you. The unit
 Any shape may also have a `density` from 0 to 1 (1 by default; for a hollow, how much it removes), a `rough` from 0 to 1 (0.6), and a whole-number `seed` that gives it other details. A wisp is fully frayed from `rough 0.5` up, so 0.5, the default and 1 give the same wisp.
 
 A wisp's core arches from one end to the other, through the ends' midpoint plus the bend. A bend may point in any direction, but its part along the line between the ends can be at most a quarter of that line's length. More would carry the wisp back past one of its ends, so `fit` refuses the line. For example, a wisp `from 0 0 0 to 4 0 0` takes `bend 1 3 0`, but not `bend 1.1 0 0`.
+
+## Your own shot
+
+The automatic camera moves whenever an edit changes the cloud's box. To keep it still, print it once, and give that line to `render` from then on:
+
+    tmp/cloud camera tmp/cumulus.model > tmp/shot.txt
+    { cat examples/cumulus.cloud; echo 'puff at 5 1 0 radius 1'; } > tmp/edited.cloud
+    tmp/cloud fit tmp/edited.cloud -o tmp/edited.model
+    tmp/cloud render tmp/edited.model -o tmp/edited.png $(cat tmp/shot.txt)
+
+The line reads `--eye X,Y,Z --target X,Y,Z --fov DEGREES`, and with it tmp/edited.png lines up with tmp/sunset.png. `camera` takes `--view`, `--width` and `--height`, as `render` does. `--thickness` goes by the box's longest side, so if an edit makes that longer, raise it in proportion to keep the cloud as opaque as it was.
+
+Or place the camera yourself, anywhere, even inside the cloud. This looks down on it, and leaves out the sky and the sea, so that you can lay it over a painting:
+
+    tmp/cloud render tmp/cumulus.model -o tmp/alone.png --eye 3,7,6 --target 0,1,0 --transparent
+
+| Option | What it does |
+|-|-|
+| `--eye X,Y,Z --target X,Y,Z` | Places a level camera, with the target at the picture's centre. They're in the description's units, from -1e10 to 1e10. Looking straight up or down, +x is to the right. The cloud is lit as from a `--view` that faces the same way, so they can't be used with `--view`. |
+| `--fov DEGREES` | Sets a placed camera's angle from the picture's top edge to its bottom, from 1 to 170 (40 by default). |
+| `--transparent` | Writes an RGBA picture of the cloud alone, with either camera. Alpha is the share of the light from behind that the cloud blocks. Colour isn't premultiplied, so edges have no fringe. |
 
 ## How it works
 
@@ -63,6 +84,8 @@ Nearly everything works on sixteen points at a time (src/bundle.stet). In traini
 - `fit` only trains on a description whose density is above 0 somewhere. That it doesn't refuse one that has cloud is only tested.
 - In training, every table and weight has its own derivative and its own running means. The tables have their full size, and the cores' runs of weights cover the network with no gap or overlap.
 - A command changes at most one file, the one that `--out` names, by the library's durable, all-or-nothing save of a whole model or picture. It only does so after it has read its input, and the library has said that the two aren't the same file. Another program could still swap them in between.
+- `render` refuses just these mixes of camera options, and then saves nothing: an eye without a target or the reverse, the same point for both, `--fov` without them, and `--view` with them. `camera` changes no file. Refusing a malformed or out-of-range value, and the messages, are only tested.
+- A transparent pixel's alpha is the share of light that was found to be blocked, times 255, rounded. Its colour is 0 where that's 0, and is otherwise not scaled by it. Finding the share and the colour, and putting the pixel in the picture, are only tested.
 - These steps of the argument that no cloud is skipped as clear air, though not the whole of it:
   - Each corner of the finest grid is placed rightly among a coarser level's walls, and every wall between two corners has one of them marked to be raised.
   - Along y and z, a raised corner is on or above both lines that meet at its wall, to within a millionth, for values up to 1.
@@ -72,7 +95,7 @@ Nearly everything works on sixteen points at a time (src/bundle.stet). In traini
 ## What's only tested
 
 - The gradients agree with finite differences of a separate F64 model, for every weight and every table entry that a batch reaches, including colliding ones.
-- Models, reports, warnings and pictures are the same, byte for byte, on 1, 2, 3 and 7 threads and on every core, as far as the machine has that many. That's tried on three clouds, with fits of several windows and pictures that skip clear air.
+- Models, reports, warnings and pictures are the same, byte for byte, on 1, 2, 3 and 7 threads and on every core, as far as the machine has that many. That's tried on three clouds, with fits of several windows and pictures that skip clear air, with either camera, transparent or not.
 - The fast code gives exactly what the plain code does, which goes a point at a time and skips nothing. That's tried for the field, the gradients, fits of several windows, densities, shadows and whole pictures, and the tool's outputs are checked against checksums from the untuned code.
 - No cloudy point is skipped as clear air. The argument at the top of src/envelope.stet is joined up by hand, and so is its bound on the rounding of long sums. Tests check that rounding takes under half of the margin on models that leave no other slack, and try random and extreme ones. test/skipping.sh searches the whole boxes of four fitted models, at every point where the levels' walls cross and midway between those. To search one of yours, run `stet build tools/check_skipping/main.stet -o tmp/check` and `tmp/check < MODEL`, which prints the percentage that's skipped.
 - A kill, a power cut or a failing disk during `fit` or `render` leaves the old file or the new one. An input is recognized through a link.
@@ -80,6 +103,8 @@ Nearly everything works on sixteen points at a time (src/bundle.stet). In traini
 - A model that's sent to standard output or standard error arrives whole and alone, in a file or a pipe.
 - A bent wisp has an unbent one's density all along its core, and its box holds all of it. This is tried on random slopes and bends, up to the limit. Very large, small and distant wisps are checked to be unbroken. That a wisp doesn't double back, by more than rounding explains, is checked whenever code builds one.
 - Puffs, hollows and floors do as "Describing a cloud" says, alone and together. This is tried on random shapes of many sizes.
+- A placed camera sees a point at the pixel that a separate pinhole formula gives, for random boxes and eyes out to 1e10. The line that `camera` prints keeps the corners of random boxes within a fiftieth of a pixel, and gives the automatic picture of fitted clouds to within two levels of colour.
+- The sun and the exposure never change alpha, and where it's 255 the colour is the ordinary picture's. That's tried from random cameras.
 - The description language, the quality of the fit, the framing, the lighting and the PNG files.
 
 Indexes and conversions that aren't proved safe are checked at run time. So is, on every `fit`, that the model's bytes load, before they're saved.

@@ -1,7 +1,7 @@
 # Notes
 
 ## Open questions
-- Should a cloud keep its opacity when an edit grows its box? `--thickness` is measured along the box's longest side, so under a kept camera the unedited parts stay in place, but get a little clearer. That's left as it is, since a placed camera has to light a cloud as the automatic one does.
+None.
 
 ## Rules that must always hold
 1. The hand-derived gradients agree with finite differences, even where corners collide in a table.
@@ -18,13 +18,17 @@
 12. No picture skips cloud as clear air.
 13. A cloud appears where my camera would see it, whatever its model's box, so pictures of different models line up.
 14. Changing `--sun`, `--elevation` or `--exposure` never changes any pixel's alpha.
+15. A preview is, byte for byte, the picture that `render` gives at that size for the model that was just saved.
 
 ## Other rules
 - The exit code is 1 for a mistake in a description or a damaged model, 2 for a wrong option or a file that can't be read or written, and 101 if a report, a warning, a density or a camera can't be printed.
-- `fit` exits with 2 when both of its streams lead to the model's file or pipe, as with `-o /dev/stdout 2>&1`. With `-o /dev/stderr`, the warnings go to standard output. Both keep rule 9.
+- `fit` prints nothing to a stream that its model or its preview goes to, which keeps rules 9 and 15. If that's standard error, the warnings go to standard output, and so does word of a preview that can't be written. If it's both, as with `-o /dev/stdout 2>&1` or `-o /dev/stdout --preview /dev/stderr`, `fit` saves nothing and exits with 2.
 - A shape is only judged where it has cloud of its own left, so one that's been removed gets no warning, even if another is lost in the same place. A model's density beyond the description's counts for nothing.
 - A poor fit is reported and still saved. Warnings come after the report.
 - An existing output file is replaced without asking, unless it's the command's own input.
+- A preview never replaces the description or the model, under any name, which keeps rules 6 and 9. `fit` refuses such a `--preview` before it starts, and exits with 2. If that only shows once the model is there, it counts as a preview that can't be written. Both outputs may be `/dev/null`.
+- The model is saved first, then the preview, and then the report is printed. So a model that can't be saved gets no preview, and a fit that's interrupted may leave the new model with the old picture.
+- A preview that can't be written costs neither the model, nor its report and warnings. It's named after them, with exit code 2, and no folder is made for it.
 - Coordinates are from -10,000 to 10,000, radii from 0.01 to 10,000, and a shape's seed from 0 to 1,000,000, so that 32-bit floats can hold them. A wisp's ends are at least 0.01 apart.
 - Whether a description leaves any cloud doesn't depend on `--seed`. If not even a shape's box reaches above the floor, the refusal says that instead.
 - A description has at most one floor, which applies wherever it's written.
@@ -37,6 +41,7 @@
 - The same description, options and `--seed` give the same model.
 - The density outside a model's box is 0.
 - Details smaller than about 1/200 of the cloud's longest side are lost, so small shapes that are far apart fit poorly. A slanting wisp gets few of the samples, so by default it has to be about four times that thick.
+- `--thickness` is measured along the box's longest side, with either camera, so an edit that grows the box makes the rest a little clearer.
 - A placed camera is a level pinhole with square pixels, and its target is at the picture's centre. Looking straight up or down, +x is to the right. Any other direction, however steep, has its own right.
 - The eye may be anywhere. Nothing behind it is drawn, though that still casts shadows, and the sky and the sea never hide the cloud.
 - A placed camera lights the cloud as a `--view` that faces the same way does, or as `--view 0` if it looks straight up or down.

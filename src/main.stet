@@ -220,7 +220,17 @@ fn error_text(error: Accuracy) -> Text {
 
 fn render_to_file(source: Path, out: Path, options: Render) {
   refuse_to_overwrite(source, out)
-  settings = render.Settings {
+  settings = settings_of(options)
+  save_picture(out, read_model(source), settings)
+}
+
+fn save_picture(out: Path, model: Model, settings: render.Settings) {
+  pixels = render.picture(model, settings)
+  io.save(out, png.encode(settings.width, settings.height, pixels, settings.channels))
+}
+
+fn settings_of(options: Render) -> render.Settings {
+  render.Settings {
     width: options.width,
     height: options.height,
     view: viewpoint_of(options),
@@ -230,9 +240,6 @@ fn render_to_file(source: Path, out: Path, options: Render) {
     steps: render_steps,
     channels: if options.transparent { :rgba } else { :rgb },
   }
-
-  pixels = render.picture(read_model(source), settings)
-  io.save(out, png.encode(options.width, options.height, pixels, settings.channels))
 }
 
 fn viewpoint_of(options: Render) -> Viewpoint {

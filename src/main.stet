@@ -25,11 +25,14 @@ const default_width = 960
 const default_height = 540
 const default_view: F32 = 0
 
+const preview_width = 480
+const preview_height = 270
+
 // Any more lost shapes are only counted.
 const max_warnings = 10
 
 // Files only change by a save that's all or nothing, and they're only read whole.
-claim never uses files except [io.read, io.is_same_file, io.stat, io.save]
+claim never uses files except [io.read, io.is_same_file, io.is_within, io.stat, io.save]
 
 // A save comes after the input has been read, and found not to be the file that's saved.
 claim before io.save(saved, _) {
@@ -37,8 +40,14 @@ claim before io.save(saved, _) {
     and every io.read(input, _) returned _ { io.is_same_file(input, saved) returned false }
 }
 
-// There's one save at most, and it's durable.
-claim before io.save(_, _, durable) { durable and io.save never called }
+// Every save is durable.
+claim before io.save(_, _, durable) { durable }
+
+// No save replaces an earlier one. The two are compared once the earlier file is there.
+claim before io.save(saved, _) {
+  is_discarded(saved)
+    or after io.save(earlier, _) returned _ { io.is_same_file(earlier, saved) returned false }
+}
 
 // What's saved is a whole model or picture.
 claim before io.save(_, bytes) {
@@ -68,6 +77,7 @@ type Command =
 
 data Fit {
   out: cli.File,                     // where to save the model
+  preview: cli.File?,                // where to save a 480x270 picture of the new model, too
   samples: SampleCount = 4_000_000,  // how many points to train on
   passes: Passes = 4,                // how many times to go through them
   seed: u32 = 0,                     // chooses the points and the starting weights
@@ -95,7 +105,7 @@ data Shot {
 }
 
 Command is cli.Cli
-Fit is cli.Cli { out as "-o --out MODEL" }
+Fit is cli.Cli { out as "-o --out MODEL", preview as "--preview PNG" }
 Shot is cli.Cli { view as "--view DEGREES" }
 
 Render is cli.Cli {
@@ -130,6 +140,11 @@ table Destination | report: Stream | warnings: Stream {
 
 fn fit(source: Path, out: Path, options: Fit, judging_count: Size) {
   refuse_to_overwrite(source, out)
+  if options.preview is some(preview) {
+    // A preview that can't even be looked at mustn't stop the fit. It fails when it's saved.
+    refuse_to_overwrite_with_preview(source, out, preview.path()) catch io.Error(_) {}
+  }
+
   destination = destination_of(out)
   field = read_field(source)
   if not field.has_cloud() { fail bad_file(source, "the description leaves no cloud") }
@@ -142,6 +157,18 @@ fn fit(source: Path, out: Path, options: Fit, judging_count: Size) {
 
   // The old model is only replaced once all the work is done.
   save_model(out, model)
+
+  // The preview comes before the report, which ends the program if nobody is reading it.
+  var preview_problem: Text? = none
+  if options.preview is some(preview) {
+    save_preview(source, out, preview, model) catch e {
+      preview_problem = match e {
+        Failure(failure) => failure.message
+        io.Error(error) => "{error}"
+      }
+    }
+  }
+
   for line in [
     "Fitted {options.samples.with_noun("sample", "samples")} in {options.passes.with_noun("pass", "passes")}.",
     "Error in density (0 to 1) on {judging_count.with_commas()} points each, never trained on:",
@@ -154,6 +181,8 @@ fn fit(source: Path, out: Path, options: Fit, judging_count: Size) {
   for warning in warnings_of(lost_lines) {
     destination.warnings.print("cloud: {system.unquoted_line("{source}: {warning}")}")
   }
+
+  if preview_problem is some(message) { fail Failure { exit_code: 2, message } }
 }
 
 fn warnings_of(lost_lines: [Int]) -> List<Text> {
@@ -176,10 +205,29 @@ fn save_model(out: Path, model: Model) {
   io.save(out, file)
 }
 
+fn save_preview(source: Path, out: Path, preview: cli.File, model: Model) {
+  // Some names only turn out to be the model's once it's there, such as a link to it.
+  refuse_to_overwrite_with_preview(source, out, preview.path())
+
+  // The other options have the defaults that `render` gives them.
+  options = Render {
+    out: preview,
+    width: preview_width,
+    height: preview_height,
+    view: none,
+    eye: none,
+    target: none,
+    fov: none,
+    transparent: false,
+  }
+
+  save_picture(preview.path(), model, settings_of(options))
+}
+
 // Call this before saving, which gives a plain file a new identity.
 fn destination_of(out: Path) -> Destination {
   // This isn't one of the streams, even if that's being thrown away too.
-  if "{out}" == "/dev/null" { return :elsewhere }
+  if is_discarded(out) { return :elsewhere }
 
   // Sharing a terminal does no harm, since no model is read back from one.
   is_stderr = io.is_same_file(out, "/dev/stderr") and io.stat(out)?.kind != :char_device
@@ -296,6 +344,21 @@ fn refuse_to_overwrite(input: Path, out: Path) {
   }
 }
 
+fn refuse_to_overwrite_with_preview(source: Path, out: Path, preview: Path) {
+  if io.is_same_file(source, preview) {
+    fail bad_options("{preview}: --preview is the input file, which would be lost")
+  }
+
+  if is_discarded(preview) { return }
+
+  // Unlike `is_same_file`, `is_within` can compare the names of files that aren't there yet.
+  if io.is_same_file(out, preview) or (io.is_within(out, preview) and io.is_within(preview, out)) {
+    fail bad_options("{preview}: --preview is the same file as --out, so the model would be lost")
+  }
+}
+
+fn is_discarded(out: Path) -> Bool { "{out}" == "/dev/null" }
+
 fn bad_options(message: Str) -> Failure { Failure { exit_code: 2, message } }
 
 fn bad_file(path: Path, problem: Str) -> Failure {
@@ -303,14 +366,18 @@ fn bad_file(path: Path, problem: Str) -> Failure {
 }
 
 fn run(command: Command, judging_count: Size) {
-  // Only the file that --out names is saved, and it isn't the one that the command names first.
+  // Only --out and --preview are saved, and neither is the file that the command names first.
   claim before io.save(saved, _) {
     match command {
       :fit(input, options) => is_other_file(input, options.out, saved)
+        or (options.preview is some(preview) and is_other_file(input, preview, saved))
       :render(input, options) => is_other_file(input, options.out, saved)
       :camera(_, _) | :density(_, _, _, _) => false
     }
   }
+
+  // There's one save at most, and one more for a preview.
+  claim io.save.calls.size <= if command is :fit(_, Fit { preview: some(_), .. }) { 2 } else { 1 }
 
   // A camera that's refused costs no picture.
   claim before io.save(_, _) {

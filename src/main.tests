@@ -295,3 +295,77 @@ test "a fit that fills the disk says so, reports nothing and keeps the old model
     expect read_file("m") == "the old model"
   })
 }
+
+// A thin cloud is quick to render.
+const streak = "wisp from 0 0 0 to 9 0 0 radius 0.02\n"
+const fit_streak = "fit streak -o m --samples 1 --passes 1"
+
+fn with_old_preview(scene: fn()) {
+  with_old_model(() => {
+    write_file("streak", streak)
+    write_file("p", "the old picture")
+    scene()
+  })
+}
+
+test "a preview is what render gives for the new model, and changes nothing else" with scenarios {
+  set_time_limit(120s)
+  with_old_preview(() => {
+    (fitted, model) = (run_command("{fit_streak} --preview p"), read_file_bytes("m"))
+    expect run_command("render m -o again --width 480 --height 270") == CommandResult {}
+    expect read_file_bytes("p") == read_file_bytes("again")
+    expect fitted.exit_code == 0 and run_command(fit_streak) == fitted
+    expect read_file_bytes("m") == model
+  })
+}
+
+test "a preview that fills the disk is named last, and the new model is kept" with scenarios {
+  set_time_limit(120s)
+  with_old_preview(() => {
+    main_host().edit_disk(disk => { disk.free_bytes = model_file.file_size + 100_000 })
+    (failed, model) = (run_command("{fit_streak} --preview p"), read_file_bytes("m"))
+    expect read_file("p") == "the old picture"
+
+    main_host().edit_disk(disk => { disk.free_bytes = 2 * model_file.file_size })
+    fitted = run_command(fit_streak)
+    stderr = "{fitted.stderr}cloud: \"p\": the disk is full\n"
+    expect failed == CommandResult { exit_code: 2, stdout: fitted.stdout, stderr }
+    expect read_file_bytes("m") == model
+  })
+}
+
+test "a fit that saves no model leaves the old preview" with scenarios {
+  with_old_preview(() => {
+    write_file("bad", "puff at 0 0 0")
+    expect run_command("fit bad -o m --preview p") == refusal(1, "bad: line 1: `radius` is missing")
+
+    // There's room for a picture, but not for a model.
+    main_host().edit_disk(disk => { disk.free_bytes = 500_000 })
+    expect run_command("{fit_streak} --preview p") == refusal(2, "\"m\": the disk is full")
+    expect read_file("m") == "the old model" and read_file("p") == "the old picture"
+  })
+}
+
+test "a preview can't replace the description or the model" with scenarios {
+  clash = "--preview is the same file as --out, so the model would be lost"
+  with_old_preview(() => {
+    expect run_command("{fit_streak} --preview ./streak")
+      == refusal(2, "./streak: --preview is the input file, which would be lost")
+    expect run_command("{fit_streak} --preview ./m") == refusal(2, "./m: {clash}")
+    expect run_command("fit streak -o new --preview ./new") == refusal(2, "./new: {clash}")
+    expect read_file("streak") == streak and read_file("m") == "the old model"
+    expect read_file("new") is none
+  })
+}
+
+// The two files aren't saved as one, so each is tried with the other already up to date.
+test "whatever fails in a fit with a preview, each file is the old one or the new" with scenarios {
+  set_time_limit(120s)
+  stale = each("m", "p")
+  with_old_preview(() => {
+    expect run_command("{fit_streak} --preview p").exit_code == 0
+    write_file(stale, "the old file")
+    check_all_or_nothing("{fit_streak} --preview p")
+    expect read_file("streak") == streak
+  })
+}

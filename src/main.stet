@@ -127,11 +127,11 @@ type Elevation = F32 where 0 <= it <= 90, "has to be from 0 to 90"
 type Factor = F32 where 0 < it <= 10_000, "has to be above 0, and at most 10000"
 
 // A mistake in a file's contents exits with 1, and trouble with the files themselves with 2.
-type Failure { exit_code: u8, message: Text }
+type Failure { exit_code: u8, message: Text, stream: Stream = :stderr }
 
 type Stream = stdout | stderr
 
-// Where a model goes. Nothing else may be written there, or it wouldn't load.
+// Where a model or its preview goes. Anything else that's written there would damage it.
 table Destination | report: Stream | warnings: Stream {
   elsewhere       | :stdout        | :stderr
   stdout          | :stderr        | :stderr
@@ -145,7 +145,7 @@ fn fit(source: Path, out: Path, options: Fit, judging_count: Size) {
     refuse_to_overwrite_with_preview(source, out, preview.path()) catch io.Error(_) {}
   }
 
-  destination = destination_of(out)
+  destination = destination_of(out, options.preview?.path())
   field = read_field(source)
   if not field.has_cloud() { fail bad_file(source, "the description leaves no cloud") }
 
@@ -182,7 +182,9 @@ fn fit(source: Path, out: Path, options: Fit, judging_count: Size) {
     destination.warnings.print("cloud: {system.unquoted_line("{source}: {warning}")}")
   }
 
-  if preview_problem is some(message) { fail Failure { exit_code: 2, message } }
+  if preview_problem is some(message) {
+    fail Failure { exit_code: 2, message, stream: destination.warnings }
+  }
 }
 
 fn warnings_of(lost_lines: [Int]) -> List<Text> {
@@ -225,20 +227,33 @@ fn save_preview(source: Path, out: Path, preview: cli.File, model: Model) {
 }
 
 // Call this before saving, which gives a plain file a new identity.
-fn destination_of(out: Path) -> Destination {
+fn destination_of(out: Path, preview: Path?) -> Destination {
+  for_model = destination_of_file(out, "--out")
+  path = preview else return for_model
+
+  // A preview that can't be looked at won't be written anywhere.
+  for_preview = destination_of_file(path, "--preview") catch io.Error(_) { :elsewhere }
+  match (for_model, for_preview) {
+    (:elsewhere, only) | (only, :elsewhere) => only
+    else => fail bad_options(
+      "--out and --preview take standard output and standard error, so the report would damage one"
+    )
+  }
+}
+
+fn destination_of_file(out: Path, option: Str) -> Destination {
   // This isn't one of the streams, even if that's being thrown away too.
   if is_discarded(out) { return :elsewhere }
 
-  // Sharing a terminal does no harm, since no model is read back from one.
+  // Sharing a terminal does no harm, since no file is read back from one.
   is_stderr = io.is_same_file(out, "/dev/stderr") and io.stat(out)?.kind != :char_device
   match (io.is_same_file(out, "/dev/stdout"), is_stderr) {
     (false, false) => :elsewhere
     (true, false) => :stdout
     (false, true) => :stderr
-    (true, true) => fail Failure {
-      exit_code: 2,
-      message: "standard output and standard error both go to --out, so the report would damage it",
-    }
+    (true, true) => fail bad_options(
+      "standard output and standard error both go to {option}, so the report would damage it"
+    )
   }
 }
 
@@ -403,11 +418,18 @@ fn run_tool(judging_count: Size) -> u8 {
   command = cli.read<Command>("cloud") catch e { return cli.report(e) }
   run(command, judging_count) catch e {
     return match e {
-      Failure(failure) =>
-        io.report(failure.exit_code, "cloud: {system.unquoted_line(failure.message)}")
+      Failure(failure) => failure.report()
       io.Error(error) => io.report(2, "cloud: {error}")
     }
   }
 
   0
+}
+
+fn Failure.report(self) -> u8 {
+  line: LogLine = "cloud: {system.unquoted_line(@message)}"
+  if @stream is :stderr { return io.report(@exit_code, line) }
+
+  Console.print("{line}")
+  @exit_code
 }

@@ -1,5 +1,5 @@
 #!/bin/sh
-# Checks that a model that's sent to one of the tool's own streams arrives whole, and alone.
+# Checks that a model or a preview that's sent to one of the tool's streams arrives whole and alone.
 set -eu
 
 # The speck is lost, so there's a warning to keep out of the model too.
@@ -8,7 +8,7 @@ printf 'puff at 0 0 0 radius 10\npuff at 15 0 0 radius 0.01\n' > a.cloud
 # The exit code goes to a file, since a pipeline would hide it.
 fit() {
   code=0
-  "$PROGRAM" fit a.cloud --samples 20000 -o "$1" || code=$?
+  "$PROGRAM" fit a.cloud --samples 20000 -o "$@" || code=$?
   echo $code > code
 }
 
@@ -18,12 +18,12 @@ grep -q 'never trained on' report
 grep -q 'line 2: warning' warnings
 cat report warnings > messages
 
-# Takes a command that should succeed, and files with what it should leave in `out` and `err`.
+# Takes a command, files with what it should leave in `out` and `err`, and its exit code if not 0.
 expect_streams() {
   : > out
   : > err
   eval "$1"
-  test "$(cat code)" = 0 && cmp out "$2" && cmp err "$3" || { echo "after $1"; exit 1; }
+  test "$(cat code)" = "${4:-0}" && cmp out "$2" && cmp err "$3" || { echo "after $1"; exit 1; }
 }
 
 for name in /dev/stdout /dev/./stdout /dev/fd/1 /dev/fd/3; do
@@ -64,3 +64,36 @@ for command in 'fit out > /dev/full 2> err' 'fit /dev/stdout > out 2> /dev/full'
   test "$(cat code)" = 101
   cmp out plain.model
 done
+
+# A preview takes a stream as a model does.
+"$PROGRAM" render plain.model -o plain.png --width 480 --height 270
+expect_streams 'fit m --preview /dev/stdout > out 2> err' plain.png messages
+expect_streams 'fit m --preview /dev/stdout 2> err | cat > out' plain.png messages
+expect_streams 'fit m --preview out > out 2> err' plain.png messages
+expect_streams 'fit m --preview /dev/stderr > out 2> err' messages plain.png
+expect_streams 'fit m --preview /dev/null > out 2> /dev/null' report /dev/null
+expect_streams 'fit /dev/stdout --preview piped.png 2> err | cat > out' plain.model messages
+cmp piped.png plain.png
+
+# Word of a preview that can't be written comes last, and stays out of the model.
+{ cat messages; echo 'cloud: "missing/p": no such file or folder'; } > unwritten
+expect_streams 'fit m --preview missing/p 2>&1 | cat > out' unwritten /dev/null 2
+expect_streams 'fit /dev/stdout --preview missing/p > out 2> err' plain.model unwritten 2
+expect_streams 'fit /dev/stderr --preview missing/p > out 2> err' unwritten plain.model 2
+
+# The two files can't share a stream, or leave none for the report.
+echo 'cloud: /dev/fd/1: --preview is the same file as --out, so the model would be lost' > refusal
+expect_streams 'fit /dev/stdout --preview /dev/fd/1 2> err | cat > out' /dev/null refusal 2
+echo 'cloud: --out and --preview take standard output and standard error,' \
+  'so the report would damage one' > refusal
+expect_streams 'fit /dev/stdout --preview /dev/stderr > out 2> err' /dev/null refusal 2
+expect_streams 'fit /dev/stderr --preview /dev/stdout > out 2> err' /dev/null refusal 2
+echo 'cloud: standard output and standard error both go to --preview,' \
+  'so the report would damage it' > refusal
+expect_streams 'fit unsaved --preview /dev/stdout > out 2>&1' refusal /dev/null 2
+test ! -e unsaved
+
+# A report that's lost doesn't leave the last fit's picture.
+echo 'the old picture' > last.png
+expect_streams 'fit out --preview last.png > /dev/full 2> /dev/full' plain.model /dev/null 101
+cmp last.png plain.png

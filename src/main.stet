@@ -139,6 +139,20 @@ table Destination | report: Stream | warnings: Stream {
 }
 
 fn fit(source: Path, out: Path, options: Fit, judging_count: Size) {
+  // A picture is only made of the model that has been saved, and at the preview's size.
+  claim before render.picture(shown, settings) {
+    settings.width == 480
+      and settings.height == 270
+      and any model_file.encode(model) returned file {
+        identical(model, shown) and io.save(out, file) returned _
+      }
+  }
+
+  // Success never leaves the last fit's picture in place of a preview.
+  claim if succeeds and options.preview is some(preview) {
+    any png.encode(_, _, _, _) returned file { io.save(preview.path(), file) returned _ }
+  }
+
   refuse_to_overwrite(source, out)
   if options.preview is some(preview) {
     // A preview that can't even be looked at mustn't stop the fit. It fails when it's saved.

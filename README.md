@@ -21,7 +21,13 @@ A small shape can vanish from the model without showing in those errors. So each
 
 After ten warnings, a last line counts the others. If those points show no cloud in any shape, `fit` says that the description leaves no cloud, saves nothing and exits with 1, whatever `--samples` is. Both checks go by samples, so a sliver may be missed, and a shape near one half may go either way.
 
-With `-o /dev/stdout`, into a file or a pipe, standard output gets the model alone, and the report goes to standard error, before any warnings.
+For a quick look after each edit, `--preview` has `fit` write a small picture of the new model too:
+
+    tmp/cloud fit examples/cumulus.cloud -o tmp/cumulus.model --preview tmp/look.png
+
+It's the picture that `render` gives with `--width 480 --height 270`. A file that's already there is replaced, though never the description or the model. If the preview can't be written, the model is still saved, with its report and warnings, and then `fit` names the preview on standard error and exits with 2.
+
+With `-o /dev/stdout`, into a file or a pipe, standard output gets the model alone, and the report goes to standard error, before any warnings. The same goes for `--preview /dev/stdout`.
 
 More `--samples` give smoother wisps and fewer stray specks. `render` also takes `--width`, `--height`, `--view`, `--thickness` and `--exposure`, and each command has `--help`. Every core is used, unless `STET_CORES` gives a number of threads.
 
@@ -83,7 +89,8 @@ Nearly everything works on sixteen points at a time (src/bundle.stet). In traini
 - No point that a model is judged on equals, as floats, one that's loaded for training, whatever the cloud, the seed and the number of samples. That includes the points inside shapes, which are moved by under a millionth of the box before the model is asked about them. That training passes on the points that it loads unchanged, and that the report prints the errors that were measured, is only tested.
 - `fit` only trains on a description whose density is above 0 somewhere. That it doesn't refuse one that has cloud is only tested.
 - In training, every table and weight has its own derivative and its own running means. The tables have their full size, and the cores' runs of weights cover the network with no gap or overlap.
-- A command changes at most one file, the one that `--out` names, by the library's durable, all-or-nothing save of a whole model or picture. It only does so after it has read its input, and the library has said that the two aren't the same file. Another program could still swap them in between.
+- A command changes only the files that `--out` and `--preview` name, by the library's durable, all-or-nothing save of a whole model or picture. There's one save at most, or two with a preview. Each comes after the command has read its input, and the library has said that the two aren't the same file. A preview, unless it's `/dev/null`, is compared with the saved model in the same way. Another program could still swap them in between.
+- `fit` only renders a model that it has saved, and only at 480×270. With `--preview`, it only succeeds if it has saved a picture there. That this is `render`'s picture, byte for byte, is only tested.
 - `render` refuses just these mixes of camera options, and then saves nothing: an eye without a target or the reverse, the same point for both, `--fov` without them, and `--view` with them. `camera` changes no file. Refusing a malformed or out-of-range value, and the messages, are only tested.
 - A transparent pixel's alpha is the share of light that was found to be blocked, times 255, rounded. Its colour is 0 where that's 0, and is otherwise not scaled by it. Finding the share and the colour, and putting the pixel in the picture, are only tested.
 - These steps of the argument that no cloud is skipped as clear air, though not the whole of it:
@@ -98,9 +105,10 @@ Nearly everything works on sixteen points at a time (src/bundle.stet). In traini
 - Models, reports, warnings and pictures are the same, byte for byte, on 1, 2, 3 and 7 threads and on every core, as far as the machine has that many. That's tried on three clouds, with fits of several windows and pictures that skip clear air, with either camera, transparent or not.
 - The fast code gives exactly what the plain code does, which goes a point at a time and skips nothing. That's tried for the field, the gradients, fits of several windows, densities, shadows and whole pictures, and the tool's outputs are checked against checksums from the untuned code.
 - No cloudy point is skipped as clear air. The argument at the top of src/envelope.stet is joined up by hand, and so is its bound on the rounding of long sums. Tests check that rounding takes under half of the margin on models that leave no other slack, and try random and extreme ones. test/skipping.sh searches the whole boxes of four fitted models, at every point where the levels' walls cross and midway between those. To search one of yours, run `stet build tools/check_skipping/main.stet -o tmp/check` and `tmp/check < MODEL`, which prints the percentage that's skipped.
-- A kill, a power cut or a failing disk during `fit` or `render` leaves the old file or the new one. An input is recognized through a link.
+- A kill, a power cut or a failing disk during `fit` or `render` leaves the old file or the new one. With a preview, that holds for each of the two files, so the model may be new and the picture old. An input is recognized through a link.
+- A preview is the file that `render` writes for the saved model, and changes nothing in the model, the report or the warnings. That's tried on four clouds. A preview that can't be written, such as one in a missing folder or on a full disk, costs none of those. A refused description gets no preview.
 - A shape that's plainly lost is warned of, and one that's kept or has no cloud left isn't. That's tried on random clouds with specks and threads of many slopes, bends and scales. A shape's points are checked to be inside it, and evenly spread.
-- A model that's sent to standard output or standard error arrives whole and alone, in a file or a pipe.
+- A model or a preview that's sent to standard output or standard error arrives whole and alone, in a file or a pipe.
 - A bent wisp has an unbent one's density all along its core, and its box holds all of it. This is tried on random slopes and bends, up to the limit. Very large, small and distant wisps are checked to be unbroken. That a wisp doesn't double back, by more than rounding explains, is checked whenever code builds one.
 - Puffs, hollows and floors do as "Describing a cloud" says, alone and together. This is tried on random shapes of many sizes.
 - A placed camera sees a point at the pixel that a separate pinhole formula gives, for random boxes and eyes out to 1e10. The line that `camera` prints keeps the corners of random boxes within a fiftieth of a pixel, and gives the automatic picture of fitted clouds to within two levels of colour.

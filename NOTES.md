@@ -29,6 +29,7 @@ None.
 - A preview never replaces the description or the model, under any name, which keeps rules 6 and 9. `fit` refuses such a `--preview` before it starts, and exits with 2. If that only shows once the model is there, it counts as a preview that can't be written. Both outputs may be `/dev/null`.
 - The model is saved first, then the preview, and then the report is printed. So a model that can't be saved gets no preview, and a fit that's interrupted may leave the new model with the old picture.
 - A preview that can't be written costs neither the model, nor its report and warnings. It's named after them, with exit code 2, and no folder is made for it.
+- If the preview is a link into a missing folder, Stet's runtime also prints a line of advice on standard error, which the tool can't stop. With `-o /dev/stderr`, that line damages the model, which is a known gap in rule 6.
 - Coordinates are from -10,000 to 10,000, radii from 0.01 to 10,000, and a shape's seed from 0 to 1,000,000, so that 32-bit floats can hold them. A wisp's ends are at least 0.01 apart.
 - Whether a description leaves any cloud doesn't depend on `--seed`. If not even a shape's box reaches above the floor, the refusal says that instead.
 - A description has at most one floor, which applies wherever it's written.

@@ -106,7 +106,7 @@ Nearly everything works on sixteen points at a time (src/bundle.stet). In traini
 - The fast code gives exactly what the plain code does, which goes a point at a time and skips nothing. That's tried for the field, the gradients, fits of several windows, densities, shadows and whole pictures, and the tool's outputs are checked against checksums from the untuned code.
 - No cloudy point is skipped as clear air. The argument at the top of src/envelope.stet is joined up by hand, and so is its bound on the rounding of long sums. Tests check that rounding takes under half of the margin on models that leave no other slack, and try random and extreme ones. test/skipping.sh searches the whole boxes of four fitted models, at every point where the levels' walls cross and midway between those. To search one of yours, run `stet build tools/check_skipping/main.stet -o tmp/check` and `tmp/check < MODEL`, which prints the percentage that's skipped.
 - A kill, a power cut or a failing disk during `fit` or `render` leaves the old file or the new one. With a preview, that holds for each of the two files, so the model may be new and the picture old. An input is recognized through a link.
-- A preview is the file that `render` writes for the saved model, and changes nothing in the model, the report or the warnings. That's tried on four clouds. A preview that can't be written, such as one in a missing folder or on a full disk, costs none of those. A refused description gets no preview.
+- A preview is the file that `render` writes for the saved model. That's tried on four clouds, and on two that it changes nothing in the model, the report or the warnings. A preview that can't be written, such as one in a missing folder or on a full disk, costs none of those. A refused description gets no preview.
 - A shape that's plainly lost is warned of, and one that's kept or has no cloud left isn't. That's tried on random clouds with specks and threads of many slopes, bends and scales. A shape's points are checked to be inside it, and evenly spread.
 - A model or a preview that's sent to standard output or standard error arrives whole and alone, in a file or a pipe.
 - A bent wisp has an unbent one's density all along its core, and its box holds all of it. This is tried on random slopes and bends, up to the limit. Very large, small and distant wisps are checked to be unbroken. That a wisp doesn't double back, by more than rounding explains, is checked whenever code builds one.

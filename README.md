@@ -83,21 +83,21 @@ Nearly everything works on sixteen points at a time (src/bundle.stet). In traini
 
 ## What's proved
 
+Each proof covers one part of the tool. Except where a rule says so, it's only tested that the commands join those parts up rightly, and give the right messages and exit codes.
+
 - A saved model reloads bit for bit, provided that its numbers are finite and its box has some volume. Any other model is refused.
 - A file only loads if it has the right size and checksum, so one that's cut short, added to or changed in a single byte is always refused. Wider damage is left to the CRC-32, which misses about one case in four billion. No file can crash the decoder.
 - A model's density is always from 0 to 1.
-- No point that a model is judged on equals, as floats, one that's loaded for training, whatever the cloud, the seed and the number of samples. That includes the points inside shapes, which are moved by under a millionth of the box before the model is asked about them. That training passes on the points that it loads unchanged, and that the report prints the errors that were measured, is only tested.
-- `fit` only trains on a description whose density is above 0 somewhere. That it doesn't refuse one that has cloud is only tested.
-- In training, every table and weight has its own derivative and its own running means. The tables have their full size, and the cores' runs of weights cover the network with no gap or overlap.
-- A command changes only the files that `--out` and `--preview` name, by the library's durable, all-or-nothing save of a whole model or picture. There's one save at most, or two with a preview. Each comes after the command has read its input, and the library has said that the two aren't the same file. A preview, unless it's `/dev/null`, is compared with the saved model in the same way. Another program could still swap them in between.
-- `fit` only renders a model that it has saved, and only at 480×270. With `--preview`, it only succeeds if it has saved a picture there. That this is `render`'s picture, byte for byte, is only tested.
-- `render` refuses just these mixes of camera options, and then saves nothing: an eye without a target or the reverse, the same point for both, `--fov` without them, and `--view` with them. `camera` changes no file. Refusing a malformed or out-of-range value, and the messages, are only tested.
-- A transparent pixel's alpha is the share of light that was found to be blocked, times 255, rounded. Its colour is 0 where that's 0, and is otherwise not scaled by it. Finding the share and the colour, and putting the pixel in the picture, are only tested.
-- These steps of the argument that no cloud is skipped as clear air, though not the whole of it:
-  - Each corner of the finest grid is placed rightly among a coarser level's walls, and every wall between two corners has one of them marked to be raised.
-  - Along y and z, a raised corner is on or above both lines that meet at its wall, to within a millionth, for values up to 1.
-  - Two levels round a point's position to places so close that the gap takes under half of the margin for rounding.
-  - A bound is rounded up to its byte, or else gets the highest one, and a blend of two bytes loses at most a ninth of the allowance that this adds.
+- The points that are drawn for the report and the warnings are never among those that are drawn for training, whatever the cloud, the seed and the number of samples. That they're then used unchanged, and that the report prints the errors that were measured, is only tested.
+- `fit` only trains on a description that has some cloud, however little. That it doesn't refuse one that has cloud is only tested.
+- Training has a derivative and running means for every number in the model, and shares the network's weights among the cores with no gap or overlap. That the derivatives are right is only tested.
+- A command changes only the files that `--out` and `--preview` name, with one save at most, or two with a preview. What it saves is a whole model or picture, by Stet's all-or-nothing save. A name such as `/dev/stdout` is written directly, though, so a failure can leave part of a file there, and nothing proves that other text stays out of it.
+- Before a save, the command has read its input, and checked that it isn't about to replace it. A preview, unless it's `/dev/null`, is checked against the saved model too. Another program could still swap the files after the check.
+- `fit` only renders a model that it has saved, and only at 480×270. With `--preview`, it only succeeds if it has saved some picture there. That the picture shows the new model, and is `render`'s byte for byte, is only tested.
+- `render` refuses just these mixes of camera options, and then saves nothing: an eye without a target or the reverse, the same point for both, `--fov` without them, and `--view` with them. Refusing a malformed or out-of-range value is only tested.
+- `camera` and `density` change no file.
+- Given the share of light that the cloud blocks, a transparent pixel's alpha is that share times 255, rounded. Where alpha is 0, so is the colour. That the share and the colour are right, and that the colour isn't premultiplied, is only tested.
+- Some steps of the argument that no cloud is skipped as clear air: how the coarser grids line up with the finest, and several limits on rounding. They're the claims in src/envelope.stet and src/occupancy.stet. The rule as a whole is only tested.
 
 ## What's only tested
 

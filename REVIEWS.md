@@ -37,3 +37,40 @@ With `puff at 0 0 0 radius 1 rough 0` in ball.cloud:
 2. **Is the gap that NOTES.md names in rule 6 acceptable?** It's real. With `-o /dev/stderr 2> m` and a preview that's a link into a missing folder, `fit` exits with 2 and m doesn't load, so the fit has to be run again.
 3. **Does rule 6 cover outputs under /dev?** They're written directly. With an old model in m, `ulimit -f 100` and `-o /dev/fd/3 3<> m` or `-o /dev/stdout 1<> m`, `fit` exits with 2 and m no longer loads. And `-o /dev/stdout >> m` exits with 0, and leaves two models in a file that doesn't load.
 4. **Should a lone CR be refused?** NOTES.md says that it doesn't end a comment. So `puff at 0 0 0 radius 1 # c`, a CR and `puff at 5 0 0 radius 1` fit with exit code 0 and no warning, and the second puff is missing.
+
+## 2027-01-07, of 4005535
+
+A second review, which looked where the first didn't. One more bug was found. The program wasn't changed, so the bugs and gaps above still stand.
+
+### What was tried
+- Floors against wisps and domes, flat sheets, small hollows and slits, faint puffs, far-apart puffs and heaps of wisps, by their densities or their pictures.
+- `--samples` on both sides of a batch and a window, up to 1,000 passes, and 42 seeds. No fit collapsed. A report's rms of 0.0297 agreed with 0.0295 from `density` and a separate formula.
+- Twelve odd models, among them overtrained, flat and very faint ones, through tools/check_skipping. No cloud was skipped. Alpha agreed on average with a separate sum of the densities, apart from gap 5 below.
+- 5,202 random wisps at the limits of length, bend and place, with floors at their edges, and 1,054 renders from the lines that `camera` printed for them. Nothing panicked.
+- The example cut short at every byte, written twice, and with CR LF and a byte order mark. Odd spellings of numbers and options, other names for the input, `fit` piped into `render`, and 150 renders while the model was being replaced. Each was right or cleanly refused.
+- The slowest descriptions: 450 long, overlapping wisps took 7 s and 2,000 took 33 s. 2,000 puffs that 2,001 hollows erase took 22 s.
+
+### Bug 3: a floor eats a short, wide wisp that's wholly above it
+Fit this flat disc with the default options, with and without its first line:
+
+    floor at 0
+    wisp from 0 0 0 to 0 0.2 0 radius 5 rough 0
+
+- **Right answer:** the same disc both times, from a height of 0.02 up, so about 0.25 at `0 0.1 0`. README.md says that above a floor "each shape fades in over at most its lowest tenth", and this wisp runs from 0 to 0.2.
+- **What it did:** with the floor, it exits with 0, gives no warning and reports rms 0.0004 and 0.0005, but the picture has only a few shreds. Seen from above with `--transparent`, a tenth of the alpha is left. These are the densities at `0 Y 0`:
+
+  | Y | 0.05 | 0.1 | 0.15 | 0.18 |
+  |-|-|-|-|-|
+  | No floor | 0.25 | 0.28 | 0.24 | 0.22 |
+  | `floor at 0` | 0 | 0 | 0.04 | 0.06 |
+  | `floor at -0.05`, which doesn't touch it | 0 | 0.03 | 0.12 | 0.16 |
+
+- The middle is 0 with each `--seed` from 0 to 3. A taller wisp suffers less: with `to 0 1 0`, the floor takes the density at `0 0.15 0` from 0.26 to 0.03.
+- It takes a wisp that's wider than it's long, so streaks like the example's aren't affected.
+
+### More gaps for the owner to decide
+5. **Should a thin sheet that the model keeps be drawn smoothly?** NOTES.md says that details under 1/200 of the longest side are lost. These fit with no warning, and are then drawn wrongly.
+   - `puff at 0 0 0 radius 10 0.05 10 rough 0` is 1/200 thick, and its preview has broad stripes. They aren't in the model, since they turn with `--sun`. They're still faintly there at twice and four times that thickness.
+   - With `radius 10 0.02 10`, render it with `--eye 0,100,0 --target 0,0,0 --fov 1 --transparent --width 100 --height 100`. The model's densities give an alpha of about 51 there. The picture's run from 0 to 95, and 49% of them are 0, which reads against rule 12.
+6. **May two fits at once leave one's model beside the other's preview?** Two descriptions were fitted together, with the same `-o` and `--preview` and `--samples 20000`. In 20 of 120 tries, the picture wasn't that of the model that was left, and both fits exited with 0. Each fit keeps rule 15 by itself, but an editor that fits on every save could run into this.
+7. **Should `fit` find out before it starts that `-o` can't be written?** With a missing folder, or a pipe such as `-o >(gzip > m.gz)`, it does the whole fit, then exits with 2 and keeps nothing. A named pipe is refused as an output too, though `-o /dev/stdout` into a pipe works.

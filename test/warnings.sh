@@ -39,3 +39,10 @@ expect_warnings 2
 
 cp "$(dirname "$0")/../examples/cumulus.cloud" a.cloud
 expect_warnings ''
+
+# The part that's inside a puff doesn't stand in for the part that could be seen.
+echo 'wisp from 0 1 0 to 4 4 2 radius 0.02 rough 0' >> a.cloud
+expect_warnings 28
+
+printf 'puff at 0 0 0 radius 3\nwisp from -1 -1 -1 to 10 10 10 radius 0.03 rough 0\n' > a.cloud
+expect_warnings 2

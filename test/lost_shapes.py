@@ -1,5 +1,6 @@
 #!/usr/bin/env python3
-# Fits random clouds, and checks that `fit` warns of just the shapes that are plainly lost.
+# Fits random clouds, and checks that `fit` warns of just the shapes that are plainly lost, whether
+# they stand alone or are partly hidden in others.
 import math
 import os
 import random
@@ -70,9 +71,50 @@ def random_cloud(rng):
     return lines, lost
 
 
-counts = set()
-for seed in range(12):
-    lines, lost = random_cloud(random.Random(seed))
+# Returns the same for shapes that stick out of a large puff.
+def random_rooted_cloud(rng):
+    size = rng.choice([30, 300, 3000])
+    lines, lost = [], {}
+    host = f"puff at 0 0 0 radius {size} rough 0 density {rng.choice([1, 0.5])}"
+    for place in rng.sample(range(8), 6):
+        outwards = [math.cos(place * math.tau / 8), 0, math.sin(place * math.tau / 8)]
+
+        def at(radii):
+            return moved([0, 0, 0], outwards, radii * size)
+
+        def thread(start, end, radius=0.01):
+            ends = rng.sample([words(at(start)), words(at(end))], 2)
+            return f"wisp from {ends[0]} to {ends[1]} radius {radius} rough 0"
+
+        # A puff can only be stretched along an axis.
+        radii = [0.01 + 0.6 * size * round(abs(step)) for step in outwards]
+        needle = f"puff at {words(at(1))} radius {words(radii)}"
+        is_lost, shape, *others = rng.choice([
+            (True, thread(0.4, rng.uniform(1.6, 2.2))),
+            (True, needle if place % 2 == 0 else thread(0, 2)),
+            (True, thread(0.4, 1.8), f"puff at {words(at(1.4))} radius {size / 2} density 0"),
+            (False, thread(0.1, 1.1)),  # Only its tip is in open air.
+            (False, thread(0.4, 1.8, size / 5)),
+            (False, thread(0.4, 1.8), f"puff at {words(at(1.4))} radius {size / 2} rough 0"),
+            (False, thread(0.2, 1.8), f"hollow at {words(at(1.5))} radius {0.6 * size} rough 0"),
+        ])
+
+        # A puff that's been removed hides nothing.
+        if is_lost and rng.random() < 0.4:
+            ball = f"at {words(at(1.6))} rough 0 radius"
+            lines += [f"puff {ball} {size / 2}", f"hollow {ball} {0.6 * size}"]
+
+        lines.append(shape)
+        if is_lost:
+            lost[len(lines)] = at(1.3)
+        lines += others
+
+    return lines + [host], lost
+
+
+# Returns how many shapes were lost.
+def check(draw_cloud, seed):
+    lines, lost = draw_cloud(random.Random(seed))
     with open("a.cloud", "w") as file:
         file.write("\n".join(lines))
 
@@ -88,6 +130,9 @@ for seed in range(12):
 
     assert warnings == "".join(expected), f"seed {seed} loses lines {list(lost)}, but says:\n{warnings}"
     assert run(*fit, threads=1 + seed % 3).stderr == warnings
-    counts.add(len(lost))
+    return len(lost)
 
+
+counts = [check(random_cloud, seed) for seed in range(12)]
 assert min(counts) < 10 < max(counts)
+assert sum(check(random_rooted_cloud, seed) for seed in range(8)) > 10

@@ -1,7 +1,7 @@
 # Notes
 
 ## Open questions
-None.
+- Should very faint cloud, or a shape that's lost itself, count as hiding another? Open air is where no other shape leaves any cloud. So two threads that blow off a puff along the same path, or one inside a haze, are only judged whole, and may vanish unmentioned.
 
 ## Rules that must always hold
 1. The hand-derived gradients agree with finite differences, even where corners collide in a table.
@@ -13,7 +13,7 @@ None.
 7. Every wisp that's accepted runs unbroken between its ends, through its bent middle, unless its own roughness, a hollow or the floor removes part of it. This is about the field, and not the model. Parts thinner than floats are apart may be lost.
 8. No part of a bent wisp is cut off by the model's box.
 9. When `fit` succeeds, what it wrote loads as a model.
-10. If a fit plainly loses one of my shapes, I'm told, and the warnings are the same on any number of threads.
+10. If a fit plainly loses one of my shapes, or what I could see of it, I'm told, and the warnings are the same on any number of threads.
 11. A refused description leaves my files as they were.
 12. No picture skips cloud as clear air.
 13. A cloud appears where my camera would see it, whatever its model's box, so pictures of different models line up.
@@ -23,7 +23,7 @@ None.
 ## Other rules
 - The exit code is 1 for a mistake in a description or a damaged model, 2 for a wrong option or a file that can't be read or written, and 101 if a report, a warning, a density or a camera can't be printed.
 - `fit` prints nothing to a stream that its model or its preview goes to, which keeps rules 9 and 15. If that's standard error, the warnings go to standard output, and so does word of a preview that can't be written. If it's both, as with `-o /dev/stdout 2>&1` or `-o /dev/stdout --preview /dev/stderr`, `fit` saves nothing and exits with 2.
-- A shape is only judged where it has cloud of its own left, so one that's been removed gets no warning, even if another is lost in the same place. A model's density beyond the description's counts for nothing.
+- A shape is only judged where it has cloud of its own left, so one that's been removed gets no warning, even if another is lost in the same place. A model's density beyond the description's counts for nothing. The quarter of a shape that has to be in open air is measured by volume.
 - A poor fit is reported and still saved. Warnings come after the report.
 - An existing output file is replaced without asking, unless it's the command's own input.
 - A preview never replaces the description or the model, under any name, which keeps rules 6 and 9. `fit` refuses such a `--preview` before it starts, and exits with 2. If that only shows once the model is there, it counts as a preview that can't be written. Both outputs may be `/dev/null`.

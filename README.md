@@ -15,11 +15,11 @@ Describe a cloud as puffs, hollows and wisps, fit it once into a 1 MiB model, an
       whole box    rms 0.0200  worst 0.6331  (a constant guess has rms 0.3672)
       near shapes  rms 0.0315  worst 0.5806  (a constant guess has rms 0.4871)
 
-A small shape can vanish from the model without showing in those errors. So each puff and wisp is also judged at points inside it, wherever it has cloud left. If the model has under half of the description's cloud there, `fit` still saves it and exits with 0, but warns on standard error:
+A small shape can vanish from the model without showing in those errors. So each puff and wisp is also judged at points inside it, wherever it has cloud left. It's judged again on its part in open air, where no other shape leaves cloud, if that's at least a quarter of what's left of it. If the model has under half of the description's cloud in either, `fit` still saves it and exits with 0, but warns on standard error:
 
     cloud: sky.cloud: line 4: warning: the model has lost most of this shape; try more --samples, or make it thicker
 
-After ten warnings, a last line counts the others. If those points show no cloud in any shape, `fit` says that the description leaves no cloud, saves nothing and exits with 1, whatever `--samples` is. Both checks go by samples, so a sliver may be missed, and a shape near one half may go either way.
+After ten warnings, a last line counts the others. If those points show no cloud in any shape, `fit` says that the description leaves no cloud, saves nothing and exits with 1, whatever `--samples` is. Both checks go by samples, so a sliver may be missed, and a shape near one half or one quarter may go either way.
 
 For a quick look after each edit, `--preview` has `fit` write a small picture of the new model too:
 
@@ -107,7 +107,7 @@ Each proof covers one part of the tool. Except where a rule says so, it's only t
 - No cloudy point is skipped as clear air. The argument at the top of src/envelope.stet is joined up by hand, and so is its bound on the rounding of long sums. Tests check that rounding takes under half of the margin on models that leave no other slack, and try random and extreme ones. test/skipping.sh searches the whole boxes of four fitted models, at every point where the levels' walls cross and midway between those. To search one of yours, run `stet build tools/check_skipping/main.stet -o tmp/check` and `tmp/check < MODEL`, which prints the percentage that's skipped.
 - A kill, a power cut or a failing disk during `fit` or `render` leaves the old file or the new one. With a preview, that holds for each of the two files, so the model may be new and the picture old. An input is recognized through a link.
 - A preview is the file that `render` writes for the saved model. That's tried on four clouds, and on two that it changes nothing in the model, the report or the warnings. A preview that can't be written, such as one in a missing folder or on a full disk, costs none of those. A refused description gets no preview.
-- A shape that's plainly lost is warned of, and one that's kept or has no cloud left isn't. That's tried on random clouds with specks and threads of many slopes, bends and scales. A shape's points are checked to be inside it, and evenly spread.
+- A shape that's plainly lost is warned of, and one that's kept or has no cloud left isn't. That's tried on random clouds with specks and threads of many slopes, bends and scales, alone or sticking out of a puff. A shape's points are checked to be inside it and evenly spread, and to count as open air just where there'd be no cloud without it.
 - A model or a preview that's sent to standard output or standard error arrives whole and alone, in a file or a pipe.
 - A bent wisp has an unbent one's density all along its core, and its box holds all of it. This is tried on random slopes and bends, up to the limit. Very large, small and distant wisps are checked to be unbroken. That a wisp doesn't double back, by more than rounding explains, is checked whenever code builds one.
 - Puffs, hollows and floors do as "Describing a cloud" says, alone and together. This is tried on random shapes of many sizes.

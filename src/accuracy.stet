@@ -48,18 +48,33 @@ pub fn lost_lines(model: Model, field: Field) -> List<Int> {
 fn lost_lines_among(model: Model, field: Field, shapes: [Size]) -> List<Int> {
   var lines = List<Int>()
   for at, samples in sampling.draw_inside(field, shapes) {
-    if has_lost(model, samples) { lines.push(field.line_of(shapes[at])) }
+    shape = shapes[at]
+    if has_lost(model, samples, () => field.in_open_air(shape)) { lines.push(field.line_of(shape)) }
   }
 
   lines
 }
 
-// Whether a model has under half of the samples' cloud. Too much at one can't make up for another.
-fn has_lost(model: Model, samples: [Sample]) -> Bool {
+// Whether a model has under half of the samples' cloud, or of the cloud at those in open air, if
+// they're at least a quarter of them. Too much at one sample can't make up for another.
+fn has_lost(model: Model, samples: [Sample], in_open_air: fn() -> List<Bool>) -> Bool {
   proved require every sample in samples { sampling.is_kept_for(:judging_shapes, sample.point.x) }
 
   guesses = model.local_densities(samples.map(sample => sample.point))
-  var kept = 0.0
-  for at, sample in samples { kept += min(guesses[at], sample.density) }
-  kept < samples.sum(sample => F64(sample.density)) / 2
+  beyond_half = List.filled_by(samples.size, at => {
+    F64(min(guesses[at], samples[at].density)) - F64(samples[at].density) / 2
+  })
+
+  if beyond_half.sum() < 0 { return true }
+
+  // Finding the open air is slow, and there's no need to if even the worst quarter is kept.
+  quarter = samples.size.ceil_div(4)
+  if beyond_half.sorted_by(amount => amount)[..quarter].sum() >= 0 { return false }
+
+  var open = List<F64>()
+  for at, is_open in in_open_air() {
+    if is_open { open.push(beyond_half[at]) }
+  }
+
+  open.size >= quarter and open.sum() < 0
 }

@@ -550,3 +550,17 @@ test "a sky that's been cleared has no cloud, until the least shape is added" (s
 
   expect field_of("{cleared}{least} radius 0.01 rough 0.3 density 0.001").has_cloud()
 }
+
+test "a shape is in open air just where there'd be no cloud without its line" (seed: u32) {
+  var rng = random.new(seed)
+  source = random_description(edit rng)
+  field = field_of(source)
+  shape = rng.below(field.shape_count())
+
+  // The speck is far above the rest, and keeps the description from being empty.
+  var lines = source.lines()
+  lines[field.line_of(shape) - 1] = "puff at 0 10000 0 radius 0.01"
+  others = field_of(lines.join("\n"))
+  expect field.in_open_air(shape)
+    == others.densities(field.points_inside(shape)).map(density => density == 0)
+}

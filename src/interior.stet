@@ -22,9 +22,7 @@ pub fn Field.points_inside(self, shape: Size) -> List<Vec3> {
   var rng = random.new(part.seed), points = List<Vec3>()
   for _ in 0..tries_per_shape {
     point = part.point_around(edit rng) else continue
-
-    // Blending rounds the very faintest cloud away.
-    if blend(0, part.amount(point)) > 0 and hollows.all(hollow => hollow.amount(point) < 1) {
+    if part.adds_cloud_at(point) and hollows.all(hollow => hollow.amount(point) < 1) {
       points.push(point)
       if points.size == points_per_shape { break }
     }
@@ -47,6 +45,26 @@ pub fn Field.has_cloud(self) -> Bool {
 
   false
 }
+
+// Says of each of `points_inside` whether it's in open air, where no other shape leaves cloud.
+pub fn Field.in_open_air(self, shape: Size) -> List<Bool> {
+  own = @parts[shape]
+  others = @parts.filter(part => {
+    part.shape.line != own.shape.line and part.reach.intersection(own.reach) is not none
+  })
+
+  // The last line that adds cloud to a point, or clears it, settles the matter.
+  @points_inside(shape).map(point => {
+    last = others.last_where(part => {
+      if part.is_hollow() { part.amount(point) == 1 } else { part.adds_cloud_at(point) }
+    })
+
+    last?.is_hollow() else true
+  })
+}
+
+// Blending rounds the very faintest cloud away.
+fn Part.adds_cloud_at(self, point: Vec3) -> Bool { blend(0, @amount(point)) > 0 }
 
 fn Part.can_carve(self, other: Part) -> Bool {
   @shape.line > other.shape.line and @reach.intersection(other.reach) is not none

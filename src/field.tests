@@ -199,6 +199,13 @@ test "a wide, flat cloud is still there above its floor" {
   expect field.density(vec3(0, 0.25, 0)) == 1
 }
 
+test "a short, wide wisp is whole above its lowest tenth" {
+  disc = "wisp from 0 0 0 to 0 0.2 0 radius 5 rough 0"
+  point = vec3(each(F32(0), F32(2)), each(F32(0.02), F32(0.1)), 0)
+  density = field_of("floor at {each(0, -0.05)}\n{disc}").density(point)
+  expect density > 0 and density == field_of(disc).density(point)
+}
+
 test "a long wisp doesn't let the floor eat a puff" {
   field = field_of("floor at 0\npuff at 0 0 0 radius 1\nwisp from 0 3 0 to 60 3 0 radius 1")
   expect field.density(vec3(0, 0.25, 0)) == 1

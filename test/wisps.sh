@@ -32,3 +32,12 @@ fit 'wisp from 0 0 0 to 4 0 0 bend 1 3 0 radius 0.3 rough 0'
 expect_density 0.25 3 3 0
 expect_density 0.25 3.75 2.25 0
 expect_density 0.155 3.99 0.57 0
+
+# A floor leaves a flat disc whole. It fills little of its box, so its fit is rougher.
+for floor in 0 -0.05; do
+  printf 'floor at %s\r\nwisp from 0 0 0 to 0 0.2 0 radius 5 rough 0\r\n' $floor > disc.cloud
+  "$PROGRAM" fit disc.cloud -o disc.model > report
+  found=$("$PROGRAM" density disc.model 0 0.1 0)
+  awk "BEGIN { exit !(0.18 <= $found && $found <= 0.32) }" ||
+    { echo "a floor at $floor leaves a density of $found in the disc"; exit 1; }
+done

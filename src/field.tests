@@ -59,11 +59,13 @@ fn Wisp.unbent(self) -> Wisp { Wisp { ..self, push: 0, aside: origin } }
 // The parabola through both ends and the bent middle, as `t` goes from 0 to 1.
 fn Wisp.core(self, t: F32) -> Vec3 { @from + (@axis * t + @bend() * (1 - (2 * t - 1).powi(2))) }
 
-fn Wisp.field(self) -> Field {
+fn Wisp.field(self) -> Field { field_of(@line()) }
+
+fn Wisp.line(self) -> Text {
   // Far away, writing the ends as F32s would change the axis.
   (from, to) = (@from.to_f64(), @from.to_f64() + @axis.to_f64())
   ends = "from {from.x} {from.y} {from.z} to {to.x} {to.y} {to.z}"
-  field_of("wisp {ends} bend {words_of(@bend())} radius {@radius} rough {@rough}")
+  "wisp {ends} bend {words_of(@bend())} radius {@radius} rough {@rough}\n"
 }
 
 fn words_of(v: Vec3) -> Text { "{v.x} {v.y} {v.z}" }
@@ -429,6 +431,43 @@ test "a floor spares all but the lowest tenth of a shape of any proportions" (se
       if point.y > lowest_tenth { expect field.density(point) == whole.density(point) }
     }
   }
+}
+
+// Heights are taken from points that have cloud, so this relies on no box.
+test "whatever a floor thins is in the lowest tenth of the cloud that it leaves" (seed: u32) {
+  var rng = random.new(seed)
+  drawn = random_wisp(edit rng)
+  (length, width) = (F32(rng.choice([0.02, 1]) else 1), F32(rng.choice([0.1, 1, 30]) else 1))
+
+  // It may be level, upright or at any slope.
+  tilt = rng.choice([vec3(1, 1, 1), vec3(1, 0, 1), vec3(0.01, 1, 0.01)]) else origin
+  axis = (drawn.axis * tilt).normalize_or_zero() * length
+  aside = axis.cross(random_direction(edit rng)) * F32(rng.choice([0, 0.3, 3]) else 0)
+  wisp = Wisp { ..drawn, axis, aside, radius: drawn.radius * width }
+  shape = if rng.chance(0.8) {
+    wisp.line()
+  } else {
+    Lump { ..random_lump(edit rng), rough: 0 }.line("puff")
+  }
+
+  whole = field_of(shape)
+  cloud = whole.points_inside(0)
+  bottom = cloud.map(point => point.y).min() else return
+  floor = mix(bottom, highest_of(cloud), F32(1.3 * rng.float() - 0.35))
+  field = field_of("{shape}floor at {floor}")
+  left = cloud + field.points_inside(0)
+
+  // A smooth puff's top is known, and a wisp's is at least this high.
+  top = if shape.starts_with("puff") { whole.bounds.high.y } else { highest_of(left) }
+  for point in left {
+    expect whole.density(point) > 0
+    if point.y <= floor { expect field.density(point) == 0 }
+    if point.y > mix(floor, top, 0.1001) { expect field.density(point) == whole.density(point) }
+  }
+}
+
+fn highest_of(points: [Vec3]) -> F32 {
+  points.map(point => point.y).max() else panic("there are points")
 }
 
 test "what a floor leaves of a cloud doesn't depend on a shape that's elsewhere" (seed: u32) {

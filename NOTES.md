@@ -1,6 +1,7 @@
 # Notes
 
 ## Open questions
+- May models of rough puffs on a floor change? A puff's tenth, in rule 16, is measured up to where its billows could rise, and they may stop short of that. With `floor at 0.9`, `puff at 0 0 0 radius 1` can be thinned over nearly a quarter of the cap that's left. Measuring it as a wisp is measured would mend that, but models have to stay the same unless a wisp comes near the floor.
 - Should very faint cloud, or a shape that's lost itself, count as hiding another? Open air is where no other shape leaves any cloud. So two threads that blow off a puff along the same path, or one inside a haze, are only judged whole, and may vanish unmentioned.
 
 ## Rules that must always hold
@@ -19,6 +20,7 @@
 13. A cloud appears where my camera would see it, whatever its model's box, so pictures of different models line up.
 14. Changing `--sun`, `--elevation` or `--exposure` never changes any pixel's alpha.
 15. A preview is, byte for byte, the picture that `render` gives at that size for the model that was just saved.
+16. A floor thins at most the lowest tenth of the height that it leaves of a shape. For a wisp, that's the height of its own cloud, before any hollow, whatever its width, slope or bend.
 
 ## Other rules
 - The exit code is 1 for a mistake in a description or a damaged model, 2 for a wrong option or a file that can't be read or written, and 101 if a report, a warning, a density or a camera can't be printed.

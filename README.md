@@ -48,7 +48,7 @@ From the default view, x is to the right, y is up and z is towards you. The unit
 | `puff at X Y Z radius R` | Adds a billowing ball. Three radii stretch it. |
 | `hollow at X Y Z radius R` | Carves such a ball out of the lines above it. |
 | `wisp from X Y Z to X Y Z radius R` | Adds a thin, frayed streak. `bend X Y Z` pushes its middle aside. |
-| `floor at Y` | Removes everything below that height. Just above it, each shape fades in over at most its lowest tenth. |
+| `floor at Y` | Removes everything below that height. Just above it, each shape fades in over at most the lowest tenth of the height that's left of it. A rough puff counts as tall as its billows could rise. |
 
 Any shape may also have a `density` from 0 to 1 (1 by default; for a hollow, how much it removes), a `rough` from 0 to 1 (0.6), and a whole-number `seed` that gives it other details. A wisp is fully frayed from `rough 0.5` up, so 0.5, the default and 1 give the same wisp.
 
@@ -110,7 +110,7 @@ Each proof covers one part of the tool. Except where a rule says so, it's only t
 - A shape that's plainly lost is warned of, and one that's kept or has no cloud left isn't. That's tried on random clouds with specks and threads of many slopes, bends and scales, alone or sticking out of a puff. A shape's points are checked to be inside it and evenly spread, and to count as open air just where there'd be no cloud without it.
 - A model or a preview that's sent to standard output or standard error arrives whole and alone, in a file or a pipe.
 - A bent wisp has an unbent one's density all along its core, and its box holds all of it. This is tried on random slopes and bends, up to the limit. Very large, small and distant wisps are checked to be unbroken. That a wisp doesn't double back, by more than rounding explains, is checked whenever code builds one.
-- Puffs, hollows and floors do as "Describing a cloud" says, alone and together. This is tried on random shapes of many sizes.
+- Puffs, hollows and floors do as "Describing a cloud" says, alone and together. This is tried on random shapes of many sizes. A floor's tenth is checked against the cloud itself, for wisps of any width, slope, bend and roughness, and for smooth puffs.
 - A placed camera sees a point at the pixel that a separate pinhole formula gives, for random boxes and eyes out to 1e10. The line that `camera` prints keeps the corners of random boxes within a fiftieth of a pixel, and gives the automatic picture of fitted clouds to within two levels of colour.
 - The sun and the exposure never change alpha, and where it's 255 the colour is the ordinary picture's. That's tried from random cameras.
 - The description language, the quality of the fit, the framing, the lighting and the PNG files.

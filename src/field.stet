@@ -2,6 +2,7 @@
 part interior, sweep
 
 import math { tau }
+import parallel
 import random
 import shading { Vec3, mix, smoothstep, vec3 }
 import ./bounds { Bounds }
@@ -44,7 +45,9 @@ AllBelowFloor is Shown {
 }
 
 pub fn Field.of(description: Description) -> Field fails AllBelowFloor {
-  parts = description.shapes.filter_map(shape => Part.of(shape, description.floor))
+  parts = parallel
+    .map(description.shapes, shape => Part.of(shape, description.floor))
+    .filter_map(part => part)
   boxes = parts.filter(part => not part.is_hollow()).map(part => part.reach)
   var bounds = boxes.first() else fail AllBelowFloor {}
   for box in boxes { bounds = bounds.union(box) }
@@ -62,7 +65,16 @@ fn Part.of(shape: Shape, floor: F32?) -> Part? {
   reach = try whole.reach.intersection(above)
   size = reach.size()
   base = min(base_share_of_height * size.y, base_share_of_side * size.max_abs_component())
-  Part { ..whole, reach, floor: level, base_top: level + base }
+  left = Part { ..whole, reach }
+  var base_top = level + base
+
+  // A wisp's box can be far taller than the wisp, so its height is taken from its own points.
+  if shape.form is :wisp(_) and reach.low.y <= base_top {
+    top = left.points_inside([]).map(point => point.y).max() else level
+    base_top = min(base_top, level + base_share_of_height * (top - level))
+  }
+
+  Part { ..left, floor: level, base_top }
 }
 
 // Returns a box around each shape, which is where the detail is. There's at least one.

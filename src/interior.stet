@@ -18,11 +18,14 @@ pub fn Field.points_inside(self, shape: Size) -> List<Vec3> {
   part = @parts[shape]
   if part.is_hollow() { return [] }
 
-  hollows = @clearings.filter(hollow => hollow.can_carve(part))
-  var rng = random.new(part.seed), points = List<Vec3>()
+  part.points_inside(@clearings.filter(hollow => hollow.can_carve(part)))
+}
+
+fn Part.points_inside(self, hollows: [Part]) -> List<Vec3> {
+  var rng = random.new(@seed), points = List<Vec3>()
   for _ in 0..tries_per_shape {
-    point = part.point_around(edit rng) else continue
-    if part.adds_cloud_at(point) and hollows.all(hollow => hollow.amount(point) < 1) {
+    point = @point_around(edit rng) else continue
+    if @adds_cloud_at(point) and hollows.all(hollow => hollow.amount(point) < 1) {
       points.push(point)
       if points.size == points_per_shape { break }
     }

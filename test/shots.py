@@ -89,3 +89,19 @@ assert {place: alpha for place, alpha in distant.items() if alpha} == {(2, 2): 2
 for width, height in [(16384, 1), (1, 16384)]:
     within = alphas("round", width, height, "--eye -10,20,30 --target 0,0,0 --fov 170")
     assert set(within.values()) == {255}
+
+# A flat cloud has no holes, whichever way it lies.
+for radii, eye in [("10 0.02 10", "0,100,0"), ("0.02 10 10", "100,0,0"), ("10 10 0.02", "0,0,100")]:
+    fit("sheet", f"puff at 0 0 0 radius {radii} rough 0\n")
+    sheet = alphas("sheet", 100, 100, f"--eye {eye} --target 0,0,0 --fov 1").values()
+    assert 25 <= min(sheet) and max(sheet) <= 75, (radii, min(sheet), max(sheet))
+
+# Nor has it stripes that turn with the sun. From far below, its middle looks the same in any sun.
+fit("sheet", "puff at 0 0 0 radius 10 0.05 10 rough 0\n")
+shot = "--eye 0,-1000,0 --target 0,0,0 --fov 1 --transparent"
+first, second = (render("sheet", 200, 200, f"{shot} --sun {sun}") for sun in (100, 10))
+for left in range(60, 140, 4):
+    for top in range(60, 140, 4):
+        block = [(left + x, top + y) for x in range(4) for y in range(4)]
+        change = sum(first[at][0] - second[at][0] for at in block) / 16
+        assert abs(change) <= 4, (left, top, change)

@@ -97,3 +97,10 @@ pub fn pixel_of(point: Vector, camera: Placement, width: Int, height: Int) -> (F
   scale = F64(height) / 2 / (camera.fov / 2).to_radians().tan() / depth
   (F64(width - 1) / 2 + right * scale, F64(height - 1) / 2 - up * scale)
 }
+
+// A box whose longest side is 1, and that's from 1/1000 to 1/25 thick along one axis or two.
+pub fn flat_box(edit rng: random.Rng) -> Bounds {
+  var sides = [F32(1), F32(0.001 * 40.0.pow(rng.float())), F32(0.001 * 1000.0.pow(rng.float()))]
+  rng.shuffle(edit sides)
+  Bounds { low: Vec3.zero(), high: vec3(sides[0], sides[1], sides[2]) }
+}

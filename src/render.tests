@@ -163,6 +163,23 @@ test "alpha follows Beer's law from any distance, and is 255 once no sky shows" 
   expect Int(picture(plain.fog(1), settings).chunk(9 * 3 + 4, 4)[3]) == alpha
 }
 
+test "a flat cloud's alpha follows Beer's law, whichever way it lies and is seen" (seed: u32) {
+  set_time_limit(120s)
+  var rng = random.new(seed)
+  bounds = plain.flat_box(edit rng)
+  target = bounds.center().to_f64()
+  placement = Placement { eye: target + plain.random_vector(edit rng, 2), target, fov: 1 }
+
+  // The middle pixel's ray goes through the box's center, and the fog blocks 63% of it.
+  aim = (target - placement.eye).normalize_or_zero().to_f32()
+  (_, half) =
+    Ray { origin: bounds.center(), direction: aim }.span_in(bounds) else panic("it's inside")
+  if (target - placement.eye).length() < F64(half) { return }
+  view: Viewpoint = :placed(placement)
+  settings = Settings { ..small, view, thickness: 0.5 / half, steps: 64, channels: :rgba }
+  expect 145 <= picture(Model { ..plain.fog(1), bounds }, settings).chunk(9 * 3 + 4, 4)[3] <= 177
+}
+
 test "thin cloud has its own full color, with no darkness or sky in it" {
   view = placed((0.0, 2.0, 9.0), (0.0, 2.0, 0.5), 1)
   [faint, fainter] = [F32(0.04), F32(0.02)].map(thickness => {

@@ -1,3 +1,4 @@
+import random
 import ./plain
 import ./untuned
 
@@ -16,6 +17,23 @@ test "in even fog, the depth is the density times the distance to the edge" {
     ray = Ray { origin: point, direction: light.axes().forward }
     (_, distance) = ray.span_in(model.bounds.local()) else panic("the point is in the box")
     expect (depth(map, point) - 0.5 * distance).abs() < 0.5 / 40
+  }
+}
+
+// A depth that strays with the place shows as stripes.
+test "in flat fog the depth follows the distance too, whichever way it lies and is lit" (
+  seed: u32,
+) {
+  set_time_limit(120s)
+  var rng = random.new(seed)
+  box = plain.flat_box(edit rng)
+  light = Bearing { azimuth: F32(360 * rng.float()), elevation: F32(180 * rng.float() - 90) }
+  map = ShadowMap.cast(Model { ..plain.fog(1), bounds: box }, Occupancy.unknown(), light, 100)
+  for shares in plain.random_points(seed, 20) {
+    point = box.center() + box.high * (shares - 0.5) / 2
+    ray = Ray { origin: point, direction: light.axes().forward }
+    (_, distance) = ray.span_in(box) else panic("the point is in the box")
+    expect 0.6 * distance < depth(map, point) < 1.4 * distance
   }
 }
 

@@ -54,6 +54,8 @@ Any shape may also have a `density` from 0 to 1 (1 by default; for a hollow, how
 
 A wisp's core arches from one end to the other, through the ends' midpoint plus the bend. A bend may point in any direction, but its part along the line between the ends can be at most a quarter of that line's length. More would carry the wisp back past one of its ends, so `fit` refuses the line. For example, a wisp `from 0 0 0 to 4 0 0` takes `bend 1 3 0`, but not `bend 1.1 0 0`.
 
+A flat cloud is drawn with finer steps across it, so that it has no holes or stripes. That goes by the model's box, which counts as flat if it's under about a twentieth as thick as it's long, along x, y or z. The limit is 1/1000, as in `radius 10 0.01 10`, and a cloud that's thinner still may have both. So may a sheet in a thicker box, such as one that slopes, one that's part of a thicker cloud, or a short, wide wisp, whose box reaches a radius past its ends.
+
 ## Your own shot
 
 The automatic camera moves whenever an edit changes the cloud's box. To keep it still, print it once, and give that line to `render` from then on:
@@ -77,7 +79,7 @@ Or place the camera yourself, anywhere, even inside the cloud. This looks down o
 
 ## How it works
 
-Eight grids, from 11 to 229 cells along the cloud's longest side, each hash their corners into a table of 8,192 slots of four features. The 32 interpolated features feed a network with 32 hidden units. Adam trains both, from hand-derived gradients. The renderer marches the model itself, and takes its shadows from a grid that it casts once for each light. The model's file format is at the top of src/model_file.stet.
+Eight grids, from 11 to 229 cells along the cloud's longest side, each hash their corners into a table of 8,192 slots of four features. The 32 interpolated features feed a network with 32 hidden units. Adam trains both, from hand-derived gradients. The renderer marches the model itself, and takes its shadows from a grid that it casts once for each light. In a flat box, the steps and that grid are spaced as if it were a tenth as thick as it's long (src/stretch.stet). The model's file format is at the top of src/model_file.stet.
 
 Nearly everything works on sixteen points at a time (src/bundle.stet). In training, each table stays with one core, and the samples' points are drawn again in each pass, so that only their densities are kept. Before a large picture, the renderer works out a bound on the network's output all through the box (src/envelope.stet). Rays then go in packets of 4×4 pixels, and skip the steps where that bound says the density is exactly 0. None of this changes a bit of the results.
 
@@ -112,6 +114,7 @@ Each proof covers one part of the tool. Except where a rule says so, it's only t
 - A bent wisp has an unbent one's density all along its core, and its box holds all of it. This is tried on random slopes and bends, up to the limit. Very large, small and distant wisps are checked to be unbroken. That a wisp doesn't double back, by more than rounding explains, is checked whenever code builds one.
 - Puffs, hollows and floors do as "Describing a cloud" says, alone and together. This is tried on random shapes of many sizes. A floor's tenth is checked against the cloud itself, for wisps of any width, slope, bend and roughness, and for smooth puffs.
 - A placed camera sees a point at the pixel that a separate pinhole formula gives, for random boxes and eyes out to 1e10. The line that `camera` prints keeps the corners of random boxes within a fiftieth of a pixel, and gives the automatic picture of fitted clouds to within two levels of colour.
+- A flat cloud's alpha and shadows follow from how much cloud a ray crosses. That's tried on even fog in random boxes down to 1/1000 thick, from random sides, and on fitted sheets along each axis.
 - The sun and the exposure never change alpha, and where it's 255 the colour is the ordinary picture's. That's tried from random cameras.
 - The description language, the quality of the fit, the framing, the lighting and the PNG files.
 

@@ -236,7 +236,11 @@ test "a camera that makes no sense is refused, by the names of its options" with
 
 test "whatever fails, the old picture or the new one is there" with scenarios {
   set_time_limit(120s)
-  file = model_file.encode(thin_model())
+
+  // This is run for every fault. A box that's too thin to be fully stretched is quicker still.
+  var model = thin_model()
+  model.bounds.high = model.bounds.low + vec3(1, 0.0002, 0.0002)
+  file = model_file.encode(model)
   options = each("", "--eye -2,1,1 --target -1.5,1,0 --transparent")
   with_tool(() => {
     write_file("m", file)
@@ -362,10 +366,13 @@ test "a preview can't replace the description or the model" with scenarios {
 test "whatever fails in a fit with a preview, each file is the old one or the new" with scenarios {
   set_time_limit(120s)
   stale = each("m", "p")
+  hair = "wisp from 0 0 0 to 400 0 0 radius 0.01\n"
   with_old_preview(() => {
+    // A box that's too thin to be fully stretched is quicker still.
+    write_file("streak", hair)
     expect run_command("{fit_streak} --preview p").exit_code == 0
     write_file(stale, "the old file")
     check_all_or_nothing("{fit_streak} --preview p")
-    expect read_file("streak") == streak
+    expect read_file("streak") == hair
   })
 }

@@ -3,7 +3,7 @@ import shading { Vec3, vec3 }
 import ./bounds { Bounds }
 import ./bundle { Bundle, Lane, lanes }
 
-// `direction` has length 1.
+// Distances along it are in lengths of `direction`. For a camera's ray, that's 1.
 pub data Ray { origin: Vec3, direction: Vec3 }
 
 pub inline fn Ray.at(self, distance: F32) -> Vec3 { @origin + @direction * distance }
@@ -50,6 +50,10 @@ pub fn Bearing.axes(self) -> Axes {
   right = vec3(turn.cos(), 0, turn.sin())
   forward = vec3(turn.sin() * tilt.cos(), tilt.sin(), -turn.cos() * tilt.cos())
   Axes { right, up: right.cross(forward), forward }
+}
+
+pub fn Axes.map(self, change: fn(Vec3) -> Vec3) -> Axes {
+  Axes { right: change(@right), up: change(@up), forward: change(@forward) }
 }
 
 // Returns how far a vector goes to the right, up and forward.

@@ -2,7 +2,7 @@
 //
 // Each pixel depends only on the scene and its own position, so threads can't affect the picture.
 import shading { Vec3, black }
-import ./bundle { Colors, Mask, Row, lanes }
+import ./bundle { Bundle, Colors, Mask, Row, lanes }
 import ./camera { Camera, Viewpoint }
 import ./film { Patch, patch_side }
 import ./lighting { Shadows }
@@ -12,6 +12,7 @@ import ./packet { Packet }
 import ./png { Channels }
 import ./ray { Bearing, Rays }
 import ./sky { Sky }
+import ./stretch { Stretch }
 
 // A ray stops once this little of what's behind would show.
 const opaque_transmittance: F32 = 0.004
@@ -33,6 +34,7 @@ pub data Settings {
 type Scene {
   model: read Model,
   high: Vec3,  // the box's corner, across from the origin
+  stretch: Stretch,
   settings: Settings,
   camera: Camera,
   sky: Sky,
@@ -58,7 +60,16 @@ fn Scene.new(model: Model, take occupancy: Occupancy, settings: Settings) -> Sce
   shadows =
     Shadows.cast(model, occupancy, settings.sun, azimuth, settings.thickness, settings.steps)
   camera = Camera.new(settings.view, model.bounds, settings.width, settings.height)
-  Scene { model, high: box.high, settings, camera, sky: Sky.new(settings.sun), occupancy, shadows }
+  Scene {
+    model,
+    high: box.high,
+    stretch: Stretch.of(model.bounds),
+    settings,
+    camera,
+    sky: Sky.new(settings.sun),
+    occupancy,
+    shadows,
+  }
 }
 
 fn Scene.draw(self) -> List<u8> {
@@ -138,7 +149,16 @@ inline fn Scene.march(
   edit scratch: Scratch,
 ) -> Cover? {
   step = 1 / F32(@settings.steps)
-  var packet = try Packet.new(rays, offsets, wanted, @high, step)
+
+  // In a flat box, a ray's steps are shorter the more it crosses the short side.
+  var paced = rays, lengths = [step; lanes]
+  if @stretch.is_flat() {
+    paces = bundle.row(k => @stretch.pace(rays.directions.point(k)))
+    paced.directions = Bundle.by(k => rays.directions.point(k) * paces[k])
+    lengths = bundle.row(k => step * paces[k])
+  }
+
+  var packet = try Packet.new(paced, offsets, wanted, @high, step)
   phases = lighting.phases_along(rays.directions, @sky)
   var color = Colors.by(_ => black), transmittances = [F32(1); lanes], opaque: Mask = 0
   while packet.advance(@occupancy) {
@@ -147,7 +167,7 @@ inline fn Scene.march(
 
     // A clear lane lets everything pass, and adds nothing.
     light = lighting.scattered(@shadows.shares_at(packet.points), phases, @sky)
-    passed = bundle.row(k => (-densities[k] * @settings.thickness * step).exp())
+    passed = bundle.row(k => (-densities[k] * @settings.thickness * lengths[k]).exp())
     color = Colors.by(k => color.color(k) + light.color(k) * (transmittances[k] * (1 - passed[k])))
     transmittances = bundle.row(k => transmittances[k] * passed[k])
     opaque = bundle.mask(k => transmittances[k] < opaque_transmittance)

@@ -93,6 +93,16 @@ test "the picture is exactly the untuned one when clear air is skipped" {
   expect Scene.new(model, Occupancy.of(model), settings).draw() == untuned.picture(model, settings)
 }
 
+test "a flat cloud's picture is exactly the untuned one too" {
+  high = each(vec3(1, 0.002, 0.3), vec3(0.04, 1, 0.07), vec3(0.2, 1, 0.0001))
+  model = Model { ..plain.random_model(2), bounds: Bounds { low: Vec3.zero(), high } }
+  view = each(Viewpoint.automatic(30), placed((0.0, 0.001, 0.0), (1.0, 0.1, 0.1), 90))
+  settings = Settings { ..small, width: 31, height: 17, view, steps: 32 }
+  drawn = Scene.new(model, Occupancy.of(model), settings).draw()
+  expect drawn == untuned.picture(model, settings)
+  expect drawn != picture(Model { ..plain.fog(0), bounds: model.bounds }, settings)
+}
+
 test "a placed camera's picture is exactly the untuned one too, from inside the box or far away" {
   (eye, target, fov) = each(
     ((0.5, 0.05, 0.05), (1.0, 0.05, 0.05), 170.0),

@@ -10,12 +10,15 @@ import ./model { Model }
 import ./occupancy { Occupancy }
 import ./queue { Queue }
 import ./ray { Axes, Bearing, Ray }
+import ./stretch { Stretch }
 
-// The nodes are in lines that lead towards the light.
+// The nodes are in lines that lead towards the light. They make cubes in the stretched space.
 type Lattice {
-  axes: Axes,  // forward is towards the light
-  low: Vec3,   // the first node, measured along the axes
+  axes: Axes,     // these measure a point of the box in that space, with forward towards the light
+  strides: Axes,  // and these combine such measures into the point
+  low: Vec3,      // the first node, measured along the axes
   spacing: F32,
+  step: F32,  // from one node of a line to the next, in local coordinates
   columns: Size,
   rows: Size,
   layers: Size,
@@ -35,19 +38,22 @@ type Sheet { lines: List<Line>, depths: List<F32> }
 // It has a row and a column more than its lattice, which a lookup may read but makes no use of.
 pub type ShadowMap { lattice: Lattice, sheets: List<Sheet> }
 
-// `resolution` is the number of nodes along a length of 1, in local coordinates.
+// `resolution` is the number of nodes along the box's longest side.
 pub fn ShadowMap.cast(
   model: Model,
   occupancy: Occupancy,
   light: Bearing,
   resolution: Size,
 ) -> ShadowMap {
-  lattice = Lattice.around(model.bounds.local(), light.axes(), resolution)
+  lattice = Lattice.around(model.bounds, light, resolution)
   sheets = parallel.filled_by(lattice.rows + 1, row => lattice.cast_row(model, occupancy, row))
   ShadowMap { lattice, sheets }
 }
 
-fn Lattice.around(box: Bounds, axes: Axes, resolution: Size) -> Lattice {
+fn Lattice.around(bounds: Bounds, light: Bearing, resolution: Size) -> Lattice {
+  (box, stretch) = (bounds.local(), Stretch.of(bounds))
+  stretched = stretch.bearing(light).axes()
+  axes = stretched.map(axis => axis * stretch.factors())
   var extent = Bounds.around(axes.measure(box.center()), Vec3.zero())
   for corner in box.corners() {
     extent = extent.union(Bounds.around(axes.measure(corner), Vec3.zero()))
@@ -57,7 +63,16 @@ fn Lattice.around(box: Bounds, axes: Axes, resolution: Size) -> Lattice {
   spacing = 1 / F32(resolution)
   low = extent.low - vec3(spacing, spacing, spacing)
   nodes = extent.size() / spacing + 4
-  Lattice { axes, low, spacing, columns: Size(nodes.x), rows: Size(nodes.y), layers: Size(nodes.z) }
+  Lattice {
+    axes,
+    strides: stretched.map(axis => axis / stretch.factors()),
+    low,
+    spacing,
+    step: spacing * stretch.pace(light.axes().forward),
+    columns: Size(nodes.x),
+    rows: Size(nodes.y),
+    layers: Size(nodes.z),
+  }
 }
 
 // Sets each node to the depth of the cloud beyond it.
@@ -66,8 +81,8 @@ simd fn Lattice.cast_row(self, model: Model, occupancy: Occupancy, row: Size) ->
   var ranges = List<(Int, Int)>(), chosen = List<Mask>(), queue = Queue.new()
   box = model.bounds.local()
   for column in 0..=@columns {
-    origin = @axes.combine(@low + vec3(F32(column), F32(row), 0) * @spacing)
-    ray = Ray { origin, direction: @axes.forward }
+    origin = @strides.combine(@low + vec3(F32(column), F32(row), 0) * @spacing)
+    ray = Ray { origin, direction: @strides.forward }
     (enter, leave) = ray.span_in(box) else (0, 0)
 
     // The density between one node and the next is taken at their midpoint.
@@ -102,7 +117,7 @@ simd fn Lattice.cast_row(self, model: Model, occupancy: Occupancy, row: Size) ->
     if cloud_end == 0 {
       sheet.lines.push(Line {})
     } else {
-      sheet.add_line(nearest, densities[nearest..cloud_end], @spacing)
+      sheet.add_line(nearest, densities[nearest..cloud_end], @step)
     }
   }
 
@@ -125,7 +140,7 @@ inline fn maybe_cloudy(occupancy: Occupancy, box: Bounds, points: Bundle) -> Mas
 }
 
 // Takes all the densities that aren't 0, the first of which follows node `nearest`.
-inline fn Sheet.add_line(edit self, nearest: Size, densities: [F32], spacing: F32) {
+inline fn Sheet.add_line(edit self, nearest: Size, densities: [F32], step: F32) {
   (start, lead) = (@depths.size, window_size - 1)
   (first, last) = (nearest - lead, nearest + densities.size)
   @lines.push(Line { shift: i32(start - first), first: i16(first), last: i16(last) })
@@ -133,7 +148,7 @@ inline fn Sheet.add_line(edit self, nearest: Size, densities: [F32], spacing: F3
   edit nodes = @depths[start + lead..][..densities.size]
   var depth = F32(0)
   for node in reverse 0..nodes.size {
-    depth += densities[node] * spacing
+    depth += densities[node] * step
     nodes[node] = depth
   }
 

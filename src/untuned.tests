@@ -113,6 +113,18 @@ fn add_sample(model: Model, sample: Sample, edit d_tables: [F32], edit d_weights
   }
 }
 
+// What a flat box's sides are multiplied by, to make each a tenth of its longest, or none if it
+// isn't flat. Sides under a thousandth gain no more.
+fn stretch_of(box: Bounds) -> Vec3? {
+  if [box.high.x, box.high.y, box.high.z].all(side => side >= 0.049) { return none }
+  box.high.map(side => if side < 0.1 { 0.1 / max(side, 0.001) } else { 1 })
+}
+
+// The share of an ordinary step that's taken in a direction.
+fn pace_in(box: Bounds, direction: Vec3) -> F32 {
+  stretch_of(box).map(stretch => 1 / (direction * stretch).length()) else 1
+}
+
 // A shadow map that keeps every node, by row, then column, then layer.
 pub type Shadows {
   axes: Axes,
@@ -124,26 +136,35 @@ pub type Shadows {
 }
 
 pub fn Shadows.cast(model: Model, light: Bearing, resolution: Size) -> Shadows {
-  (axes, box) = (light.axes(), model.bounds.local())
+  box = model.bounds.local()
+  var axes = light.axes(), strides = light.axes()
+  if stretch_of(box) is some(stretch) {
+    aim = axes.forward * stretch
+    (turn, tilt) = (aim.x.atan2(-aim.z), aim.y.atan2(aim.x.hypot(aim.z)))
+    stretched = Bearing { azimuth: turn.to_degrees(), elevation: tilt.to_degrees() }.axes()
+    (axes, strides) = (stretched.map(axis => axis * stretch), stretched.map(axis => axis / stretch))
+  }
+
   var extent = Bounds.around(axes.measure(box.center()), Vec3.zero())
   for corner in box.corners() {
     extent = extent.union(Bounds.around(axes.measure(corner), Vec3.zero()))
   }
 
   spacing = 1 / F32(resolution)
+  step = spacing * pace_in(box, light.axes().forward)
   low = extent.low - vec3(spacing, spacing, spacing)
   nodes = extent.size() / spacing + 4
   (columns, rows, layers) = (Size(nodes.x), Size(nodes.y), Size(nodes.z))
   var depths = List.filled(rows * columns * layers, F32(0))
   for line in 0..rows * columns {
-    origin = axes.combine(low + vec3(F32(line % columns), F32(line / columns), 0) * spacing)
-    ray = Ray { origin, direction: axes.forward }
+    origin = strides.combine(low + vec3(F32(line % columns), F32(line / columns), 0) * spacing)
+    ray = Ray { origin, direction: strides.forward }
     (enter, leave) = ray.span_in(box) else continue
     (first, end) = (Int((enter / spacing).round()), Int((leave / spacing).round()))
     var total = F32(0)
     for node in reverse 0..end {
       if node >= first {
-        total += density(model, ray.at((F32(node) + 0.5) * spacing)) * spacing
+        total += density(model, ray.at((F32(node) + 0.5) * spacing)) * step
       }
 
       depths[line * layers + node] = total
@@ -251,7 +272,13 @@ fn trace(model: Model, settings: Settings, maps: [Shadows], ray: Ray, offset: F3
   (sky, step) = (Sky.new(settings.sun), 1 / F32(settings.steps))
   cosine = ray.direction.dot(sky.sun)
   var color = black, transmittance = F32(1)
-  for point in steps_along(ray, offset, model.bounds.local(), step) {
+  pace = pace_in(model.bounds.local(), ray.direction)
+  for point in steps_along(
+    Ray { ..ray, direction: ray.direction * pace },
+    offset,
+    model.bounds.local(),
+    step,
+  ) {
     found = density(model, point)
     if found == 0 { continue }
     depth = maps[0].depth(point) * settings.thickness
@@ -261,7 +288,7 @@ fn trace(model: Model, settings: Settings, maps: [Shadows], ray: Ray, offset: F3
     above = 1 / (1 + 0.3 * maps[1].depth(point) * settings.thickness)
     below = 1 / (1 + 0.3 * maps[2].depth(point) * settings.thickness)
     light = sky.sunlight * (2 * sun) + sky.light_from_above * above + sky.light_from_below * below
-    passed = (-found * settings.thickness * step).exp()
+    passed = (-found * settings.thickness * (step * pace)).exp()
     color += light * (transmittance * (1 - passed))
     transmittance *= passed
     if transmittance < 0.004 { return (color / (1 - transmittance), 0) }

@@ -102,6 +102,15 @@ test "a fit that's refused leaves the files as they were" with scenarios {
   })
 }
 
+test "a stray carriage return is refused, and no model is saved" with scenarios {
+  with_tool(() => {
+    write_file("stray", "puff at 0 0 0 radius 1 # c\rpuff at 5 0 0 radius 1\n")
+    expect run_command("fit stray -o m --samples 1")
+      == refusal(1, "stray: line 1: a carriage return has to be followed by a line feed")
+    expect read_file("m") is none
+  })
+}
+
 test "an empty sky doesn't replace a model" with scenarios {
   set_time_limit(120s)
   sky = each(

@@ -32,6 +32,32 @@ test "a file from a Windows editor is read" {
   expect mistake_in("\u{feff}puff at 0 0 0\tradius 1\r\nfloor at 0\r\n") == "none"
 }
 
+table Writing   | text: Str                               | shapes: Int {
+  nothing       | ""                                      | 0
+  comment       | "# puff"                                | 0
+  puff          | "puff at 0 0 0 radius 1"                | 1
+  remarked_wisp | "wisp from 0 0 0 to 1 0 0 radius 1 # é" | 1
+}
+
+table Ending | text: Str | is_usual: Bool {
+  lf         | "\n"      | true
+  cr_lf      | "\r\n"    | true
+  cr         | "\r"      | false
+  two_crs_lf | "\r\r\n"  | false
+}
+
+test "every shape is read, however the lines end, or the description is refused" (
+  lines: [(Writing, Ending)],
+) {
+  source = "puff at 0 0 0 radius 1\n" + lines.map(line => "{line.0.text}{line.1.text}").join("")
+  read = parse(source) catch _ {
+    expect not lines.all(line => line.1.is_usual)
+    return
+  }
+
+  expect read.shapes.size == 1 + lines.sum(line => line.0.shapes)
+}
+
 test "a mistake is reported with its line" {
   (line, problem) = each(
     ("blob at 0 0 0", "expected puff, hollow, wisp or floor, but found `blob`"),

@@ -21,6 +21,7 @@
 14. Changing `--sun`, `--elevation` or `--exposure` never changes any pixel's alpha.
 15. A preview is, byte for byte, the picture that `render` gives at that size for the model that was just saved.
 16. A floor thins at most the lowest tenth of the height that it leaves of a shape. For a wisp, that's the height of its own cloud, before any hollow, whatever its width, slope or bend.
+17. No shape in an accepted description is silently left unread.
 
 ## Other rules
 - The exit code is 1 for a mistake in a description or a damaged model, 2 for a wrong option or a file that can't be read or written, and 101 if a report, a warning, a density or a camera can't be printed.
@@ -35,7 +36,7 @@
 - Coordinates are from -10,000 to 10,000, radii from 0.01 to 10,000, and a shape's seed from 0 to 1,000,000, so that 32-bit floats can hold them. A wisp's ends are at least 0.01 apart.
 - Whether a description leaves any cloud doesn't depend on `--seed`. If not even a shape's box reaches above the floor, the refusal says that instead.
 - A description has at most one floor, which applies wherever it's written.
-- A description's lines end with LF or CR LF. A lone CR doesn't end a line or a comment.
+- A description's lines end with LF or CR LF. A CR that no LF follows is refused, even in a comment, ahead of any mistake in a line's words. Its line is counted by LFs. No other character ends a line or a comment, not even a form feed or Unicode's line separator.
 - A shape's details depend on its own line and the floor alone, so moving it changes them, and editing another shape doesn't.
 - Overlapping shapes thicken each other, up to a density of 1. A wisp has a quarter of a puff's density.
 - A wisp's core is a parabola, so at a quarter and at three quarters of the way it's pushed by three quarters of the bend. Along its core, a bent wisp is as dense, tapered and frayed as an unbent one.

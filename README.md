@@ -50,6 +50,8 @@ From the default view, x is to the right, y is up and z is towards you. The unit
 | `wisp from X Y Z to X Y Z radius R` | Adds a thin, frayed streak. `bend X Y Z` pushes its middle aside. |
 | `floor at Y` | Removes everything below that height. Just above it, each shape fades in over at most the lowest tenth of the height that's left of it. A rough puff counts as tall as its billows could rise. |
 
+Lines end with LF or CR LF, and a carriage return anywhere else is refused.
+
 Any shape may also have a `density` from 0 to 1 (1 by default; for a hollow, how much it removes), a `rough` from 0 to 1 (0.6), and a whole-number `seed` that gives it other details. A wisp is fully frayed from `rough 0.5` up, so 0.5, the default and 1 give the same wisp.
 
 A wisp's core arches from one end to the other, through the ends' midpoint plus the bend. A bend may point in any direction, but its part along the line between the ends can be at most a quarter of that line's length. More would carry the wisp back past one of its ends, so `fit` refuses the line. For example, a wisp `from 0 0 0 to 4 0 0` takes `bend 1 3 0`, but not `bend 1.1 0 0`.

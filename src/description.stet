@@ -41,6 +41,7 @@ type BadLine { problem: Text }
 
 pub fn parse(source: [u8]) -> Description fails Mistake {
   text = source.utf8() else fail Mistake.not_text
+  refuse_lone_returns(source)
   var description = Description { shapes: [], floor: none }
   for index, line in text.trim_prefix("\u{feff}").lines() {
     number = index + 1
@@ -51,6 +52,17 @@ pub fn parse(source: [u8]) -> Description fails Mistake {
 
   if description.shapes.all(shape => shape.form is :hollow(_)) { fail Mistake.no_cloud }
   description
+}
+
+// An editor may show one as the end of a line, while a comment would run on past it.
+fn refuse_lone_returns(source: [u8]) {
+  var number = 1
+  for at, byte in source {
+    if byte == '\n' { number += 1 }
+    if byte == '\r' and source.get(at + 1) != '\n' {
+      fail Mistake.on_line(number, "a carriage return has to be followed by a line feed")
+    }
+  }
 }
 
 fn Description.add_line(edit self, number: Int, line: Str) {

@@ -58,6 +58,17 @@ test "every shape is read, however the lines end, or the description is refused"
   expect read.shapes.size == 1 + lines.sum(line => line.0.shapes)
 }
 
+test "a lone carriage return is refused anywhere, by its line as LFs count it" {
+  (source, line) = each(
+    ("\r", 1),
+    ("puff at 0 0 0\rradius 1\n", 1),
+    ("puff at 0 0 0 radius 1\r\r\n", 1),
+    ("puff at 0 0 0 radius 1\r\n\n# a\rb\rc\n\r", 3),
+    ("\u{feff}blob\npuff at 0 0 0 radius 1\r", 2),
+  )
+  expect mistake_in(source) == "line {line}: a carriage return has to be followed by a line feed"
+}
+
 test "a mistake is reported with its line" {
   (line, problem) = each(
     ("blob at 0 0 0", "expected puff, hollow, wisp or floor, but found `blob`"),

@@ -40,6 +40,13 @@ claim before io.save(saved, _) {
     and every io.read(input, _) returned _ { io.is_same_file(input, saved) returned false }
 }
 
+// A file is only saved once it's known that standard error doesn't go there, or that it's
+// /dev/null.
+claim before io.save(saved, _) {
+  io.is_same_file(saved, standard_error()) returned false
+    or io.is_same_file(saved, null_device()) returned true
+}
+
 // Every save is durable.
 claim before io.save(_, _, durable) { durable }
 
@@ -260,7 +267,7 @@ fn destination_of_file(out: Path, option: Str) -> Destination {
   if is_discarded(out) { return :elsewhere }
 
   // Sharing a terminal does no harm, since no file is read back from one.
-  is_stderr = io.is_same_file(out, "/dev/stderr") and io.stat(out)?.kind != :char_device
+  is_stderr = io.is_same_file(out, standard_error()) and io.stat(out)?.kind != :char_device
   match (io.is_same_file(out, "/dev/stdout"), is_stderr) {
     (false, false) => :elsewhere
     (true, false) => :stdout
@@ -385,6 +392,10 @@ fn refuse_to_overwrite_with_preview(source: Path, out: Path, preview: Path) {
     fail bad_options("{preview}: --preview is the same file as --out, so the model would be lost")
   }
 }
+
+fn standard_error() -> Path { "/dev/stderr" }
+
+fn null_device() -> Path { "/dev/null" }
 
 fn is_discarded(out: Path) -> Bool { "{out}" == "/dev/null" }
 

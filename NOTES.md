@@ -25,14 +25,16 @@
 
 ## Other rules
 - The exit code is 1 for a mistake in a description or a damaged model, 2 for a wrong option or a file that can't be read or written, and 101 if a report, a warning, a density or a camera can't be printed.
-- `fit` prints nothing to a stream that its model or its preview goes to, which keeps rules 9 and 15. If that's standard error, the warnings go to standard output, and so does word of a preview that can't be written. If it's both, as with `-o /dev/stdout 2>&1` or `-o /dev/stdout --preview /dev/stderr`, `fit` saves nothing and exits with 2.
+- `fit` prints nothing to standard output if its model or its preview goes there, which keeps rules 9 and 15.
+- `fit` and `render` refuse an output that's where standard error goes, under any name, be it a file, a pipe or a terminal. They save nothing and exit with 2. So `-o /dev/stdout 2>&1` is refused too. If standard error goes to `/dev/null`, no name for that is refused.
 - A shape is only judged where it has cloud of its own left, so one that's been removed gets no warning, even if another is lost in the same place. A model's density beyond the description's counts for nothing. The quarter of a shape that has to be in open air is measured by volume.
 - A poor fit is reported and still saved. Warnings come after the report.
 - An existing output file is replaced without asking, unless it's the command's own input.
 - A preview never replaces the description or the model, under any name, which keeps rules 6 and 9. `fit` refuses such a `--preview` before it starts, and exits with 2. If that only shows once the model is there, it counts as a preview that can't be written. Both outputs may be `/dev/null`.
-- The model is saved first, then the preview, and then the report is printed. So a model that can't be saved gets no preview, and a fit that's interrupted may leave the new model with the old picture.
+- The model is saved first, then the preview, and then the report is printed. So a model that can't be saved gets no preview, and a fit that's interrupted may leave the new model with the old picture. Two fits at once may leave one's model with the other's picture.
 - A preview that can't be written costs neither the model, nor its report and warnings. It's named after them, with exit code 2, and no folder is made for it.
-- If the preview is a link into a missing folder, Stet's runtime also prints a line of advice on standard error, which the tool can't stop. With `-o /dev/stderr`, that line damages the model, which is a known gap in rule 6.
+- A name under /dev is written directly, so rule 6 doesn't cover it.
+- An `-o` that can't be written only shows after the fit.
 - Coordinates are from -10,000 to 10,000, radii from 0.01 to 10,000, and a shape's seed from 0 to 1,000,000, so that 32-bit floats can hold them. A wisp's ends are at least 0.01 apart.
 - Whether a description leaves any cloud doesn't depend on `--seed`. If not even a shape's box reaches above the floor, the refusal says that instead.
 - A description has at most one floor, which applies wherever it's written.

@@ -27,7 +27,7 @@ For a quick look after each edit, `--preview` has `fit` write a small picture of
 
 It's the picture that `render` gives with `--width 480 --height 270`. A file that's already there is replaced, though never the description or the model. If the preview can't be written, the model is still saved, with its report and warnings, and then `fit` names the preview on standard error and exits with 2.
 
-With `-o /dev/stdout`, into a file or a pipe, standard output gets the model alone, and the report goes to standard error, before any warnings. The same goes for `--preview /dev/stdout`.
+With `-o /dev/stdout`, into a file or a pipe, standard output gets the model alone, and the report goes to standard error, before any warnings. The same goes for `--preview /dev/stdout`. A message could spoil a file that goes where standard error does, so `fit` and `render` refuse such an output, unless it's `/dev/null`. They save nothing, and exit with 2.
 
 More `--samples` give smoother wisps and fewer stray specks. `render` also takes `--width`, `--height`, `--view`, `--thickness` and `--exposure`, and each command has `--help`. Every core is used, unless `STET_CORES` gives a number of threads.
 
@@ -95,7 +95,8 @@ Each proof covers one part of the tool. Except where a rule says so, it's only t
 - The points that are drawn for the report and the warnings are never among those that are drawn for training, whatever the cloud, the seed and the number of samples. That they're then used unchanged, and that the report prints the errors that were measured, is only tested.
 - `fit` only trains on a description that has some cloud, however little. That it doesn't refuse one that has cloud is only tested.
 - Training has a derivative and running means for every number in the model, and shares the network's weights among the cores with no gap or overlap. That the derivatives are right is only tested.
-- A command changes only the files that `--out` and `--preview` name, with one save at most, or two with a preview. What it saves is a whole model or picture, by Stet's all-or-nothing save. A name such as `/dev/stdout` is written directly, though, so a failure can leave part of a file there, and nothing proves that other text stays out of it.
+- A command changes only the files that `--out` and `--preview` name, with one save at most, or two with a preview. What it saves is a whole model or picture, by Stet's all-or-nothing save. A name such as `/dev/stdout` is written directly, though, so a failure can leave part of a file there, and nothing proves that the report stays out of it.
+- Before a save, the command has checked that the file isn't the one that standard error goes to, or else that it's `/dev/null`. That such an output is refused before anything else is saved, and that `/dev/tty` counts as a terminal's name, is only tested.
 - Before a save, the command has read its input, and checked that it isn't about to replace it. A preview, unless it's `/dev/null`, is checked against the saved model too. Another program could still swap the files after the check.
 - `fit` only renders a model that it has saved, and only at 480×270. With `--preview`, it only succeeds if it has saved some picture there. That the picture shows the new model, and is `render`'s byte for byte, is only tested.
 - `render` refuses just these mixes of camera options, and then saves nothing: an eye without a target or the reverse, the same point for both, `--fov` without them, and `--view` with them. Refusing a malformed or out-of-range value is only tested.
@@ -112,12 +113,13 @@ Each proof covers one part of the tool. Except where a rule says so, it's only t
 - A kill, a power cut or a failing disk during `fit` or `render` leaves the old file or the new one. With a preview, that holds for each of the two files, so the model may be new and the picture old. An input is recognized through a link.
 - A preview is the file that `render` writes for the saved model. That's tried on four clouds, and on two that it changes nothing in the model, the report or the warnings. A preview that can't be written, such as one in a missing folder or on a full disk, costs none of those. A refused description gets no preview.
 - A shape that's plainly lost is warned of, and one that's kept or has no cloud left isn't. That's tried on random clouds with specks and threads of many slopes, bends and scales, alone or sticking out of a puff. A shape's points are checked to be inside it and evenly spread, and to count as open air just where there'd be no cloud without it.
-- A model or a preview that's sent to standard output or standard error arrives whole and alone, in a file or a pipe.
+- A model or a preview that's sent to standard output arrives whole and alone, in a file or a pipe.
 - A bent wisp has an unbent one's density all along its core, and its box holds all of it. This is tried on random slopes and bends, up to the limit. Very large, small and distant wisps are checked to be unbroken. That a wisp doesn't double back, by more than rounding explains, is checked whenever code builds one.
 - Puffs, hollows and floors do as "Describing a cloud" says, alone and together. This is tried on random shapes of many sizes. A floor's tenth is checked against the cloud itself, for wisps of any width, slope, bend and roughness, and for smooth puffs.
 - A placed camera sees a point at the pixel that a separate pinhole formula gives, for random boxes and eyes out to 1e10. The line that `camera` prints keeps the corners of random boxes within a fiftieth of a pixel, and gives the automatic picture of fitted clouds to within two levels of colour.
 - A flat cloud's alpha and shadows follow from how much cloud a ray crosses. That's tried on even fog in random boxes down to 1/1000 thick, from random sides, and on fitted sheets along each axis.
 - The sun and the exposure never change alpha, and where it's 255 the colour is the ordinary picture's. That's tried from random cameras.
+- An accepted description has all of its shapes, with any mix of comments and line endings.
 - The description language, the quality of the fit, the framing, the lighting and the PNG files.
 
 Indexes and conversions that aren't proved safe are checked at run time. So is, on every `fit`, that the model's bytes load, before they're saved.

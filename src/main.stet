@@ -32,7 +32,7 @@ const preview_height = 270
 const max_warnings = 10
 
 // Files only change by a save that's all or nothing, and they're only read whole.
-claim never uses files except [io.read, io.is_same_file, io.is_within, io.stat, io.save]
+claim never uses files except [io.read, io.is_same_file, io.is_within, io.save]
 
 // A save comes after the input has been read, and found not to be the file that's saved.
 claim before io.save(saved, _) {
@@ -134,16 +134,9 @@ type Elevation = F32 where 0 <= it <= 90, "has to be from 0 to 90"
 type Factor = F32 where 0 < it <= 10_000, "has to be above 0, and at most 10000"
 
 // A mistake in a file's contents exits with 1, and trouble with the files themselves with 2.
-type Failure { exit_code: u8, message: Text, stream: Stream = :stderr }
+type Failure { exit_code: u8, message: Text }
 
 type Stream = stdout | stderr
-
-// Where a model or its preview goes. Anything else that's written there would damage it.
-table Destination | report: Stream | warnings: Stream {
-  elsewhere       | :stdout        | :stderr
-  stdout          | :stderr        | :stderr
-  stderr          | :stdout        | :stdout
-}
 
 fn fit(source: Path, out: Path, options: Fit, judging_count: Size) {
   // A picture is only made of the model that has been saved, and at the preview's size.
@@ -160,13 +153,14 @@ fn fit(source: Path, out: Path, options: Fit, judging_count: Size) {
     any png.encode(_, _, _, _) returned file { io.save(preview.path(), file) returned _ }
   }
 
+  refuse_standard_error(out, "--out")
   refuse_to_overwrite(source, out)
   if options.preview is some(preview) {
     // A preview that can't even be looked at mustn't stop the fit. It fails when it's saved.
     refuse_to_overwrite_with_preview(source, out, preview.path()) catch io.Error(_) {}
   }
 
-  destination = destination_of(out, options.preview?.path())
+  report_stream = stream_for_report(out, options.preview?.path())
   field = read_field(source)
   if not field.has_cloud() { fail bad_file(source, "the description leaves no cloud") }
 
@@ -196,16 +190,14 @@ fn fit(source: Path, out: Path, options: Fit, judging_count: Size) {
     "  whole box    {error_text(in_box)}",
     "  near shapes  {error_text(near_shapes)}",
   ] {
-    destination.report.print(line)
+    report_stream.print(line)
   }
 
   for warning in warnings_of(lost_lines) {
-    destination.warnings.print("cloud: {system.unquoted_line("{source}: {warning}")}")
+    Stream.stderr.print("cloud: {system.unquoted_line("{source}: {warning}")}")
   }
 
-  if preview_problem is some(message) {
-    fail Failure { exit_code: 2, message, stream: destination.warnings }
-  }
+  if preview_problem is some(message) { fail Failure { exit_code: 2, message } }
 }
 
 fn warnings_of(lost_lines: [Int]) -> List<Text> {
@@ -247,35 +239,20 @@ fn save_preview(source: Path, out: Path, preview: cli.File, model: Model) {
   save_picture(preview.path(), model, settings_of(options))
 }
 
-// Call this before saving, which gives a plain file a new identity.
-fn destination_of(out: Path, preview: Path?) -> Destination {
-  for_model = destination_of_file(out, "--out")
-  path = preview else return for_model
+// The report would damage a file that goes to standard output. Call this before saving, which gives
+// a plain file a new identity.
+fn stream_for_report(out: Path, preview: Path?) -> Stream {
+  if is_standard_output(out) { return :stderr }
+  path = preview else return :stdout
 
   // A preview that can't be looked at won't be written anywhere.
-  for_preview = destination_of_file(path, "--preview") catch io.Error(_) { :elsewhere }
-  match (for_model, for_preview) {
-    (:elsewhere, only) | (only, :elsewhere) => only
-    else => fail bad_options(
-      "--out and --preview take standard output and standard error, so the report would damage one"
-    )
-  }
+  is_taken = is_standard_output(path) catch io.Error(_) { false }
+  if is_taken { :stderr } else { :stdout }
 }
 
-fn destination_of_file(out: Path, option: Str) -> Destination {
-  // This isn't one of the streams, even if that's being thrown away too.
-  if is_discarded(out) { return :elsewhere }
-
-  // Sharing a terminal does no harm, since no file is read back from one.
-  is_stderr = io.is_same_file(out, standard_error()) and io.stat(out)?.kind != :char_device
-  match (io.is_same_file(out, "/dev/stdout"), is_stderr) {
-    (false, false) => :elsewhere
-    (true, false) => :stdout
-    (false, true) => :stderr
-    (true, true) => fail bad_options(
-      "standard output and standard error both go to {option}, so the report would damage it"
-    )
-  }
+// /dev/null isn't the stream, even if that's being thrown away too.
+fn is_standard_output(out: Path) -> Bool {
+  not is_discarded(out) and io.is_same_file(out, "/dev/stdout")
 }
 
 fn Stream.print(self, line: Str) {
@@ -303,6 +280,7 @@ fn error_text(error: Accuracy) -> Text {
 }
 
 fn render_to_file(source: Path, out: Path, options: Render) {
+  refuse_standard_error(out, "--out")
   refuse_to_overwrite(source, out)
   settings = settings_of(options)
   save_picture(out, read_model(source), settings)
@@ -374,6 +352,16 @@ fn read_model(path: Path) -> Model {
   model_file.decode(file) catch refusal { fail bad_file(path, "{refusal.reason}") }
 }
 
+// Stet's runtime may print advice there at any time, which would damage the file.
+fn refuse_standard_error(out: Path, option: Str) {
+  // /dev/tty leads to the terminal, though it's a file of its own.
+  is_shared = io.is_same_file(out, standard_error())
+    or ("{out}" == "/dev/tty" and Terminal.is_terminal(:error))
+  if is_shared and not io.is_same_file(out, null_device()) {
+    fail bad_options("{option} is where standard error goes, so a message could damage it")
+  }
+}
+
 fn refuse_to_overwrite(input: Path, out: Path) {
   if io.is_same_file(input, out) {
     fail bad_options("--out is the input file, which would be lost")
@@ -381,6 +369,7 @@ fn refuse_to_overwrite(input: Path, out: Path) {
 }
 
 fn refuse_to_overwrite_with_preview(source: Path, out: Path, preview: Path) {
+  refuse_standard_error(preview, "--preview")
   if io.is_same_file(source, preview) {
     fail bad_options("{preview}: --preview is the input file, which would be lost")
   }
@@ -443,18 +432,11 @@ fn run_tool(judging_count: Size) -> u8 {
   command = cli.read<Command>("cloud") catch e { return cli.report(e) }
   run(command, judging_count) catch e {
     return match e {
-      Failure(failure) => failure.report()
+      Failure(failure) =>
+        io.report(failure.exit_code, "cloud: {system.unquoted_line(failure.message)}")
       io.Error(error) => io.report(2, "cloud: {error}")
     }
   }
 
   0
-}
-
-fn Failure.report(self) -> u8 {
-  line: LogLine = "cloud: {system.unquoted_line(@message)}"
-  if @stream is :stderr { return io.report(@exit_code, line) }
-
-  Console.print("{line}")
-  @exit_code
 }

@@ -1,5 +1,5 @@
 #!/bin/sh
-# Checks that a model or a preview that's sent to one of the tool's streams arrives whole and alone.
+# Checks that a model or a preview that's sent to standard output arrives whole and alone.
 set -eu
 
 # The speck is lost, so there's a warning to keep out of the model too.
@@ -33,11 +33,6 @@ for name in /dev/stdout /dev/./stdout /dev/fd/1 /dev/fd/3; do
 done
 expect_streams 'fit out > out 2> err' plain.model messages
 
-for name in /dev/stderr /dev/fd/2; do
-  expect_streams "fit $name > out 2> err" messages plain.model
-  expect_streams "fit $name 2>&1 > out | cat > err" messages plain.model
-done
-
 # A model that goes anywhere else moves no message.
 expect_streams 'fit /dev/fd/3 > out 2> err 3> third.model' report warnings
 cmp third.model plain.model
@@ -48,14 +43,6 @@ expect_streams 'fit /dev/stdout > /dev/null 2>&1' /dev/null /dev/null
 # Where the two streams meet, the warnings come last.
 expect_streams 'fit other.model > out 2>&1' messages /dev/null
 expect_streams 'fit other.model 2>&1 | cat > out' messages /dev/null
-
-# If both streams lead to the model, the report has nowhere to go.
-for command in 'fit /dev/stdout > out 2>&1' 'fit /dev/stdout 2>&1 | cat > out'; do
-  eval "$command"
-  test "$(cat code)" = 2
-  echo 'cloud: standard output and standard error both go to --out, so the report would damage it' |
-    cmp - out
-done
 
 # A lost report or warning is a failure on either stream, though the model is whole by then.
 for command in 'fit out > /dev/full 2> err' 'fit /dev/stdout > out 2> /dev/full' \
@@ -70,28 +57,24 @@ done
 expect_streams 'fit m --preview /dev/stdout > out 2> err' plain.png messages
 expect_streams 'fit m --preview /dev/stdout 2> err | cat > out' plain.png messages
 expect_streams 'fit m --preview out > out 2> err' plain.png messages
-expect_streams 'fit m --preview /dev/stderr > out 2> err' messages plain.png
 expect_streams 'fit m --preview /dev/null > out 2> /dev/null' report /dev/null
 expect_streams 'fit /dev/stdout --preview piped.png 2> err | cat > out' plain.model messages
 cmp piped.png plain.png
+
+# The runtime has advice on a link into a missing folder, and that stays out of the model.
+ln -s missing/p broken
+fit /dev/stdout --preview broken > out 2> err
+test "$(cat code)" = 2
+cmp out plain.model
 
 # Word of a preview that can't be written comes last, and stays out of the model.
 { cat messages; echo 'cloud: "missing/p": no such file or folder'; } > unwritten
 expect_streams 'fit m --preview missing/p 2>&1 | cat > out' unwritten /dev/null 2
 expect_streams 'fit /dev/stdout --preview missing/p > out 2> err' plain.model unwritten 2
-expect_streams 'fit /dev/stderr --preview missing/p > out 2> err' unwritten plain.model 2
 
-# The two files can't share a stream, or leave none for the report.
+# The two files can't share a stream.
 echo 'cloud: /dev/fd/1: --preview is the same file as --out, so the model would be lost' > refusal
 expect_streams 'fit /dev/stdout --preview /dev/fd/1 2> err | cat > out' /dev/null refusal 2
-echo 'cloud: --out and --preview take standard output and standard error,' \
-  'so the report would damage one' > refusal
-expect_streams 'fit /dev/stdout --preview /dev/stderr > out 2> err' /dev/null refusal 2
-expect_streams 'fit /dev/stderr --preview /dev/stdout > out 2> err' /dev/null refusal 2
-echo 'cloud: standard output and standard error both go to --preview,' \
-  'so the report would damage it' > refusal
-expect_streams 'fit unsaved --preview /dev/stdout > out 2>&1' refusal /dev/null 2
-test ! -e unsaved
 
 # A report that's lost doesn't leave the last fit's picture.
 echo 'the old picture' > last.png

@@ -598,6 +598,14 @@ test "a sky that's been cleared has no cloud, until the least shape is added" (s
 }
 
 test "a shape is in open air just where there'd be no cloud without its line" (seed: u32) {
+  check_open_air(seed)
+}
+
+test "that's so where a hollow leaves so little cloud that it's rounded away" {
+  check_open_air(3_061_815_640)
+}
+
+fn check_open_air(seed: u32) {
   var rng = random.new(seed)
   source = random_description(edit rng)
   field = field_of(source)
@@ -608,5 +616,5 @@ test "a shape is in open air just where there'd be no cloud without its line" (s
   lines[field.line_of(shape) - 1] = "puff at 0 10000 0 radius 0.01"
   others = field_of(lines.join("\n"))
   expect field.in_open_air(shape)
-    == others.densities(field.points_inside(shape)).map(density => density == 0)
+    == field.points_inside(shape).map(point => others.density(point) == 0)
 }

@@ -25,7 +25,9 @@ fn Part.points_inside(self, hollows: [Part]) -> List<Vec3> {
   var rng = random.new(@seed), points = List<Vec3>()
   for _ in 0..tries_per_shape {
     point = @point_around(edit rng) else continue
-    if @adds_cloud_at(point) and hollows.all(hollow => hollow.amount(point) < 1) {
+
+    // Blending rounds the very faintest cloud away.
+    if blend(0, @amount(point)) > 0 and hollows.all(hollow => hollow.amount(point) < 1) {
       points.push(point)
       if points.size == points_per_shape { break }
     }
@@ -56,18 +58,8 @@ pub fn Field.in_open_air(self, shape: Size) -> List<Bool> {
     part.shape.line != own.shape.line and part.reach.intersection(own.reach) is not none
   })
 
-  // The last line that adds cloud to a point, or clears it, settles the matter.
-  @points_inside(shape).map(point => {
-    last = others.last_where(part => {
-      if part.is_hollow() { part.amount(point) == 1 } else { part.adds_cloud_at(point) }
-    })
-
-    last?.is_hollow() else true
-  })
+  Field { ..self, parts: others }.densities(@points_inside(shape)).map(density => density == 0)
 }
-
-// Blending rounds the very faintest cloud away.
-fn Part.adds_cloud_at(self, point: Vec3) -> Bool { blend(0, @amount(point)) > 0 }
 
 fn Part.can_carve(self, other: Part) -> Bool {
   @shape.line > other.shape.line and @reach.intersection(other.reach) is not none

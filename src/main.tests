@@ -248,7 +248,7 @@ test "whatever fails, the old picture or the new one is there" with scenarios {
 
   // This is run for every fault. A box that's too thin to be fully stretched is quicker still.
   var model = thin_model()
-  model.bounds.high = model.bounds.low + vec3(1, 0.0002, 0.0002)
+  model.bounds.high = model.bounds.low + vec3(1, 0.00002, 0.00002)
   file = model_file.encode(model)
   options = each("", "--eye -2,1,1 --target -1.5,1,0 --transparent")
   with_tool(() => {

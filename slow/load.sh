@@ -1,6 +1,6 @@
 #!/bin/sh
 # Times $PROGRAM on a towering cloud: two fits, and a dozen relightings at 1920×1080. It checks the
-# results against those of the untuned program. Run it in an empty folder.
+# results against those in load.sha256. Run it in an empty folder.
 set -eu
 
 here=$(dirname "$0")

@@ -1,5 +1,7 @@
 # Reviews
 
+Bugs 1 to 3 and gaps 2, 4 and 5 below have since been mended. The owner accepts the other gaps, and NOTES.md has them as rules.
+
 ## 2027-01-07, of 7374f82
 
 Two bugs were found. The program wasn't changed.

@@ -46,7 +46,7 @@
 - The limits on a wisp's length and bend go by its numbers as they're written, with 0.1% of slack, so that rounding doesn't refuse one that's exactly at them.
 - The same description, options and `--seed` give the same model.
 - The density outside a model's box is 0.
-- Details smaller than about 1/200 of the cloud's longest side are lost, so small shapes that are far apart fit poorly. A cloud that's flat as a whole is kept, though. A slanting wisp gets few of the samples, so by default it has to be about four times that thick.
+- Details smaller than about 1/200 of the cloud's longest side are lost, so small shapes that are far apart fit poorly. A slanting wisp gets few of the samples, so by default it has to be about four times that thick. A cloud whose whole box is flat is kept, though, even at 1/1000.
 - `--thickness` is measured along the box's longest side, with either camera, so an edit that grows the box makes the rest a little clearer.
 - A placed camera is a level pinhole with square pixels, and its target is at the picture's centre. Looking straight up or down, +x is to the right. Any other direction, however steep, has its own right.
 - The eye may be anywhere. Nothing behind it is drawn, though that still casts shadows, and the sky and the sea never hide the cloud.

@@ -1,9 +1,5 @@
 # Notes
 
-## Open questions
-- May models of rough puffs on a floor change? A puff's tenth, in rule 16, is measured up to where its billows could rise, and they may stop short of that. With `floor at 0.9`, `puff at 0 0 0 radius 1` can be thinned over nearly a quarter of the cap that's left. Measuring it as a wisp is measured would mend that, but models have to stay the same unless a wisp comes near the floor.
-- Should very faint cloud, or a shape that's lost itself, count as hiding another? Open air is where no other shape leaves any cloud. So two threads that blow off a puff along the same path, or one inside a haze, are only judged whole, and may vanish unmentioned.
-
 ## Rules that must always hold
 1. The hand-derived gradients agree with finite differences, even where corners collide in a table.
 2. A saved model reloads to give exactly the same densities.
@@ -14,13 +10,13 @@
 7. Every wisp that's accepted runs unbroken between its ends, through its bent middle, unless its own roughness, a hollow or the floor removes part of it. This is about the field, and not the model. Parts thinner than floats are apart may be lost.
 8. No part of a bent wisp is cut off by the model's box.
 9. When `fit` succeeds, what it wrote loads as a model.
-10. If a fit plainly loses one of my shapes, or what I could see of it, I'm told, and the warnings are the same on any number of threads.
+10. If a fit plainly loses one of my shapes, or its part in open air, I'm told, and the warnings are the same on any number of threads.
 11. A refused description leaves my files as they were.
 12. No picture skips cloud as clear air.
 13. A cloud appears where my camera would see it, whatever its model's box, so pictures of different models line up.
 14. Changing `--sun`, `--elevation` or `--exposure` never changes any pixel's alpha.
 15. A preview is, byte for byte, the picture that `render` gives at that size for the model that was just saved.
-16. A floor thins at most the lowest tenth of the height that it leaves of a shape. For a wisp, that's the height of its own cloud, before any hollow, whatever its width, slope or bend.
+16. A floor thins at most the lowest tenth of the height that it leaves of a shape. For a wisp, that's the height of its own cloud, before any hollow, whatever its width, slope or bend. A rough puff counts as tall as its billows could rise.
 17. No shape in an accepted description is silently left unread.
 
 ## Other rules
@@ -34,7 +30,7 @@
 - The model is saved first, then the preview, and then the report is printed. So a model that can't be saved gets no preview, and a fit that's interrupted may leave the new model with the old picture. Two fits at once may leave one's model with the other's picture.
 - A preview that can't be written costs neither the model, nor its report and warnings. It's named after them, with exit code 2, and no folder is made for it.
 - A name under /dev is written directly, so rule 6 doesn't cover it.
-- An `-o` that can't be written only shows after the fit.
+- An `-o` that can't be written, such as a named pipe or a file in a missing folder, only shows after the fit.
 - Coordinates are from -10,000 to 10,000, radii from 0.01 to 10,000, and a shape's seed from 0 to 1,000,000, so that 32-bit floats can hold them. A wisp's ends are at least 0.01 apart.
 - Whether a description leaves any cloud doesn't depend on `--seed`. If not even a shape's box reaches above the floor, the refusal says that instead.
 - A description has at most one floor, which applies wherever it's written.

@@ -48,7 +48,7 @@ From the default view, x is to the right, y is up and z is towards you. The unit
 | `puff at X Y Z radius R` | Adds a billowing ball. Three radii stretch it. |
 | `hollow at X Y Z radius R` | Carves such a ball out of the lines above it. |
 | `wisp from X Y Z to X Y Z radius R` | Adds a thin, frayed streak. `bend X Y Z` pushes its middle aside. |
-| `floor at Y` | Removes everything below that height. Just above it, each shape fades in over at most the lowest tenth of the height that's left of it. A rough puff counts as tall as its billows could rise. |
+| `floor at Y` | Removes everything below that height. Just above it, each shape fades in over at most the lowest tenth of the height that's left of it. |
 
 Lines end with LF or CR LF, and a carriage return anywhere else is refused.
 
@@ -78,6 +78,11 @@ Or place the camera yourself, anywhere, even inside the cloud. This looks down o
 | `--eye X,Y,Z --target X,Y,Z` | Places a level camera, with the target at the picture's centre. They're in the description's units, from -1e10 to 1e10. Looking straight up or down, +x is to the right. The cloud is lit as from a `--view` that faces the same way, so they can't be used with `--view`. |
 | `--fov DEGREES` | Sets a placed camera's angle from the picture's top edge to its bottom, from 1 to 170 (40 by default). |
 | `--transparent` | Writes an RGBA picture of the cloud alone, with either camera. Alpha is the share of the light from behind that the cloud blocks. Colour isn't premultiplied, so edges have no fringe. |
+
+## Limits
+
+- For a floor's fade, a rough puff counts as tall as its billows could rise, though they may stop short of that. So with `floor at 0.9`, `puff at 0 0 0 radius 1` can be thinned over nearly a quarter of the cap that's left.
+- Any cloud of another shape, however faint or lost, keeps a point from being in open air. So two threads that blow off a puff along the same path, or one inside a haze, are only judged whole, and may vanish with no warning.
 
 ## How it works
 

@@ -1,4 +1,6 @@
 // The command line, and the only module that touches files.
+part outputs
+
 import cli
 import io
 import shading { Vec3, vec3 }
@@ -52,7 +54,7 @@ claim before io.save(_, _, durable) { durable }
 
 // No save replaces an earlier one. The two are compared once the earlier file is there.
 claim before io.save(saved, _) {
-  is_discarded(saved)
+  is_spelled_dev_null(saved)
     or after io.save(earlier, _) returned _ { io.is_same_file(earlier, saved) returned false }
 }
 
@@ -153,13 +155,7 @@ fn fit(source: Path, out: Path, options: Fit, judging_count: Size) {
     any png.encode(_, _, _, _) returned file { io.save(preview.path(), file) returned _ }
   }
 
-  refuse_standard_error(out, "--out")
-  refuse_to_overwrite(source, out)
-  if options.preview is some(preview) {
-    // A preview that can't even be looked at mustn't stop the fit. It fails when it's saved.
-    refuse_to_overwrite_with_preview(source, out, preview.path()) catch io.Error(_) {}
-  }
-
+  check_fit_outputs(source, out, options.preview?.path())
   report_stream = stream_for_report(out, options.preview?.path())
   field = read_field(source)
   if not field.has_cloud() { fail bad_file(source, "the description leaves no cloud") }
@@ -222,7 +218,7 @@ fn save_model(out: Path, model: Model) {
 
 fn save_preview(source: Path, out: Path, preview: cli.File, model: Model) {
   // Some names only turn out to be the model's once it's there, such as a link to it.
-  refuse_to_overwrite_with_preview(source, out, preview.path())
+  check_preview(source, out, preview.path())
 
   // The other options have the defaults that `render` gives them.
   options = Render {
@@ -237,22 +233,6 @@ fn save_preview(source: Path, out: Path, preview: cli.File, model: Model) {
   }
 
   save_picture(preview.path(), model, settings_of(options))
-}
-
-// The report would damage a file that goes to standard output. Call this before saving, which gives
-// a plain file a new identity.
-fn stream_for_report(out: Path, preview: Path?) -> Stream {
-  if is_standard_output(out) { return :stderr }
-  path = preview else return :stdout
-
-  // A preview that can't be looked at won't be written anywhere.
-  is_taken = is_standard_output(path) catch io.Error(_) { false }
-  if is_taken { :stderr } else { :stdout }
-}
-
-// /dev/null isn't the stream, even if that's being thrown away too.
-fn is_standard_output(out: Path) -> Bool {
-  not is_discarded(out) and io.is_same_file(out, "/dev/stdout")
 }
 
 fn Stream.print(self, line: Str) {
@@ -280,8 +260,7 @@ fn error_text(error: Accuracy) -> Text {
 }
 
 fn render_to_file(source: Path, out: Path, options: Render) {
-  refuse_standard_error(out, "--out")
-  refuse_to_overwrite(source, out)
+  check_out(source, out)
   settings = settings_of(options)
   save_picture(out, read_model(source), settings)
 }
@@ -351,42 +330,6 @@ fn read_model(path: Path) -> Model {
 
   model_file.decode(file) catch refusal { fail bad_file(path, "{refusal.reason}") }
 }
-
-// Stet's runtime may print advice there at any time, which would damage the file.
-fn refuse_standard_error(out: Path, option: Str) {
-  // /dev/tty leads to the terminal, though it's a file of its own.
-  is_shared = io.is_same_file(out, standard_error())
-    or ("{out}" == "/dev/tty" and Terminal.is_terminal(:error))
-  if is_shared and not io.is_same_file(out, null_device()) {
-    fail bad_options("{option} is where standard error goes, so a message could damage it")
-  }
-}
-
-fn refuse_to_overwrite(input: Path, out: Path) {
-  if io.is_same_file(input, out) {
-    fail bad_options("--out is the input file, which would be lost")
-  }
-}
-
-fn refuse_to_overwrite_with_preview(source: Path, out: Path, preview: Path) {
-  refuse_standard_error(preview, "--preview")
-  if io.is_same_file(source, preview) {
-    fail bad_options("{preview}: --preview is the input file, which would be lost")
-  }
-
-  if is_discarded(preview) { return }
-
-  // Unlike `is_same_file`, `is_within` can compare the names of files that aren't there yet.
-  if io.is_same_file(out, preview) or (io.is_within(out, preview) and io.is_within(preview, out)) {
-    fail bad_options("{preview}: --preview is the same file as --out, so the model would be lost")
-  }
-}
-
-fn standard_error() -> Path { "/dev/stderr" }
-
-fn null_device() -> Path { "/dev/null" }
-
-fn is_discarded(out: Path) -> Bool { "{out}" == "/dev/null" }
 
 fn bad_options(message: Str) -> Failure { Failure { exit_code: 2, message } }
 

@@ -1,5 +1,5 @@
 // The command line, and the only module that touches files.
-part outputs
+part outputs, report
 
 import cli
 import io
@@ -22,16 +22,24 @@ import ./training
 // A ray's steps are a little shorter than the finest grid's cells.
 const render_steps = 256
 
-// `render` and `camera` have to agree on these.
+// The defaults of `render`, which `camera` and a preview have to agree with.
 const default_width = 960
 const default_height = 540
 const default_view: F32 = 0
+const default_sun: F32 = 100
+const default_elevation: F32 = 4
+const default_thickness: F32 = 120
+const default_exposure: F32 = 1
 
-const preview_width = 480
-const preview_height = 270
-
-// Any more lost shapes are only counted.
-const max_warnings = 10
+const preview_settings = render.Settings {
+  width: 480,
+  height: 270,
+  view: :automatic(default_view),
+  sun: Bearing { azimuth: default_sun, elevation: default_elevation },
+  thickness: default_thickness,
+  exposure: default_exposure,
+  steps: render_steps,
+}
 
 // Files only change by a save that's all or nothing, and they're only read whole.
 claim never uses files except [io.read, io.is_same_file, io.is_within, io.save]
@@ -96,14 +104,14 @@ data Render {
   out: cli.File,  // where to save the picture
   width: Pixels = default_width,  // in pixels
   height: Pixels = default_height,  // in pixels
-  sun: Azimuth = 100,  // where the sun is: 0 is towards -z, and 90 towards +x
-  elevation: Elevation = 4,  // how high the sun is
+  sun: Azimuth = default_sun,  // where the sun is: 0 is towards -z, and 90 towards +x
+  elevation: Elevation = default_elevation,  // how high the sun is
   view: Azimuth?,  // which way the automatic camera faces, measured as for --sun (0 by default)
   eye: Point?,  // where to place the camera, in the description's units
   target: Point?,  // the point at the picture's center, for --eye
   fov: Fov?,  // the angle from the picture's top to its bottom, for --eye (40 by default)
-  thickness: Factor = 120,  // how strongly the cloud blocks light
-  exposure: Factor = 1,  // multiplies the brightness
+  thickness: Factor = default_thickness,  // how strongly the cloud blocks light
+  exposure: Factor = default_exposure,  // multiplies the brightness
   transparent: Bool,  // draw the cloud alone, with alpha in place of the sky and the sea
 }
 
@@ -138,8 +146,6 @@ type Factor = F32 where 0 < it <= 10_000, "has to be above 0, and at most 10000"
 // A mistake in a file's contents exits with 1, and trouble with the files themselves with 2.
 type Failure { exit_code: u8, message: Text }
 
-type Stream = stdout | stderr
-
 fn fit(source: Path, out: Path, options: Fit, judging_count: Size) {
   // A picture is only made of the model that has been saved, and at the preview's size.
   claim before render.picture(shown, settings) {
@@ -155,57 +161,22 @@ fn fit(source: Path, out: Path, options: Fit, judging_count: Size) {
     any png.encode(_, _, _, _) returned file { io.save(preview.path(), file) returned _ }
   }
 
-  check_fit_outputs(source, out, options.preview?.path())
-  report_stream = stream_for_report(out, options.preview?.path())
-  field = read_field(source)
-  if not field.has_cloud() { fail bad_file(source, "the description leaves no cloud") }
+  preview = options.preview?.path()
+  check_fit_outputs(source, out, preview)
+  report_stream = stream_for_report(out, preview)
 
+  field = read_field(source)
   model = train(field, options.samples, options.passes, options.seed)
-  in_box = accuracy.measure(model, sampling.draw(field, :judging_box, judging_count, options.seed))
-  near_shapes =
-    accuracy.measure(model, sampling.draw(field, :judging_shapes, judging_count, options.seed))
-  lost_lines = accuracy.lost_lines(model, field)
+  findings = judge(model, field, judging_count, options.seed)
 
   // The old model is only replaced once all the work is done.
   save_model(out, model)
 
   // The preview comes before the report, which ends the program if nobody is reading it.
-  var preview_problem: Text? = none
-  if options.preview is some(preview) {
-    save_preview(source, out, preview, model) catch e {
-      preview_problem = match e {
-        Failure(failure) => failure.message
-        io.Error(error) => "{error}"
-      }
-    }
-  }
-
-  for line in [
-    "Fitted {options.samples.with_noun("sample", "samples")} in {options.passes.with_noun("pass", "passes")}.",
-    "Error in density (0 to 1) on {judging_count.with_commas()} points each, never trained on:",
-    "  whole box    {error_text(in_box)}",
-    "  near shapes  {error_text(near_shapes)}",
-  ] {
-    report_stream.print(line)
-  }
-
-  for warning in warnings_of(lost_lines) {
-    Stream.stderr.print("cloud: {system.unquoted_line("{source}: {warning}")}")
-  }
-
-  if preview_problem is some(message) { fail Failure { exit_code: 2, message } }
-}
-
-fn warnings_of(lost_lines: [Int]) -> List<Text> {
-  loss = "warning: the model has lost most of"
-  var warnings = lost_lines.first_items(max_warnings)
-    .map(line => "line {line}: {loss} this shape; try more --samples, or make it thicker")
-  others = lost_lines.size - warnings.size
-  if others > 0 {
-    warnings.push("{loss} {others.with_noun("other shape", "other shapes")}")
-  }
-
-  warnings
+  preview_failure = if preview is some(path) { try_preview(source, out, path, model) } else { none }
+  print_report(report_stream, options, findings)
+  print_warnings(source, findings.lost_lines)
+  if preview_failure is some(failure) { fail failure }
 }
 
 fn save_model(out: Path, model: Model) {
@@ -216,32 +187,20 @@ fn save_model(out: Path, model: Model) {
   io.save(out, file)
 }
 
-fn save_preview(source: Path, out: Path, preview: cli.File, model: Model) {
-  // Some names only turn out to be the model's once it's there, such as a link to it.
-  check_preview(source, out, preview.path())
-
-  // The other options have the defaults that `render` gives them.
-  options = Render {
-    out: preview,
-    width: preview_width,
-    height: preview_height,
-    view: none,
-    eye: none,
-    target: none,
-    fov: none,
-    transparent: false,
-  }
-
-  save_picture(preview.path(), model, settings_of(options))
-}
-
-fn Stream.print(self, line: Str) {
-  match self {
-    :stdout => Console.print(line)
-    :stderr => if Stderr.write("{line}\n") is :failed(_) {
-      fail Failure { exit_code: 101, message: "standard error can't be written" }
+// Returns its failure, which has to wait until the report and the warnings have been printed.
+fn try_preview(source: Path, out: Path, preview: Path, model: Model) -> Failure? {
+  {
+    // Some names only turn out to be the model's once it's there, such as a link to it.
+    check_preview(source, out, preview)
+    save_picture(preview, model, preview_settings)
+  } catch e {
+    return match e {
+      Failure(failure) => failure
+      io.Error(error) => Failure { exit_code: 2, message: "{error}" }
     }
   }
+
+  none
 }
 
 fn train(field: Field, samples: SampleCount, passes: Passes, seed: u32) -> Model {
@@ -252,11 +211,6 @@ fn train(field: Field, samples: SampleCount, passes: Passes, seed: u32) -> Model
   training.fit(field.bounds, samples, passes, seed, (start, size, edit window) => {
     source.load(start, size, edit window)
   })
-}
-
-fn error_text(error: Accuracy) -> Text {
-  (rms, baseline) = (error.rms.to_fixed(4), error.baseline_rms.to_fixed(4))
-  "rms {rms}  worst {error.worst.to_fixed(4)}  (a constant guess has rms {baseline})"
 }
 
 fn render_to_file(source: Path, out: Path, options: Render) {
@@ -316,7 +270,9 @@ fn print_camera(source: Path, shot: Shot) {
 
 fn read_field(path: Path) -> Field {
   source = io.read(path)
-  Field.of(description.parse(source)) catch e { fail bad_file(path, "{e}") }
+  field = Field.of(description.parse(source)) catch e { fail bad_file(path, "{e}") }
+  if not field.has_cloud() { fail bad_file(path, "the description leaves no cloud") }
+  field
 }
 
 fn read_model(path: Path) -> Model {

@@ -1,5 +1,5 @@
 // The detailed density field that a description stands for, in world coordinates.
-part interior, sweep
+part floor, interior, sweep
 
 import math { tau }
 import parallel
@@ -18,10 +18,6 @@ const edge_width: F32 = 0.1
 
 // A wisp is much thinner than a puff of the same `density`.
 const wisp_density: F32 = 0.25
-
-// A floor thins at most these shares of a shape's height above it, and of its longest side.
-const base_share_of_height: F32 = 0.1
-const base_share_of_side: F32 = 0.04
 
 // A shape, with a box outside which it has no effect. It fades in from the floor to `base_top`.
 type Part {
@@ -63,18 +59,7 @@ fn Part.of(shape: Shape, floor: F32?) -> Part? {
 
   above = Bounds { ..whole.reach, low: Vec3 { ..whole.reach.low, y: level } }
   reach = try whole.reach.intersection(above)
-  size = reach.size()
-  base = min(base_share_of_height * size.y, base_share_of_side * size.max_abs_component())
-  left = Part { ..whole, reach }
-  var base_top = level + base
-
-  // A wisp's box can be far taller than the wisp, so its height is taken from its own points.
-  if shape.form is :wisp(_) and reach.low.y <= base_top {
-    top = left.points_inside([]).map(point => point.y).max() else level
-    base_top = min(base_top, level + base_share_of_height * (top - level))
-  }
-
-  Part { ..left, floor: level, base_top }
+  Part { ..whole, reach, floor: level, base_top: base_top_of(shape, reach, level) }
 }
 
 // Returns a box around each shape, which is where the detail is. There's at least one.
@@ -100,21 +85,14 @@ fn Part.is_hollow(self) -> Bool { @shape.form is :hollow(_) }
 // Returns the density that a shape has by itself, or the share that a hollow removes.
 fn Part.amount(self, point: Vec3) -> F32 {
   if not @reach.has(point) { return 0 }
-  whole = match @shape.form {
-    :puff(ball) | :hollow(ball) => @shape.density * ball_cover(ball, @shape.rough, @seed, point)
-    :wisp(streak) =>
-      wisp_density * @shape.density * streak_cover(streak, @shape.rough, @seed, point)
-  }
-
-  whole * @above_floor(point)
+  amount_without_floor(@shape, @seed, point) * @above_floor(point)
 }
 
-// Returns how much of a shape the floor leaves. Its base is nearly flat, with a slight ripple.
-inline fn Part.above_floor(self, point: Vec3) -> F32 {
-  if point.y > @base_top { return 1 }
-  if point.y <= @floor { return 0 }
-  height = (point.y - @floor) / (@base_top - @floor)
-  smoothstep(0, 0.5, height - 0.5 * noise.smooth(@reach.to_local(point) * 14, 0))
+inline fn amount_without_floor(shape: Shape, seed: u32, point: Vec3) -> F32 {
+  match shape.form {
+    :puff(ball) | :hollow(ball) => shape.density * ball_cover(ball, shape.rough, seed, point)
+    :wisp(streak) => wisp_density * shape.density * streak_cover(streak, shape.rough, seed, point)
+  }
 }
 
 // Overlapping shapes thicken each other, but never past 1.

@@ -1,11 +1,12 @@
 // Scatters points inside each puff and wisp. A thin or slanting one fills next to none of its box.
 part of field
 
-// Enough to tell a model's share of a shape to within a few hundredths.
-const points_per_shape = 256
+// How many points to find, and how many tries to give up after. So a sliver gets fewer points.
+type Quota { points: Size, tries: Size }
 
-// A shape gets fewer points if only a sliver of it is left.
-const tries_per_shape = 64 * points_per_shape
+// Enough to tell a model's share of a shape to within a few hundredths. These points decide the
+// warnings, and whether a description has any cloud, but have no effect on a model.
+const judging_quota = Quota { points: 256, tries: 16_384 }
 
 // This leaves out the shapes whose boxes are below the floor.
 pub fn Field.shape_count(self) -> Size { @parts.size }
@@ -18,23 +19,14 @@ pub fn Field.points_inside(self, shape: Size) -> List<Vec3> {
   part = @parts[shape]
   if part.is_hollow() { return [] }
 
-  part.points_inside(@clearings.filter(hollow => hollow.can_carve(part)))
+  hollows = @clearings.filter(hollow => hollow.can_carve(part))
+  scatter(part.shape, part.reach, judging_quota, point => {
+    leaves_cloud(part.amount(point)) and hollows.all(hollow => hollow.amount(point) < 1)
+  })
 }
 
-fn Part.points_inside(self, hollows: [Part]) -> List<Vec3> {
-  var rng = random.new(@seed), points = List<Vec3>()
-  for _ in 0..tries_per_shape {
-    point = @point_around(edit rng) else continue
-
-    // Blending rounds the very faintest cloud away.
-    if blend(0, @amount(point)) > 0 and hollows.all(hollow => hollow.amount(point) < 1) {
-      points.push(point)
-      if points.size == points_per_shape { break }
-    }
-  }
-
-  points
-}
+// Blending rounds the very faintest cloud away.
+fn leaves_cloud(amount: F32) -> Bool { blend(0, amount) > 0 }
 
 // Whether the points inside any shape show cloud.
 pub fn Field.has_cloud(self) -> Bool {
@@ -65,10 +57,24 @@ fn Part.can_carve(self, other: Part) -> Bool {
   @shape.line > other.shape.line and @reach.intersection(other.reach) is not none
 }
 
+// Returns the wanted points among some that are spread evenly around a shape.
+fn scatter(shape: Shape, box: Bounds, quota: Quota, is_wanted: fn(Vec3) -> Bool) -> List<Vec3> {
+  var rng = random.new(seed_of(shape)), points = List<Vec3>()
+  for _ in 0..quota.tries {
+    point = point_around(shape, box, edit rng) else continue
+    if is_wanted(point) {
+      points.push(point)
+      if points.size == quota.points { break }
+    }
+  }
+
+  points
+}
+
 // Draws evenly from a volume that holds a shape closely: a ball's box, or a wisp before it tapers.
-fn Part.point_around(self, edit rng: random.Rng) -> Vec3? {
+fn point_around(shape: Shape, box: Bounds, edit rng: random.Rng) -> Vec3? {
   shares = Vec3.zero().map(_ => F32(rng.float()))
-  :wisp(streak) = @shape.form else return @reach.low + @reach.size() * shares
+  :wisp(streak) = shape.form else return box.low + box.size() * shares
 
   // The slices are parallel, so those through even steps of the axis are evenly spaced.
   axis = streak.to - streak.from

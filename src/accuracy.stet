@@ -1,9 +1,10 @@
 // Measures how far a model's densities are from the true ones.
 import parallel
+import shading { Vec3 }
 import ./field { Field }
 import ./gradient { Sample }
 import ./model { Model }
-import ./sampling
+import ./sampling { Probe }
 
 // Shapes are judged in groups. Each group sweeps the whole field, so there are just enough to keep
 // the threads busy, until their samples would take much memory.
@@ -47,32 +48,36 @@ pub fn lost_lines(model: Model, field: Field) -> List<Int> {
 
 fn lost_lines_among(model: Model, field: Field, shapes: [Size]) -> List<Int> {
   var lines = List<Int>()
-  for at, samples in sampling.draw_inside(field, shapes) {
+  for at, probes in sampling.draw_inside(field, shapes) {
     shape = shapes[at]
-    if has_lost(model, samples, () => field.in_open_air(shape)) { lines.push(field.line_of(shape)) }
+    is_lost = has_lost(model, probes, places => field.in_open_air(shape, places))
+    if is_lost { lines.push(field.line_of(shape)) }
   }
 
   lines
 }
 
-// Whether a model has under half of the samples' cloud, or of the cloud at those in open air, if
-// they're at least a quarter of them. Too much at one sample can't make up for another.
-fn has_lost(model: Model, samples: [Sample], in_open_air: fn() -> List<Bool>) -> Bool {
-  proved require every sample in samples { sampling.is_kept_for(:judging_shapes, sample.point.x) }
+// Whether a model has under half of the probes' cloud, or of the cloud at those in open air, if
+// they're at least a quarter of them. Too much at one probe can't make up for another.
+fn has_lost(model: Model, probes: [Probe], in_open_air: fn([Vec3]) -> List<Bool>) -> Bool {
+  proved require every probe in probes {
+    sampling.is_kept_for(:judging_shapes, probe.sample.point.x)
+  }
 
-  guesses = model.local_densities(samples.map(sample => sample.point))
-  beyond_half = List.filled_by(samples.size, at => {
-    F64(min(guesses[at], samples[at].density)) - F64(samples[at].density) / 2
+  guesses = model.local_densities(probes.map(probe => probe.sample.point))
+  beyond_half = List.filled_by(probes.size, at => {
+    density = probes[at].sample.density
+    F64(min(guesses[at], density)) - F64(density) / 2
   })
 
   if beyond_half.sum() < 0 { return true }
 
   // Finding the open air is slow, and there's no need to if even the worst quarter is kept.
-  quarter = samples.size.ceil_div(4)
+  quarter = probes.size.ceil_div(4)
   if beyond_half.sorted_by(amount => amount)[..quarter].sum() >= 0 { return false }
 
   var open = List<F64>()
-  for at, is_open in in_open_air() {
+  for at, is_open in in_open_air(probes.map(probe => probe.place)) {
     if is_open { open.push(beyond_half[at]) }
   }
 

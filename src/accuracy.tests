@@ -1,3 +1,4 @@
+import shading { vec3 }
 import ./description
 import ./plain
 
@@ -22,31 +23,40 @@ test "a model has no error against its own densities" {
   expect measure(model, samples).worst == 0
 }
 
-fn samples_of(densities: [F32]) -> List<Sample> {
+// Each probe's place has the probe's number as its x.
+fn probes_of(densities: [F32]) -> List<Probe> {
   points = plain.random_points(0, densities.size)
-  List.filled_by(densities.size, at => Sample { point: points[at], density: densities[at] })
+  List.filled_by(densities.size, at => Probe {
+    place: vec3(F32(at), 0, 0),
+    sample: Sample { point: points[at], density: densities[at] },
+  })
 }
 
-fn has_lost_hidden(model: Model, samples: [Sample]) -> Bool {
-  has_lost(model, samples, () => samples.map(_ => false))
+// `is_open` says by its number whether a probe is in open air.
+fn has_lost_with(model: Model, probes: [Probe], is_open: fn(Int) -> Bool) -> Bool {
+  has_lost(model, probes, places => places.map(place => is_open(Int(place.x))))
+}
+
+fn has_lost_hidden(model: Model, probes: [Probe]) -> Bool {
+  has_lost_with(model, probes, _ => false)
 }
 
 test "cloud is lost if the model has under half of it" {
-  expect not has_lost_hidden(plain.fog(0.25), samples_of([0.5, 0.5]))
-  expect has_lost_hidden(plain.fog(0.25), samples_of([0.5, 0.501]))
-  expect has_lost_hidden(plain.fog(0), samples_of([1e-7]))
-  expect not has_lost_hidden(plain.fog(0), samples_of(each([], [0, 0])))
+  expect not has_lost_hidden(plain.fog(0.25), probes_of([0.5, 0.5]))
+  expect has_lost_hidden(plain.fog(0.25), probes_of([0.5, 0.501]))
+  expect has_lost_hidden(plain.fog(0), probes_of([1e-7]))
+  expect not has_lost_hidden(plain.fog(0), probes_of(each([], [0, 0])))
 }
 
 test "too much density at one point doesn't make up for too little at another" {
-  expect has_lost_hidden(plain.fog(0.25), samples_of([1, 0.01, 0.01, 0.01]))
+  expect has_lost_hidden(plain.fog(0.25), probes_of([1, 0.01, 0.01, 0.01]))
 }
 
 test "the open part counts alone if it's a quarter of a shape, and under half is kept" {
   (open, density, is_lost) =
     each((25, F32(0.501), true), (24, F32(1), false), (25, F32(0.5), false), (0, F32(1), false))
-  samples = samples_of(List.filled_by(100, at => if at < open { density } else { 0.25 }))
-  expect has_lost(plain.fog(0.25), samples, () => List.filled_by(100, at => at < open)) == is_lost
+  probes = probes_of(List.filled_by(100, at => if at < open { density } else { 0.25 }))
+  expect has_lost_with(plain.fog(0.25), probes, at => at < open) == is_lost
 }
 
 // Takes densities in 256ths, of which the model has 64 everywhere.
@@ -55,9 +65,9 @@ fn lacks_half(points: [(u8, Bool)]) -> Bool {
 }
 
 test "a shape is lost if the whole of it is, or a large enough open part" (points: [(u8, Bool)]) {
-  samples = samples_of(points.map(it => F32(it.0) / 256))
+  probes = probes_of(points.map(it => F32(it.0) / 256))
   open = points.filter(it => it.1)
-  expect has_lost(plain.fog(0.25), samples, () => points.map(it => it.1))
+  expect has_lost_with(plain.fog(0.25), probes, at => points[at].1)
     == (lacks_half(points) or (4 * open.size >= points.size and lacks_half(open)))
 }
 

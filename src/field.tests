@@ -615,6 +615,6 @@ fn check_open_air(seed: u32) {
   var lines = source.lines()
   lines[field.line_of(shape) - 1] = "puff at 0 10000 0 radius 0.01"
   others = field_of(lines.join("\n"))
-  expect field.in_open_air(shape)
-    == field.points_inside(shape).map(point => others.density(point) == 0)
+  points = field.points_inside(shape)
+  expect field.in_open_air(shape, points) == points.map(point => others.density(point) == 0)
 }

@@ -43,14 +43,15 @@ pub fn Field.has_cloud(self) -> Bool {
   false
 }
 
-// Says of each of `points_inside` whether it's in open air, where no other shape leaves cloud.
-pub fn Field.in_open_air(self, shape: Size) -> List<Bool> {
+// Says of each of some points in a shape whether it's in open air, where no other shape leaves
+// cloud.
+pub fn Field.in_open_air(self, shape: Size, points: [Vec3]) -> List<Bool> {
   own = @parts[shape]
   others = @parts.filter(part => {
     part.shape.line != own.shape.line and part.reach.intersection(own.reach) is not none
   })
 
-  Field { ..self, parts: others }.densities(@points_inside(shape)).map(density => density == 0)
+  sweep_over(others, Sweep.in_world(@bounds, points)).map(density => density == 0)
 }
 
 fn Part.can_carve(self, other: Part) -> Bool {

@@ -231,22 +231,25 @@ pub fn draw(field: Field, purpose: Purpose, count: Size, seed: u32) -> List<Samp
   all.samples()
 }
 
-// Returns samples inside each of some shapes, to judge a model by.
+// A point inside a shape, in world coordinates, and the sample that a model is judged by there.
 //
-// A shape can be thinner than the lattice's steps, so a sample keeps the density from before its
+// A shape can be thinner than the lattice's steps, so the sample keeps the density from before its
 // point was moved onto the lattice. That move is under a thousandth of a model's finest cell.
-pub fn draw_inside(field: Field, shapes: [Size]) -> List<List<Sample>> {
-  claim every samples in result {
-    every sample in samples { is_kept_for(:judging_shapes, sample.point.x) }
+pub data Probe { place: Vec3, sample: Sample }
+
+// Returns the probes inside each of some shapes.
+pub fn draw_inside(field: Field, shapes: [Size]) -> List<List<Probe>> {
+  claim every probes in result {
+    every probe in probes { is_kept_for(:judging_shapes, probe.sample.point.x) }
   }
 
   points = shapes.map(shape => field.points_inside(shape))
   densities = field.densities(points.flatten())
-  var drawn = List<List<Sample>>(), start = 0
+  var drawn = List<List<Probe>>(), start = 0
   for inside in points {
-    drawn.push(List.filled_by(inside.size, at => Sample {
-      point: judging_point_near(field.bounds.to_local(inside[at])),
-      density: densities[start + at],
+    drawn.push(List.filled_by(inside.size, at => {
+      point = judging_point_near(field.bounds.to_local(inside[at]))
+      Probe { place: inside[at], sample: Sample { point, density: densities[start + at] } }
     }))
 
     start += inside.size

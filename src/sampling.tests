@@ -87,10 +87,11 @@ test "samples inside a shape have the whole cloud's density, on planes that trai
   field = mixed_shapes()
   shapes: List<Size> = [2, 1, 0, 3]
   drawn = draw_inside(field, shapes)
-  expect drawn.map(samples => samples.size) == [256, 0, 256, 256]
+  expect drawn.map(probes => probes.size) == [256, 0, 256, 256]
   for k, shape in shapes {
     for at, point in field.points_inside(shape) {
-      sample = drawn[k][at]
+      sample = drawn[k][at].sample
+      expect drawn[k][at].place == point
       expect sample.density == field.density(point)
       expect (sample.point - field.bounds.to_local(point)).length() < 1e-6
       expect (sample.point.x * F32(lattice_steps)) % 2 == 1
@@ -103,6 +104,6 @@ test "a shape that's thinner than the lattice's steps still has cloud in all of 
     wisp from 0 0 0 to 0.01 0 0 bend 0 10000 0 radius 0.01
     puff at -10000 0 0 radius 10000
     """))
-  samples = draw_inside(field, [0])[0]
+  samples = draw_inside(field, [0])[0].map(probe => probe.sample)
   expect samples.size == 256 and samples.all(sample => sample.density > 0)
 }

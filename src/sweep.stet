@@ -16,17 +16,17 @@ const slack: F32 = 1.001
 
 // Takes points of the box in local coordinates, and gives exactly what `density` would.
 pub fn Field.local_densities(self, points: Points) -> List<F32> {
-  @sweep_over(Sweep.of(@bounds, points, @bounds.low, @bounds.size().max_abs_component()))
+  sweep_over(@parts, Sweep.of(@bounds, points, @bounds.low, @bounds.size().max_abs_component()))
 }
 
 // Does the same in world coordinates.
 pub fn Field.densities(self, points: [Vec3]) -> List<F32> {
-  (x, y, z) = (points.map(it => it.x), points.map(it => it.y), points.map(it => it.z))
-  @sweep_over(Sweep.of(@bounds, Points { x, y, z }, Vec3.zero(), 1))
+  sweep_over(@parts, Sweep.in_world(@bounds, points))
 }
 
-fn Field.sweep_over(self, take sweep: Sweep) -> List<F32> {
-  for run in @parts.chunks_by(part => part.shape.form is :hollow(_)) {
+// Returns the density that some parts make together, at each of a sweep's points.
+fn sweep_over(parts: [Part], take sweep: Sweep) -> List<F32> {
+  for run in parts.chunks_by(part => part.shape.form is :hollow(_)) {
     // Once a point is full, only a hollow can change it. So the easy ones are filled first.
     for part in run {
       if part.shape.form is :puff(ball) and part.shape.density == 1 { sweep.fill_core(part, ball) }
@@ -106,6 +106,11 @@ simd fn Sweep.of(bounds: Bounds, points: Points, low: Vec3, side: F32) -> Sweep 
 
   waiting = List.filled(zeros.size, u32(0))
   Sweep { bins, starts, places, x, y, z, densities: zeros, waiting, creases: zeros }
+}
+
+fn Sweep.in_world(bounds: Bounds, points: [Vec3]) -> Sweep {
+  (x, y, z) = (points.map(it => it.x), points.map(it => it.y), points.map(it => it.z))
+  Sweep.of(bounds, Points { x, y, z }, Vec3.zero(), 1)
 }
 
 // Calls `visit` for each bundle in the bins that a box reaches. It gets the bundle's position, and

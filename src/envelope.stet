@@ -128,9 +128,9 @@ type Stop {
 }
 
 // Some stops in a row. They count the level's walls from `first`, and use `count` of them.
-type Stretch { first: Int, count: Size, stops: List<Stop> }
+type StopRun { first: Int, count: Size, stops: List<Stop> }
 
-fn Stretch.new(level: Level, start: Size, size: Size) -> Stretch {
+fn StopRun.new(level: Level, start: Size, size: Size) -> StopRun {
   claim result.stops.size == size
   claim every k, stop in result.stops {
     is_placed(stop, result, Int(grid.resolutions[level]), start + k)
@@ -151,18 +151,18 @@ fn Stretch.new(level: Level, start: Size, size: Size) -> Stretch {
     }
   })
 
-  Stretch { first, count: nearest_wall(start + size - 1, cells) + 2 - first, stops }
+  StopRun { first, count: nearest_wall(start + size - 1, cells) + 2 - first, stops }
 }
 
 // Whether a stop is right for the finest grid's wall `number`, in a level of `cells` cells.
-spec fn is_placed(stop: Stop, stretch: Stretch, cells: Int, number: Int) -> Bool {
+spec fn is_placed(stop: Stop, run: StopRun, cells: Int, number: Int) -> Bool {
   // In these units, the level's walls are 229 apart, and the stops are `cells` apart.
-  past = number * cells - (stretch.first + stop.near) * 229
+  past = number * cells - (run.first + stop.near) * 229
   2 * past.abs() <= 229
     and stop.inner == stop.near + (if past < 0 { -1 } else { 1 })
     and stop.inner + stop.outer == 2 * stop.near
-    and stop.inner < stretch.count
-    and stop.outer < stretch.count
+    and stop.inner < run.count
+    and stop.outer < run.count
     and identical(stop.distance, F32(past.abs()) / 229)
     and stop.is_raised == (2 * past.abs() <= cells)
 }
@@ -173,18 +173,18 @@ pub proof fn other_levels_are_coarser(level: Level) {
 
 // No peak is missed. If a level's wall is between two stops, one of them is raised to clear it.
 pub proof fn every_wall_has_a_raised_stop(
-  stretch: Stretch,
+  run: StopRun,
   stops: (Stop, Stop),
   cells: Int,
   number: Int,
   wall: Int,
 ) {
   require 0 < cells < 229
-  require is_placed(stops.0, stretch, cells, number), is_placed(stops.1, stretch, cells, number + 1)
+  require is_placed(stops.0, run, cells, number), is_placed(stops.1, run, cells, number + 1)
   require number * cells <= wall * 229 <= (number + 1) * cells
 
-  claim (stops.0.is_raised and stretch.first + stops.0.near == wall)
-    or (stops.1.is_raised and stretch.first + stops.1.near == wall)
+  claim (stops.0.is_raised and run.first + stops.0.near == wall)
+    or (stops.1.is_raised and run.first + stops.1.near == wall)
 }
 
 fn nearest_wall(stop: Size, cells: Int) -> Int {
@@ -205,8 +205,8 @@ inline fn raised(near: F32, inner: F32, outer: F32, distance: F32) -> F32 {
 pub type Band {
   y: Size,
   z: Size,
-  ups: List<Stretch>,  // for each level but the finest
-  deeps: List<Stretch>,
+  ups: List<StopRun>,  // for each level but the finest
+  deeps: List<StopRun>,
   features: List<[Row; 4]>,          // by level, z and y: those of 16 corners along x
   sheets: List<Sheet>,               // by level and z: one term, resampled along x and y
   pub readonly totals: List<Sheet>,  // the latest block's envelope, by z
@@ -215,8 +215,8 @@ pub type Band {
 pub fn Band.new(y: Size, z: Size, depth: Size) -> Band {
   require depth <= block_depth
 
-  ups = List.filled_by(finest, level => Stretch.new(level, y, block_height))
-  deeps = List.filled_by(finest, level => Stretch.new(level, z, depth))
+  ups = List.filled_by(finest, level => StopRun.new(level, y, block_height))
+  deeps = List.filled_by(finest, level => StopRun.new(level, z, depth))
   blank = [[F32(0); lanes]; block_height]
   sheets = List.filled(deeps.sum(deep => deep.count), blank)
   Band { y, z, ups, deeps, features: [], sheets, totals: List.filled(depth, blank) }
@@ -224,7 +224,7 @@ pub fn Band.new(y: Size, z: Size, depth: Size) -> Band {
 
 // Sets the totals to those of the block that starts at `x`.
 pub fn Band.measure(edit self, envelope: Envelope, x: Size) {
-  acrosses = List.filled_by(finest, level => Across.of(Stretch.new(level, x, lanes)))
+  acrosses = List.filled_by(finest, level => Across.of(StopRun.new(level, x, lanes)))
   @features.clear()
   for level, across in acrosses {
     (up, deep) = (@ups[level], @deeps[level])
@@ -256,7 +256,7 @@ pub fn Band.measure(edit self, envelope: Envelope, x: Size) {
   }
 }
 
-// A stretch along x, with a stop in each lane.
+// A run along x, with a stop in each lane.
 type Across {
   first: Int,
   near: [u32; lanes] = [0; lanes],
@@ -266,11 +266,11 @@ type Across {
   is_raised: bundle.Mask = 0,
 }
 
-fn Across.of(stretch: Stretch) -> Across {
-  require stretch.count <= lanes
+fn Across.of(run: StopRun) -> Across {
+  require run.count <= lanes
 
-  var across = Across { first: stretch.first }
-  for k, stop in stretch.stops {
+  var across = Across { first: run.first }
+  for k, stop in run.stops {
     (across.near[k], across.inner[k], across.outer[k]) = (stop.near, stop.inner, stop.outer)
     across.distance[k] = stop.distance
     across.is_raised |= u16(stop.is_raised) << k
@@ -310,7 +310,7 @@ simd fn resample(
   features: [[Row; 4]],
   shares: [F32],
   across: Across,
-  up: Stretch,
+  up: StopRun,
   edit sheets: [Sheet],
 ) {
   factors = [shares[0], shares[1], shares[2], shares[3]]
@@ -343,7 +343,7 @@ simd fn add_term(
   term: Term,
   features: [[Row; 4]],
   sheets: [Sheet],
-  deeps: [Stretch],
+  deeps: [StopRun],
   edit totals: [Sheet],
 ) {
   factors = [term.factors[28], term.factors[29], term.factors[30], term.factors[31]]

@@ -61,7 +61,8 @@ pub inline fn Axes.measure(self, vector: Vec3) -> Vec3 {
   vec3(vector.dot(@right), vector.dot(@up), vector.dot(@forward))
 }
 
-// The reverse of `measure`.
+// Adds up an amount of each axis. That only undoes `measure` if the axes have length 1 and are at
+// right angles, as a bearing's are.
 pub inline fn Axes.combine(self, amounts: Vec3) -> Vec3 {
   @right * amounts.x + @up * amounts.y + @forward * amounts.z
 }

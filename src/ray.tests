@@ -19,7 +19,7 @@ test "bearings point where they're documented to" {
   expect Bearing { azimuth, elevation: 0 }.axes().up.y > 0.999
 }
 
-test "combine undoes measure" (azimuth: i16, elevation: i8) {
+test "with a bearing's axes, combine undoes measure" (azimuth: i16, elevation: i8) {
   axes = Bearing { azimuth: F32(azimuth), elevation: F32(elevation) }.axes()
   expect (axes.combine(axes.measure(vec3(1, 2, 3))) - vec3(1, 2, 3)).length() < 1e-5
 }

@@ -2,7 +2,7 @@
 //
 // Each pixel depends only on the scene and its own position, so threads can't affect the picture.
 import shading { Vec3, black }
-import ./bundle { Bundle, Colors, Mask, Row, lanes }
+import ./bundle { Colors, Mask, Row, lanes }
 import ./camera { Camera, Viewpoint }
 import ./film { Patch, patch_side }
 import ./lighting { Shadows }
@@ -149,15 +149,7 @@ inline fn Scene.march(
   edit scratch: Scratch,
 ) -> Cover? {
   step = 1 / F32(@settings.steps)
-
-  // In a flat box, a ray's steps are shorter the more it crosses the short side.
-  var paced = rays, lengths = [step; lanes]
-  if @stretch.is_flat() {
-    paces = bundle.row(k => @stretch.pace(rays.directions.point(k)))
-    paced.directions = Bundle.by(k => rays.directions.point(k) * paces[k])
-    lengths = bundle.row(k => step * paces[k])
-  }
-
+  (paced, lengths) = @stretch.paced(rays, step)
   var packet = try Packet.new(paced, offsets, wanted, @high, step)
   phases = lighting.phases_along(rays.directions, @sky)
   var color = Colors.by(_ => black), transmittances = [F32(1); lanes], opaque: Mask = 0

@@ -9,16 +9,14 @@ import ./bundle { Bundle, Mask, Row, at_least, lanes, whole }
 import ./model { Model }
 import ./occupancy { Occupancy }
 import ./queue { Queue }
-import ./ray { Axes, Bearing, Ray }
-import ./stretch { Stretch }
+import ./ray { Bearing }
+import ./stretch { Stretch, StretchedAxes }
 
-// The nodes are in lines that lead towards the light. They make cubes in the stretched space.
+// The nodes are in lines that lead towards the light. They make cubes along the axes.
 type Lattice {
-  axes: Axes,     // these measure a point of the box in that space, with forward towards the light
-  strides: Axes,  // and these combine such measures into the point
-  low: Vec3,      // the first node, measured along the axes
+  axes: StretchedAxes,  // forward is towards the light
+  low: Vec3,            // the first node, measured along the axes
   spacing: F32,
-  step: F32,  // from one node of a line to the next, in local coordinates
   columns: Size,
   rows: Size,
   layers: Size,
@@ -51,9 +49,7 @@ pub fn ShadowMap.cast(
 }
 
 fn Lattice.around(bounds: Bounds, light: Bearing, resolution: Size) -> Lattice {
-  (box, stretch) = (bounds.local(), Stretch.of(bounds))
-  stretched = stretch.bearing(light).axes()
-  axes = stretched.map(axis => axis * stretch.factors())
+  (box, axes) = (bounds.local(), Stretch.of(bounds).axes_along(light))
   var extent = Bounds.around(axes.measure(box.center()), Vec3.zero())
   for corner in box.corners() {
     extent = extent.union(Bounds.around(axes.measure(corner), Vec3.zero()))
@@ -63,16 +59,7 @@ fn Lattice.around(bounds: Bounds, light: Bearing, resolution: Size) -> Lattice {
   spacing = 1 / F32(resolution)
   low = extent.low - vec3(spacing, spacing, spacing)
   nodes = extent.size() / spacing + 4
-  Lattice {
-    axes,
-    strides: stretched.map(axis => axis / stretch.factors()),
-    low,
-    spacing,
-    step: spacing * stretch.pace(light.axes().forward),
-    columns: Size(nodes.x),
-    rows: Size(nodes.y),
-    layers: Size(nodes.z),
-  }
+  Lattice { axes, low, spacing, columns: Size(nodes.x), rows: Size(nodes.y), layers: Size(nodes.z) }
 }
 
 // Sets each node to the depth of the cloud beyond it.
@@ -81,8 +68,7 @@ simd fn Lattice.cast_row(self, model: Model, occupancy: Occupancy, row: Size) ->
   var ranges = List<(Int, Int)>(), chosen = List<Mask>(), queue = Queue.new()
   box = model.bounds.local()
   for column in 0..=@columns {
-    origin = @strides.combine(@low + vec3(F32(column), F32(row), 0) * @spacing)
-    ray = Ray { origin, direction: @strides.forward }
+    ray = @axes.ray_from(@low + vec3(F32(column), F32(row), 0) * @spacing)
     (enter, leave) = ray.span_in(box) else (0, 0)
 
     // The density between one node and the next is taken at their midpoint.
@@ -117,7 +103,7 @@ simd fn Lattice.cast_row(self, model: Model, occupancy: Occupancy, row: Size) ->
     if cloud_end == 0 {
       sheet.lines.push(Line {})
     } else {
-      sheet.add_line(nearest, densities[nearest..cloud_end], @step)
+      sheet.add_line(nearest, densities[nearest..cloud_end], @axes.length_in_box(@spacing))
     }
   }
 

@@ -1,5 +1,6 @@
 import random
 import ./plain
+import ./ray { Ray }
 import ./untuned
 
 fn depth(map: ShadowMap, point: Vec3) -> F32 { map.depths_at(Bundle.of([point]))[0] }

@@ -1,9 +1,10 @@
 // A flat cloud would fall between the steps of a ray, and between the nodes of a shadow map. So
 // those are spaced evenly in a stretched space, in which no side of its box is short. Straight
 // lines are still straight there, and only their lengths change.
-import shading { Vec3, vec3 }
+import shading { Vec3 }
 import ./bounds { Bounds }
-import ./ray { Bearing }
+import ./bundle { Bundle, Row, lanes }
+import ./ray { Axes, Bearing, Ray, Rays }
 
 // These are shares of a box's longest side. The first is a little under a twentieth, so that
 // rounding can't make a box of just those proportions flat.
@@ -23,22 +24,46 @@ pub fn Stretch.of(bounds: Bounds) -> Stretch {
   Stretch { flat: sides.map(side => max(stretched_side / max(side, thinnest_side), 1)) }
 }
 
-pub inline fn Stretch.is_flat(self) -> Bool { @flat is not none }
-
-pub inline fn Stretch.factors(self) -> Vec3 { @flat else vec3(1, 1, 1) }
-
 // How far a ray goes along a direction of length 1, while it goes 1 in the stretched space.
-pub inline fn Stretch.pace(self, direction: Vec3) -> F32 {
-  factors = @flat else return 1
-  1 / (direction * factors).length()
+inline fn pace(direction: Vec3, factors: Vec3) -> F32 { 1 / (direction * factors).length() }
+
+// Returns the same rays with their distances counted in the stretched space, and how long such a
+// `step` really is for each. It's shorter the more a ray crosses a flat box's short side.
+pub inline fn Stretch.paced(self, rays: Rays, step: F32) -> (Rays, Row) {
+  factors = @flat else return (rays, [step; lanes])
+  paces = bundle.row(k => pace(rays.directions.point(k), factors))
+  directions = Bundle.by(k => rays.directions.point(k) * paces[k])
+  (Rays { ..rays, directions }, bundle.row(k => step * paces[k]))
 }
 
-// Where a bearing points in the stretched space.
-pub fn Stretch.bearing(self, original: Bearing) -> Bearing {
-  factors = @flat else return original
-  forward = original.axes().forward * factors
-  Bearing {
-    azimuth: forward.x.atan2(-forward.z).to_degrees(),
-    elevation: forward.y.atan2(forward.x.hypot(forward.z)).to_degrees(),
+// A bearing's axes in the stretched space. They're at right angles there but not in the box, so
+// going from the box and back to it each need their own vectors.
+pub type StretchedAxes { from_box: Axes, to_box: Axes, forward_pace: F32 }
+
+pub fn Stretch.axes_along(self, bearing: Bearing) -> StretchedAxes {
+  own = bearing.axes()
+  factors = @flat else return StretchedAxes { from_box: own, to_box: own, forward_pace: 1 }
+  aim = own.forward * factors
+  stretched = Bearing {
+    azimuth: aim.x.atan2(-aim.z).to_degrees(),
+    elevation: aim.y.atan2(aim.x.hypot(aim.z)).to_degrees(),
+  }.axes()
+
+  StretchedAxes {
+    from_box: stretched.map(axis => axis * factors),
+    to_box: stretched.map(axis => axis / factors),
+    forward_pace: pace(own.forward, factors),
   }
 }
+
+// Returns how far a point of the box is to the right, up and forward in the stretched space.
+pub inline fn StretchedAxes.measure(self, point: Vec3) -> Vec3 { @from_box.measure(point) }
+
+// Returns the ray that goes forward through the box, from the point that has these measures. Its
+// distances are counted in the stretched space.
+pub inline fn StretchedAxes.ray_from(self, measures: Vec3) -> Ray {
+  Ray { origin: @to_box.combine(measures), direction: @to_box.forward }
+}
+
+// How long a distance along such a ray really is.
+pub inline fn StretchedAxes.length_in_box(self, distance: F32) -> F32 { distance * @forward_pace }

@@ -56,6 +56,12 @@ fn Term.add_unit(edit self, weights: [F32], unit: Size, times: F32) {
   @bias += times * weights[network.hidden_biases_at + unit]
 }
 
+// The factors of one level's features.
+inline fn Term.factors_at(self, level: Level) -> [F32; 4] {
+  own = @factors.chunk(level, 4)
+  [own[0], own[1], own[2], own[3]]
+}
+
 // Any answer gives a true envelope. A good one makes it low where the air is clear.
 fn units_on_in_clear_air(model: Model) -> List<Bool> {
   var rng = random.new(0), scratch = Scratch.new(), votes = List.filled(hidden_count, 0)
@@ -247,7 +253,7 @@ pub fn Band.measure(edit self, envelope: Envelope, x: Size) {
     for level, across in acrosses {
       (up, count) = (@ups[level], @deeps[level].count)
       edit sheets = @sheets[sheet_at..sheet_at + count]
-      resample(@features[feature_at..], term.factors.chunk(level, 4), across, up, edit sheets)
+      resample(@features[feature_at..], term.factors_at(level), across, up, edit sheets)
       feature_at += up.count * count
       sheet_at += count
     }
@@ -308,12 +314,11 @@ inline fn project(features: [Row; 4], factors: [F32; 4], start: Row) -> Row {
 // Resamples one level's share of a term along x and y.
 simd fn resample(
   features: [[Row; 4]],
-  shares: [F32],
+  factors: [F32; 4],
   across: Across,
   up: StopRun,
   edit sheets: [Sheet],
 ) {
-  factors = [shares[0], shares[1], shares[2], shares[3]]
   var lines = [[F32(0); lanes]; block_height]
   for z, edit sheet in sheets {
     for y, corners in features.chunk(z, up.count) {
@@ -346,7 +351,7 @@ simd fn add_term(
   deeps: [StopRun],
   edit totals: [Sheet],
 ) {
-  factors = [term.factors[28], term.factors[29], term.factors[30], term.factors[31]]
+  factors = term.factors_at(finest)
   for z, edit total in totals {
     corners = features.chunk(z, block_height)
     var sums = [[F32(0); lanes]; block_height], start = 0

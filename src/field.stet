@@ -55,7 +55,7 @@ pub fn Field.of(description: Description) -> Field fails AllBelowFloor {
 fn Part.of(shape: Shape, floor: F32?) -> Part? {
   whole = Part { shape, reach: reach_of(shape), seed: seed_of(shape) }
   level = floor else return whole
-  if shape.form is :hollow(_) { return whole }
+  if whole.is_hollow() { return whole }
 
   above = Bounds { ..whole.reach, low: Vec3 { ..whole.reach.low, y: level } }
   reach = try whole.reach.intersection(above)
@@ -80,7 +80,7 @@ pub fn Field.density(self, point: Vec3) -> F32 {
   density
 }
 
-fn Part.is_hollow(self) -> Bool { @shape.form is :hollow(_) }
+inline fn Part.is_hollow(self) -> Bool { @shape.form is :hollow(_) }
 
 // Returns the density that a shape has by itself, or the share that a hollow removes.
 fn Part.amount(self, point: Vec3) -> F32 {

@@ -154,6 +154,7 @@ simd fn Share.measure(
 
 // Adds the derivative by each entry of a level's table.
 pub simd fn Shares.add_to_table(self, level: Level, edit d_table: [F32]) {
+  // `require` takes the guards out of the loop, and `proved require` has every caller prove it.
   require d_table.size == grid.table_size
   proved require d_table.size == grid.table_size
 

@@ -113,6 +113,13 @@ fn Lottery.decide(self, ticket: Ticket) -> Int {
   (low, high) = @sure_draws(likely)
   if low <= draw < high { return likely }
 
-  var rng = random.Rng.from_stand_in((1, ticket, 0, 0)) else panic("the state isn't 0")
+  // This near the end of a share, rounding decides. So std has to make the choice itself.
+  var rng = rng_that_draws(ticket)
   rng.weighted(@weights) else panic("some weight is positive")
+}
+
+// Returns a generator whose next draw is the ticket's. Only the second word of its state affects
+// that draw. The 1 is there because a ticket may be 0, and a state can't be all zeros.
+fn rng_that_draws(ticket: Ticket) -> random.Rng {
+  random.Rng.from_stand_in((1, ticket, 0, 0)) else panic("the state isn't 0")
 }

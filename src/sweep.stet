@@ -26,7 +26,7 @@ pub fn Field.densities(self, points: [Vec3]) -> List<F32> {
 
 // Returns the density that some parts make together, at each of a sweep's points.
 fn sweep_over(parts: [Part], take sweep: Sweep) -> List<F32> {
-  for run in parts.chunks_by(part => part.shape.form is :hollow(_)) {
+  for run in parts.chunks_by(part => part.is_hollow()) {
     // Once a point is full, only a hollow can change it. So the easy ones are filled first.
     for part in run {
       if part.shape.form is :puff(ball) and part.shape.density == 1 { sweep.fill_core(part, ball) }
@@ -158,7 +158,7 @@ simd fn Sweep.fill_core(edit self, part: Part, ball: Ball) {
 }
 
 simd fn Sweep.apply_ball(edit self, part: Part, ball: Ball) {
-  is_hollow = part.shape.form is :hollow(_)
+  is_hollow = part.is_hollow()
   settled = if is_hollow { F32(0) } else { 1 }
   scale = ball.radii.map(radius => 1 / (radius * (1 + part.shape.rough * billow_rise) * slack))
   all = Points { x: @x, y: @y, z: @z }
@@ -189,7 +189,7 @@ simd fn Sweep.apply_ball(edit self, part: Part, ball: Ball) {
 simd fn Sweep.add_billows(edit self, part: Part, ball: Ball, size: Size, count: Size) -> Size {
   if count == 0 { return 0 }
   shape = part.shape
-  is_hollow = shape.form is :hollow(_)
+  is_hollow = part.is_hollow()
   deepest_crease = shape.rough * (billow_rise + crease_depth)
   mean_radius = (ball.radii.x + ball.radii.y + ball.radii.z) / 3
   weight_left = billow_weights[size + 1..].sum()

@@ -178,6 +178,7 @@ fn pace_at(step: Int, step_count: Int) -> F64 {
 
 // One step of Adam. It leaves the derivatives at 0, ready for the next batch.
 simd fn descend(edit values: [F32], edit derivatives: [F32], edit moments: Moments, rate: F32) {
+  // `require` takes the guards out of the loop, and `proved require` has every caller prove it.
   require derivatives.size == values.size
   require moments.means.size == values.size, moments.squares.size == values.size
   proved require derivatives.size == values.size

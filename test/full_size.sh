@@ -1,10 +1,10 @@
 #!/bin/sh
 # Fits the example with a million samples, and renders it, as an artist would.
 set -eu
+. "$(dirname "$0")/helpers.sh"
 
 "$PROGRAM" fit "$(dirname "$0")/../examples/cumulus.cloud" -o cumulus.model --samples 1000000 > report
-awk '$3 == "rms" { lines++; if ($4 > 0.055) bad = 1 } END { exit bad || lines != 2 }' report ||
-  { echo "the fit is poor: $(cat report)"; exit 1; }
+expect_rms_at_most report 0.055
 
 "$PROGRAM" render cumulus.model -o sunset.png --width 320 --height 180
 "$PROGRAM" render cumulus.model -o widest.png --width 16384 --height 1

@@ -1,17 +1,7 @@
 #!/bin/sh
 # Checks the picture that `fit --preview` writes, and that it never costs another file.
 set -eu
-
-# Takes an exit code and the tool's arguments. What it prints goes to the files out and err.
-expect_exit() {
-  expected_code=$1
-  shift
-  code=0
-  "$PROGRAM" "$@" > out 2> err || code=$?
-  test $code = "$expected_code" || { echo "$*: exit code $code: $(cat err)"; exit 1; }
-}
-
-expect_error() { grep -qF -- "$1" err || { echo "expected '$1', but got: $(cat err)"; exit 1; }; }
+. "$(dirname "$0")/helpers.sh"
 
 # Takes a model and its preview.
 expect_rendered() {
@@ -20,7 +10,7 @@ expect_rendered() {
 }
 
 expect_exit 0 fit --help
-grep -qF -- '--preview PNG' out
+expect_text out '--preview PNG'
 
 echo 'puff at 0 0 0 radius 1 rough 0' > ball.cloud
 expect_exit 0 fit ball.cloud -o ball.model --preview ball.png
@@ -29,18 +19,18 @@ expect_rendered ball.model ball.png
 
 printf 'puff at 0 0 0 radius 1\nhollow at 0 0 0 radius 3 rough 0\n' > empty.cloud
 expect_exit 1 fit empty.cloud -o ball.model --preview ball.png
-expect_error 'leaves no cloud'
+expect_text err 'leaves no cloud'
 test ! -s out
 cmp ball.png again.png
 
 expect_exit 2 fit ball.cloud -o kept.model --preview missing/ball.png
-expect_error missing/ball.png
+expect_text err missing/ball.png
 cmp kept.model ball.model
 test ! -e missing
 test "$("$PROGRAM" density kept.model 0 0 0)" = 1
 
 expect_exit 2 fit ball.cloud -o other.model --preview
-expect_error --preview
+expect_text err --preview
 test ! -s out
 test ! -e other.model
 
@@ -49,7 +39,7 @@ printf 'puff at 0 0 0 radius 3\nwisp from 4 0 0 to 14 10 10 radius 0.01 rough 0\
 "$PROGRAM" fit thread.cloud -o plain.model > report 2> warnings
 echo 'An old file.' > thread.png
 expect_exit 0 fit thread.cloud -o thread.model --preview thread.png
-expect_error 'line 2'
+expect_text err 'line 2'
 cmp out report
 cmp err warnings
 cmp thread.model plain.model
@@ -84,7 +74,7 @@ for file in thread.cloud ball.model; do
   ln -f $file hard
   for name in $file folder/../$file "$PWD/$file" symbolic hard; do
     expect_exit 2 fit thread.cloud -o ball.model --preview "$name"
-    expect_error "$name: --preview is the"
+    expect_text err "$name: --preview is the"
     test ! -s out
     cmp thread.cloud old.cloud
     cmp ball.model kept.model
@@ -96,7 +86,7 @@ rm new.model
 ln -s . here
 for name in new.model folder/../new.model "$PWD/new.model" here/new.model; do
   expect_exit 2 fit ball.cloud -o new.model --preview "$name"
-  expect_error 'same file as --out'
+  expect_text err 'same file as --out'
   test ! -e new.model
 done
 
@@ -105,6 +95,6 @@ ln -s new.model ahead
 for names in '-o new.model --preview ahead' '-o ahead --preview new.model'; do
   rm -f new.model
   expect_exit 2 fit ball.cloud $names
-  expect_error 'same file as --out'
+  expect_text err 'same file as --out'
   cmp new.model ball.model
 done

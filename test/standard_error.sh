@@ -1,24 +1,16 @@
 #!/bin/sh
 # Checks that no model or picture goes where standard error does, where any message could damage it.
 set -eu
+. "$(dirname "$0")/helpers.sh"
 
 echo 'puff at 0 0 0 radius 1 rough 0' > ball.cloud
 "$PROGRAM" fit ball.cloud -o ball.model --samples 20000 > /dev/null
 
-# The exit code goes to a file, since a pipeline would hide it.
-tool() {
-  code=0
-  "$PROGRAM" "$@" || code=$?
-  echo $code > code
-}
-
 # Takes an option, and a command that should leave just that option's refusal in `err`.
 expect_refusal() {
-  : > out
-  eval "$2"
   echo "cloud: $1 is where standard error goes, so a message could damage it" > refusal
-  test "$(cat code)" = 2 && cmp refusal err && test ! -s out -a ! -e unsaved ||
-    { echo "after $2"; exit 1; }
+  expect_streams "$2" /dev/null refusal 2
+  test ! -e unsaved || { echo "a model was saved by $2"; exit 1; }
 }
 
 : > err

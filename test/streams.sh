@@ -1,30 +1,18 @@
 #!/bin/sh
 # Checks that a model or a preview that's sent to standard output arrives whole and alone.
 set -eu
+. "$(dirname "$0")/helpers.sh"
 
 # The speck is lost, so there's a warning to keep out of the model too.
 printf 'puff at 0 0 0 radius 10\npuff at 15 0 0 radius 0.01\n' > a.cloud
 
-# The exit code goes to a file, since a pipeline would hide it.
-fit() {
-  code=0
-  "$PROGRAM" fit a.cloud --samples 20000 -o "$@" || code=$?
-  echo $code > code
-}
+fit() { tool fit a.cloud --samples 20000 -o "$@"; }
 
 fit plain.model > report 2> warnings
 "$PROGRAM" density plain.model 0 0 0 > /dev/null
 grep -q 'never trained on' report
 grep -q 'line 2: warning' warnings
 cat report warnings > messages
-
-# Takes a command, files with what it should leave in `out` and `err`, and its exit code if not 0.
-expect_streams() {
-  : > out
-  : > err
-  eval "$1"
-  test "$(cat code)" = "${4:-0}" && cmp out "$2" && cmp err "$3" || { echo "after $1"; exit 1; }
-}
 
 for name in /dev/stdout /dev/./stdout /dev/fd/1 /dev/fd/3; do
   expect_streams "fit $name > out 3>&1 2> err" plain.model messages

@@ -2,17 +2,11 @@
 # Fits random clouds, and checks that `fit` warns of just the shapes that are plainly lost, whether
 # they stand alone or are partly hidden in others.
 import math
-import os
 import random
-import subprocess
+
+from helpers import run
 
 ADVICE = "warning: the model has lost most of this shape; try more --samples, or make it thicker"
-
-
-def run(*args, threads=None):
-    env = dict(os.environ, STET_CORES=str(threads)) if threads else None
-    command = [os.environ["PROGRAM"], *map(str, args)]
-    return subprocess.run(command, env=env, capture_output=True, text=True, check=True)
 
 
 def words(point):

@@ -1,4 +1,5 @@
 import random
+import ./fixtures
 import ./plain
 
 const box = Bounds { low: vec3(0, 0, 0), high: vec3(1, 0.5, 0.25) }
@@ -56,7 +57,7 @@ test "placing the automatic camera keeps its framing and its light, wherever the
 ) {
   var rng = random.new(seed)
   sides = Vec3.zero().map(_ => F32(rng.choice([0.02, 0.05, 1, 40_000 * rng.float() + 1]) else 1))
-  low = plain.random_vector(edit rng, 10_000).to_f32()
+  low = fixtures.random_vector(edit rng, 10_000).to_f32()
   (bounds, azimuth) = (Bounds { low, high: low + sides }, F32(720 * rng.float() - 360))
   (width, height) = each((960, 540), (16_384, 16_384), (16_384, 1), (1, 16_384))
   placement = automatic_placement(bounds, azimuth, width, height)

@@ -1,5 +1,5 @@
 import shading { Vec3, vec3 }
-import ./plain
+import ./fixtures
 import ./untuned
 
 // Returns the most of the margin that any point needs, among some in a random block. That's 1 where
@@ -55,13 +55,13 @@ fn blend_at(band: Band, corner: [Int; 3], point: Vec3) -> F64 {
 
 // Every entry is 1 or -1, so its features are as steep as they can be for their size.
 fn steep_model(weights: List<F32>) -> Model {
-  model = plain.random_model(7)
+  model = fixtures.random_model(7)
   Model { ..model, tables: model.tables.map(entry => if entry < 0 { F32(-1) } else { 1 }), weights }
 }
 
 test "no output is above the envelope, anywhere in a cube" (seed: u8) {
   var rng = random.new(seed)
-  model = if seed % 2 == 0 { plain.random_model(seed) } else { plain.patchy_model(seed) }
+  model = if seed % 2 == 0 { fixtures.random_model(seed) } else { fixtures.patchy_model(seed) }
   expect share_of_margin_used(model, edit rng) < 0.5
 }
 
@@ -89,11 +89,11 @@ test "where all the sums are long and nothing cancels, rounding needs under half
     for edit weight in weights[1056..] { weight = -weight }
   }
 
-  expect -0.5 < share_of_margin_used(Model { ..plain.fog(0), tables, weights }, edit rng) < 0.5
+  expect -0.5 < share_of_margin_used(Model { ..fixtures.fog(0), tables, weights }, edit rng) < 0.5
 }
 
 test "the margin allows for a single large entry, wherever it is" (seed: u32) {
-  var rng = random.new(seed), model = plain.random_model(1)
+  var rng = random.new(seed), model = fixtures.random_model(1)
   at = rng.choice([
     0,
     grid.tables_size - 1,
@@ -108,7 +108,7 @@ test "the margin allows for a single large entry, wherever it is" (seed: u32) {
 }
 
 test "a number that could overflow leaves no bound at all" {
-  var model = plain.random_model(1)
+  var model = fixtures.random_model(1)
   match each(0..4) {
     0 => model.tables[0] = -2e6
     1 => model.tables[grid.tables_size - 1] = 2e6

@@ -1,4 +1,5 @@
 import shading { vec3 }
+import ./fixtures
 import ./model { Model }
 import ./plain { Plain }
 import ./untuned
@@ -65,8 +66,8 @@ fn gradient_of(model: Model, batch: [Sample]) -> Gradient {
 
 test "the derivative by every network weight agrees with finite differences" {
   seed = each(1, 2)
-  model = plain.random_model(seed)
-  batch = batch_at(plain.random_points(seed, 11))
+  model = fixtures.random_model(seed)
+  batch = batch_at(fixtures.random_points(seed, 11))
   gradient = gradient_of(model, batch)
   var slow = plain.of(model)
   for at, derived in gradient.weights {
@@ -78,8 +79,8 @@ test "the derivative by every network weight agrees with finite differences" {
 
 test "the derivative by every table entry agrees with finite differences" {
   seed = each(1, 2)
-  model = plain.random_model(seed)
-  batch = batch_at([vec3(0, 0, 0), vec3(1, 1, 1)] + plain.random_points(seed, 9))
+  model = fixtures.random_model(seed)
+  batch = batch_at([vec3(0, 0, 0), vec3(1, 1, 1)] + fixtures.random_points(seed, 9))
   gradient = gradient_of(model, batch)
   var slow = plain.of(model)
   reached = Set.of(batch.flat_map(sample => plain.corners(sample.point).map(corner => corner.1)))
@@ -95,8 +96,8 @@ test "the derivative by every table entry agrees with finite differences" {
 }
 
 test "where distant corners collide, the derivative has both of their shares" {
-  model = plain.random_model(3)
-  batch = plain.random_points(3, 40).map(point => Sample { point, density: 0.5 })
+  model = fixtures.random_model(3)
+  batch = fixtures.random_points(3, 40).map(point => Sample { point, density: 0.5 })
   gradient = gradient_of(model, batch)
   var slow = plain.of(model), visits = Map<Int, Int>()
   for sample in batch {
@@ -114,10 +115,10 @@ test "where distant corners collide, the derivative has both of their shares" {
 }
 
 test "a batch of several groups agrees too, and nothing is left from the batch before" {
-  model = plain.random_model(4)
-  batch = batch_at(plain.random_points(4, 2 * group_size + 13))
+  model = fixtures.random_model(4)
+  batch = batch_at(fixtures.random_points(4, 2 * group_size + 13))
   var shares = Shares.new(4 * group_size)
-  _ = gradient_by(edit shares, model, batch_at(plain.random_points(5, 4 * group_size)))
+  _ = gradient_by(edit shares, model, batch_at(fixtures.random_points(5, 4 * group_size)))
   gradient = gradient_by(edit shares, model, batch)
   expect gradient == gradient_of(model, batch)
 
@@ -136,8 +137,8 @@ test "a batch of several groups agrees too, and nothing is left from the batch b
 }
 
 test "the gradient is exactly the untuned version's" (seed: u8, count: u16) {
-  model = plain.random_model(seed)
-  batch = batch_at(plain.random_points(seed, 1 + count % 700))
+  model = fixtures.random_model(seed)
+  batch = batch_at(fixtures.random_points(seed, 1 + count % 700))
   (tables, weights) = untuned.gradient(model, batch)
   expect gradient_of(model, batch) == Gradient { tables, weights }
 }

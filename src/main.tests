@@ -4,8 +4,8 @@ import server/scenarios {
   write_file,
 }
 import vectors
+import ./fixtures
 import ./gradient
-import ./plain
 
 const puff = "puff at 0 0 0 radius 1\n"
 
@@ -58,7 +58,7 @@ test "drawing a full-sized window again gives the model that keeping its samples
 }
 
 test "density prints the saved model's exact density" with scenarios {
-  model = plain.random_model(1)
+  model = fixtures.random_model(1)
   with_tool(() => {
     write_file("m", model_file.encode(model))
     expect run_command("density m -1 2 0.5")
@@ -68,7 +68,7 @@ test "density prints the saved model's exact density" with scenarios {
 }
 
 test "a damaged model is refused" with scenarios {
-  var file = model_file.encode(plain.random_model(1))
+  var file = model_file.encode(fixtures.random_model(1))
   file[70_000] ^= 4
   with_tool(() => {
     write_file("m", file)
@@ -152,7 +152,7 @@ test "a number that's out of range is refused" with scenarios {
 
 // A thin box keeps the shadow maps small, and so these tests quick.
 fn thin_model() -> Model {
-  var model = plain.random_model(1)
+  var model = fixtures.random_model(1)
   model.bounds.high = model.bounds.low + vec3(1, 0.02, 0.02)
   model
 }
@@ -205,7 +205,7 @@ test "render passes on a placed camera, whose angle is 40 by default" with scena
 test "camera prints the automatic camera for a view and a size, on one line" with scenarios {
   (options, view, width, height) =
     each(("", 0, 960, 540), ("--view -70 --width 30 --height 400", -70, 30, 400))
-  model = plain.random_model(1)
+  model = fixtures.random_model(1)
   expected = camera.automatic_placement(model.bounds, F32(view), width, height)
   with_tool(() => {
     write_file("m", model_file.encode(model))

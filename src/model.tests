@@ -1,4 +1,5 @@
 import shading { vec3 }
+import ./fixtures
 import ./plain
 import ./untuned
 
@@ -6,9 +7,9 @@ test "the tables total a megabyte" { expect grid.tables_size * 4 == 1 << 20 }
 
 test "densities match the plain version's" {
   seed = each(1, 2, 3)
-  model = plain.random_model(seed)
+  model = fixtures.random_model(seed)
   slow = plain.of(model)
-  points = plain.random_points(seed, 300) + [vec3(0, 0, 0), vec3(1, 1, 1), vec3(0.5, 0.25, 1)]
+  points = fixtures.random_points(seed, 300) + [vec3(0, 0, 0), vec3(1, 1, 1), vec3(0.5, 0.25, 1)]
   densities = model.local_densities(points)
   for at, point in points {
     expect (densities[at] - slow.output(point).clamp(0, 1).powi(2)).abs() < 1e-5
@@ -18,13 +19,13 @@ test "densities match the plain version's" {
 }
 
 test "a point's density doesn't depend on the points that it's computed with" {
-  model = plain.random_model(1)
-  points = plain.random_points(1, 37)
+  model = fixtures.random_model(1)
+  points = fixtures.random_points(1, 37)
   expect model.local_densities(points) == points.map(point => model.local_densities([point])[0])
 }
 
 test "world coordinates are mapped into the box, and the air outside it is clear" {
-  model = plain.random_model(1)
+  model = fixtures.random_model(1)
   expect model.density(vec3(0, 2, 0.5)) == model.local_densities([vec3(0.5, 0.25, 0.125)])[0]
   for point in [vec3(2.1, 2, 0.5), vec3(0, 1e30, 0), vec3(F32.nan(), 2, 0.5)] {
     expect model.density(point) == 0
@@ -37,11 +38,11 @@ test "hitting the target gives the density" (level: u8) {
 }
 
 test "densities are exactly the untuned version's" (seed: u8, count: u8) {
-  model = plain.random_model(seed)
+  model = fixtures.random_model(seed)
 
   // Rounding can leave a shadow's point just outside the box.
   points =
-    plain.random_points(seed, count) + [vec3(0, 0, 0), vec3(1, 1, 1), vec3(-1e-7, 0.5, 1.001)]
+    fixtures.random_points(seed, count) + [vec3(0, 0, 0), vec3(1, 1, 1), vec3(-1e-7, 0.5, 1.001)]
   expect model.local_densities(points) == points.map(point => untuned.density(model, point))
 }
 
@@ -50,9 +51,9 @@ test "the chosen points have exactly the untuned densities, however close they a
   seed: u8,
 ) {
   size = each(F32(0), F32(0.002), F32(0.005), F32(0.03), F32(0.5))
-  model = plain.random_model(1)
-  corner = plain.random_points(seed + 1, 1)[0] / 2
-  points = plain.random_points(seed, lanes).map(point => corner + point * size)
+  model = fixtures.random_model(1)
+  corner = fixtures.random_points(seed + 1, 1)[0] / 2
+  points = fixtures.random_points(seed, lanes).map(point => corner + point * size)
   var scratch = Scratch.new()
   for k, density in model.close_densities(Bundle.of(points), chosen, edit scratch) {
     expect density == if (chosen >> k) & 1 != 0 { untuned.density(model, points[k]) } else { 0 }

@@ -1,7 +1,7 @@
 import shading { Vec3, vec3 }
 import ./bounds { Bounds }
+import ./fixtures
 import ./model { Scratch }
-import ./plain
 
 // These are thin, which makes them quick. Each crosses the walls of some blocks.
 const boxes = [vec3(1, 0.1, 0.02), vec3(0.08, 1, 0.03), vec3(0.02, 0.08, 1)]
@@ -15,8 +15,9 @@ fn in_box(model: Model, high: Vec3) -> Model {
 fn survey(model: Model, seed: Int) -> (F32, F32) {
   occupancy = Occupancy.of(model)
   high = model.bounds.local().high
-  points = model.bounds.local().corners() + plain.random_points(seed, 20_000 - 8).map(p => p * high)
-  shifts = plain.random_points(seed + 1, points.size)
+  points =
+    model.bounds.local().corners() + fixtures.random_points(seed, 20_000 - 8).map(p => p * high)
+  shifts = fixtures.random_points(seed + 1, points.size)
   var cloudy = 0, kept = 0, scratch = Scratch.new()
   for start in 0..points.size by lanes {
     group = Bundle.of(points[start..start + lanes])
@@ -39,7 +40,7 @@ fn survey(model: Model, seed: Int) -> (F32, F32) {
 
 test "no cloudy point is skipped, and a good part of the clear air is" {
   (seed, high) = (each(1, 2, 3), each(boxes[0], boxes[1], boxes[2]))
-  (cloudy, kept) = survey(in_box(plain.patchy_model(seed), high), seed)
+  (cloudy, kept) = survey(in_box(fixtures.patchy_model(seed), high), seed)
   expect cloudy > 0
   expect 1 - kept > (1 - cloudy) / 4
 }
@@ -50,7 +51,7 @@ test "the narrowest peaks of every level are kept" {
   var weights = List.filled(1089, F32(0))
   (weights[32 * 4 * level], weights[1056], weights[1088]) = (1, 1, -0.4)
   for high in boxes {
-    (cloudy, kept) = survey(in_box(Model { ..plain.random_model(level), weights }, high), level)
+    (cloudy, kept) = survey(in_box(Model { ..fixtures.random_model(level), weights }, high), level)
     expect cloudy > 0
     expect 1 - kept > (1 - cloudy) / 2
   }
@@ -64,7 +65,7 @@ test "no cloudy point is skipped, however large or small the model's numbers" {
     (F32(3e38), F32(3e38)),
     (F32(1e-20), F32(1e-5)),
   )
-  random = in_box(plain.random_model(4), boxes[0])
+  random = in_box(fixtures.random_model(4), boxes[0])
   var weights = random.weights
   for edit weight in weights[..1024] { weight *= weight_scale }
   (cloudy, _) =
@@ -77,7 +78,7 @@ test "no cloudy point is skipped, however large or small the model's numbers" {
 test "specks that are nothing but rounding are kept too" {
   // With a large feature a and a small one b, the output is 50 (a + b) - 50 (2a + b) + 50 a - 0.03.
   // That all cancels in the envelope, so only its margin keeps the specks.
-  var model = in_box(plain.random_model(5), boxes[0])
+  var model = in_box(fixtures.random_model(5), boxes[0])
   model.tables[..32_768].fill(10_000)
   model.weights[..].fill(0)
   for unit, (a, b, v) in [(1, 1, 50), (2, 1, -50), (1, 0, 50)] {
@@ -92,7 +93,7 @@ test "specks that are nothing but rounding are kept too" {
 }
 
 test "an unknown occupancy skips nothing" {
-  points = Bundle.of(plain.random_points(0, lanes))
+  points = Bundle.of(fixtures.random_points(0, lanes))
   expect Occupancy.unknown().flagged(points) == 0xffff
   expect Occupancy.unknown().maybe_cloudy(points) == 0xffff
 }

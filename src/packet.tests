@@ -1,6 +1,6 @@
 import ./bounds { Bounds }
+import ./fixtures
 import ./model { Model }
-import ./plain
 import ./ray { Bearing, Ray }
 import ./untuned
 
@@ -33,10 +33,10 @@ fn check(model: Model, occupancy: Occupancy, rays: Rays) -> Bool {
 
 test "each ray visits all its cloudy steps, whether the rays are close or not" {
   gap = each(F32(0.02), F32(1))
-  model = Model { ..plain.patchy_model(1), bounds: box }
+  model = Model { ..fixtures.patchy_model(1), bounds: box }
   occupancy = Occupancy.of(model)
   var trails = 0
-  for random in plain.random_points(0, 60) {
+  for random in fixtures.random_points(0, 60) {
     aim = Bearing { azimuth: 360 * random.x, elevation: 40 * random.y - 20 }
     directions = Bundle.by(k => {
       (right, up) = (gap * F32(k % 4), gap * F32(k / 4))
@@ -52,7 +52,7 @@ test "each ray visits all its cloudy steps, whether the rays are close or not" {
 
 test "rays along an axis pass through the box, graze it or miss it" {
   y = each(F32(-0.01), F32(0), F32(0.05), F32(0.1), F32(0.11))
-  model = Model { ..plain.fog(0.5), bounds: box }
+  model = Model { ..fixtures.fog(0.5), bounds: box }
   rays = Rays.by(_ => Ray { origin: vec3(-1, y, 0.02), direction: vec3(1, 0, 0) })
   expect check(model, Occupancy.unknown(), rays) == (0 <= y <= 0.1)
 }
@@ -60,9 +60,9 @@ test "rays along an axis pass through the box, graze it or miss it" {
 test "rays may start apart, and inside the box, on its faces or outside it" {
   (gap, spread) =
     each((F32(0), F32(0.1)), (F32(0), F32(40)), (F32(0.002), F32(0)), (F32(0.05), F32(0)))
-  model = Model { ..plain.patchy_model(1), bounds: box }
+  model = Model { ..fixtures.patchy_model(1), bounds: box }
   occupancy = Occupancy.of(model)
-  starts = box.corners() + plain.random_points(1, 32).map(point => point * box.high)
+  starts = box.corners() + fixtures.random_points(1, 32).map(point => point * box.high)
   for at, start in starts {
     _ = check(model, occupancy, Rays.by(k => {
       (right, up) = (F32(k % 4), F32(k / 4))

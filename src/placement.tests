@@ -1,4 +1,5 @@
 import random
+import ./fixtures
 import ./plain
 
 const ball = Bounds { low: vec3(-11, 19, 29), high: vec3(-9, 21, 31) }
@@ -24,7 +25,7 @@ test "a point is three numbers, with commas between them" {
 
 test "a point reads back exactly as it was" (seed: u32) {
   var rng = random.new(seed)
-  point = Point { at: plain.random_vector(edit rng, 10.0.pow(10 - 40 * rng.float())) }
+  point = Point { at: fixtures.random_vector(edit rng, 10.0.pow(10 - 40 * rng.float())) }
   expect Point.read("{point}") == point
 }
 
@@ -55,14 +56,14 @@ test "any other direction has its own right and its own view, however steep" {
 test "a point is on the ray of the pixel that sees it, whatever the box" (seed: u32) {
   var rng = random.new(seed)
   size = F32(10.0.pow(5 * rng.float() - 1.5))
-  low = plain.random_vector(edit rng, 10_000).to_f32()
+  low = fixtures.random_vector(edit rng, 10_000).to_f32()
   bounds = Bounds { low, high: low + vec3(size, size / 2, 0.75 * size) }
-  share = plain.random_points(seed, 1)[0].to_f64()
+  share = fixtures.random_points(seed, 1)[0].to_f64()
   point = low.to_f64() + share * bounds.size().to_f64()
 
   // The eye is anywhere from inside the box to the limit, and looks somewhat past the point.
-  away = plain.random_vector(edit rng, 10.0.pow(11.9 * rng.float() - 2))
-  target = point + plain.random_vector(edit rng, away.length() / 3)
+  away = fixtures.random_vector(edit rng, 10.0.pow(11.9 * rng.float() - 2))
+  target = point + fixtures.random_vector(edit rng, away.length() / 3)
   placement = Placement { eye: point + away, target, fov: 1 + 169 * rng.float() }
   (column, row) = plain.pixel_of(point, placement, 301, 200)
 

@@ -1,5 +1,5 @@
 import random
-import ./plain
+import ./fixtures
 import ./ray { Ray }
 import ./untuned
 
@@ -11,9 +11,9 @@ test "in even fog, the depth is the density times the distance to the edge" {
     Bearing { azimuth: -70, elevation: 5 },
     Bearing { azimuth: 0, elevation: 90 },
   )
-  model = plain.fog(0.5)
+  model = fixtures.fog(0.5)
   map = ShadowMap.cast(model, Occupancy.unknown(), light, 40)
-  for random in plain.random_points(0, 50) {
+  for random in fixtures.random_points(0, 50) {
     point = vec3(0.1, 0.1, 0.1) + random * vec3(0.8, 0.3, 0.05)
     ray = Ray { origin: point, direction: light.axes().forward }
     (_, distance) = ray.span_in(model.bounds.local()) else panic("the point is in the box")
@@ -27,10 +27,10 @@ test "in flat fog the depth follows the distance too, whichever way it lies and 
 ) {
   set_time_limit(120s)
   var rng = random.new(seed)
-  box = plain.flat_box(edit rng)
+  box = fixtures.flat_box(edit rng)
   light = Bearing { azimuth: F32(360 * rng.float()), elevation: F32(180 * rng.float() - 90) }
-  map = ShadowMap.cast(Model { ..plain.fog(1), bounds: box }, Occupancy.unknown(), light, 100)
-  for shares in plain.random_points(seed, 20) {
+  map = ShadowMap.cast(Model { ..fixtures.fog(1), bounds: box }, Occupancy.unknown(), light, 100)
+  for shares in fixtures.random_points(seed, 20) {
     point = box.center() + box.high * (shares - 0.5) / 2
     ray = Ray { origin: point, direction: light.axes().forward }
     (_, distance) = ray.span_in(box) else panic("the point is in the box")
@@ -43,7 +43,7 @@ test "every corner of the box can be looked up, whatever its shape and the light
   elevation: i8,
 ) {
   high = each(vec3(1, 1, 1), vec3(20_000, 0.02, 0.02), vec3(1e-30, 1e30, 1))
-  model = Model { ..plain.fog(1), bounds: Bounds { low: Vec3.zero(), high } }
+  model = Model { ..fixtures.fog(1), bounds: Bounds { low: Vec3.zero(), high } }
   map = ShadowMap.cast(
     model,
     Occupancy.unknown(),
@@ -61,13 +61,13 @@ test "the depths are exactly the untuned map's, with or without skipping clear a
   elevation: i8,
 ) {
   model = Model {
-    ..plain.patchy_model(1),
+    ..fixtures.patchy_model(1),
     bounds: Bounds { low: Vec3.zero(), high: vec3(1, 0.1, 0.05) },
   }
 
   light = Bearing { azimuth: F32(azimuth), elevation: F32(elevation) }
   slow = untuned.Shadows.cast(model, light, 37)
-  points = plain.random_points(azimuth, 100).map(point => point * model.bounds.high)
+  points = fixtures.random_points(azimuth, 100).map(point => point * model.bounds.high)
   expected = points.map(point => slow.depth(point))
   close = Bundle.by(k => points[0] + points[k] / 40).clamp(model.bounds.high)
   for occupancy in [Occupancy.unknown(), Occupancy.of(model)] {

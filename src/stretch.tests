@@ -1,6 +1,6 @@
 import random
 import shading { vec3 }
-import ./plain
+import ./fixtures
 
 test "a box that's a twentieth as thick as it's long isn't stretched, however that's rounded" {
   for hundredths in 1..1000 {
@@ -11,7 +11,7 @@ test "a box that's a twentieth as thick as it's long isn't stretched, however th
 
 test "a ray from a point's measures leaves that point along the bearing" (seed: u32) {
   var rng = random.new(seed)
-  box = each(plain.flat_box(edit rng), Bounds { low: Vec3.zero(), high: vec3(1, 1, 1) })
+  box = each(fixtures.flat_box(edit rng), Bounds { low: Vec3.zero(), high: vec3(1, 1, 1) })
   bearing = Bearing { azimuth: F32(360 * rng.float()), elevation: F32(180 * rng.float() - 90) }
   axes = Stretch.of(box).axes_along(bearing)
   ray = axes.ray_from(axes.measure(box.center()))

@@ -1,5 +1,6 @@
-// The program as it was before it was tuned, a point at a time. Unlike plain.tests, this rounds
-// exactly as the real one has to, so tests compare the two bit for bit.
+// What the program does today, with none of its tuning: this goes a point at a time, and skips
+// nothing. Unlike plain.tests, it rounds exactly as the real code has to, so tests compare the two
+// bit for bit. It keeps its own constants, and has to follow any change to a model or a picture.
 import shading { Rgb, Vec3, black, fract, mix, smoothstep, vec3 }
 import ./bounds { Bounds }
 import ./camera { Framing }
@@ -10,6 +11,8 @@ import ./placement { Pinhole }
 import ./ray { Axes, Bearing, Ray }
 import ./render { Settings }
 import ./sky { Sky }
+
+// ---- The model and its gradient
 
 // A cell's corners, as where their features start and their shares of the blend.
 pub fn corners(level: Int, point: Vec3) -> List<(Int, F32)> {
@@ -113,6 +116,8 @@ fn add_sample(model: Model, sample: Sample, edit d_tables: [F32], edit d_weights
   }
 }
 
+// ---- Flat boxes and shadows
+
 // What a flat box's sides are multiplied by, to make each a tenth of its longest, or none if it
 // isn't flat. Sides under a thousandth gain no more.
 fn stretch_of(box: Bounds) -> Vec3? {
@@ -186,6 +191,8 @@ pub fn Shadows.depth(self, point: Vec3) -> F32 {
   mix(mix(lines[0], lines[1], inside.x), mix(lines[2], lines[3], inside.x), inside.y)
 }
 
+// ---- The sky and the film
+
 pub fn sky_color(sky: Sky, direction: Vec3) -> Rgb {
   if direction.y < 0 { return sea(sky, direction) }
   disc = smoothstep(0.018, 0.015, (direction - sky.sun).length())
@@ -219,6 +226,8 @@ fn to_byte(level: F32) -> u8 { u8(level.to_int_clamped(0, 255)) }
 pub fn grain_at(column: Int, row: Int) -> F32 {
   fract(52.982_918 * fract(0.067_110_56 * F32(column) + 0.005_837_15 * F32(row)))
 }
+
+// ---- Pictures, with either camera, and with or without alpha
 
 // The points at which a ray takes its steps through a box.
 pub fn steps_along(ray: Ray, offset: F32, box: Bounds, step: F32) -> List<Vec3> {

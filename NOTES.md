@@ -39,7 +39,7 @@
 - The density outside a model's box is 0.
 
 ### Pictures
-- A placed camera is a pinhole with square pixels. Only when it looks exactly up or down is +x to the right, and then it lights the cloud as `--view 0` does.
+- A placed camera is a pinhole with square pixels. Looking exactly up or down, it lights the cloud as `--view 0` does. Any other direction, however steep, has its own right and its own light.
 - Nothing behind the eye is drawn, though that still casts shadows. The sky and the sea never hide the cloud.
 - `--eye` and `--target` are written with commas and no spaces. They're read as 64-bit floats, and are the same point if those are equal.
 - `camera` prints every digit that it has, and its target is the centre of the model's box. At the same size, that line gives the automatic framing to within a tenth of a pixel, in the same light.
